@@ -1,0 +1,25 @@
+// These tests run the real main on a simulated machine.
+import json
+import server/scenarios { CommandResult, run_command }
+import ./samples { on_flat_roof, panel_at }
+
+fn with_tool(scene: fn()) {
+  export = json.encode(on_flat_roof([panel_at("P1", 2000, 3000)]))
+  scenarios.run(main, autostart: false, files: [("one.json", export.bytes)], scene)
+}
+
+test "a design is read from a file" with scenarios {
+  with_tool(() => {
+    expect run_command("one.json") == CommandResult { stdout: "1 panel\n" }
+  })
+}
+
+test "a bad design exits with 1, and a bad command line or a missing file with 2" with scenarios {
+  with_tool(() => {
+    expect run_command("-", input: "\{}")
+      == CommandResult { exit_code: 1, stderr: "permit-tables: \"models\": is needed\n" }
+    expect run_command("x")
+      == CommandResult { exit_code: 2, stderr: "permit-tables: \"x\": no such file or folder\n" }
+    expect run_command("").exit_code == 2
+  })
+}
