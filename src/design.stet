@@ -36,6 +36,7 @@ pub data Panel {
   tilt: Tilt,
   azimuth: Azimuth,
   orientation: Orientation,
+  face: Id? = none,  // only needed where position and tilt leave a doubt
 }
 
 pub data Design { models: List<Model>, faces: List<Face>, panels: List<Panel> }

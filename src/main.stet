@@ -3,6 +3,8 @@ import cli
 import io
 import system
 import ./design
+import ./permit
+import ./tables
 
 // Turns a solar design's panels into the records that a permit portal asks for.
 data Options {
@@ -15,9 +17,7 @@ fn report_error(exit_code: u8, message: Str) -> u8 {
   io.report(exit_code, "permit-tables: {system.unquoted_line(message)}")
 }
 
-fn render(source: [u8]) -> Text {
-  "{design.read(source).panels.size.with_noun("panel", "panels")}\n"
-}
+fn render(source: [u8]) -> Text { tables.render(permit.of(design.read(source))) }
 
 fn main() -> u8 {
   options = cli.read<Options>("permit-tables") catch e { return cli.report(e) }

@@ -10,7 +10,16 @@ fn with_tool(scene: fn()) {
 
 test "a design is read from a file" with scenarios {
   with_tool(() => {
-    expect run_command("one.json") == CommandResult { stdout: "1 panel\n" }
+    expected = """
+      TOTAL
+      1 panel, 400 W
+
+      ROOF FACES
+      Face  Pitch  Azimuth  Panels  Watts
+      roof      0      180       1    400
+
+      """
+    expect run_command("one.json") == CommandResult { stdout: expected }
   })
 }
 

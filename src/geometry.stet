@@ -1,0 +1,22 @@
+// Flat geometry in whole micrometers.
+
+// A design reaches 10 km from its origin, and the steepest slope stretches that less than tenfold.
+pub type Micrometers = Int where -100_000_000_000 <= it <= 100_000_000_000
+
+pub data Point { x: Micrometers, y: Micrometers }
+
+// A point on the line between two neighboring outlines is in just one of them.
+pub fn encloses(outline: [Point], point: Point) -> Bool {
+  var is_inside = false
+  for i, from in outline {
+    to = outline[(i + 1) % outline.size]
+    (low, high) = if from.y < to.y { (from, to) } else { (to, from) }
+    if low.y <= point.y < high.y and is_left_of(point, low, high) { is_inside = not is_inside }
+  }
+
+  is_inside
+}
+
+fn is_left_of(point: Point, from: Point, to: Point) -> Bool {
+  i128(to.x - from.x) * (point.y - from.y) > i128(to.y - from.y) * (point.x - from.x)
+}

@@ -1,0 +1,17 @@
+fn shape(corners: [(Micrometers, Micrometers)]) -> List<Point> {
+  corners.map(((x, y)) => Point { x, y })
+}
+
+test "the notch of an L is outside it, whichever way it's drawn" {
+  var outline = shape([(0, 0), (20, 0), (20, 10), (10, 10), (10, 20), (0, 20)])
+  if each(false, true) { outline.reverse() }
+  expect encloses(outline, Point { x: 5, y: 10 }) and encloses(outline, Point { x: 15, y: 5 })
+  expect not encloses(outline, Point { x: 15, y: 15 })
+  expect not encloses(outline, Point { x: -5, y: 10 })
+}
+
+test "a point on a hip is on just one of its two faces" {
+  point = Point { x: 5, y: 5 }
+  expect encloses(shape([(0, 0), (10, 0), (10, 10)]), point)
+    != encloses(shape([(0, 0), (10, 10), (0, 10)]), point)
+}

@@ -1,0 +1,72 @@
+// Works out which roof face each of a design's panels is on.
+import ./design { Coordinate, Design, Id, Model, Orientation, Refusal }
+import ./geometry { Point }
+import ./slopes { Slope }
+
+pub data Face {
+  id: Id,
+  slope: Slope,
+  plan: List<Point>,  // its outline, seen from above
+}
+
+pub data Panel {
+  id: Id,
+  face: Size,   // a position in the layout's faces
+  model: Size,  // a position in the layout's models
+  orientation: Orientation,
+  slope: Slope,
+  center: Point,  // seen from above
+}
+
+pub data Layout { models: List<Model>, faces: List<Face>, panels: List<Panel> }
+
+pub fn of(given: Design) -> Layout {
+  faces = given.faces.map(face => face_of(face))
+  Layout {
+    models: given.models,
+    faces,
+    panels: given.panels.map(panel => place(panel, given.models, faces)),
+  }
+}
+
+fn point_at(x: Coordinate, y: Coordinate) -> Point { Point { x: x.units, y: y.units } }
+
+fn face_of(given: design.Face) -> Face {
+  Face {
+    id: given.id,
+    slope: Slope { tilt: given.pitch, azimuth: given.azimuth },
+    plan: given.outline.map(corner => point_at(corner.x, corner.y)),
+  }
+}
+
+fn place(given: design.Panel, models: [Model], faces: [Face]) -> Panel {
+  model = models.find_where(model => model.id == given.model)
+    else fail Refusal { reason: "panel {given.id} has the model {given.model}, which isn't listed" }
+
+  slope = Slope { tilt: given.tilt, azimuth: given.azimuth }
+  center = point_at(given.x, given.y)
+  face = face_under(given, center, slope, faces)
+  Panel { id: given.id, face, model, orientation: given.orientation, slope, center }
+}
+
+// Seen from above, a dormer or an upper story covers another face, and then the tilt decides.
+fn face_under(given: design.Panel, center: Point, slope: Slope, faces: [Face]) -> Size {
+  var under = List<Size>()
+  for at, face in faces {
+    if geometry.encloses(face.plan, center) { under.push(at) }
+  }
+
+  if given.face is some(named) {
+    return under.first_where(at => faces[at].id == named)
+      else fail Refusal { reason: "panel {given.id} isn't on a face called {named}" }
+  }
+
+  if under.is_empty() {
+    fail Refusal { reason: "panel {given.id} isn't on any roof face" }
+  }
+
+  if under is [only] { return only }
+  if under.filter(at => slope.lies_on(faces[at].slope)) is [only] { return only }
+  choices = under.map(at => faces[at].id).join(" or ")
+  fail Refusal { reason: "panel {given.id} could be on {choices}, so give it a \"face\"" }
+}

@@ -1,0 +1,47 @@
+import ./samples { flat_face, on_flat_roof, panel_at }
+
+// A main roof that faces south, with a dormer on it that faces east, and a garage beside it.
+fn house(panel: design.Panel) -> Design {
+  Design {
+    models: samples.models(),
+    faces: [
+      design.Face { ..flat_face("main", 0, 0, 12_000, 8000), pitch: 30.0 },
+      design.Face { ..flat_face("dormer", 4000, 2000, 8000, 6000), pitch: 30.0, azimuth: 90.0 },
+      flat_face("garage", 12_000, 0, 18_000, 6000),
+    ],
+    panels: [panel],
+  }
+}
+
+// The panel's face, or why it has none.
+fn outcome(panel: design.Panel) -> Text {
+  placed = of(house(panel)) catch e { return e.reason }
+  placed.faces[placed.panels[0].face].id
+}
+
+test "a panel is on the face beneath it, whatever its tilt" {
+  expect outcome(panel_at("P", 2000, 2000)) == "main"
+  expect outcome(design.Panel { ..panel_at("P", 15_000, 2000), tilt: 30.0 }) == "garage"
+  expect outcome(panel_at("P", 15_000, 7000)) == "panel P isn't on any roof face"
+}
+
+test "where faces cover each other, a panel is on the one that it lies flat on" {
+  panel = design.Panel { ..panel_at("P", 6000, 4000), tilt: 29.0 }
+  expect outcome(panel) == "main"
+  expect outcome(design.Panel { ..panel, azimuth: 91.0 }) == "dormer"
+  expect outcome(design.Panel { ..panel, tilt: 10.0 })
+    == `panel P could be on main or dormer, so give it a "face"`
+}
+
+test "a panel may name its face, but only one that it's on" {
+  panel = design.Panel { ..panel_at("P", 6000, 4000), tilt: 30.0 }
+  expect outcome(design.Panel { ..panel, face: "dormer" }) == "dormer"
+  expect outcome(design.Panel { ..panel, face: "garage" })
+    == "panel P isn't on a face called garage"
+}
+
+test "a panel's model has to be listed" {
+  expect of(on_flat_roof([
+    design.Panel { ..panel_at("P", 2000, 2000), model: "X" },
+  ])) fails Refusal { reason: "panel P has the model X, which isn't listed" }
+}

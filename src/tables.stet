@@ -1,0 +1,31 @@
+// Lays a permit out as tables for a person to read.
+import unicode
+import ./design { Watts }
+import ./permit { FaceRecord, Permit }
+
+pub fn render(records: Permit) -> Text {
+  total = "TOTAL\n{records.panels.with_noun("panel", "panels")}, {watts(records.watts)} W\n"
+  [total, face_table(records.faces)].join("\n")
+}
+
+fn watts(amount: Watts) -> Text { amount.text().without_trailing_zeros() }
+
+fn degrees(angle: F64) -> Text { angle.to_fixed(1).without_trailing_zeros() }
+
+// The first `word_columns` columns are aligned left, and the numbers after them right.
+fn section(title: Str, header: [Text], word_columns: Int, rows: [List<Text>]) -> Text {
+  if rows.is_empty() { return "{title}\nNone.\n" }
+  alignments: List<unicode.Align> = List.filled_by(header.size, column => {
+    if column < word_columns { :left } else { :right }
+  })
+
+  var lines: List<List<Text>> = [copy header]
+  lines.extend(rows)
+  "{title}\n{unicode.format_table(lines, alignments)}"
+}
+
+fn face_table(faces: [FaceRecord]) -> Text {
+  section("ROOF FACES", ["Face", "Pitch", "Azimuth", "Panels", "Watts"], 1, faces.map(face => {
+    [face.id, degrees(face.pitch), degrees(face.azimuth), "{face.panels}", watts(face.watts)]
+  }))
+}
