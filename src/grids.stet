@@ -1,0 +1,81 @@
+// Finds the rows and columns that panels of one size were meant to be in.
+import ./geometry { Point }
+import ./nearby { Nearby }
+import ./rectangles { Cell }
+
+// In micrometers.
+pub data Limits {
+  tolerance: Int,  // how far apart the centers in one row or column may be, from side to side
+  max_gap: Int,    // the widest gap between neighbors
+}
+
+// A panel's size in micrometers, along a row and along a column.
+pub data Extent { across: Int, up: Int } where across >= 1, up >= 1
+
+// For each filled cell, a position in the list of centers. Rows are numbered from the top down.
+pub type Grid = Map<Cell, Size>
+
+// The lowest and highest centers in a row, or the leftmost and rightmost in a column.
+data Band { low: Int, high: Int }
+
+// A grid that's growing. It keeps whole rows and columns within the tolerance, and not just
+// neighbors, or a staircase of small steps would pass for a row.
+type Draft { cells: Grid = Map(), rows: Map<Int, Band> = Map(), columns: Map<Int, Band> = Map() }
+
+// Puts each center in exactly one grid. A grid grows outward from the first center that's left.
+pub fn find(centers: [Point], size: Extent, limits: Limits) -> List<Grid> {
+  near = Nearby(centers, max(size.across, size.up) + max(limits.max_gap, limits.tolerance))
+  var is_placed = List.filled(centers.size, false), grids = List<Grid>()
+  for seed in 0..centers.size {
+    if is_placed[seed] { continue }
+    var draft = Draft {}, waiting = Deque<(Size, Cell)>()
+    waiting.push_back((seed, Cell { row: 0, column: 0 }))
+    while waiting.pop_front() is some((at, cell)) {
+      if is_placed[at] or not draft.add(cell, at, centers[at], limits.tolerance) { continue }
+      is_placed[at] = true
+      for other in near.around(centers[at]) {
+        if step_between(centers[at], centers[other], size, limits) is some(step) {
+          waiting.push_back((other, cell.moved(step.row, step.column)))
+        }
+      }
+    }
+
+    grids.push(draft.cells)
+  }
+
+  grids
+}
+
+// Which of the four neighboring cells `to` is in, if any.
+fn step_between(from: Point, to: Point, size: Extent, limits: Limits) -> Cell? {
+  right = to.x - from.x
+  down = from.y - to.y
+  if down.abs() <= limits.tolerance and limits.allow_gap(right.abs() - size.across) {
+    Cell { row: 0, column: right.sign() }
+  } else if right.abs() <= limits.tolerance and limits.allow_gap(down.abs() - size.up) {
+    Cell { row: down.sign(), column: 0 }
+  } else {
+    none
+  }
+}
+
+// A small offset can make neighbors overlap a little.
+fn Limits.allow_gap(self, gap: Int) -> Bool { -@tolerance <= gap <= @max_gap }
+
+// Returns false, and changes nothing, if the cell is taken or the center is out of line.
+fn Draft.add(edit self, cell: Cell, at: Size, center: Point, tolerance: Int) -> Bool {
+  row = widened(@rows.get(cell.row), center.y)
+  column = widened(@columns.get(cell.column), center.x)
+  if @cells.has(cell) or max(row.width(), column.width()) > tolerance { return false }
+  @cells[cell] = at
+  @rows[cell.row] = row
+  @columns[cell.column] = column
+  true
+}
+
+fn widened(band: Band?, to: Int) -> Band {
+  was = band else return Band { low: to, high: to }
+  Band { low: min(was.low, to), high: max(was.high, to) }
+}
+
+fn Band.width(self) -> Int { @high - @low }

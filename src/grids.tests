@@ -1,0 +1,52 @@
+import random
+
+const size = Extent { across: 1000, up: 1700 }
+const limits = Limits { tolerance: 50, max_gap: 150 }
+
+// How many panels each grid has.
+fn counts(centers: [(Int, Int)]) -> List<Int> {
+  find(centers.map(((x, y)) => Point { x, y }), size, limits).map(grid => grid.size)
+}
+
+expect counts([]).is_empty()
+
+test "neighbors may be as far apart as the widest gap, and no farther" {
+  expect counts([(0, 0), (1150, 0)]) == [2] and counts([(0, 0), (1151, 0)]) == [1, 1]
+  expect counts([(0, 0), (0, 1850)]) == [2] and counts([(0, 0), (0, 1851)]) == [1, 1]
+}
+
+test "neighbors may be out of line by the tolerance, and no more" {
+  expect counts([(0, 0), (1020, 50)]) == [2] and counts([(0, 0), (1020, 51)]) == [1, 1]
+  expect counts([(0, 0), (-50, 1720)]) == [2] and counts([(0, 0), (-51, 1720)]) == [1, 1]
+}
+
+test "rows that are laid like bricks aren't one grid" {
+  expect counts([(0, 0), (1020, 0), (510, 1720), (1530, 1720)]) == [2, 2]
+}
+
+test "small steps don't add up to a crooked row" {
+  expect counts([(0, 0), (1020, 20), (2040, 40), (3060, 60), (4080, 80)]) == [3, 2]
+}
+
+test "two centers never share a cell" { expect counts([(0, 0), (1020, 0), (1020, 0)]) == [2, 1] }
+
+test "a grid is found whole, wherever it is and however its panels are nudged" (seed: u32) {
+  var rng = random.new(seed), cells = List<Cell>()
+  for row in 0..4 {
+    for column in 0..6 {
+      if (row, column) != (1, 2) { cells.push(Cell { row, column }) }
+    }
+  }
+
+  rng.shuffle(edit cells)
+  var centers = List<Point>()
+  left = rng.between(-9000, 9000)
+  for cell in cells {
+    x = left + cell.column * 1020 + rng.between(-25, 25)
+    centers.push(Point { x, y: 3000 - cell.row * 1720 + rng.between(-25, 25) })
+  }
+
+  grids = find(centers, size, limits)
+  expect grids.size == 1 and grids[0].size == cells.size
+  for cell, at in grids[0] { expect cells[0].moved(cell.row, cell.column) == cells[at] }
+}

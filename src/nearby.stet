@@ -1,0 +1,29 @@
+// Finds the points that are near another, without looking at them all.
+import ./geometry { Point }
+
+pub type Nearby { reach: Int, squares: Map<(Int, Int), List<Size>> } where reach >= 1
+
+pub fn Nearby.new(points: [Point], reach: Int) -> Nearby {
+  require reach >= 1
+
+  var squares = Map<(Int, Int), List<Size>>()
+  for at, point in points { squares.get_or_insert(square_of(point, reach), []).push(at) }
+  Nearby { reach, squares }
+}
+
+fn square_of(point: Point, side: Int) -> (Int, Int) {
+  (point.x.floor_div(side), point.y.floor_div(side))
+}
+
+// The positions of all the points within reach of `point` both ways, and of some that are farther.
+pub fn Nearby.around(self, point: Point) -> List<Size> {
+  (middle_x, middle_y) = square_of(point, @reach)
+  var found = List<Size>()
+  for x in (middle_x - 1)..=(middle_x + 1) {
+    for y in (middle_y - 1)..=(middle_y + 1) {
+      if @squares.get((x, y)) is some(square) { found.extend(square) }
+    }
+  }
+
+  found
+}
