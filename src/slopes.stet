@@ -1,20 +1,93 @@
-// The angles of a roof face or a panel.
+// The angles of a roof face or a panel, and positions along such a slope.
 import ./design { Azimuth, Tilt }
+import ./geometry { Point }
 
 // Angles that differ by no more than this many degrees count as the same.
-pub const angle_tolerance = 2.0
+const angle_tolerance = 2.0
+
+// Angles are floats, in which two that are written exactly 2 degrees apart may be a hair more.
+pub fn is_within_tolerance(difference: F64) -> Bool { difference.abs() <= angle_tolerance + 1e-9 }
 
 // The azimuth is the compass direction that's downhill.
 pub data Slope { tilt: Tilt, azimuth: Azimuth }
 
 // The degrees between two compass directions, the short way round.
-pub fn turn_between(a: Azimuth, b: Azimuth) -> F64 {
-  turn = (a - b).abs()
-  min(turn, 360.0 - turn)
+pub fn turn_between(a: Azimuth, b: Azimuth) -> F64 { clockwise(a, b).abs() }
+
+// From -180 to 180 degrees.
+fn clockwise(from: Azimuth, to: Azimuth) -> F64 {
+  turn = to - from
+  if turn > 180.0 { turn - 360.0 } else if turn < -180.0 { turn + 360.0 } else { turn }
 }
 
 // Whether a panel at this slope would lie flat on a roof. On a level roof it may point any way.
 pub fn Slope.lies_on(self, roof: Slope) -> Bool {
-  (@tilt - roof.tilt).abs() <= angle_tolerance
-    and (roof.tilt == 0.0 or turn_between(@azimuth, roof.azimuth) <= angle_tolerance)
+  is_within_tolerance(@tilt - roof.tilt)
+    and (roof.tilt == 0.0 or is_within_tolerance(turn_between(@azimuth, roof.azimuth)))
+}
+
+// Takes a point seen from above to where it is on this slope, to the nearest micrometer. There, x
+// runs to the right of someone who stands in front of the slope, and y runs up it.
+pub fn Slope.locate(self, plan: Point) -> Point { @locate_unrounded(F64(plan.x), F64(plan.y)) }
+
+fn Slope.locate_unrounded(self, east: F64, north: F64) -> Point {
+  (sine, cosine) = (@azimuth.to_radians().sin(), @azimuth.to_radians().cos())
+  across = north * sine - east * cosine
+  up = -(east * sine + north * cosine) / @tilt.to_radians().cos()
+  Point { x: nearest(across), y: nearest(up) }
+}
+
+fn nearest(micrometers: F64) -> Int {
+  micrometers.round().to_int() else panic("a design's lengths and angles are bounded")
+}
+
+// The median tilt and the median azimuth, of slopes that are close to each other.
+pub fn typical(slopes: [Slope]) -> Slope {
+  require slopes.size >= 1
+
+  middle = (slopes.size - 1) / 2
+  Slope {
+    tilt: slopes.sorted_by(slope => slope.tilt)[middle].tilt,
+    azimuth: slopes.sorted_by(slope => clockwise(slopes[0].azimuth, slope.azimuth))[middle].azimuth,
+  }
+}
+
+// Groups the items so that the angles in each group are within the tolerance of each other.
+pub fn group_alike(items: [Size], slope_of: fn(Size) -> Slope) -> List<List<Size>> {
+  split_by_angle(items, item => slope_of(item).azimuth)
+    .flat_map(group => split_by_angle(group, item => slope_of(item).tilt))
+}
+
+// Splits at the widest gaps, so that one stray angle can't pull part of a cluster away with it.
+fn split_by_angle(items: [Size], angle_of: fn(Size) -> Azimuth) -> List<List<Size>> {
+  if items.is_empty() { return [] }
+  var circle = items.map(item => (F64(angle_of(item)), item)).sorted_by(entry => entry.0)
+
+  // The circle is opened at its widest gap too, which needn't be at north.
+  circle.push((circle[0].0 + 360.0, circle[0].1))
+  start = after_widest_gap(circle)
+  opened = circle[start..items.size] + circle[..start].map(((angle, item)) => (angle + 360.0, item))
+
+  var groups = List<List<Size>>(), waiting: List<(Int, Int)> = [(0, opened.size)]
+  while waiting.pop() is some((from, to)) {
+    if is_within_tolerance(opened[to - 1].0 - opened[from].0) {
+      groups.push(opened[from..to].map(entry => entry.1))
+    } else {
+      split = from + after_widest_gap(opened[from..to])
+      waiting.extend([(split, to), (from, split)])
+    }
+  }
+
+  groups
+}
+
+fn after_widest_gap(sorted: [(F64, Size)]) -> Size {
+  require sorted.size >= 2
+
+  var best = 1
+  for at in 2..sorted.size {
+    if sorted[at].0 - sorted[at - 1].0 > sorted[best].0 - sorted[best - 1].0 { best = at }
+  }
+
+  best
 }
