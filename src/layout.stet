@@ -1,6 +1,7 @@
 // Works out which roof face each of a design's panels is on.
 import ./design { Coordinate, Design, Id, Model, Orientation, Refusal }
 import ./geometry { Point }
+import ./grids { Extent }
 import ./slopes { Slope }
 
 pub data Face {
@@ -69,4 +70,13 @@ fn face_under(given: design.Panel, center: Point, slope: Slope, faces: [Face]) -
   if under.filter(at => slope.lies_on(faces[at].slope)) is [only] { return only }
   choices = under.map(at => faces[at].id).join(" or ")
   fail Refusal { reason: "panel {given.id} could be on {choices}, so give it a \"face\"" }
+}
+
+// A portrait panel's length runs up the slope.
+pub fn extent(model: Model, orientation: Orientation) -> Extent {
+  (width, length) = (model.width.units * 10, model.length.units * 10)
+  match orientation {
+    :portrait => Extent { across: width, up: length }
+    :landscape => Extent { across: length, up: width }
+  }
 }

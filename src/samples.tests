@@ -1,5 +1,8 @@
 // Designs for the other tests to share.
 import ./design { Coordinate, Corner, Design, Face, Model, Panel }
+import ./grids { Limits }
+
+pub const limits = Limits { tolerance: 50_000, max_gap: 150_000 }
 
 pub fn millimeters(whole: Int) -> Coordinate { design.Millimeters.units(whole * 1000) }
 
@@ -38,4 +41,20 @@ pub fn panel_at(id: Str, x: Int, y: Int) -> Panel {
 // These panels, on a level roof that's 30 m square.
 pub fn on_flat_roof(panels: [Panel]) -> Design {
   Design { models: models(), faces: [flat_face("roof", 0, 0, 30_000, 30_000)], panels }
+}
+
+// Panels 20 mm apart, from a picture whose rows are parted by slashes. # is an M400, o is an M327
+// and anything else is a gap. Their ids are a1, a2 and so on, with a letter for each row.
+pub fn pictured(picture: Str) -> List<Panel> {
+  var panels = List<Panel>()
+  for row, line in picture.split('/').list() {
+    for column, mark in line.bytes {
+      if mark is not '#' | 'o' { continue }
+      id = "{Char(u8(97 + row))}{column + 1}"
+      panel = panel_at(id, 2000 + column * 1020, 20_000 - row * 1720)
+      panels.push(if mark == 'o' { Panel { ..panel, model: "M327" } } else { panel })
+    }
+  }
+
+  panels
 }

@@ -1,0 +1,131 @@
+// Remodels a layout's panels as rectangular arrays.
+import ./design { Orientation }
+import ./grids { Extent, Grid, Limits }
+import ./layout { Layout, Panel }
+import ./rectangles { Rectangle }
+import ./slopes { Slope }
+
+pub data Array {
+  face: Size,
+  model: Size,
+  orientation: Orientation,
+  slope: Slope,
+  rows: Int,
+  columns: Int,
+  members: List<Size>,  // positions in the layout's panels, in reading order
+}
+
+// Every panel is in exactly one array.
+pub spec fn hold_each_once(arrays: [Array], panel_count: Int) -> Bool {
+  is_permutation(arrays.flat_map(array => array.members), range_list(0, panel_count))
+}
+
+// There's a panel for each position, and all of them have the array's face and model.
+pub spec fn is_full_and_uniform(array: Array, panels: [Panel]) -> Bool {
+  array.rows >= 1
+    and array.columns >= 1
+    and array.members.size == array.rows * array.columns
+    and every at in array.members {
+      at < panels.size and panels[at].face == array.face and panels[at].model == array.model
+    }
+}
+
+// The arrays come face by face, with the grids on a face from left to right.
+pub fn find(site: Layout, limits: Limits) -> List<Array> {
+  claim hold_each_once(result, site.panels.size)
+  claim every array in result { is_full_and_uniform(array, site.panels) }
+
+  found = search(site, limits)
+  if not obey_rules(found, site.panels) { panic("the arrays that were found break a rule") }
+  found
+}
+
+fn obey_rules(arrays: [Array], panels: [Panel]) -> Bool {
+  claim if result { hold_each_once(arrays, panels.size) }
+  claim if result {
+    every array in arrays { is_full_and_uniform(array, panels) }
+  }
+
+  arrays.flat_map(array => array.members).sorted() == positions(panels.size)
+    and arrays.all(array => {
+      array.rows >= 1
+        and array.columns >= 1
+        and array.members.size == array.rows * array.columns
+        and array.members.all(
+          at => panels[at].face == array.face and panels[at].model == array.model
+        )
+    })
+}
+
+fn positions(count: Size) -> List<Size> {
+  claim result == range_list(0, count)
+
+  List.filled_by(count, at => at)
+}
+
+fn search(site: Layout, limits: Limits) -> List<Array> {
+  kinds = positions(site.panels.size).group_by(at => {
+    panel = site.panels[at]
+    (panel.face, panel.model, panel.orientation)
+  })
+
+  var divided = List<List<Array>>()
+  for _, kind in kinds {
+    for alike in slopes.group_alike(kind, at => site.panels[at].slope) {
+      divided.append(divide_alike(site, alike, limits))
+    }
+  }
+
+  divided.sorted_by(grid => listing_order(site, grid[0])).flat_map(grid => grid)
+}
+
+fn listing_order(site: Layout, array: Array) -> (Int, Int, Int) {
+  first = site.faces[array.face].slope.locate(site.panels[array.members[0]].center)
+  (array.face, first.x, -first.y)
+}
+
+// Returns the arrays of each grid, for panels that differ only in where they are. A long row looks
+// crooked if the azimuth is even slightly off, and either the panels' or the face's may be, so it
+// tries both.
+fn divide_alike(site: Layout, members: [Size], limits: Limits) -> List<List<Array>> {
+  slope = slopes.typical(members.map(at => site.panels[at].slope))
+  by_panels = divide_along(slope, site, members, limits)
+  face_azimuth = site.faces[site.panels[members[0]].face].slope.azimuth
+  turn = slopes.turn_between(slope.azimuth, face_azimuth)
+  if turn == 0.0 or not slopes.is_within_tolerance(turn) { return by_panels }
+  by_face = divide_along(Slope { ..slope, azimuth: face_azimuth }, site, members, limits)
+  if by_panels.sum(grid => grid.size) < by_face.sum(grid => grid.size) {
+    by_panels
+  } else {
+    by_face
+  }
+}
+
+fn divide_along(slope: Slope, site: Layout, members: [Size], limits: Limits) -> List<List<Array>> {
+  // Sorting makes the grids the same whatever order the export lists the panels in.
+  located = members
+    .map(at => (slope.locate(site.panels[at].center), at))
+    .sorted_by(((center, _)) => (-center.y, center.x))
+  sample = site.panels[members[0]]
+  size = layout.extent(site.models[sample.model], sample.orientation)
+  grids.find(located.map(entry => entry.0), size, limits).map(grid => {
+    rectangles.divide(Set.of(grid.keys())).map(rectangle => {
+      array_of(site, rectangle, rectangle.cells().map(cell => {
+        located[grid.get(cell) else panic("a rectangle covers only filled cells")].1
+      }))
+    })
+  })
+}
+
+fn array_of(site: Layout, rectangle: Rectangle, members: [Size]) -> Array {
+  first = site.panels[members[0]]
+  Array {
+    face: first.face,
+    model: first.model,
+    orientation: first.orientation,
+    slope: slopes.typical(members.map(at => site.panels[at].slope)),
+    rows: rectangle.rows,
+    columns: rectangle.columns,
+    members,
+  }
+}
