@@ -15,6 +15,9 @@ pub data Array {
   members: List<Size>,  // positions in the layout's panels, in reading order
 }
 
+// What the permit calls the array at this position in the list.
+pub fn name(at: Size) -> Text { "A{at + 1}" }
+
 // Every panel is in exactly one array.
 pub spec fn hold_each_once(arrays: [Array], panel_count: Int) -> Bool {
   is_permutation(arrays.flat_map(array => array.members), range_list(0, panel_count))

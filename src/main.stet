@@ -3,21 +3,33 @@ import cli
 import io
 import system
 import ./design
+import ./grids { Limits }
+import ./layout
 import ./permit
 import ./tables
 
 // Turns a solar design's panels into the records that a permit portal asks for.
 data Options {
-  file: cli.FileOrDash,  // the design tool's export, or - for standard input
+  file: cli.FileOrDash,       // the design tool's export, or - for standard input
+  tolerance: Tolerance = 50,  // how far out of line a row or column may be, in millimeters
+  max_gap: Gap = 150,         // the widest gap within an array, in millimeters
 }
 
-Options is cli.Cli { file as "DESIGN" }
+type Tolerance = Int where 1 <= it <= 500
+type Gap = Int where 0 <= it <= 10_000
+
+Options is cli.Cli {
+  file as "DESIGN", tolerance as "--tolerance MM", max_gap as "--max-gap MM"
+}
 
 fn report_error(exit_code: u8, message: Str) -> u8 {
   io.report(exit_code, "permit-tables: {system.unquoted_line(message)}")
 }
 
-fn render(source: [u8]) -> Text { tables.render(permit.of(design.read(source))) }
+fn render(source: [u8], options: Options) -> Text {
+  limits = Limits { tolerance: options.tolerance * 1000, max_gap: options.max_gap * 1000 }
+  tables.render(permit.of(layout.of(design.read(source)), limits))
+}
 
 fn main() -> u8 {
   options = cli.read<Options>("permit-tables") catch e { return cli.report(e) }
@@ -25,7 +37,7 @@ fn main() -> u8 {
     return report_error(2, "{e}")
   }
 
-  output = render(source) catch e { return report_error(1, e.reason) }
+  output = render(source, options) catch e { return report_error(1, e.reason) }
   io.with_stdout(add => add(output)) catch e {
     return report_error(3, "the output is incomplete: {e}")
   }

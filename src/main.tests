@@ -15,8 +15,12 @@ test "a design is read from a file" with scenarios {
       1 panel, 400 W
 
       ROOF FACES
-      Face  Pitch  Azimuth  Panels  Watts
-      roof      0      180       1    400
+      Face  Pitch  Azimuth  Arrays  Panels  Watts
+      roof      0      180       1       1    400
+
+      ARRAYS
+      Array  Face  Model  Orientation  Top left  Tilt  Azimuth  Rows  Columns  Panels  Watts
+      A1     roof  M400   portrait     P1           0      180     1        1       1    400
 
       """
     expect run_command("one.json") == CommandResult { stdout: expected }
@@ -30,5 +34,17 @@ test "a bad design exits with 1, and a bad command line or a missing file with 2
     expect run_command("x")
       == CommandResult { exit_code: 2, stderr: "permit-tables: \"x\": no such file or folder\n" }
     expect run_command("").exit_code == 2
+  })
+}
+
+test "the options decide what counts as one grid" with scenarios {
+  // These are 200 mm apart, and 60 mm out of line.
+  input = json.encode(on_flat_roof([panel_at("P1", 2000, 3000), panel_at("P2", 3200, 3060)]))
+  with_tool(() => {
+    expect run_command("- --tolerance 60", input: input).stdout.contains("A2")
+    expect run_command("- --max-gap 200", input: input).stdout.contains("A2")
+    joined = run_command("- --tolerance 60 --max-gap 200", input: input).stdout
+    expect joined.contains("A1") and not joined.contains("A2")
+    expect run_command("- --tolerance 0", input: input).exit_code == 2
   })
 }

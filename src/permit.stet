@@ -1,31 +1,126 @@
 // The records that the clerk types into the portal.
-import ./design { Azimuth, Design, Tilt, Watts }
+import ./arrays { Array }
+import ./design { Azimuth, Orientation, Tilt, Watts }
+import ./grids { Limits }
 import ./layout { Layout }
 
-pub data FaceRecord { id: Text, pitch: Tilt, azimuth: Azimuth, panels: Int, watts: Watts }
+pub data FaceRecord {
+  id: Text,
+  pitch: Tilt,
+  azimuth: Azimuth,
+  arrays: Int,
+  panels: Int,
+  watts: Watts,
+}
 
-pub data Permit { panels: Int, watts: Watts, faces: List<FaceRecord> }
+pub data ArrayRecord {
+  id: Text,
+  face: Text,
+  model: Text,
+  orientation: Orientation,
+  tilt: Tilt,
+  azimuth: Azimuth,
+  rows: Int,
+  columns: Int,
+  watts: Watts,
+  panel_ids: List<List<Text>>,  // by row, from the top
+}
 
-pub fn of(given: Design) -> Permit {
-  site = layout.of(given)
-  faces = face_records(site)
-  Permit { panels: faces.sum(face => face.panels), watts: faces.sum(face => face.watts), faces }
+pub data Permit { panels: Int, watts: Watts, faces: List<FaceRecord>, arrays: List<ArrayRecord> }
+
+pub fn of(site: Layout, limits: Limits) -> Permit {
+  // The total and the arrays both have exactly the panels' rated watts.
+  claim result.watts.units == site.panels.sum(panel => rating(site, panel.model))
+  claim result.arrays.sum(array => array.watts.units) == result.watts.units
+
+  found = arrays.find(site, limits)
+  records = array_records(site, found)
+  proof watts_add_up(site, found)
+  Permit {
+    panels: site.panels.size,
+    watts: records.sum(array => array.watts),
+    faces: face_records(site, records),
+    arrays: records,
+  }
+}
+
+// In hundredths of a watt.
+spec fn rating(site: Layout, model: Int) -> Int {
+  if site.models.get(model) is some(listed) { listed.watts.units } else { 0 }
+}
+
+spec fn nameplate(site: Layout, array: Array) -> Int {
+  array.rows * array.columns * rating(site, array.model)
+}
+
+spec fn rating_of_panel(site: Layout, at: Int) -> Int {
+  if site.panels.get(at) is some(panel) { rating(site, panel.model) } else { 0 }
+}
+
+proof fn watts_add_up(site: Layout, found: [Array]) {
+  require arrays.hold_each_once(found, site.panels.size)
+  require every array in found { arrays.is_full_and_uniform(array, site.panels) }
+  claim found.sum(array => nameplate(site, array))
+    == site.panels.sum(panel => rating(site, panel.model))
+
+  watts_of_members(site, found)
+  permutation_sum(
+    found.flat_map(array => array.members),
+    range_list(0, site.panels.size),
+    at => rating_of_panel(site, at),
+  )
+}
+
+proof fn watts_of_members(site: Layout, found: [Array]) {
+  require every array in found { arrays.is_full_and_uniform(array, site.panels) }
+  claim found.sum(array => nameplate(site, array))
+    == found.flat_map(array => array.members).sum(at => rating_of_panel(site, at))
+
+  if found.last() is some(last) {
+    watts_of_members(site, found[..found.size - 1])
+    prove last.members.sum(at => rating_of_panel(site, at))
+      == last.members.size * rating(site, last.model)
+  }
+}
+
+fn array_records(site: Layout, found: [Array]) -> List<ArrayRecord> {
+  claim result.sum(record => record.watts.units) == found.sum(array => nameplate(site, array))
+
+  var records = List<ArrayRecord>()
+  for at, array in found { records.push(array_record(site, array, arrays.name(at))) }
+  records
+}
+
+fn array_record(site: Layout, array: Array, id: Str) -> ArrayRecord {
+  claim result.watts.units == nameplate(site, array)
+
+  model = site.models[array.model]
+  ArrayRecord {
+    id,
+    face: site.faces[array.face].id,
+    model: model.id,
+    orientation: array.orientation,
+    tilt: array.slope.tilt,
+    azimuth: array.slope.azimuth,
+    rows: array.rows,
+    columns: array.columns,
+    watts: model.watts * (array.rows * array.columns),
+    panel_ids: array.members.chunks(array.columns).map(row => row.map(at => site.panels[at].id)),
+  }
 }
 
 // A face with no panels isn't listed.
-fn face_records(site: Layout) -> List<FaceRecord> {
-  by_face = site.panels.group_by(panel => panel.face)
-  var records = List<FaceRecord>()
-  for at, face in site.faces {
-    panels = by_face.get(at) else continue
-    records.push(FaceRecord {
+fn face_records(site: Layout, array_list: [ArrayRecord]) -> List<FaceRecord> {
+  by_face = array_list.group_by(array => array.face)
+  site.faces.filter_map(face => {
+    on_face = try by_face.get(face.id)
+    FaceRecord {
       id: face.id,
       pitch: face.slope.tilt,
       azimuth: face.slope.azimuth,
-      panels: panels.size,
-      watts: panels.sum(panel => site.models[panel.model].watts),
-    })
-  }
-
-  records
+      arrays: on_face.size,
+      panels: on_face.sum(array => array.rows * array.columns),
+      watts: on_face.sum(array => array.watts),
+    }
+  })
 }

@@ -1,11 +1,11 @@
 // Lays a permit out as tables for a person to read.
 import unicode
 import ./design { Watts }
-import ./permit { FaceRecord, Permit }
+import ./permit { ArrayRecord, FaceRecord, Permit }
 
 pub fn render(records: Permit) -> Text {
   total = "TOTAL\n{records.panels.with_noun("panel", "panels")}, {watts(records.watts)} W\n"
-  [total, face_table(records.faces)].join("\n")
+  [total, face_table(records.faces), array_table(records.arrays)].join("\n")
 }
 
 fn watts(amount: Watts) -> Text { amount.text().without_trailing_zeros() }
@@ -25,7 +25,34 @@ fn section(title: Str, header: [Text], word_columns: Int, rows: [List<Text>]) ->
 }
 
 fn face_table(faces: [FaceRecord]) -> Text {
-  section("ROOF FACES", ["Face", "Pitch", "Azimuth", "Panels", "Watts"], 1, faces.map(face => {
-    [face.id, degrees(face.pitch), degrees(face.azimuth), "{face.panels}", watts(face.watts)]
-  }))
+  header: List<Text> = ["Face", "Pitch", "Azimuth", "Arrays", "Panels", "Watts"]
+  section("ROOF FACES", header, 1, faces.map(face => [
+    face.id,
+    degrees(face.pitch),
+    degrees(face.azimuth),
+    "{face.arrays}",
+    "{face.panels}",
+    watts(face.watts),
+  ]))
+}
+
+fn array_table(arrays: [ArrayRecord]) -> Text {
+  header: List<Text> = [
+    "Array", "Face", "Model", "Orientation", "Top left", "Tilt", "Azimuth", "Rows", "Columns",
+    "Panels", "Watts",
+  ]
+
+  section("ARRAYS", header, 5, arrays.map(array => [
+    array.id,
+    array.face,
+    array.model,
+    array.orientation.name,
+    array.panel_ids[0][0],
+    degrees(array.tilt),
+    degrees(array.azimuth),
+    "{array.rows}",
+    "{array.columns}",
+    "{array.rows * array.columns}",
+    watts(array.watts),
+  ]))
 }
