@@ -1,0 +1,111 @@
+// Measures the gap between two convex shapes, and never overstates it.
+//
+// Looking along any one direction, the gap between two shapes is at most their true distance, and
+// along the best direction it's equal. So a poorly chosen direction can only make a gap smaller.
+import ./geometry { Point }
+
+part proofs/gaps
+
+// How many micrometers rounding may have moved one shape relative to the other, each way.
+pub data Slack { x: u8, y: u8 }
+
+// Directions are scaled to this, so that their products with coordinates fit in an Int.
+const scale = 10_000_000
+
+type Component = Int where -scale <= it <= scale
+
+// Its length is rounded up.
+pub data Direction { x: Component, y: Component, length: Int }
+  where 1 <= length <= 2 * scale, x * x + y * y <= length * length
+
+// A convex shape's corners in order. Two of them make a line.
+pub type Shape = List<Point> where it.size >= 2
+
+// There's an empty strip between the shapes that's `distance` wide, even after the slack.
+// `apart_means_no_nearer` shows what that means for their points.
+pub spec fn are_apart(a: [Point], b: [Point], slack: Slack, distance: Int) -> Bool {
+  distance <= 0 or any direction: Direction { separates(direction, a, b, slack, distance) }
+}
+
+pub spec fn separates(
+  direction: Direction,
+  a: [Point],
+  b: [Point],
+  slack: Slack,
+  distance: Int,
+) -> Bool {
+  every p in a {
+    every q in b {
+      direction.along(q) - direction.along(p)
+        >= distance * direction.length + direction.margin(slack)
+    }
+  }
+}
+
+fn Direction.along(self, point: Point) -> Int { @x * point.x + @y * point.y }
+
+fn Direction.margin(self, slack: Slack) -> Int { @x.abs() * slack.x + @y.abs() * slack.y }
+
+// In micrometers, rounded down. For shapes that overlap, it's minus the depth of the overlap.
+pub fn between(a: Shape, b: Shape, slack: Slack) -> Int {
+  claim are_apart(a, b, slack, result)
+
+  var best = Direction { x: 1, y: 0, length: 1 }, widest = gap_along(best, a, b, slack)
+  for direction in candidates(a, b) {
+    invariant separates(best, a, b, slack, widest)
+
+    gap = gap_along(direction, a, b, slack)
+    if gap > widest {
+      best = direction
+      widest = gap
+    }
+  }
+
+  widest
+}
+
+fn gap_along(direction: Direction, a: Shape, b: Shape, slack: Slack) -> Int {
+  claim separates(direction, a, b, slack, result)
+
+  var a_ends = direction.along(a[0]), b_starts = direction.along(b[0])
+  for at, corner in a {
+    invariant every done in a[..at] { direction.along(done) <= a_ends }
+
+    a_ends = max(a_ends, direction.along(corner))
+  }
+
+  for at, corner in b {
+    invariant every done in b[..at] { direction.along(done) >= b_starts }
+
+    b_starts = min(b_starts, direction.along(corner))
+  }
+
+  (b_starts - a_ends - direction.margin(slack)).floor_div(direction.length)
+}
+
+// The shortest line between two convex shapes is square to a side, or joins two corners.
+fn candidates(a: Shape, b: Shape) -> List<Direction> {
+  var vectors = square_to_sides(a) + square_to_sides(b)
+  for p in a {
+    for q in b { vectors.push((q.x - p.x, q.y - p.y)) }
+  }
+
+  vectors.filter_map(((x, y)) => direction_of(x, y))
+}
+
+fn square_to_sides(shape: Shape) -> List<(Int, Int)> {
+  var vectors = List<(Int, Int)>()
+  for i, from in shape {
+    to = shape[(i + 1) % shape.size]
+    vectors.extend([(to.y - from.y, from.x - to.x), (from.y - to.y, to.x - from.x)])
+  }
+
+  vectors
+}
+
+fn direction_of(east: Int, north: Int) -> Direction? {
+  longer = max(east.abs(), north.abs())
+  if longer == 0 { return none }
+  (x, y) = (east * scale / longer, north * scale / longer)
+  Direction { x, y, length: (x * x + y * y - 1).isqrt() + 1 }
+}
