@@ -19,8 +19,11 @@ pub type Id = Text where not it.is_blank(), "can't be blank"
 
 pub data Model { id: Id, watts: Rating, width: Side, length: Side }
 
-// Positions are seen from above, with x to the east and y to the north.
-pub data Corner { x: Coordinate, y: Coordinate }
+pub type EdgeKind = eave | ridge | hip | valley | rake | wall | parapet
+
+// Positions are seen from above, with x to the east and y to the north. `edge` is what runs from
+// this corner to the next.
+pub data Corner { x: Coordinate, y: Coordinate, edge: EdgeKind }
 pub type Outline = List<Corner> where it.size >= 3, "needs at least 3 corners"
 
 pub data Face { id: Id, pitch: Tilt, azimuth: Azimuth, outline: Outline }

@@ -1,13 +1,19 @@
 // Works out which roof face each of a design's panels is on.
-import ./design { Coordinate, Design, Id, Model, Orientation, Refusal }
+import ./design { Coordinate, Design, EdgeKind, Id, Model, Orientation, Refusal }
+import ./gaps { Shape, Slack }
 import ./geometry { Point }
 import ./grids { Extent }
 import ./slopes { Slope }
+
+// Edges and footprints are on the slope of their face, so distances between them are along the
+// roof.
+pub data Edge { kind: EdgeKind, line: Shape }
 
 pub data Face {
   id: Id,
   slope: Slope,
   plan: List<Point>,  // its outline, seen from above
+  edges: List<Edge>,
 }
 
 pub data Panel {
@@ -17,6 +23,8 @@ pub data Panel {
   orientation: Orientation,
   slope: Slope,
   center: Point,  // seen from above
+  footprint: Shape,
+  slack: Slack,
 }
 
 pub data Layout { models: List<Model>, faces: List<Face>, panels: List<Panel> }
@@ -33,11 +41,14 @@ pub fn of(given: Design) -> Layout {
 fn point_at(x: Coordinate, y: Coordinate) -> Point { Point { x: x.units, y: y.units } }
 
 fn face_of(given: design.Face) -> Face {
-  Face {
-    id: given.id,
-    slope: Slope { tilt: given.pitch, azimuth: given.azimuth },
-    plan: given.outline.map(corner => point_at(corner.x, corner.y)),
-  }
+  slope = Slope { tilt: given.pitch, azimuth: given.azimuth }
+  plan = given.outline.map(corner => point_at(corner.x, corner.y))
+  edges = List.filled_by(plan.size, at => Edge {
+    kind: given.outline[at].edge,
+    line: [slope.locate(plan[at]), slope.locate(plan[(at + 1) % plan.size])],
+  })
+
+  Face { id: given.id, slope, plan, edges }
 }
 
 fn place(given: design.Panel, models: [Model], faces: [Face]) -> Panel {
@@ -47,7 +58,17 @@ fn place(given: design.Panel, models: [Model], faces: [Face]) -> Panel {
   slope = Slope { tilt: given.tilt, azimuth: given.azimuth }
   center = point_at(given.x, given.y)
   face = face_under(given, center, slope, faces)
-  Panel { id: given.id, face, model, orientation: given.orientation, slope, center }
+  roof = faces[face].slope
+  Panel {
+    id: given.id,
+    face,
+    model,
+    orientation: given.orientation,
+    slope,
+    center,
+    footprint: roof.footprint(center, slope, extent(models[model], given.orientation)),
+    slack: roof.slack(slope),
+  }
 }
 
 // Seen from above, a dormer or an upper story covers another face, and then the tilt decides.

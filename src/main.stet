@@ -2,6 +2,7 @@
 import cli
 import io
 import system
+import ./clearances { Unit }
 import ./design
 import ./grids { Limits }
 import ./layout
@@ -11,6 +12,7 @@ import ./tables
 // Turns a solar design's panels into the records that a permit portal asks for.
 data Options {
   file: cli.FileOrDash,       // the design tool's export, or - for standard input
+  units: Unit = :mm,          // what distances are given in
   tolerance: Tolerance = 50,  // how far out of line a row or column may be, in millimeters
   max_gap: Gap = 150,         // the widest gap within an array, in millimeters
 }
@@ -19,7 +21,7 @@ type Tolerance = Int where 1 <= it <= 500
 type Gap = Int where 0 <= it <= 10_000
 
 Options is cli.Cli {
-  file as "DESIGN", tolerance as "--tolerance MM", max_gap as "--max-gap MM"
+  file as "DESIGN", units as "--units", tolerance as "--tolerance MM", max_gap as "--max-gap MM"
 }
 
 fn report_error(exit_code: u8, message: Str) -> u8 {
@@ -28,7 +30,7 @@ fn report_error(exit_code: u8, message: Str) -> u8 {
 
 fn render(source: [u8], options: Options) -> Text {
   limits = Limits { tolerance: options.tolerance * 1000, max_gap: options.max_gap * 1000 }
-  tables.render(permit.of(layout.of(design.read(source)), limits))
+  tables.render(permit.of(layout.of(design.read(source)), limits, options.units))
 }
 
 fn main() -> u8 {

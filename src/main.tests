@@ -22,8 +22,14 @@ test "a design is read from a file" with scenarios {
       Array  Face  Model  Orientation  Top left  Tilt  Azimuth  Rows  Columns  Panels  Watts
       A1     roof  M400   portrait     P1           0      180     1        1       1    400
 
+      CLEARANCES (mm, rounded down)
+      Array  To eave  To ridge  To rake
+      A1        2150     26150     1500
+
       """
     expect run_command("one.json") == CommandResult { stdout: expected }
+    expect run_command("one.json --units inches").stdout
+      .contains("A1          84      1029       59\n")
   })
 }
 

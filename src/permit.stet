@@ -1,5 +1,6 @@
 // The records that the clerk types into the portal.
 import ./arrays { Array }
+import ./clearances { Clearance, Unit }
 import ./design { Azimuth, Orientation, Tilt, Watts }
 import ./grids { Limits }
 import ./layout { Layout }
@@ -23,22 +24,30 @@ pub data ArrayRecord {
   rows: Int,
   columns: Int,
   watts: Watts,
+  clearances: List<Clearance>,
   panel_ids: List<List<Text>>,  // by row, from the top
 }
 
-pub data Permit { panels: Int, watts: Watts, faces: List<FaceRecord>, arrays: List<ArrayRecord> }
+pub data Permit {
+  panels: Int,
+  watts: Watts,
+  units: Unit,
+  faces: List<FaceRecord>,
+  arrays: List<ArrayRecord>,
+}
 
-pub fn of(site: Layout, limits: Limits) -> Permit {
+pub fn of(site: Layout, limits: Limits, units: Unit) -> Permit {
   // The total and the arrays both have exactly the panels' rated watts.
   claim result.watts.units == site.panels.sum(panel => rating(site, panel.model))
   claim result.arrays.sum(array => array.watts.units) == result.watts.units
 
   found = arrays.find(site, limits)
-  records = array_records(site, found)
+  records = array_records(site, found, units)
   proof watts_add_up(site, found)
   Permit {
     panels: site.panels.size,
     watts: records.sum(array => array.watts),
+    units,
     faces: face_records(site, records),
     arrays: records,
   }
@@ -83,16 +92,20 @@ proof fn watts_of_members(site: Layout, found: [Array]) {
   }
 }
 
-fn array_records(site: Layout, found: [Array]) -> List<ArrayRecord> {
+fn array_records(site: Layout, found: [Array], unit: Unit) -> List<ArrayRecord> {
   claim result.sum(record => record.watts.units) == found.sum(array => nameplate(site, array))
 
   var records = List<ArrayRecord>()
-  for at, array in found { records.push(array_record(site, array, arrays.name(at))) }
+  for at, array in found {
+    records.push(array_record(site, array, arrays.name(at), unit))
+  }
+
   records
 }
 
-fn array_record(site: Layout, array: Array, id: Str) -> ArrayRecord {
+fn array_record(site: Layout, array: Array, id: Str, unit: Unit) -> ArrayRecord {
   claim result.watts.units == nameplate(site, array)
+  claim every clearance in result.clearances { clearances.is_kept(clearance, site, array, unit) }
 
   model = site.models[array.model]
   ArrayRecord {
@@ -105,6 +118,7 @@ fn array_record(site: Layout, array: Array, id: Str) -> ArrayRecord {
     rows: array.rows,
     columns: array.columns,
     watts: model.watts * (array.rows * array.columns),
+    clearances: clearances.of(site, array, unit),
     panel_ids: array.members.chunks(array.columns).map(row => row.map(at => site.panels[at].id)),
   }
 }

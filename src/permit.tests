@@ -1,5 +1,5 @@
 import random
-import ./design { Coordinate, Corner, Design }
+import ./design { Coordinate, Corner, Design, EdgeKind }
 import ./samples { limits }
 
 // What a generated panel really is.
@@ -19,6 +19,13 @@ fn to_coordinate(millimeters: F64) -> Coordinate {
   design.Millimeters.from_float(millimeters, :half_even) else panic("it's in range")
 }
 
+const face_corners: List<(Int, Int, EdgeKind)> = [
+  (-4000, -9000, :eave),
+  (4000, -9000, :rake),
+  (4000, 0, :ridge),
+  (-4000, 0, :rake),
+]
+
 // A gable roof of any pitch and direction. Each face has a grid of 4 by 6 with gaps in it, whose
 // panels are of two models, and are nudged by up to 10 mm.
 fn gable_roof(seed: u32, odd_share: F64 = 0.15) -> Roof {
@@ -26,9 +33,9 @@ fn gable_roof(seed: u32, odd_share: F64 = 0.15) -> Roof {
   var given = Design { models: samples.models(), faces: [], panels: [] }
   (pitch, heading) = (rng.float() * 60.0, rng.float() * 180.0)
   for (face, azimuth) in [("front", heading), ("back", heading + 180.0)] {
-    outline = [(-4000, -9000), (4000, -9000), (4000, 0), (-4000, 0)].map(((across, up)) => {
+    outline = face_corners.map(((across, up, edge)) => {
       (x, y) = from_above(across, up, pitch, azimuth)
-      Corner { x, y }
+      Corner { x, y, edge }
     })
 
     given.faces.push(design.Face { id: face, pitch, azimuth, outline })
@@ -63,7 +70,7 @@ fn gable_roof(seed: u32, odd_share: F64 = 0.15) -> Roof {
 
 test "each array's record describes the panels that are really there" (seed: u32) {
   roof = gable_roof(seed)
-  records = of(layout.of(roof.given), limits)
+  records = of(layout.of(roof.given), limits, :mm)
   var listed = List<Text>()
   for array in records.arrays {
     first = roof.spots.get(array.panel_ids[0][0]) else panic("it's one of the panels")
@@ -96,13 +103,70 @@ test "each array's record describes the panels that are really there" (seed: u32
 
 test "a full face is one array, at any pitch and direction" (seed: u32) {
   given = gable_roof(seed, odd_share: 0.0).given
-  records = of(layout.of(given), limits)
+  records = of(layout.of(given), limits, :mm)
   expect records.arrays.map(array => (array.rows, array.columns)) == [(4, 6), (4, 6)]
 }
 
 test "the order of the export's panels doesn't change the permit" (seed: u32) {
   var given = gable_roof(seed).given, rng = random.new(seed)
-  before = of(layout.of(given), limits)
+  before = of(layout.of(given), limits, :mm)
   rng.shuffle(edit given.panels)
-  expect of(layout.of(given), limits) == before
+  expect of(layout.of(given), limits, :mm) == before
+}
+
+// A plain model in three dimensions, which shares no geometry with the program.
+type Place = [F64; 3]
+
+// The point of the face that's above these millimeters east and north. The ridge is at height 0.
+fn on_roof(face: design.Face, east: F64, north: F64) -> Place {
+  downhill = east * face.azimuth.to_radians().sin() + north * face.azimuth.to_radians().cos()
+  [east, north, -downhill * face.pitch.to_radians().tan()]
+}
+
+fn length_between(a: Place, b: Place) -> F64 {
+  [0, 1, 2].sum(axis => (a[axis] - b[axis]).powi(2)).sqrt()
+}
+
+// The distance from a point to the line through two others.
+fn distance_to_line(point: Place, from: Place, to: Place) -> F64 {
+  share = [0, 1, 2].sum(axis => (point[axis] - from[axis]) * (to[axis] - from[axis]))
+    / length_between(from, to).powi(2)
+  (length_between(point, from).powi(2) - (share * length_between(from, to)).powi(2)).sqrt()
+}
+
+// Each panel is square to the edges, so its clearance is its center's, less half of its size.
+fn true_clearance(face: design.Face, panel: design.Panel, kind: EdgeKind) -> F64 {
+  center = on_roof(face, F64(panel.x), F64(panel.y))
+  var nearest = F64.infinity()
+  for at, from in face.outline {
+    if from.edge != kind { continue }
+    to = face.outline[(at + 1) % 4]
+    nearest = min(
+      nearest,
+      distance_to_line(
+        center,
+        on_roof(face, F64(from.x), F64(from.y)),
+        on_roof(face, F64(to.x), F64(to.y)),
+      ),
+    )
+  }
+
+  nearest - if kind is :rake { 500.0 } else { 850.0 }
+}
+
+test "a clearance is the true one, rounded down, at any pitch and direction" (seed: u32) {
+  given = gable_roof(seed).given
+  for array in of(layout.of(given), limits, :mm).arrays {
+    face =
+      given.faces.first_where(face => face.id == array.face) else panic("it's one of the faces")
+    panels = given.panels.filter(panel => array.panel_ids.any(row => row.has(panel.id)))
+    expect array.clearances.map(clearance => clearance.edge) == [EdgeKind.eave, :ridge, :rake]
+    for clearance in array.clearances {
+      truth = panels.map(panel => true_clearance(face, panel, clearance.edge)).min()
+        else panic("an array has a panel")
+
+      // The slack and the rounding of directions may take a few micrometers more.
+      expect truth - 1.01 < F64(clearance.distance) <= truth
+    }
+  }
 }

@@ -17,10 +17,10 @@ pub fn models() -> List<Model> {
 // A level face, so that lengths on it are the same as seen from above.
 pub fn flat_face(id: Str, west: Int, south: Int, east: Int, north: Int) -> Face {
   outline: List<Corner> = [
-    Corner { x: millimeters(west), y: millimeters(south) },
-    Corner { x: millimeters(east), y: millimeters(south) },
-    Corner { x: millimeters(east), y: millimeters(north) },
-    Corner { x: millimeters(west), y: millimeters(north) },
+    Corner { x: millimeters(west), y: millimeters(south), edge: :eave },
+    Corner { x: millimeters(east), y: millimeters(south), edge: :rake },
+    Corner { x: millimeters(east), y: millimeters(north), edge: :ridge },
+    Corner { x: millimeters(west), y: millimeters(north), edge: :rake },
   ]
 
   Face { id, pitch: 0.0, azimuth: 180.0, outline }

@@ -1,6 +1,8 @@
 // The angles of a roof face or a panel, and positions along such a slope.
 import ./design { Azimuth, Tilt }
+import ./gaps { Shape, Slack }
 import ./geometry { Point }
+import ./grids { Extent }
 
 // Angles that differ by no more than this many degrees count as the same.
 const angle_tolerance = 2.0
@@ -40,6 +42,32 @@ fn Slope.locate_unrounded(self, east: F64, north: F64) -> Point {
 fn nearest(micrometers: F64) -> Int {
   micrometers.round().to_int() else panic("a design's lengths and angles are bounded")
 }
+
+// The part of this roof that's beneath a panel, whose center is seen from above.
+pub fn Slope.footprint(self, center: Point, panel: Slope, size: Extent) -> Shape {
+  (sine, cosine) = (panel.azimuth.to_radians().sin(), panel.azimuth.to_radians().cos())
+  [(-0.5, -0.5), (0.5, -0.5), (0.5, 0.5), (-0.5, 0.5)].map(((across, up)) => {
+    right = across * F64(size.across)
+    back = up * F64(size.up) * panel.tilt.to_radians().cos()
+    @locate_unrounded(
+      F64(center.x) - right * cosine - back * sine,
+      F64(center.y) + right * sine - back * cosine,
+    )
+  })
+}
+
+// How far rounding may move a panel's footprint relative to anything else on this roof. Each point
+// moves by half a micrometer and a little float error, so 2 covers a pair of them. A coordinate
+// that no sine or cosine scales is exact, which lets a clearance of just 900 be 900 and not 899.
+pub fn Slope.slack(self, panel: Slope) -> Slack {
+  is_square = is_multiple(@azimuth, 90.0) and is_multiple(panel.azimuth, 90.0)
+  is_crosswise = is_multiple(@azimuth, 180.0) != is_multiple(panel.azimuth, 180.0)
+  is_x_exact = is_square and (panel.tilt == 0.0 or not is_crosswise)
+  is_y_exact = is_square and (panel.tilt == 0.0 or is_crosswise) and @tilt == 0.0
+  Slack { x: if is_x_exact { 0 } else { 2 }, y: if is_y_exact { 0 } else { 2 } }
+}
+
+fn is_multiple(angle: F64, step: F64) -> Bool { (angle / step).round() * step == angle }
 
 // The median tilt and the median azimuth, of slopes that are close to each other.
 pub fn typical(slopes: [Slope]) -> Slope {

@@ -1,11 +1,17 @@
 // Lays a permit out as tables for a person to read.
 import unicode
-import ./design { Watts }
+import ./clearances { Unit }
+import ./design { EdgeKind, Watts }
 import ./permit { ArrayRecord, FaceRecord, Permit }
 
 pub fn render(records: Permit) -> Text {
   total = "TOTAL\n{records.panels.with_noun("panel", "panels")}, {watts(records.watts)} W\n"
-  [total, face_table(records.faces), array_table(records.arrays)].join("\n")
+  [
+    total,
+    face_table(records.faces),
+    array_table(records.arrays),
+    clearance_table(records.arrays, records.units),
+  ].join("\n")
 }
 
 fn watts(amount: Watts) -> Text { amount.text().without_trailing_zeros() }
@@ -55,4 +61,23 @@ fn array_table(arrays: [ArrayRecord]) -> Text {
     "{array.rows * array.columns}",
     watts(array.watts),
   ]))
+}
+
+// There's a column for each kind of edge that some array's face has.
+fn clearance_table(arrays: [ArrayRecord], unit: Unit) -> Text {
+  kinds = EdgeKind.all.filter(kind => {
+    arrays.any(array => array.clearances.any(clearance => clearance.edge == kind))
+  })
+
+  var header: List<Text> = ["Array"]
+  for kind in kinds { header.push("To {kind.name}") }
+  section("CLEARANCES ({unit.symbol}, rounded down)", header, 1, arrays.map(array => {
+    var row: List<Text> = [array.id]
+    for kind in kinds {
+      found = array.clearances.first_where(clearance => clearance.edge == kind)
+      row.push(if found is some(clearance) { "{clearance.distance}" } else { "-" })
+    }
+
+    row
+  }))
 }
