@@ -9,6 +9,8 @@ part proofs/gaps
 // How many micrometers rounding may have moved one shape relative to the other, each way.
 pub data Slack { x: u8, y: u8 }
 
+pub const no_slack = Slack { x: 0, y: 0 }
+
 // Directions are scaled to this, so that their products with coordinates fit in an Int.
 const scale = 10_000_000
 
@@ -59,6 +61,16 @@ pub fn between(a: Shape, b: Shape, slack: Slack) -> Int {
       best = direction
       widest = gap
     }
+  }
+
+  widest
+}
+
+// The wider of the gaps along x and along y. It's quick, and never more than the true gap.
+pub fn between_boxes(a: Shape, b: Shape) -> Int {
+  var widest = Int.min_value()
+  for (x, y) in [(1, 0), (-1, 0), (0, 1), (0, -1)] {
+    widest = max(widest, gap_along(Direction { x, y, length: 1 }, a, b, no_slack))
   }
 
   widest

@@ -1,11 +1,9 @@
-const exact = Slack { x: 0, y: 0 }
-
 fn shape(corners: [(Int, Int)]) -> Shape { corners.map(((x, y)) => Point { x, y }) }
 
 fn square() -> Shape { shape([(0, 0), (1000, 0), (1000, 1000), (0, 1000)]) }
 
 // The gap from the square to a line.
-fn to_line(from: (Int, Int), to: (Int, Int), slack: Slack = exact) -> Int {
+fn to_line(from: (Int, Int), to: (Int, Int), slack: Slack = no_slack) -> Int {
   between(square(), shape([from, to]), slack)
 }
 
@@ -23,7 +21,11 @@ test "slack only counts in the way that it was given" {
 
 test "the most distant shapes don't overflow" {
   far = 100_000_000_000
-  gap = between(shape([(-far, -far), (-far, 1 - far)]), shape([(far, far), (far, far - 1)]), exact)
+  gap = between(
+    shape([(-far, -far), (-far, 1 - far)]),
+    shape([(far, far), (far, far - 1)]),
+    no_slack,
+  )
   expect 282_842_600_000 <= gap <= 282_842_712_474
 }
 
@@ -31,7 +33,8 @@ test "the most distant shapes don't overflow" {
 test "the gap between two boxes is their distance, rounded down" (x: i16, y: i16) {
   moved = square().map(corner => Point { x: corner.x + x, y: corner.y + y })
   (across, up) = (Int(x).abs() - 1000, Int(y).abs() - 1000)
-  gap = between(square(), moved, exact)
+  gap = between(square(), moved, no_slack)
+  expect between_boxes(square(), moved) == max(across, up)
   if across <= 0 or up <= 0 {
     expect gap == max(across, up)
   } else {

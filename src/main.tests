@@ -54,3 +54,11 @@ test "the options decide what counts as one grid" with scenarios {
     expect run_command("- --tolerance 0", input: input).exit_code == 2
   })
 }
+
+test "a panel that's there twice is refused, and nothing is printed" with scenarios {
+  input = json.encode(on_flat_roof([panel_at("P1", 2000, 3000), panel_at("P2", 2000, 3000)]))
+  with_tool(() => {
+    expect run_command("-", input: input)
+      == CommandResult { exit_code: 1, stderr: "permit-tables: panels P1 and P2 overlap\n" }
+  })
+}

@@ -4,6 +4,7 @@ import ./clearances { Clearance, Unit }
 import ./design { Azimuth, Orientation, Tilt, Watts }
 import ./grids { Limits }
 import ./layout { Layout }
+import ./overlaps
 
 pub data FaceRecord {
   id: Text,
@@ -38,9 +39,12 @@ pub data Permit {
 
 pub fn of(site: Layout, limits: Limits, units: Unit) -> Permit {
   // The total and the arrays both have exactly the panels' rated watts.
-  claim result.watts.units == site.panels.sum(panel => rating(site, panel.model))
-  claim result.arrays.sum(array => array.watts.units) == result.watts.units
+  claim if succeeds {
+    result.watts.units == site.panels.sum(panel => rating(site, panel.model))
+      and result.arrays.sum(array => array.watts.units) == result.watts.units
+  }
 
+  overlaps.refuse_any(site, limits.tolerance)
   found = arrays.find(site, limits)
   records = array_records(site, found, units)
   proof watts_add_up(site, found)
