@@ -39,7 +39,9 @@ pub data Panel {
   tilt: Tilt,
   azimuth: Azimuth,
   orientation: Orientation,
-  face: Id? = none,  // only needed where position and tilt leave a doubt
+  next: Id? = none,   // the panel that this one is wired to
+  input: Id? = none,  // the inverter input that it's wired to, if it ends a string
+  face: Id? = none,   // only needed where position and tilt leave a doubt
 }
 
 pub data Design { models: List<Model>, faces: List<Face>, panels: List<Panel> }

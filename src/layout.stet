@@ -25,6 +25,8 @@ pub data Panel {
   center: Point,  // seen from above
   footprint: Shape,
   slack: Slack,
+  next: Id?,
+  input: Id?,
 }
 
 pub data Layout { models: List<Model>, faces: List<Face>, panels: List<Panel> }
@@ -68,6 +70,8 @@ fn place(given: design.Panel, models: [Model], faces: [Face]) -> Panel {
     center,
     footprint: roof.footprint(center, slope, extent(models[model], given.orientation)),
     slack: roof.slack(slope),
+    next: given.next,
+    input: given.input,
   }
 }
 

@@ -58,3 +58,16 @@ pub fn pictured(picture: Str) -> List<Panel> {
 
   panels
 }
+
+// Adds chains such as "a1>a2>X a3>Y", in which a capital letter is an inverter input.
+pub fn wired(take panels: List<Panel>, chains: Str) -> List<Panel> {
+  for chain in chains.words() {
+    stops = chain.split('>').list()
+    for i in 1..stops.size {
+      edit panel = panels.first_where(panel => panel.id == stops[i - 1]) else panic("no such panel")
+      if stops[i][0] is 'A'..='Z' { panel.input = stops[i] } else { panel.next = stops[i] }
+    }
+  }
+
+  panels
+}
