@@ -26,6 +26,9 @@ test "a design is read from a file" with scenarios {
       Array  To eave  To ridge  To rake
       A1        2150     26150     1500
 
+      WIRING GROUPS
+      None.
+
       """
     expect run_command("one.json") == CommandResult { stdout: expected }
     expect run_command("one.json --units inches").stdout

@@ -5,6 +5,7 @@ import ./design { Azimuth, Orientation, Tilt, Watts }
 import ./grids { Limits }
 import ./layout { Layout }
 import ./overlaps
+import ./wiring
 
 pub data FaceRecord {
   id: Text,
@@ -29,12 +30,26 @@ pub data ArrayRecord {
   panel_ids: List<List<Text>>,  // by row, from the top
 }
 
+pub data ModelCount { model: Text, count: Int }
+
+pub data WiringRecord {
+  id: Text,
+  input: Text?,
+  strings: Int,
+  panels_per_string: Int,
+  each_string: List<ModelCount>,
+  watts: Watts,
+  arrays: List<Text>,
+  panel_ids: List<List<Text>>,  // by string, in the order that they're wired
+}
+
 pub data Permit {
   panels: Int,
   watts: Watts,
   units: Unit,
   faces: List<FaceRecord>,
   arrays: List<ArrayRecord>,
+  wiring_groups: List<WiringRecord>,
 }
 
 pub fn of(site: Layout, limits: Limits, units: Unit) -> Permit {
@@ -45,6 +60,7 @@ pub fn of(site: Layout, limits: Limits, units: Unit) -> Permit {
   }
 
   overlaps.refuse_any(site, limits.tolerance)
+  wired = wiring.trace_all(site.panels)
   found = arrays.find(site, limits)
   records = array_records(site, found, units)
   proof watts_add_up(site, found)
@@ -54,6 +70,7 @@ pub fn of(site: Layout, limits: Limits, units: Unit) -> Permit {
     units,
     faces: face_records(site, records),
     arrays: records,
+    wiring_groups: wiring_records(site, wired.groups, found),
   }
 }
 
@@ -139,6 +156,33 @@ fn face_records(site: Layout, array_list: [ArrayRecord]) -> List<FaceRecord> {
       arrays: on_face.size,
       panels: on_face.sum(array => array.rows * array.columns),
       watts: on_face.sum(array => array.watts),
+    }
+  })
+}
+
+fn wiring_records(site: Layout, groups: [wiring.Group], found: [Array]) -> List<WiringRecord> {
+  var array_of = Map<Size, Size>()
+  for at, array in found {
+    for member in array.members { array_of[member] = at }
+  }
+
+  List.filled_by(groups.size, at => {
+    group = groups[at]
+    members = group.strings.flat_map(string => string)
+    used =
+      Set.of(members.map(member => array_of.get(member) else panic("each panel is in an array")))
+    WiringRecord {
+      id: wiring.name(at),
+      input: group.input,
+      strings: group.strings.size,
+      panels_per_string: group.strings[0].size,
+      each_string: group.makeup.map(((model, count)) => ModelCount {
+        model: site.models[model].id,
+        count,
+      }),
+      watts: members.sum(member => site.models[site.panels[member].model].watts),
+      arrays: used.keys().sorted().map(array => arrays.name(array)),
+      panel_ids: group.strings.map(string => string.map(member => site.panels[member].id)),
     }
   })
 }

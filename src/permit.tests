@@ -1,6 +1,6 @@
 import random
 import ./design { Coordinate, Corner, Design, EdgeKind }
-import ./samples { limits }
+import ./samples { limits, on_flat_roof, pictured, wired }
 
 // What a generated panel really is.
 data Spot { face: Text, model: Text, row: Int, column: Int }
@@ -112,6 +112,23 @@ test "the order of the export's panels doesn't change the permit" (seed: u32) {
   before = of(layout.of(given), limits, :mm)
   rng.shuffle(edit given.panels)
   expect of(layout.of(given), limits, :mm) == before
+}
+
+test "a wiring group has its strings' models, watts and arrays" {
+  panels = wired(pictured("##o/##o"), "a3>a2>a1>X b1>b2>b3>X")
+  records = of(layout.of(on_flat_roof(panels)), limits, :mm)
+  expect records.wiring_groups == [
+    WiringRecord {
+      id: "W1",
+      input: "X",
+      strings: 2,
+      panels_per_string: 3,
+      each_string: [ModelCount { model: "M400", count: 2 }, ModelCount { model: "M327", count: 1 }],
+      watts: 2255.10,
+      arrays: ["A1", "A2"],
+      panel_ids: [["a3", "a2", "a1"], ["b1", "b2", "b3"]],
+    },
+  ]
 }
 
 // A plain model in three dimensions, which shares no geometry with the program.

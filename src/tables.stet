@@ -2,7 +2,7 @@
 import unicode
 import ./clearances { Unit }
 import ./design { EdgeKind, Watts }
-import ./permit { ArrayRecord, FaceRecord, Permit }
+import ./permit { ArrayRecord, FaceRecord, Permit, WiringRecord }
 
 pub fn render(records: Permit) -> Text {
   total = "TOTAL\n{records.panels.with_noun("panel", "panels")}, {watts(records.watts)} W\n"
@@ -11,6 +11,7 @@ pub fn render(records: Permit) -> Text {
     face_table(records.faces),
     array_table(records.arrays),
     clearance_table(records.arrays, records.units),
+    wiring_table(records.wiring_groups),
   ].join("\n")
 }
 
@@ -80,4 +81,17 @@ fn clearance_table(arrays: [ArrayRecord], unit: Unit) -> Text {
 
     row
   }))
+}
+
+fn wiring_table(groups: [WiringRecord]) -> Text {
+  header: List<Text> = ["Group", "Input", "Arrays", "Each string", "Strings", "Panels", "Watts"]
+  section("WIRING GROUPS", header, 4, groups.map(group => [
+    group.id,
+    group.input else "-",
+    group.arrays.join(" "),
+    group.each_string.map(share => "{share.count} x {share.model}").join(" + "),
+    "{group.strings}",
+    "{group.strings * group.panels_per_string}",
+    watts(group.watts),
+  ]))
 }
