@@ -1,5 +1,6 @@
 // Remodels a layout's panels as rectangular arrays.
 import ./design { Orientation }
+import ./geometry { Point }
 import ./grids { Extent, Grid, Limits }
 import ./layout { Layout, Panel }
 import ./rectangles { Rectangle }
@@ -13,6 +14,8 @@ pub data Array {
   rows: Int,
   columns: Int,
   members: List<Size>,  // positions in the layout's panels, in reading order
+  grid: Size,           // a panel that stands for the grid that this was cut from
+  offset: Int,          // how far out of line its worst row or column is, in micrometers
 }
 
 // What the permit calls the array at this position in the list.
@@ -112,15 +115,20 @@ fn divide_along(slope: Slope, site: Layout, members: [Size], limits: Limits) -> 
   sample = site.panels[members[0]]
   size = layout.extent(site.models[sample.model], sample.orientation)
   grids.find(located.map(entry => entry.0), size, limits).map(grid => {
+    seed = located[grid.values()[0]].1
     rectangles.divide(Set.of(grid.keys())).map(rectangle => {
-      array_of(site, rectangle, rectangle.cells().map(cell => {
-        located[grid.get(cell) else panic("a rectangle covers only filled cells")].1
-      }))
+      inside = rectangle.cells().map(cell => {
+        located[grid.get(cell) else panic("a rectangle covers only filled cells")]
+      })
+
+      array_of(site, rectangle, inside, seed)
     })
   })
 }
 
-fn array_of(site: Layout, rectangle: Rectangle, members: [Size]) -> Array {
+// `inside` has each cell's center and panel.
+fn array_of(site: Layout, rectangle: Rectangle, inside: [(Point, Size)], grid: Size) -> Array {
+  members = inside.map(entry => entry.1)
   first = site.panels[members[0]]
   Array {
     face: first.face,
@@ -130,5 +138,7 @@ fn array_of(site: Layout, rectangle: Rectangle, members: [Size]) -> Array {
     rows: rectangle.rows,
     columns: rectangle.columns,
     members,
+    grid,
+    offset: grids.worst_offset(inside.map(entry => entry.0), rectangle.columns),
   }
 }

@@ -73,6 +73,18 @@ fn Draft.add(edit self, cell: Cell, at: Size, center: Point, tolerance: Int) -> 
   true
 }
 
+// How far out of line the worst row or column is, for a full rectangle's centers in reading order.
+pub fn worst_offset(centers: [Point], columns: Int) -> Int {
+  var by_row = Map<Int, Band>(), by_column = Map<Int, Band>()
+  for at, center in centers {
+    by_row[at / columns] = widened(by_row.get(at / columns), center.y)
+    by_column[at % columns] = widened(by_column.get(at % columns), center.x)
+  }
+
+  bands = by_row.values() + by_column.values()
+  bands.map(band => band.width()).max() else panic("a rectangle isn't empty")
+}
+
 fn widened(band: Band?, to: Int) -> Band {
   was = band else return Band { low: to, high: to }
   Band { low: min(was.low, to), high: max(was.high, to) }

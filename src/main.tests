@@ -29,6 +29,9 @@ test "a design is read from a file" with scenarios {
       WIRING GROUPS
       None.
 
+      DETAILS THAT THE FORM CAN'T EXPRESS
+      - No wiring is given for panel P1.
+
       """
     expect run_command("one.json") == CommandResult { stdout: expected }
     expect run_command("one.json --units inches").stdout
@@ -63,5 +66,14 @@ test "a panel that's there twice is refused, and nothing is printed" with scenar
   with_tool(() => {
     expect run_command("-", input: input)
       == CommandResult { exit_code: 1, stderr: "permit-tables: panels P1 and P2 overlap\n" }
+  })
+}
+
+test "an id can't add lines to the tables, or control the terminal" with scenarios {
+  input = json.encode(on_flat_roof([panel_at("P\n1\u{1b}", 2000, 3000)]))
+  with_tool(() => {
+    output = run_command("-", input: input).stdout
+    expect output.lines().size == run_command("one.json").stdout.lines().size
+    expect not output.contains("\u{1b}")
   })
 }

@@ -4,6 +4,7 @@ import ./clearances { Clearance, Unit }
 import ./design { Azimuth, Orientation, Tilt, Watts }
 import ./grids { Limits }
 import ./layout { Layout }
+import ./notes { Note }
 import ./overlaps
 import ./wiring
 
@@ -50,6 +51,7 @@ pub data Permit {
   faces: List<FaceRecord>,
   arrays: List<ArrayRecord>,
   wiring_groups: List<WiringRecord>,
+  notes: List<Note>,
 }
 
 pub fn of(site: Layout, limits: Limits, units: Unit) -> Permit {
@@ -71,6 +73,7 @@ pub fn of(site: Layout, limits: Limits, units: Unit) -> Permit {
     faces: face_records(site, records),
     arrays: records,
     wiring_groups: wiring_records(site, wired.groups, found),
+    notes: notes.list(site, found, wired),
   }
 }
 

@@ -1,7 +1,9 @@
 // Lays a permit out as tables for a person to read.
+import printf
 import unicode
 import ./clearances { Unit }
 import ./design { EdgeKind, Watts }
+import ./notes { Note }
 import ./permit { ArrayRecord, FaceRecord, Permit, WiringRecord }
 
 pub fn render(records: Permit) -> Text {
@@ -12,6 +14,7 @@ pub fn render(records: Permit) -> Text {
     array_table(records.arrays),
     clearance_table(records.arrays, records.units),
     wiring_table(records.wiring_groups),
+    note_list(records.notes),
   ].join("\n")
 }
 
@@ -94,4 +97,9 @@ fn wiring_table(groups: [WiringRecord]) -> Text {
     "{group.strings * group.panels_per_string}",
     watts(group.watts),
   ]))
+}
+
+fn note_list(details: [Note]) -> Text {
+  lines = details.map(note => "- {printf.replace_control_chars(note.text)}\n")
+  "DETAILS THAT THE FORM CAN'T EXPRESS\n{if lines.is_empty() { "None.\n" } else { lines.join("") }}"
 }
