@@ -21,6 +21,16 @@ pub data Array {
 // What the permit calls the array at this position in the list.
 pub fn name(at: Size) -> Text { "A{at + 1}" }
 
+// The position of each panel's array, given all the arrays of a layout.
+pub fn by_panel(arrays: [Array]) -> List<Size> {
+  var array_of: List<Size> = List.filled(arrays.sum(array => array.members.size), 0)
+  for at, array in arrays {
+    for member in array.members { array_of[member] = at }
+  }
+
+  array_of
+}
+
 // Every panel is in exactly one array.
 pub spec fn hold_each_once(arrays: [Array], panel_count: Int) -> Bool {
   is_permutation(arrays.flat_map(array => array.members), range_list(0, panel_count))

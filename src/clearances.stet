@@ -83,6 +83,9 @@ pub fn panel_gap(panel: Panel, edge: Edge) -> Int {
   gaps.between(panel.footprint, edge.line, panel.slack)
 }
 
+// An overlap of less than a millimeter is taken for rounding in the export.
+pub fn is_overlap(gap: Int) -> Bool { gap <= -1000 }
+
 proof fn clear_by_less(site: Layout, array: Array, edge: Edge, more: Int, less: Int) {
   require all_clear(site, array, edge, more), less <= more or less <= 0
   claim all_clear(site, array, edge, less)

@@ -26,7 +26,19 @@ pub type EdgeKind = eave | ridge | hip | valley | rake | wall | parapet
 pub data Corner { x: Coordinate, y: Coordinate, edge: EdgeKind }
 pub type Outline = List<Corner> where it.size >= 3, "needs at least 3 corners"
 
-pub data Face { id: Id, pitch: Tilt, azimuth: Azimuth, outline: Outline }
+pub data Position { x: Coordinate, y: Coordinate }
+pub type Perimeter = List<Position> where it.size >= 3, "needs at least 3 corners"
+
+// A chimney, a vent, a skylight or the like.
+pub data Obstruction { id: Id, outline: Perimeter }
+
+pub data Face {
+  id: Id,
+  pitch: Tilt,
+  azimuth: Azimuth,
+  outline: Outline,
+  obstructions: List<Obstruction> = [],
+}
 
 pub type Orientation = portrait | landscape
 

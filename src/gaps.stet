@@ -20,8 +20,13 @@ type Component = Int where -scale <= it <= scale
 pub data Direction { x: Component, y: Component, length: Int }
   where 1 <= length <= 2 * scale, x * x + y * y <= length * length
 
-// A convex shape's corners in order. Two of them make a line.
+// A shape's corners in order. Two of them make a line.
 pub type Shape = List<Point> where it.size >= 2
+
+// The line from each corner to the next.
+pub fn sides(corners: [Point]) -> List<Shape> {
+  List.filled_by(corners.size, at => [corners[at], corners[(at + 1) % corners.size]])
+}
 
 // There's an empty strip between the shapes that's `distance` wide, even after the slack.
 // `apart_means_no_nearer` shows what that means for their points.
@@ -48,7 +53,8 @@ fn Direction.along(self, point: Point) -> Int { @x * point.x + @y * point.y }
 
 fn Direction.margin(self, slack: Slack) -> Int { @x.abs() * slack.x + @y.abs() * slack.y }
 
-// In micrometers, rounded down. For shapes that overlap, it's minus the depth of the overlap.
+// The gap between two convex shapes, in micrometers, rounded down. For shapes that overlap, it's
+// minus the depth of the overlap.
 pub fn between(a: Shape, b: Shape, slack: Slack) -> Int {
   claim are_apart(a, b, slack, result)
 
@@ -66,11 +72,12 @@ pub fn between(a: Shape, b: Shape, slack: Slack) -> Int {
   widest
 }
 
-// The wider of the gaps along x and along y. It's quick, and never more than the true gap.
-pub fn between_boxes(a: Shape, b: Shape) -> Int {
+// The wider of the gaps along x and along y. It's quick, and never more than the true gap, even if
+// a shape isn't convex.
+pub fn between_boxes(a: Shape, b: Shape, slack: Slack = no_slack) -> Int {
   var widest = Int.min_value()
   for (x, y) in [(1, 0), (-1, 0), (0, 1), (0, -1)] {
-    widest = max(widest, gap_along(Direction { x, y, length: 1 }, a, b, no_slack))
+    widest = max(widest, gap_along(Direction { x, y, length: 1 }, a, b, slack))
   }
 
   widest

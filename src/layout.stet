@@ -9,11 +9,18 @@ import ./slopes { Slope }
 // roof.
 pub data Edge { kind: EdgeKind, line: Shape }
 
+pub data Obstruction {
+  id: Id,
+  plan: List<Point>,  // its outline, seen from above
+  outline: Shape,     // on the slope
+}
+
 pub data Face {
   id: Id,
   slope: Slope,
   plan: List<Point>,  // its outline, seen from above
   edges: List<Edge>,
+  obstructions: List<Obstruction>,
 }
 
 pub data Panel {
@@ -45,12 +52,19 @@ fn point_at(x: Coordinate, y: Coordinate) -> Point { Point { x: x.units, y: y.un
 fn face_of(given: design.Face) -> Face {
   slope = Slope { tilt: given.pitch, azimuth: given.azimuth }
   plan = given.outline.map(corner => point_at(corner.x, corner.y))
-  edges = List.filled_by(plan.size, at => Edge {
-    kind: given.outline[at].edge,
-    line: [slope.locate(plan[at]), slope.locate(plan[(at + 1) % plan.size])],
-  })
+  lines = gaps.sides(plan.map(point => slope.locate(point)))
+  Face {
+    id: given.id,
+    slope,
+    plan,
+    edges: List.filled_by(lines.size, at => Edge { kind: given.outline[at].edge, line: lines[at] }),
+    obstructions: given.obstructions.map(obstruction => obstruction_of(obstruction, slope)),
+  }
+}
 
-  Face { id: given.id, slope, plan, edges }
+fn obstruction_of(given: design.Obstruction, roof: Slope) -> Obstruction {
+  plan = given.outline.map(corner => point_at(corner.x, corner.y))
+  Obstruction { id: given.id, plan, outline: plan.map(point => roof.locate(point)) }
 }
 
 fn place(given: design.Panel, models: [Model], faces: [Face]) -> Panel {

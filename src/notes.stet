@@ -1,13 +1,16 @@
 // The details that the portal's form can't express.
 import ./arrays { Array }
-import ./clearances
+import ./clearances { Unit }
 import ./design { EdgeKind }
 import ./layout { Layout }
+import ./obstructions
 import ./slopes
 import ./wiring { Group, Wiring }
 
 pub type Kind =
   | overhang
+  | covered_obstruction
+  | obstruction
   | divided_grid
   | out_of_line
   | uneven_angles
@@ -21,13 +24,12 @@ pub type Kind =
 pub data Note { kind: Kind, text: Text }
 
 // Anything smaller is taken for rounding in the export.
-const least_overhang = 1000  // micrometers
-const least_offset = 5000    // micrometers
-const least_angle = 0.5      // degrees
+const least_offset = 5000  // micrometers
+const least_angle = 0.5    // degrees
 
 // Notes of one kind come together, in the order of Kind's cases.
-pub fn list(site: Layout, found: [Array], wired: Wiring) -> List<Note> {
-  var notes = divided_grids(found)
+pub fn list(site: Layout, found: [Array], wired: Wiring, unit: Unit) -> List<Note> {
+  var notes = about_obstructions(site, found, unit) + divided_grids(found)
   for at, array in found { notes.append(about_array(site, array, arrays.name(at))) }
   for at, group in wired.groups { notes.append(about_group(site, group, wiring.name(at))) }
   notes.append(unequal_strings(wired.groups))
@@ -52,6 +54,30 @@ fn in_words(names: [Text]) -> Text {
 fn panel_names(site: Layout, members: [Size]) -> Text {
   ids = in_words(members.map(at => site.panels[at].id))
   if members.size == 1 { "panel {ids}" } else { "panels {ids}" }
+}
+
+fn about_obstructions(site: Layout, found: [Array], unit: Unit) -> List<Note> {
+  array_of = arrays.by_panel(found)
+  by_face = found.flat_map(array => array.members).group_by(at => site.panels[at].face)
+  var notes = List<Note>()
+  for at, members in by_face {
+    face = site.faces[at]
+    for obstruction in face.obstructions {
+      place = "On {face.id}, {obstruction.id}"
+      notes.push(match obstructions.approach(obstruction, site.panels, members) {
+        :under(panels) => Note {
+          kind: :covered_obstruction,
+          text: "{place} is under {panel_names(site, panels)}.",
+        }
+        :clear(nearest, gap) => Note {
+          kind: :obstruction,
+          text: "{place} is {unit.round_down(gap)} {unit.symbol} from the nearest array, {arrays.name(array_of[nearest])}.",
+        }
+      })
+    }
+  }
+
+  notes
 }
 
 fn divided_grids(found: [Array]) -> List<Note> {
@@ -99,7 +125,7 @@ fn overhangs(site: Layout, array: Array, name: Str) -> List<Note> {
   EdgeKind.all.filter_map(kind => {
     edges = face.edges.filter(edge => edge.kind == kind)
     over = array.members.filter(at => {
-      edges.any(edge => clearances.panel_gap(site.panels[at], edge) <= -least_overhang)
+      edges.any(edge => clearances.is_overlap(clearances.panel_gap(site.panels[at], edge)))
     })
 
     if over.is_empty() { return none }

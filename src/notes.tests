@@ -1,9 +1,9 @@
 import ./design { Design }
-import ./samples { flat_face, limits, on_flat_roof, pictured, wired }
+import ./samples { flat_face, limits, millimeters, on_flat_roof, pictured, wired }
 
 fn texts(given: Design) -> List<Text> {
   site = layout.of(given)
-  list(site, arrays.find(site, limits), wiring.trace_all(site.panels)).map(note => note.text)
+  list(site, arrays.find(site, limits), wiring.trace_all(site.panels), :mm).map(note => note.text)
 }
 
 // Two rows of two, in one string. The left column's side is at 1500.
@@ -61,4 +61,37 @@ test "a string that runs across faces" {
   faces = [flat_face("west", 0, 0, 2510, 30_000), flat_face("east", 2510, 0, 9000, 30_000)]
   expect texts(Design { ..tidy(), faces })
     == ["W1's string from panel a1 runs across west and east."]
+}
+
+fn with_chimney(take given: Design, corners: [(Int, Int)]) -> Design {
+  outline = corners.map(((x, y)) => design.Position { x: millimeters(x), y: millimeters(y) })
+  given.faces[0].obstructions.push(design.Obstruction { id: "chimney", outline })
+  given
+}
+
+fn box(west: Int, south: Int, side: Int) -> List<(Int, Int)> {
+  [(west, south), (west + side, south), (west + side, south + side), (west, south + side)]
+}
+
+test "an obstruction's distance from the nearest array" {
+  // The gap in the top row runs from 2500 to 3540.
+  given = on_flat_roof(wired(pictured("#.o"), "a1>X a3>Y"))
+  expect texts(with_chimney(given, box(2900, 20_000, 400)))
+    == ["On roof, chimney is 240 mm from the nearest array, A2."]
+}
+
+test "the nearest array needn't be the one that's deepest in an obstruction's box" {
+  given = on_flat_roof(wired(pictured("#..o"), "a1>X a4>Y"))
+  hook = [(0, 25_000), (0, 26_000), (9000, 26_000), (9000, 20_000), (5600, 20_000), (8000, 25_000)]
+  expect texts(with_chimney(given, hook))
+    == ["On roof, chimney is 40 mm from the nearest array, A2."]
+}
+
+test "an obstruction that's partly under panels, wholly under one, or all around them" {
+  expect texts(with_chimney(tidy(), box(2400, 20_000, 300)))
+    == ["On roof, chimney is under panels a1 and a2."]
+  expect texts(with_chimney(tidy(), box(1600, 18_000, 100)))
+    == ["On roof, chimney is under panel b1."]
+  expect texts(with_chimney(tidy(), box(100, 15_000, 9000)))
+    == ["On roof, chimney is under panels a1, a2, b1 and b2."]
 }

@@ -73,7 +73,7 @@ pub fn of(site: Layout, limits: Limits, units: Unit) -> Permit {
     faces: face_records(site, records),
     arrays: records,
     wiring_groups: wiring_records(site, wired.groups, found),
-    notes: notes.list(site, found, wired),
+    notes: notes.list(site, found, wired, units),
   }
 }
 
@@ -164,16 +164,11 @@ fn face_records(site: Layout, array_list: [ArrayRecord]) -> List<FaceRecord> {
 }
 
 fn wiring_records(site: Layout, groups: [wiring.Group], found: [Array]) -> List<WiringRecord> {
-  var array_of = Map<Size, Size>()
-  for at, array in found {
-    for member in array.members { array_of[member] = at }
-  }
-
+  array_of = arrays.by_panel(found)
   List.filled_by(groups.size, at => {
     group = groups[at]
     members = group.strings.flat_map(string => string)
-    used =
-      Set.of(members.map(member => array_of.get(member) else panic("each panel is in an array")))
+    used = Set.of(members.map(member => array_of[member]))
     WiringRecord {
       id: wiring.name(at),
       input: group.input,
