@@ -1,6 +1,7 @@
 // Reads a design, and prints its permit records.
 import cli
 import io
+import json
 import system
 import ./clearances { Unit }
 import ./design
@@ -12,16 +13,22 @@ import ./tables
 // Turns a solar design's panels into the records that a permit portal asks for.
 data Options {
   file: cli.FileOrDash,       // the design tool's export, or - for standard input
+  format: Format = :text,     // tables to read, or records for a program
   units: Unit = :mm,          // what distances are given in
   tolerance: Tolerance = 50,  // how far out of line a row or column may be, in millimeters
   max_gap: Gap = 150,         // the widest gap within an array, in millimeters
 }
 
+type Format = text | json
 type Tolerance = Int where 1 <= it <= 500
 type Gap = Int where 0 <= it <= 10_000
 
 Options is cli.Cli {
-  file as "DESIGN", units as "--units", tolerance as "--tolerance MM", max_gap as "--max-gap MM"
+  file as "DESIGN",
+  format as "--format",
+  units as "--units",
+  tolerance as "--tolerance MM",
+  max_gap as "--max-gap MM"
 }
 
 fn report_error(exit_code: u8, message: Str) -> u8 {
@@ -30,7 +37,11 @@ fn report_error(exit_code: u8, message: Str) -> u8 {
 
 fn render(source: [u8], options: Options) -> Text {
   limits = Limits { tolerance: options.tolerance * 1000, max_gap: options.max_gap * 1000 }
-  tables.render(permit.of(layout.of(design.read(source)), limits, options.units))
+  records = permit.of(layout.of(design.read(source)), limits, options.units)
+  match options.format {
+    :text => tables.render(records)
+    :json => "{json.pretty(json.encode(records))}\n"
+  }
 }
 
 fn main() -> u8 {

@@ -77,3 +77,27 @@ test "an id can't add lines to the tables, or control the terminal" with scenari
     expect not output.contains("\u{1b}")
   })
 }
+
+test "the same records are printed as JSON" with scenarios {
+  expected = """
+    \{"panels":1,"watts":400.00,"units":"inches",
+    "faces":[\{"id":"roof","pitch":0,"azimuth":180,"arrays":1,"panels":1,"watts":400.00}],
+    "arrays":[\{"id":"A1","face":"roof","model":"M400","orientation":"portrait",
+    "tilt":0,"azimuth":180,"rows":1,"columns":1,"watts":400.00,
+    "clearances":[\{"edge":"eave","distance":84},\{"edge":"ridge","distance":1029},
+    \{"edge":"rake","distance":59}],"panel_ids":[["P1"]]}],
+    "wiring_groups":[],"notes":[\{"kind":"unwired","text":"No wiring is given for panel P1."}]}
+    """
+  with_tool(() => {
+    expect run_command("one.json --format json --units inches")
+      == CommandResult { stdout: "{json.pretty(expected.replace("\n", ""))}\n" }
+  })
+}
+
+test "a design with no panels has empty tables" with scenarios {
+  with_tool(() => {
+    result = run_command("-", input: json.encode(on_flat_roof([])))
+    expect result.exit_code == 0 and result.stdout.starts_with("TOTAL\n0 panels, 0 W\n")
+    expect result.stdout.count("None.") == 5
+  })
+}

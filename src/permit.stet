@@ -1,4 +1,5 @@
 // The records that the clerk types into the portal.
+import json { Json }
 import ./arrays { Array }
 import ./clearances { Clearance, Unit }
 import ./design { Azimuth, Orientation, Tilt, Watts }
@@ -53,6 +54,8 @@ pub data Permit {
   wiring_groups: List<WiringRecord>,
   notes: List<Note>,
 }
+
+pub Permit is Json { writes_null = true }
 
 pub fn of(site: Layout, limits: Limits, units: Unit) -> Permit {
   // The total and the arrays both have exactly the panels' rated watts.
