@@ -24,14 +24,16 @@ type Draft { cells: Grid = Map(), rows: Map<Int, Band> = Map(), columns: Map<Int
 
 // Puts each center in exactly one grid. A grid grows outward from the first center that's left.
 pub fn find(centers: [Point], size: Extent, limits: Limits) -> List<Grid> {
-  near = Nearby(centers, max(size.across, size.up) + max(limits.max_gap, limits.tolerance))
+  longer = max(size.across, size.up)
+  near = Nearby(centers, longer + limits.widest_gap(longer) + limits.tolerance)
   var is_placed = List.filled(centers.size, false), grids = List<Grid>()
   for seed in 0..centers.size {
     if is_placed[seed] { continue }
     var draft = Draft {}, waiting = Deque<(Size, Cell)>()
     waiting.push_back((seed, Cell { row: 0, column: 0 }))
     while waiting.pop_front() is some((at, cell)) {
-      if is_placed[at] or not draft.add(cell, at, centers[at], limits.tolerance) { continue }
+      if is_placed[at] or not draft.suits_neighbors(cell, at, centers, size, limits) { continue }
+      if not draft.add(cell, at, centers[at], limits.tolerance) { continue }
       is_placed[at] = true
       for other in near.around(centers[at]) {
         if step_between(centers[at], centers[other], size, limits) is some(step) {
@@ -50,9 +52,9 @@ pub fn find(centers: [Point], size: Extent, limits: Limits) -> List<Grid> {
 fn step_between(from: Point, to: Point, size: Extent, limits: Limits) -> Cell? {
   right = to.x - from.x
   down = from.y - to.y
-  if down.abs() <= limits.tolerance and limits.allow_gap(right.abs() - size.across) {
+  if down.abs() <= limits.tolerance and limits.allow_spacing(right.abs(), size.across) {
     Cell { row: 0, column: right.sign() }
-  } else if right.abs() <= limits.tolerance and limits.allow_gap(down.abs() - size.up) {
+  } else if right.abs() <= limits.tolerance and limits.allow_spacing(down.abs(), size.up) {
     Cell { row: down.sign(), column: 0 }
   } else {
     none
@@ -60,7 +62,28 @@ fn step_between(from: Point, to: Point, size: Extent, limits: Limits) -> Cell? {
 }
 
 // A small offset can make neighbors overlap a little.
-fn Limits.allow_gap(self, gap: Int) -> Bool { -@tolerance <= gap <= @max_gap }
+fn Limits.allow_spacing(self, between_centers: Int, side: Int) -> Bool {
+  -@tolerance <= between_centers - side <= @widest_gap(side)
+}
+
+// A gap that's nearly as wide as a panel is an empty position, whatever the user allows.
+fn Limits.widest_gap(self, side: Int) -> Int { min(@max_gap, side * 3 / 4) }
+
+// Whether the center is next to all the panels that the grid has around `cell`, and not just the
+// one that it was reached from.
+fn Draft.suits_neighbors(
+  self,
+  cell: Cell,
+  at: Size,
+  centers: [Point],
+  size: Extent,
+  limits: Limits,
+) -> Bool {
+  [(0, 1), (0, -1), (1, 0), (-1, 0)].all(((row, column)) => {
+    other = @cells.get(cell.moved(row, column)) else return true
+    step_between(centers[at], centers[other], size, limits) == Cell { row, column }
+  })
+}
 
 // Returns false, and changes nothing, if the cell is taken or the center is out of line.
 fn Draft.add(edit self, cell: Cell, at: Size, center: Point, tolerance: Int) -> Bool {

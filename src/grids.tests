@@ -4,8 +4,8 @@ const size = Extent { across: 1000, up: 1700 }
 const limits = Limits { tolerance: 50, max_gap: 150 }
 
 // How many panels each grid has.
-fn counts(centers: [(Int, Int)]) -> List<Int> {
-  find(centers.map(((x, y)) => Point { x, y }), size, limits).map(grid => grid.size)
+fn counts(centers: [(Int, Int)], allowed: Limits = limits) -> List<Int> {
+  find(centers.map(((x, y)) => Point { x, y }), size, allowed).map(grid => grid.size)
 }
 
 expect counts([]).is_empty()
@@ -49,4 +49,16 @@ test "a grid is found whole, wherever it is and however its panels are nudged" (
   grids = find(centers, size, limits)
   expect grids.size == 1 and grids[0].size == cells.size
   for cell, at in grids[0] { expect cells[0].moved(cell.row, cell.column) == cells[at] }
+}
+
+test "however wide a gap is allowed, an empty position isn't taken for one" {
+  generous = Limits { ..limits, max_gap: 5000 }
+  expect counts([(0, 0), (2040, 0)], generous) == [1, 1]
+  expect counts([(0, 0), (0, 3440)], generous) == [1, 1]
+  expect counts([(0, 0), (1750, 0)], generous) == [2]
+  expect counts([(0, 0), (1751, 0)], generous) == [1, 1]
+}
+
+test "a gap that's too wide can't get into a grid by way of another neighbor" {
+  expect counts([(0, 0), (1150, 0), (0, -1720), (1190, -1720)]) == [3, 1]
 }
