@@ -17,3 +17,28 @@
 5. A clearance on the permit is never more than the real one.
 6. A grid of panels is divided into as few rectangles as it can be.
 7. Every panel is counted in exactly one string, or else the clerk is told that it isn't wired.
+
+## Other rules
+- A panel is on the face beneath its center. If several are, it's on the one that it lies flat on.
+- Angles within 2 degrees count as the same. An array's panels share a tilt, an azimuth and an
+  orientation, and its record gives the median angles.
+- A gap wider than three quarters of a panel parts two arrays, whatever `--max-gap` says.
+- A grid grows from its highest panel, and a panel that doesn't fit goes to another grid. So where
+  offsets pass the tolerance, the number of arrays may not be the smallest possible.
+- Of equally few rectangles, those that follow the rows are chosen.
+- Rows run from the top of the slope down, and columns from the left of someone who faces it.
+- The order of the export's panels doesn't change the permit. A face with no panels isn't listed.
+- A clearance is the shortest distance along the roof from any real panel of the array, and not from
+  its tidied grid. For a panel on a rack, it's from the roof that's directly beneath the panel.
+- Where a sine or cosine is involved, a clearance within a few micrometers above a whole number is
+  given as the number below.
+- Only a face's own edges and obstructions count, so a dormer has to be cut out of the face around it
+  or listed as an obstruction.
+- A panel that hangs over an edge or covers an obstruction is listed as a detail, and isn't refused.
+  An overlap of under 1 mm, an offset of under 5 mm and a turn of under half a degree aren't listed.
+- Two panels on a face are refused if they overlap by more than the tolerance, or by more than half.
+- A wiring group is the strings that end at one input and have as many panels of each model.
+- A panel that's wired to nothing, and a string with no input, are listed as details. A loop, two
+  wires into one panel, and a wire to an unknown panel are refused.
+- Unknown names in the design are refused, as are repeated ids of models, faces or panels. Only the
+  first fault is reported.

@@ -101,3 +101,13 @@ test "a design with no panels has empty tables" with scenarios {
     expect result.stdout.count("None.") == 5
   })
 }
+
+const house: [u8] = embed "../examples/house.json"
+const house_tables: [u8] = embed "../examples/house.txt"
+
+// The example has every part of the format but "face", so it's also the sample that gets damaged.
+test "the example house" with scenarios {
+  with_tool(() => {
+    expect run_command("-", input: house) == CommandResult { stdout: house_tables.utf8_lossy() }
+  })
+}
