@@ -39,6 +39,15 @@ pub data Panel {
 pub data Layout { models: List<Model>, faces: List<Face>, panels: List<Panel> }
 
 pub fn of(given: Design) -> Layout {
+  // No panel is lost or added, and each keeps its model.
+  claim if succeeds {
+    result.models == given.models
+      and result.panels.size == given.panels.size
+      and every i, panel in result.panels {
+        panel.id == given.panels[i].id and result.models[panel.model].id == given.panels[i].model
+      }
+  }
+
   faces = given.faces.map(face => face_of(face))
   Layout {
     models: given.models,
@@ -68,6 +77,10 @@ fn obstruction_of(given: design.Obstruction, roof: Slope) -> Obstruction {
 }
 
 fn place(given: design.Panel, models: [Model], faces: [Face]) -> Panel {
+  claim if succeeds {
+    result.id == given.id and result.model < models.size and models[result.model].id == given.model
+  }
+
   model = models.find_where(model => model.id == given.model)
     else fail Refusal { reason: "panel {given.id} has the model {given.model}, which isn't listed" }
 

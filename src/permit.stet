@@ -9,6 +9,8 @@ import ./notes { Note }
 import ./overlaps
 import ./wiring
 
+part proofs/permit
+
 pub data FaceRecord {
   id: Text,
   pitch: Tilt,
@@ -64,6 +66,10 @@ pub fn of(site: Layout, limits: Limits, units: Unit) -> Permit {
       and result.arrays.sum(array => array.watts.units) == result.watts.units
   }
 
+  claim if succeeds {
+    describe_all(result.arrays, site, arrays.find(site, limits), result.units)
+  }
+
   overlaps.refuse_any(site, limits.tolerance)
   wired = wiring.trace_all(site.panels)
   found = arrays.find(site, limits)
@@ -89,38 +95,28 @@ spec fn nameplate(site: Layout, array: Array) -> Int {
   array.rows * array.columns * rating(site, array.model)
 }
 
-spec fn rating_of_panel(site: Layout, at: Int) -> Int {
-  if site.panels.get(at) is some(panel) { rating(site, panel.model) } else { 0 }
+// The record has the array's size, face and model, and a true clearance to each kind of edge.
+spec fn describes(record: ArrayRecord, site: Layout, array: Array, unit: Unit) -> Bool {
+  record.rows == array.rows
+    and record.columns == array.columns
+    and array.model < site.models.size
+    and record.model == site.models[array.model].id
+    and array.face < site.faces.size
+    and record.face == site.faces[array.face].id
+    and (every clearance in record.clearances { clearances.is_kept(clearance, site, array, unit) })
+    and every edge in site.faces[array.face].edges {
+      record.clearances.any(clearance => clearance.edge == edge.kind)
+    }
 }
 
-proof fn watts_add_up(site: Layout, found: [Array]) {
-  require arrays.hold_each_once(found, site.panels.size)
-  require every array in found { arrays.is_full_and_uniform(array, site.panels) }
-  claim found.sum(array => nameplate(site, array))
-    == site.panels.sum(panel => rating(site, panel.model))
-
-  watts_of_members(site, found)
-  permutation_sum(
-    found.flat_map(array => array.members),
-    range_list(0, site.panels.size),
-    at => rating_of_panel(site, at),
-  )
-}
-
-proof fn watts_of_members(site: Layout, found: [Array]) {
-  require every array in found { arrays.is_full_and_uniform(array, site.panels) }
-  claim found.sum(array => nameplate(site, array))
-    == found.flat_map(array => array.members).sum(at => rating_of_panel(site, at))
-
-  if found.last() is some(last) {
-    watts_of_members(site, found[..found.size - 1])
-    prove last.members.sum(at => rating_of_panel(site, at))
-      == last.members.size * rating(site, last.model)
-  }
+spec fn describe_all(records: [ArrayRecord], site: Layout, found: [Array], unit: Unit) -> Bool {
+  records.size == found.size
+    and every i in 0..found.size { describes(records[i], site, found[i], unit) }
 }
 
 fn array_records(site: Layout, found: [Array], unit: Unit) -> List<ArrayRecord> {
   claim result.sum(record => record.watts.units) == found.sum(array => nameplate(site, array))
+  claim describe_all(result, site, found, unit)
 
   var records = List<ArrayRecord>()
   for at, array in found {
@@ -132,7 +128,7 @@ fn array_records(site: Layout, found: [Array], unit: Unit) -> List<ArrayRecord> 
 
 fn array_record(site: Layout, array: Array, id: Str, unit: Unit) -> ArrayRecord {
   claim result.watts.units == nameplate(site, array)
-  claim every clearance in result.clearances { clearances.is_kept(clearance, site, array, unit) }
+  claim describes(result, site, array, unit)
 
   model = site.models[array.model]
   ArrayRecord {
