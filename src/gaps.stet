@@ -58,17 +58,8 @@ fn Direction.margin(self, slack: Slack) -> Int { @x.abs() * slack.x + @y.abs() *
 pub fn between(a: Shape, b: Shape, slack: Slack) -> Int {
   claim are_apart(a, b, slack, result)
 
-  var best = Direction { x: 1, y: 0, length: 1 }, widest = gap_along(best, a, b, slack)
-  for direction in candidates(a, b) {
-    invariant separates(best, a, b, slack, widest)
-
-    gap = gap_along(direction, a, b, slack)
-    if gap > widest {
-      best = direction
-      widest = gap
-    }
-  }
-
+  var widest = gap_along(Direction { x: 1, y: 0, length: 1 }, a, b, slack)
+  for direction in candidates(a, b) { widest = max(widest, gap_along(direction, a, b, slack)) }
   widest
 }
 

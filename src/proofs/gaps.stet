@@ -53,7 +53,6 @@ pub proof fn apart_means_no_nearer(
     )
     product_is_bounded(direction.x, error_x, slack.x * p.total)
     product_is_bounded(direction.y, error_y, slack.y * p.total)
-    prove direction.x * x + direction.y * y >= distance * p.total * direction.length
     shadow_is_shorter(direction.x, direction.y, direction.length, x, y, distance * p.total)
   }
 }
@@ -76,7 +75,6 @@ proof fn mean_keeps_bound(corners: [Point], weights: [Size], x: Int, y: Int, bou
 
   if corners.size > 0 and weights.size > 0 {
     mean_keeps_bound(corners[1..], weights[1..], x, y, bound)
-    prove weights[0] * (x * corners[0].x + y * corners[0].y) <= weights[0] * bound
   }
 }
 
@@ -92,8 +90,9 @@ proof fn shadow_is_shorter(u: Int, v: Int, length: Int, x: Int, y: Int, shadow: 
   claim x * x + y * y >= shadow * shadow
 
   spec dot = u * x + v * y
-  spec cross = u * y - v * x
-  prove (u * u + v * v) * (x * x + y * y) == dot * dot + cross * cross
+
+  // Lagrange's identity, which is why the inequality holds.
+  prove (u * u + v * v) * (x * x + y * y) == dot * dot + (u * y - v * x) * (u * y - v * x)
   square_grows(shadow * length, dot)
   prove (length * length) * (x * x + y * y) >= (u * u + v * v) * (x * x + y * y)
   prove (length * length) * (x * x + y * y) >= (length * length) * (shadow * shadow)

@@ -12,6 +12,8 @@ proof fn watts_add_up(site: Layout, found: [Array]) {
     == site.panels.sum(panel => rating(site, panel.model))
 
   watts_of_members(site, found)
+
+  // The arrays only put the panels in another order.
   permutation_sum(
     found.flat_map(array => array.members),
     range_list(0, site.panels.size),
