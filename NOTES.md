@@ -30,8 +30,8 @@
 - The order of the export's panels doesn't change the permit. A face with no panels isn't listed.
 - A clearance is the shortest distance along the roof from any real panel of the array, and not from
   its tidied grid. For a panel on a rack, it's from the roof that's directly beneath the panel.
-- Where a sine or cosine is involved, a clearance within a few micrometers above a whole number is
-  given as the number below.
+- Where a roof or an edge is at an angle, a clearance that's barely above a whole number may be given
+  as the number below. The margin is a few micrometers, and 1 more for each 10 m of the edge.
 - Only a face's own edges and obstructions count, so a dormer has to be cut out of the face around it
   or listed as an obstruction.
 - A panel that hangs over an edge or covers an obstruction is listed as a detail, and isn't refused.
