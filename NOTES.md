@@ -23,6 +23,7 @@
 - Angles within 2 degrees count as the same. An array's panels share a tilt, an azimuth and an
   orientation, and its record gives the median angles.
 - A gap wider than three quarters of a panel parts two arrays, whatever `--max-gap` says.
+- Panels that are out of line by half a panel aren't in one row or column, whatever `--tolerance` says.
 - A grid grows from its highest panel, and a panel that doesn't fit goes to another grid. So where
   offsets pass the tolerance, the number of arrays may not be the smallest possible.
 - Of equally few rectangles, those that follow the rows are chosen.

@@ -33,7 +33,7 @@ pub fn find(centers: [Point], size: Extent, limits: Limits) -> List<Grid> {
     waiting.push_back((seed, Cell { row: 0, column: 0 }))
     while waiting.pop_front() is some((at, cell)) {
       if is_placed[at] or not draft.suits_neighbors(cell, at, centers, size, limits) { continue }
-      if not draft.add(cell, at, centers[at], limits.tolerance) { continue }
+      if not draft.add(cell, at, centers[at], size, limits) { continue }
       is_placed[at] = true
       for other in near.around(centers[at]) {
         if step_between(centers[at], centers[other], size, limits) is some(step) {
@@ -52,18 +52,25 @@ pub fn find(centers: [Point], size: Extent, limits: Limits) -> List<Grid> {
 fn step_between(from: Point, to: Point, size: Extent, limits: Limits) -> Cell? {
   right = to.x - from.x
   down = from.y - to.y
-  if down.abs() <= limits.tolerance and limits.allow_spacing(right.abs(), size.across) {
+  if limits.allow_offset(down.abs(), size.up) and limits.allow_spacing(right.abs(), size.across) {
     Cell { row: 0, column: right.sign() }
-  } else if right.abs() <= limits.tolerance and limits.allow_spacing(down.abs(), size.up) {
+  } else if limits.allow_offset(right.abs(), size.across)
+      and limits.allow_spacing(down.abs(), size.up) {
     Cell { row: down.sign(), column: 0 }
   } else {
     none
   }
 }
 
+// A panel that's off by half its side is as near to the next row or column, whatever the user
+// allows.
+fn Limits.allow_offset(self, offset: Int, side: Int) -> Bool {
+  offset <= @tolerance and 2 * offset < side
+}
+
 // A small offset can make neighbors overlap a little.
 fn Limits.allow_spacing(self, between_centers: Int, side: Int) -> Bool {
-  -@tolerance <= between_centers - side <= @widest_gap(side)
+  @allow_offset(side - between_centers, side) and between_centers - side <= @widest_gap(side)
 }
 
 // A gap that's nearly as wide as a panel is an empty position, whatever the user allows.
@@ -86,10 +93,12 @@ fn Draft.suits_neighbors(
 }
 
 // Returns false, and changes nothing, if the cell is taken or the center is out of line.
-fn Draft.add(edit self, cell: Cell, at: Size, center: Point, tolerance: Int) -> Bool {
+fn Draft.add(edit self, cell: Cell, at: Size, center: Point, size: Extent, limits: Limits) -> Bool {
   row = widened(@rows.get(cell.row), center.y)
   column = widened(@columns.get(cell.column), center.x)
-  if @cells.has(cell) or max(row.width(), column.width()) > tolerance { return false }
+  is_in_line =
+    limits.allow_offset(row.width(), size.up) and limits.allow_offset(column.width(), size.across)
+  if @cells.has(cell) or not is_in_line { return false }
   @cells[cell] = at
   @rows[cell.row] = row
   @columns[cell.column] = column

@@ -62,3 +62,14 @@ test "however wide a gap is allowed, an empty position isn't taken for one" {
 test "a gap that's too wide can't get into a grid by way of another neighbor" {
   expect counts([(0, 0), (1150, 0), (0, -1720), (1190, -1720)]) == [3, 1]
 }
+
+test "however far out of line a row may be, the next row isn't taken for it" {
+  generous = Limits { ..limits, tolerance: 5000 }
+  expect counts([(0, 0), (1020, 1720)], generous) == [1, 1]
+  expect counts([(0, 0), (1020, 849)], generous) == [2]
+  expect counts([(0, 0), (1020, 850)], generous) == [1, 1]
+  expect counts([(0, 0), (499, 1720)], generous) == [2]
+  expect counts([(0, 0), (500, 1720)], generous) == [1, 1]
+  expect counts([(0, 0), (1020, 500), (2040, 1000)], generous) == [2, 1]
+  expect counts([(0, 0), (1020, 0), (0, 1720), (1020, 1720)], generous) == [4]
+}
