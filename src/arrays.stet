@@ -3,6 +3,7 @@ import ./design { Orientation }
 import ./geometry { Point }
 import ./grids { Extent, Grid, Limits }
 import ./layout { Layout, Panel }
+import ./lineup
 import ./rectangles { Rectangle }
 import ./slopes { Slope }
 
@@ -11,11 +12,22 @@ pub data Array {
   model: Size,
   orientation: Orientation,
   slope: Slope,
+  frame: Slope,  // the slope along which its rows and columns were found
   rows: Int,
   columns: Int,
   members: List<Size>,  // positions in the layout's panels, in reading order
   grid: Size,           // a panel that stands for the grid that this was cut from
   offset: Int,          // how far out of line its worst row or column is, in micrometers
+}
+
+// Its members, a row at a time.
+pub fn Array.by_row(self) -> List<List<Size>> {
+  claim result.flat_map(row => row) == @members
+  claim if @members.size == @rows * @columns {
+    result.size == @rows and every row in result { row.size == @columns }
+  }
+
+  @members.chunks(@columns).map(row => copy row)
 }
 
 // What the permit calls the array at this position in the list.
@@ -46,13 +58,46 @@ pub spec fn is_full_and_uniform(array: Array, panels: [Panel]) -> Bool {
     }
 }
 
+// The panels are turned the array's way, and each really stands at its position.
+pub spec fn stands_as_listed(array: Array, site: Layout, limits: Limits) -> Bool {
+  array.model < site.models.size
+    and (every at in array.members {
+      at < site.panels.size and is_turned_alike(site.panels[at], array)
+    })
+    and lineup.is_rectangle(
+      centers_by_row(array, site.panels),
+      array.columns,
+      layout.extent(site.models[array.model], array.orientation),
+      limits,
+    )
+}
+
+// The frame's azimuth may be the face's, which may be 2 degrees from the panels' median. The limits
+// are a hair wider than the search's, so that a float's rounding can't stop the program.
+fn is_turned_alike(panel: Panel, array: Array) -> Bool {
+  panel.orientation == array.orientation
+    and (panel.slope.tilt - array.slope.tilt).abs() < 2.001
+    and (panel.slope.tilt - array.frame.tilt).abs() < 2.001
+    and slopes.turn_between(panel.slope.azimuth, array.slope.azimuth) < 2.001
+    and slopes.turn_between(panel.slope.azimuth, array.frame.azimuth) < 4.001
+}
+
+fn centers_by_row(array: Array, panels: [Panel]) -> List<List<Point>> {
+  array.by_row().map(row => row.map(at => array.frame.locate(panels[at].center)))
+}
+
 // The arrays come face by face, with the grids on a face from left to right.
 pub fn find(site: Layout, limits: Limits) -> List<Array> {
   claim hold_each_once(result, site.panels.size)
   claim every array in result { is_full_and_uniform(array, site.panels) }
+  claim every array in result { stands_as_listed(array, site, limits) }
 
   found = search(site, limits)
   if not obey_rules(found, site.panels) { panic("the arrays that were found break a rule") }
+  if not found.all(array => is_lined_up(array, site, limits)) {
+    panic("an array has a panel out of place")
+  }
+
   found
 }
 
@@ -71,6 +116,14 @@ fn obey_rules(arrays: [Array], panels: [Panel]) -> Bool {
           at => panels[at].face == array.face and panels[at].model == array.model
         )
     })
+}
+
+fn is_lined_up(array: Array, site: Layout, limits: Limits) -> Bool {
+  claim if result { stands_as_listed(array, site, limits) }
+
+  size = layout.extent(site.models[array.model], array.orientation)
+  array.members.all(at => is_turned_alike(site.panels[at], array))
+    and lineup.check(centers_by_row(array, site.panels), array.columns, size, limits)
 }
 
 fn positions(count: Size) -> List<Size> {
@@ -131,13 +184,19 @@ fn divide_along(slope: Slope, site: Layout, members: [Size], limits: Limits) -> 
         located[grid.get(cell) else panic("a rectangle covers only filled cells")]
       })
 
-      array_of(site, rectangle, inside, seed)
+      array_of(site, slope, rectangle, inside, seed)
     })
   })
 }
 
 // `inside` has each cell's center and panel.
-fn array_of(site: Layout, rectangle: Rectangle, inside: [(Point, Size)], grid: Size) -> Array {
+fn array_of(
+  site: Layout,
+  frame: Slope,
+  rectangle: Rectangle,
+  inside: [(Point, Size)],
+  grid: Size,
+) -> Array {
   members = inside.map(entry => entry.1)
   first = site.panels[members[0]]
   Array {
@@ -145,6 +204,7 @@ fn array_of(site: Layout, rectangle: Rectangle, inside: [(Point, Size)], grid: S
     model: first.model,
     orientation: first.orientation,
     slope: slopes.typical(members.map(at => site.panels[at].slope)),
+    frame,
     rows: rectangle.rows,
     columns: rectangle.columns,
     members,

@@ -142,7 +142,7 @@ fn array_record(site: Layout, array: Array, id: Str, unit: Unit) -> ArrayRecord 
     columns: array.columns,
     watts: model.watts * (array.rows * array.columns),
     clearances: clearances.of(site, array, unit),
-    panel_ids: array.members.chunks(array.columns).map(row => row.map(at => site.panels[at].id)),
+    panel_ids: array.by_row().map(row => row.map(at => site.panels[at].id)),
   }
 }
 
