@@ -4,6 +4,7 @@ import ./geometry { Point }
 import ./grids { Extent, Grid, Limits }
 import ./layout { Layout, Panel }
 import ./lineup
+import ./nearby
 import ./rectangles { Rectangle }
 import ./slopes { Slope }
 
@@ -140,12 +141,32 @@ fn search(site: Layout, limits: Limits) -> List<Array> {
 
   var divided = List<List<Array>>()
   for _, kind in kinds {
-    for alike in slopes.group_alike(kind, at => site.panels[at].slope) {
-      divided.append(divide_alike(site, alike, limits))
+    for cluster in clusters(site, kind, limits) {
+      for alike in clusters_alike(site, cluster, limits) {
+        divided.append(divide_alike(site, alike, limits))
+      }
     }
   }
 
   divided.sorted_by(grid => listing_order(site, grid[0])).flat_map(grid => grid)
+}
+
+// Panels of one kind, parted where they're too far apart to be in one grid. Angles are only
+// compared within a cluster, so that panels elsewhere on the face can't change its arrays.
+fn clusters(site: Layout, members: [Size], limits: Limits) -> List<List<Size>> {
+  nearby.clusters(members, limits.reach(extent_of(site, members)), at => site.panels[at].center)
+}
+
+// Parts a cluster by its panels' angles, after which a part may be several clusters.
+fn clusters_alike(site: Layout, cluster: [Size], limits: Limits) -> List<List<Size>> {
+  groups = slopes.group_alike(cluster, at => site.panels[at].slope)
+  if groups.size == 1 { groups } else { groups.flat_map(group => clusters(site, group, limits)) }
+}
+
+// The size of each of these panels, which are of one kind.
+fn extent_of(site: Layout, members: [Size]) -> Extent {
+  sample = site.panels[members[0]]
+  layout.extent(site.models[sample.model], sample.orientation)
 }
 
 fn listing_order(site: Layout, array: Array) -> (Int, Int, Int) {
@@ -175,9 +196,7 @@ fn divide_along(slope: Slope, site: Layout, members: [Size], limits: Limits) -> 
   located = members
     .map(at => (slope.locate(site.panels[at].center), at))
     .sorted_by(((center, _)) => (-center.y, center.x))
-  sample = site.panels[members[0]]
-  size = layout.extent(site.models[sample.model], sample.orientation)
-  grids.find(located.map(entry => entry.0), size, limits).map(grid => {
+  grids.find(located.map(entry => entry.0), extent_of(site, members), limits).map(grid => {
     seed = located[grid.values()[0]].1
     rectangles.divide(Set.of(grid.keys())).map(rectangle => {
       inside = rectangle.cells().map(cell => {

@@ -1,6 +1,6 @@
 import random
 import ./design { Design }
-import ./samples { flat_face, limits, on_flat_roof, panel_at, pictured }
+import ./samples { flat_face, from_above, limits, on_flat_roof, panel_at, pictured }
 
 // Each array's size and first panel.
 fn summary(given: Design) -> Text {
@@ -120,4 +120,81 @@ test "scattered panels of any size pass the check, whatever the options" (
   options = Limits { tolerance: tolerance * 1000, max_gap: rng.below(1000) * 1000 }
   site = layout.of(given)
   expect find(site, options).all(array => is_lined_up(array, site, options))
+}
+
+// A level roof of any size, for panels that are 1134 by 1722 mm.
+fn warehouse(panels: [design.Panel]) -> Design {
+  Design {
+    models: [design.Model { id: "M400", watts: 400, width: 1134, length: 1722 }],
+    faces: [flat_face("roof", -900_000, -900_000, 900_000, 900_000)],
+    panels,
+  }
+}
+
+// An exact block with gaps of 20 mm. `left` and `top` are where its first panel is, along its
+// slope.
+fn block(
+  id: Str,
+  rows: Int,
+  columns: Int,
+  slope: Slope,
+  left: Int,
+  top: Int,
+) -> List<design.Panel> {
+  List.filled_by(rows * columns, at => {
+    (across, up) = (left + at % columns * 1154, top - at / columns * 1742)
+    (x, y) = from_above(across, up, slope.tilt, slope.azimuth)
+    design.Panel { ..panel_at("{id}{at}", 0, 0), x, y, tilt: slope.tilt, azimuth: slope.azimuth }
+  })
+}
+
+fn level(azimuth: F64) -> Slope { Slope { tilt: 0.0, azimuth } }
+
+test "blocks that are far apart are one array each, though their azimuths are alike" {
+  panels = block("a", 4, 12, level(170.0), 0, 0) + block("b", 3, 12, level(171.5), 0, -50_000)
+  expect summary(warehouse(panels)) == "4x12@a0 3x12@b0"
+}
+
+test "a stray angle far away doesn't part a block whose angles vary" {
+  var panels = block("a", 1, 4, level(180.0), 0, 0) + block("b", 1, 1, level(182.5), 50_000, 0)
+  panels[0].azimuth = 179.0
+  panels[1].azimuth = 179.0
+  panels[2].azimuth = 180.9
+  panels[3].azimuth = 180.9
+  expect summary(warehouse(panels)) == "1x4@a0 1x1@b0"
+}
+
+// Each array's panels, whatever order the arrays are listed in.
+fn memberships(panels: [design.Panel]) -> List<List<design.Id>> {
+  site = layout.of(warehouse(panels))
+  find(site, limits).map(array => array.members.map(at => site.panels[at].id)).sorted()
+}
+
+test "blocks with holes, at any angles, have the fewest rectangles that each has alone" (
+  seed: u32,
+) {
+  var rng = random.new(seed), together = List<design.Panel>(), alone = List<List<design.Id>>()
+  (tilt, azimuth) = (rng.float() * 70.0, rng.float() * 360.0)
+  for at in 0..4 {
+    turned = azimuth + rng.float() * 3.0
+    slope = Slope {
+      tilt: tilt + rng.float() * 3.0,
+      azimuth: if turned > 360.0 { turned - 360.0 } else { turned },
+    }
+
+    (rows, columns) = (rng.between(1, 5), rng.between(1, 14))
+    var panels = List<design.Panel>(), cells = Set<rectangles.Cell>()
+    for place, panel in block("{at}/", rows, columns, slope, at * 40_000, 0) {
+      if rng.chance(0.1) { continue }
+      panels.push(panel)
+      cells.add(rectangles.Cell { row: place / columns, column: place % columns })
+    }
+
+    expect memberships(panels).size == rectangles.divide(cells).size
+    alone.append(memberships(panels))
+    together.append(panels)
+  }
+
+  rng.shuffle(edit together)
+  expect memberships(together) == alone.sorted()
 }

@@ -24,8 +24,7 @@ type Draft { cells: Grid = Map(), rows: Map<Int, Band> = Map(), columns: Map<Int
 
 // Puts each center in exactly one grid. A grid grows outward from the first center that's left.
 pub fn find(centers: [Point], size: Extent, limits: Limits) -> List<Grid> {
-  longer = max(size.across, size.up)
-  near = Nearby(centers, longer + limits.widest_gap(longer) + limits.tolerance)
+  near = Nearby(centers, limits.reach(size))
   var is_placed = List.filled(centers.size, false), grids = List<Grid>()
   for seed in 0..centers.size {
     if is_placed[seed] { continue }
@@ -46,6 +45,12 @@ pub fn find(centers: [Point], size: Extent, limits: Limits) -> List<Grid> {
   }
 
   grids
+}
+
+// No two neighbors' centers are farther apart than this, on a slope or seen from above.
+pub fn Limits.reach(self, size: Extent) -> Int {
+  longer = max(size.across, size.up)
+  longer + @widest_gap(longer) + @tolerance
 }
 
 // Which of the four neighboring cells `to` is in, if any.

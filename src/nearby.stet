@@ -27,3 +27,28 @@ pub fn Nearby.around(self, point: Point) -> List<Size> {
 
   found
 }
+
+// Groups the items so that those within reach of each other, both ways, are together.
+pub fn clusters(items: [Size], reach: Int, point_of: fn(Size) -> Point) -> List<List<Size>> {
+  points = items.map(item => point_of(item))
+  near = Nearby(points, reach)
+  var is_taken = List.filled(items.size, false), found = List<List<Size>>()
+  for seed in 0..items.size {
+    if is_taken[seed] { continue }
+    is_taken[seed] = true
+    var cluster = List<Size>(), waiting: List<Size> = [seed]
+    while waiting.pop() is some(at) {
+      cluster.push(items[at])
+      for other in near.around(points[at]) {
+        apart = max((points[other].x - points[at].x).abs(), (points[other].y - points[at].y).abs())
+        if is_taken[other] or apart > reach { continue }
+        is_taken[other] = true
+        waiting.push(other)
+      }
+    }
+
+    found.push(cluster)
+  }
+
+  found
+}

@@ -1,23 +1,10 @@
 import random
-import ./design { Coordinate, Corner, Design, EdgeKind }
-import ./samples { limits, on_flat_roof, pictured, wired }
+import ./design { Corner, Design, EdgeKind }
+import ./samples { from_above, limits, on_flat_roof, pictured, wired }
 
 // What a generated panel really is.
 data Spot { face: Text, model: Text, row: Int, column: Int }
 data Roof { given: Design, spots: Map<Text, Spot> }
-
-// Where a point on a slope is seen from above. This is the reverse of what the program works out.
-fn from_above(across: Int, up: Int, pitch: F64, azimuth: F64) -> (Coordinate, Coordinate) {
-  (right, uphill) = ((azimuth - 90.0).to_radians(), (azimuth + 180.0).to_radians())
-  level = F64(up) * pitch.to_radians().cos()
-  east = F64(across) * right.sin() + level * uphill.sin()
-  north = F64(across) * right.cos() + level * uphill.cos()
-  (to_coordinate(east), to_coordinate(north))
-}
-
-fn to_coordinate(millimeters: F64) -> Coordinate {
-  design.Millimeters.from_float(millimeters, :half_even) else panic("it's in range")
-}
 
 const face_corners: List<(Int, Int, EdgeKind)> = [
   (-4000, -9000, :eave),

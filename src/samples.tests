@@ -71,3 +71,16 @@ pub fn wired(take panels: List<Panel>, chains: Str) -> List<Panel> {
 
   panels
 }
+
+// Where a point on a slope is seen from above. This is the reverse of what the program works out.
+pub fn from_above(across: Int, up: Int, pitch: F64, azimuth: F64) -> (Coordinate, Coordinate) {
+  (right, uphill) = ((azimuth - 90.0).to_radians(), (azimuth + 180.0).to_radians())
+  level = F64(up) * pitch.to_radians().cos()
+  east = F64(across) * right.sin() + level * uphill.sin()
+  north = F64(across) * right.cos() + level * uphill.cos()
+  (to_coordinate(east), to_coordinate(north))
+}
+
+fn to_coordinate(millimeters: F64) -> Coordinate {
+  design.Millimeters.from_float(millimeters, :half_even) else panic("it's in range")
+}
