@@ -174,21 +174,33 @@ fn listing_order(site: Layout, array: Array) -> (Int, Int, Int) {
   (array.face, first.x, -first.y)
 }
 
-// Returns the arrays of each grid, for panels that differ only in where they are. A long row looks
-// crooked if the azimuth is even slightly off, and either the panels' or the face's may be, so it
-// tries both.
+fn array_count(divided: [List<Array>]) -> Int { divided.sum(grid => grid.size) }
+
+// Returns the arrays of each grid, for a cluster whose angles count as the same. It may still be
+// blocks at slightly different angles, which no one direction suits, so it tries them apart too.
 fn divide_alike(site: Layout, members: [Size], limits: Limits) -> List<List<Array>> {
+  whole = divide_whole(site, members, limits)
+  if whole.size == 1 { return whole }
+  groups = slopes.group_closer(members, at => site.panels[at].slope)
+  if groups.size == 1 { return whole }
+
+  // Each part takes an array, so this rules out angles that only vary at random.
+  parts = groups.flat_map(group => clusters(site, group, limits))
+  if parts.size >= array_count(whole) { return whole }
+  apart = parts.flat_map(part => divide_alike(site, part, limits))
+  if array_count(apart) < array_count(whole) { apart } else { whole }
+}
+
+// A long row looks crooked if the azimuth is even slightly off, and either the panels' or the
+// face's may be, so this tries both.
+fn divide_whole(site: Layout, members: [Size], limits: Limits) -> List<List<Array>> {
   slope = slopes.typical(members.map(at => site.panels[at].slope))
   by_panels = divide_along(slope, site, members, limits)
   face_azimuth = site.faces[site.panels[members[0]].face].slope.azimuth
   turn = slopes.turn_between(slope.azimuth, face_azimuth)
   if turn == 0.0 or not slopes.is_within_tolerance(turn) { return by_panels }
   by_face = divide_along(Slope { ..slope, azimuth: face_azimuth }, site, members, limits)
-  if by_panels.sum(grid => grid.size) < by_face.sum(grid => grid.size) {
-    by_panels
-  } else {
-    by_face
-  }
+  if array_count(by_panels) < array_count(by_face) { by_panels } else { by_face }
 }
 
 fn divide_along(slope: Slope, site: Layout, members: [Size], limits: Limits) -> List<List<Array>> {

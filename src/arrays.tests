@@ -198,3 +198,33 @@ test "blocks with holes, at any angles, have the fewest rectangles that each has
   rng.shuffle(edit together)
   expect memberships(together) == alone.sorted()
 }
+
+// A block that's turned about its first panel, which is `x` millimeters east of the origin.
+fn block_at(id: Str, rows: Int, columns: Int, slope: Slope, x: Int) -> List<design.Panel> {
+  block(id, rows, columns, slope, 0, 0)
+    .map(panel => design.Panel { ..panel, x: panel.x + samples.millimeters(x) })
+}
+
+test "blocks that nearly touch are one array each, though their azimuths are alike" {
+  panels = block_at("a", 4, 12, level(180.0), 0) + block_at("b", 3, 12, level(178.5), 14_000)
+  expect summary(warehouse(panels)) == "4x12@a0 3x12@b0"
+}
+
+test "so are blocks whose tilts are alike" {
+  panels = block_at("a", 4, 3, Slope { tilt: 62.0, azimuth: 180.0 }, 0)
+    + block_at("b", 4, 2, Slope { tilt: 60.0, azimuth: 180.0 }, 3500)
+  expect summary(warehouse(panels)) == "4x3@a0 4x2@b0"
+}
+
+test "full blocks side by side never take more arrays than there are blocks" (seed: u32) {
+  var rng = random.new(seed), panels = List<design.Panel>(), x = 0
+  (tilt, count) = (rng.float() * 70.0, rng.between(2, 5))
+  for at in 0..count {
+    slope = Slope { tilt: tilt + F64(rng.below(3)), azimuth: 179.0 + rng.float() * 2.0 }
+    columns = rng.between(1, 14)
+    panels.append(block_at("{at}/", rng.between(1, 4), columns, slope, x))
+    x += columns * 1154 + rng.between(200, 600)
+  }
+
+  expect memberships(panels).size <= count
+}

@@ -7,8 +7,13 @@ import ./grids { Extent }
 // Angles that differ by no more than this many degrees count as the same.
 const angle_tolerance = 2.0
 
+// A turn this small moves a panel by 1 mm in 57 m.
+const least_turn = 0.001
+
 // Angles are floats, in which two that are written exactly 2 degrees apart may be a hair more.
-pub fn is_within_tolerance(difference: F64) -> Bool { difference.abs() <= angle_tolerance + 1e-9 }
+pub fn is_within_tolerance(difference: F64, tolerance: F64 = angle_tolerance) -> Bool {
+  difference.abs() <= tolerance + 1e-9
+}
 
 // The azimuth is the compass direction that's downhill.
 pub data Slope { tilt: Tilt, azimuth: Azimuth }
@@ -81,13 +86,37 @@ pub fn typical(slopes: [Slope]) -> Slope {
 }
 
 // Groups the items so that the angles in each group are within the tolerance of each other.
-pub fn group_alike(items: [Size], slope_of: fn(Size) -> Slope) -> List<List<Size>> {
-  split_by_angle(items, item => slope_of(item).azimuth)
-    .flat_map(group => split_by_angle(group, item => slope_of(item).tilt))
+pub fn group_alike(
+  items: [Size],
+  slope_of: fn(Size) -> Slope,
+  tolerance: F64 = angle_tolerance,
+) -> List<List<Size>> {
+  split_by_angle(items, tolerance, item => slope_of(item).azimuth)
+    .flat_map(group => split_by_angle(group, tolerance, item => slope_of(item).tilt))
+}
+
+// Parts items whose angles are alike into groups whose angles vary half as much. That can be
+// repeated about a dozen times at most, and then they stay in one group.
+pub fn group_closer(items: [Size], slope_of: fn(Size) -> Slope) -> List<List<Size>> {
+  require items.size >= 1
+
+  first = slope_of(items[0])
+  turns = items.map(item => clockwise(first.azimuth, slope_of(item).azimuth))
+  widest = max(spread(turns), spread(items.map(item => F64(slope_of(item).tilt))))
+  if widest < least_turn { [copy items] } else { group_alike(items, slope_of, widest / 2.0) }
+}
+
+fn spread(angles: [F64]) -> F64 {
+  (some(low), some(high)) = (angles.min(), angles.max()) else panic("there's an angle")
+  high - low
 }
 
 // Splits at the widest gaps, so that one stray angle can't pull part of a cluster away with it.
-fn split_by_angle(items: [Size], angle_of: fn(Size) -> Azimuth) -> List<List<Size>> {
+fn split_by_angle(
+  items: [Size],
+  tolerance: F64,
+  angle_of: fn(Size) -> Azimuth,
+) -> List<List<Size>> {
   if items.is_empty() { return [] }
   var circle = items.map(item => (F64(angle_of(item)), item)).sorted_by(entry => entry.0)
 
@@ -98,7 +127,7 @@ fn split_by_angle(items: [Size], angle_of: fn(Size) -> Azimuth) -> List<List<Siz
 
   var groups = List<List<Size>>(), waiting: List<(Int, Int)> = [(0, opened.size)]
   while waiting.pop() is some((from, to)) {
-    if is_within_tolerance(opened[to - 1].0 - opened[from].0) {
+    if is_within_tolerance(opened[to - 1].0 - opened[from].0, tolerance) {
       groups.push(opened[from..to].map(entry => entry.1))
     } else {
       split = from + after_widest_gap(opened[from..to])
