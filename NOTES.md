@@ -20,6 +20,7 @@
 
 ## Other rules
 - A panel is on the face beneath its center. If several are, it's on the one that it lies flat on.
+  A center that's right on an outline counts as over that face.
 - Angles within 2 degrees count as the same. An array's panels share a tilt, an azimuth and an
   orientation, and its record gives the median angles.
 - A gap wider than three quarters of a panel parts two arrays, whatever `--max-gap` says.

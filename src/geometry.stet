@@ -17,6 +17,20 @@ pub fn encloses(outline: [Point], point: Point) -> Bool {
   is_inside
 }
 
+// Whether the point is on the outline itself.
+pub fn touches(outline: [Point], point: Point) -> Bool {
+  for i, from in outline {
+    to = outline[(i + 1) % outline.size]
+    is_in_box = min(from.x, to.x) <= point.x <= max(from.x, to.x)
+      and min(from.y, to.y) <= point.y <= max(from.y, to.y)
+    if is_in_box and not is_left_of(point, from, to) and not is_left_of(point, to, from) {
+      return true
+    }
+  }
+
+  false
+}
+
 fn is_left_of(point: Point, from: Point, to: Point) -> Bool {
   i128(to.x - from.x) * (point.y - from.y) > i128(to.y - from.y) * (point.x - from.x)
 }

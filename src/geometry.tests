@@ -15,3 +15,9 @@ test "a point on a hip is on just one of its two faces" {
   expect encloses(shape([(0, 0), (10, 0), (10, 10)]), point)
     != encloses(shape([(0, 0), (10, 10), (0, 10)]), point)
 }
+
+test "only the points of a side touch it, and not those beside it or past its end" {
+  outline = shape([(0, 0), (10, 0), (10, 10)])
+  expect shape([(5, 5), (5, 0), (10, 10)]).all(point => touches(outline, point))
+  expect not shape([(5, 6), (6, 5), (11, 11), (-1, 0)]).any(point => touches(outline, point))
+}

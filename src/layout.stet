@@ -104,16 +104,14 @@ fn place(given: design.Panel, models: [Model], faces: [Face]) -> Panel {
 
 // Seen from above, a dormer or an upper story covers another face, and then the tilt decides.
 fn face_under(given: design.Panel, center: Point, slope: Slope, faces: [Face]) -> Size {
-  var under = List<Size>()
-  for at, face in faces {
-    if geometry.encloses(face.plan, center) { under.push(at) }
-  }
-
   if given.face is some(named) {
-    return under.first_where(at => faces[at].id == named)
+    return faces.find_where(face => face.id == named and face.is_under(center))
       else fail Refusal { reason: "panel {given.id} isn't on a face called {named}" }
   }
 
+  // A center that's on the line between two faces is enclosed by just one of them.
+  var under = faces_where(faces, face => geometry.encloses(face.plan, center))
+  if under.is_empty() { under = faces_where(faces, face => face.is_under(center)) }
   if under.is_empty() {
     fail Refusal { reason: "panel {given.id} isn't on any roof face" }
   }
@@ -122,6 +120,19 @@ fn face_under(given: design.Panel, center: Point, slope: Slope, faces: [Face]) -
   if under.filter(at => slope.lies_on(faces[at].slope)) is [only] { return only }
   choices = under.map(at => faces[at].id).join(" or ")
   fail Refusal { reason: "panel {given.id} could be on {choices}, so give it a \"face\"" }
+}
+
+fn Face.is_under(self, point: Point) -> Bool {
+  geometry.encloses(@plan, point) or geometry.touches(@plan, point)
+}
+
+fn faces_where(faces: [Face], is_wanted: fn(Face) -> Bool) -> List<Size> {
+  var found = List<Size>()
+  for at, face in faces {
+    if is_wanted(face) { found.push(at) }
+  }
+
+  found
 }
 
 // A portrait panel's length runs up the slope.

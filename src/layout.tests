@@ -45,3 +45,14 @@ test "a panel's model has to be listed" {
     design.Panel { ..panel_at("P", 2000, 2000), model: "X" },
   ])) fails Refusal { reason: "panel P has the model X, which isn't listed" }
 }
+
+test "a center that's right on the outline is on the face, whichever side that is" {
+  (x, y) = each((0, 4000), (2000, 0), (2000, 8000), (12_000, 7000), (12_000, 8000))
+  expect outcome(panel_at("P", x, y)) == "main"
+  expect outcome(panel_at("P", 2000, 8001)) == "panel P isn't on any roof face"
+}
+
+test "on the line between two faces, a panel may name either" {
+  face: Text = each("main", "garage")
+  expect outcome(design.Panel { ..panel_at("P", 12_000, 3000), face }) == face
+}
