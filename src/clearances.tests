@@ -1,4 +1,6 @@
+import random
 import ./design { Design, Face }
+import ./roofs
 import ./samples { flat_face, limits, on_flat_roof, panel_at }
 
 fn summary(given: Design, unit: Unit = :mm) -> Text {
@@ -63,4 +65,26 @@ test "a hip is measured square to it, from the nearest corner" {
 
   // The top left corner is at (9500, 3850), and (9500 - 3850) / sqrt(2) is 3995.2.
   expect summary(given) == "eave 2150, hip 3995, rake 19500"
+}
+
+// Whole millimeters would hide nearly every slip in the slack.
+test "on any roof, a panel's gap to an edge is right to a few micrometers, and never more" (
+  seed: u32,
+) {
+  var rng = random.new(seed)
+  given = roofs.draw(edit rng)
+  site = layout.of(given)
+  outline = roofs.outline_of(given.faces[0])
+  for at, panel in given.panels {
+    for side, edge in site.faces[0].edges {
+      line = roofs.side_of(outline, side)
+      truth = roofs.distance(roofs.beneath(given, panel), line)
+      roofs.expect_rounded_down(
+        max(panel_gap(site.panels[at], edge), 0),
+        1,
+        truth,
+        roofs.longest_side(line),
+      )
+    }
+  }
 }

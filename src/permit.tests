@@ -1,5 +1,6 @@
 import random
 import ./design { Corner, Design, EdgeKind }
+import ./roofs
 import ./samples { from_above, limits, on_flat_roof, pictured, wired }
 
 // What a generated panel really is.
@@ -171,6 +172,29 @@ test "a clearance is the true one, rounded down, at any pitch and direction" (se
 
       // The slack and the rounding of directions may take a few micrometers more.
       expect truth - 1.01 < F64(clearance.distance) <= truth
+    }
+  }
+}
+
+test "so it is with hips, notches and turned racks, in either unit" (seed: u32, unit: Unit) {
+  var rng = random.new(seed)
+  given = roofs.draw(edit rng)
+  outline = roofs.outline_of(given.faces[0])
+  step = if unit is :mm { 1000 } else { 25_400 }
+  for array in of(layout.of(given), limits, unit).arrays {
+    var truths = Map<EdgeKind, F64>()
+    for panel in given.panels.filter(panel => array.panel_ids.any(row => row.has(panel.id))) {
+      for at, corner in given.faces[0].outline {
+        edit truth = truths.get_or_insert(corner.edge, F64.infinity())
+        truth = min(truth, roofs.distance(roofs.beneath(given, panel), roofs.side_of(outline, at)))
+      }
+    }
+
+    expect array.clearances.map(clearance => clearance.edge)
+      == EdgeKind.all.filter(kind => truths.has(kind))
+    for clearance in array.clearances {
+      truth = truths.get(clearance.edge) else panic("the face has that kind of edge")
+      roofs.expect_rounded_down(clearance.distance * step, step, truth, roofs.longest_side(outline))
     }
   }
 }

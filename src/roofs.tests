@@ -1,0 +1,235 @@
+// Draws irregular roofs for the other tests, and measures them with a plain model in three
+// dimensions, which shares no geometry with the program. The model's lengths are in micrometers.
+import math { pi }
+import random { Rng }
+import ./design { Corner, Design, EdgeKind, Face, Model, Obstruction, Panel, Position }
+import ./samples { from_above, millimeters }
+
+// East, north and up.
+pub type Place = [F64; 3]
+
+// A face of any slope, with hips, notches and obstructions, and small blocks of panels that are
+// flush or on racks. They stand anywhere, so some hang over an edge or cover an obstruction.
+pub fn draw(edit rng: Rng) -> Design {
+  origin = if rng.chance(0.5) { 0 } else { rng.between(-9_900_000, 9_900_000) }
+  middle = Position { x: millimeters(origin), y: millimeters(-origin) }
+  var face = draw_face(edit rng, middle)
+  for at in 0..rng.below(4) {
+    center = shifted(middle, rng.between(-20_000, 20_000), rng.between(-20_000, 20_000))
+    outline = draw_star(edit rng, center, pick(edit rng, [300, 3000, 9000]))
+    face.obstructions.push(Obstruction { id: "vent {at}", outline })
+  }
+
+  models = List.filled_by(2, at => draw_model(edit rng, "M{at}"))
+  var panels = List<Panel>()
+  for at in 0..16 {
+    if rng.chance(0.4) { continue }
+    first = shifted(middle, at % 4 * 12_000 - 18_000, at / 4 * 12_000 - 18_000)
+    for panel in draw_block(edit rng, face, pick(edit rng, models), first) {
+      if surrounds(outline_of(face), on_roof(face, panel.x, panel.y)) {
+        panels.push(Panel { ..panel, id: "<{panels.size}>" })
+      }
+    }
+  }
+
+  Design { models, faces: [face], panels }
+}
+
+fn pick<T: Copy>(edit rng: Rng, choices: [T]) -> T { choices[rng.below(choices.size)] }
+
+fn shifted(from: Position, east: Int, north: Int) -> Position {
+  Position { x: from.x + millimeters(east), y: from.y + millimeters(north) }
+}
+
+// The program allows nothing for rounding at some right angles, so those come up often.
+fn draw_tilt(edit rng: Rng) -> F64 {
+  pick(edit rng, [0.0, 0.0, 80.0, rng.float() * 80.0, rng.float() * 45.0])
+}
+
+fn draw_azimuth(edit rng: Rng) -> F64 {
+  if rng.chance(0.5) { F64(rng.below(5)) * 90.0 } else { rng.float() * 360.0 }
+}
+
+fn draw_model(edit rng: Rng, id: Str) -> Model {
+  Model {
+    id,
+    watts: design.Watts.units(rng.between(1, 70_000)),
+    width: design.SideMillimeters.units(rng.between(70_000, 120_000)),
+    length: design.SideMillimeters.units(rng.between(120_000, 240_000)),
+  }
+}
+
+fn draw_face(edit rng: Rng, middle: Position) -> Face {
+  l_shape = [(-24, -24), (24, -24), (24, 7), (7, 7), (7, 24), (-24, 24)]
+  var corners = if rng.chance(0.3) {
+    List.filled_by(6, at => shifted(middle, l_shape[at].0 * 1000, l_shape[at].1 * 1000))
+  } else {
+    draw_star(edit rng, middle, 35_000)
+  }
+
+  if rng.chance(0.5) { corners.reverse() }
+  outline =
+    corners.map(corner => Corner { x: corner.x, y: corner.y, edge: pick(edit rng, EdgeKind.all) })
+  Face { id: "roof", pitch: draw_tilt(edit rng), azimuth: draw_azimuth(edit rng), outline }
+}
+
+// Corners at any distance up to `radius` from the center, so that many are notches.
+fn draw_star(edit rng: Rng, center: Position, radius: Int) -> List<Position> {
+  count = rng.between(3, 10)
+  List.filled_by(count, at => {
+    bearing = (F64(at) + rng.float() * 0.4) * 360.0 / F64(count)
+    (east, north) = from_above(rng.between(radius / 4, radius), 0, 0.0, bearing)
+    Position { x: center.x + east, y: center.y + north }
+  })
+}
+
+fn draw_block(edit rng: Rng, face: Face, model: Model, first: Position) -> List<Panel> {
+  tilt = if rng.chance(0.5) { F64(face.pitch) } else { draw_tilt(edit rng) }
+  azimuth = if rng.chance(0.5) { F64(face.azimuth) } else { draw_azimuth(edit rng) }
+  orientation = pick(edit rng, design.Orientation.all)
+  (across, up) = sides_of(model, orientation)
+  (rows, columns) = (rng.between(1, 2), rng.between(1, 2))
+  List.filled_by(rows * columns, at => {
+    (east, north) = from_above(
+      at % columns * (across / 1000 + 30) + rng.between(-10, 10),
+      -(at / columns) * (up / 1000 + 30) + rng.between(-10, 10),
+      tilt,
+      azimuth,
+    )
+
+    Panel {
+      id: "new",
+      model: model.id,
+      x: first.x + east,
+      y: first.y + north,
+      tilt,
+      azimuth,
+      orientation,
+    }
+  })
+}
+
+// Along a row, and up the panel's slope.
+fn sides_of(model: Model, orientation: design.Orientation) -> (Int, Int) {
+  (width, length) = (model.width.units * 10, model.length.units * 10)
+  if orientation is :portrait { (width, length) } else { (length, width) }
+}
+
+fn plus(a: Place, b: Place, times: F64) -> Place {
+  [a[0] + b[0] * times, a[1] + b[1] * times, a[2] + b[2] * times]
+}
+
+fn minus(a: Place, b: Place) -> Place { plus(a, b, -1.0) }
+
+fn dot(a: Place, b: Place) -> F64 { a[0] * b[0] + a[1] * b[1] + a[2] * b[2] }
+
+fn cross(a: Place, b: Place) -> Place {
+  [a[1] * b[2] - a[2] * b[1], a[2] * b[0] - a[0] * b[2], a[0] * b[1] - a[1] * b[0]]
+}
+
+pub fn length_between(a: Place, b: Place) -> F64 { dot(minus(a, b), minus(a, b)).sqrt() }
+
+// What's square to a plane, and leans toward its downhill side.
+fn normal(tilt: F64, azimuth: F64) -> Place {
+  (lean, bearing) = (tilt.to_radians(), azimuth.to_radians())
+  [lean.sin() * bearing.sin(), lean.sin() * bearing.cos(), lean.cos()]
+}
+
+// The point of the face's plane that's straight above or below a place.
+fn dropped(face: Face, place: Place) -> Place {
+  up = normal(face.pitch, face.azimuth)
+  [place[0], place[1], place[2] - dot(place, up) / up[2]]
+}
+
+// Places are measured from the face's first corner.
+fn on_roof(face: Face, x: design.Coordinate, y: design.Coordinate) -> Place {
+  dropped(face, [
+    F64(x.units - face.outline[0].x.units),
+    F64(y.units - face.outline[0].y.units),
+    0.0,
+  ])
+}
+
+pub fn outline_of(face: Face) -> List<Place> {
+  face.outline.map(corner => on_roof(face, corner.x, corner.y))
+}
+
+pub fn perimeter_of(face: Face, obstruction: Obstruction) -> List<Place> {
+  obstruction.outline.map(corner => on_roof(face, corner.x, corner.y))
+}
+
+// The roof that's beneath a panel, less `inset` on each of the panel's sides.
+pub fn beneath(given: Design, panel: Panel, inset: F64 = 0.0) -> List<Place> {
+  model = given.models.first_where(model => model.id == panel.model) else panic("it's listed")
+  (across, up) = sides_of(model, panel.orientation)
+  along_row = normal(90.0, panel.azimuth + 90.0)
+  along_column = cross(normal(panel.tilt, panel.azimuth), along_row)
+  center = on_roof(given.faces[0], panel.x, panel.y)
+  [(1.0, 1.0), (1.0, -1.0), (-1.0, -1.0), (-1.0, 1.0)].map(((side, end)) => {
+    on_side = plus(center, along_row, side * (F64(across) / 2.0 - inset))
+    dropped(given.faces[0], plus(on_side, along_column, end * (F64(up) / 2.0 - inset)))
+  })
+}
+
+pub fn side_of(shape: [Place], at: Size) -> List<Place> {
+  [shape[at], shape[(at + 1) % shape.size]]
+}
+
+// Positive if `to` is counterclockwise from `from`, seen from above `center`.
+fn turn(center: Place, from: Place, to: Place) -> F64 {
+  cross(minus(from, center), minus(to, center))[2]
+}
+
+// Adds up the angles that the sides take, seen from the place.
+fn surrounds(shape: [Place], place: Place) -> Bool {
+  var angle = 0.0
+  for at in 0..shape.size {
+    [from, to] = side_of(shape, at).map(end => minus(end, place)) else panic("a side has two ends")
+    angle += cross(from, to)[2].atan2(from[0] * to[0] + from[1] * to[1])
+  }
+
+  shape.size > 2 and angle.abs() > pi
+}
+
+fn distance_to_side(place: Place, side: [Place]) -> F64 {
+  run = minus(side[1], side[0])
+  share = (dot(minus(place, side[0]), run) / dot(run, run)).clamp(0.0, 1.0)
+  length_between(place, plus(side[0], run, share))
+}
+
+// The shortest distance between two shapes on a roof, which is 0 if they meet. Two corners make a
+// line.
+pub fn distance(a: [Place], b: [Place]) -> F64 {
+  if surrounds(a, b[0]) or surrounds(b, a[0]) { return 0.0 }
+  var nearest = F64.infinity()
+  for i in 0..a.size {
+    for j in 0..b.size {
+      (p, q) = (side_of(a, i), side_of(b, j))
+      if straddles(p, q) and straddles(q, p) { return 0.0 }
+      nearest = min(nearest, min(distance_to_side(a[i], q), distance_to_side(b[j], p)))
+    }
+  }
+
+  nearest
+}
+
+fn straddles(side: [Place], line: [Place]) -> Bool {
+  turn(line[0], line[1], side[0]) * turn(line[0], line[1], side[1]) < 0.0
+}
+
+// `micrometers` was rounded down to a whole `step`. It may be a little less for the rounding of
+// positions and directions, as NOTES.md says, but more only by this model's own error. `reach` is
+// the length of the longest edge.
+pub fn expect_rounded_down(micrometers: Int, step: Int, truth: F64, reach: F64) {
+  expect F64(micrometers) <= truth + 0.001
+  expect F64(micrometers + step) > truth - 5.0 - (reach + truth) / 10_000_000.0
+}
+
+pub fn longest_side(shape: [Place]) -> F64 {
+  var longest = 0.0
+  for at, corner in shape {
+    longest = max(longest, length_between(corner, side_of(shape, at)[1]))
+  }
+
+  longest
+}
