@@ -25,7 +25,15 @@ pub type Shape = List<Point> where it.size >= 2
 
 // The line from each corner to the next.
 pub fn sides(corners: [Point]) -> List<Shape> {
+  claim result.size == corners.size
+  claim every at, side in result { side == side_of(corners, at) }
+
   List.filled_by(corners.size, at => [corners[at], corners[(at + 1) % corners.size]])
+}
+
+pub spec fn side_of(corners: [Point], at: Int) -> [Point] {
+  if not 0 <= at < corners.size { return [] }
+  [corners[at], corners[if at + 1 == corners.size { 0 } else { at + 1 }]]
 }
 
 // There's an empty strip between the shapes that's `distance` wide, even after the slack.
@@ -66,6 +74,8 @@ pub fn between(a: Shape, b: Shape, slack: Slack) -> Int {
 // The wider of the gaps along x and along y. It's quick, and never more than the true gap, even if
 // a shape isn't convex.
 pub fn between_boxes(a: Shape, b: Shape, slack: Slack = no_slack) -> Int {
+  claim are_apart(a, b, slack, result)
+
   var widest = Int.min_value()
   for (x, y) in [(1, 0), (-1, 0), (0, 1), (0, -1)] {
     widest = max(widest, gap_along(Direction { x, y, length: 1 }, a, b, slack))

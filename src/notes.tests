@@ -1,4 +1,6 @@
+import random
 import ./design { Design }
+import ./roofs { Place }
 import ./samples { flat_face, limits, millimeters, on_flat_roof, pictured, wired }
 
 fn texts(given: Design) -> List<Text> {
@@ -94,4 +96,62 @@ test "an obstruction that's partly under panels, wholly under one, or all around
     == ["On roof, chimney is under panel b1."]
   expect texts(with_chimney(tidy(), box(100, 15_000, 9000)))
     == ["On roof, chimney is under panels a1, a2, b1 and b2."]
+}
+
+// Expects `text` to name each panel that's well over one of the shapes, and none that's clear of
+// them all. Even on the steepest rack, 10 mm of a panel covers more than the 1 mm that's let off.
+fn expect_names_those_over(text: Str, given: Design, shapes: [List<Place>]) {
+  for panel in given.panels {
+    inset = if text.contains(panel.id) { 0.0 } else { 10_000.0 }
+    is_over = shapes.any(shape => roofs.distance(roofs.beneath(given, panel, inset), shape) == 0.0)
+    expect is_over == text.contains(panel.id)
+  }
+}
+
+test "on any roof, each obstruction has its true distance or the panels that cover it" (
+  seed: u32,
+  unit: Unit,
+) {
+  var rng = random.new(seed)
+  given = roofs.draw(edit rng)
+  if given.panels.is_empty() { return }
+  site = layout.of(given)
+  found = arrays.find(site, limits)
+  notes = list(site, found, wiring.trace_all(site.panels), unit)
+  for obstruction in given.faces[0].obstructions {
+    start = "On roof, {obstruction.id} is "
+    [rest] = notes.filter_map(note => note.text.strip_prefix(start)) else panic("it has one note")
+    shape = roofs.perimeter_of(given.faces[0], obstruction)
+    expect_names_those_over(rest, given, [shape])
+    if rest.starts_with("under") { continue }
+
+    distance = rest.cut(' ').0.to_int() else panic("it starts with the distance")
+    (symbol, step) = if unit is :mm { ("mm", 1000) } else { ("in", 25_400) }
+    name = List
+        .filled_by(found.size, at => at)
+        .first_where(at => rest == "{distance} {symbol} from the nearest array, A{at + 1}.")
+      else panic("it names an array")
+
+    // The distance is right for the array that's named, and for the whole roof.
+    for panels in [found[name].members.map(at => given.panels[at]), given.panels] {
+      truth = panels.map(panel => roofs.distance(roofs.beneath(given, panel), shape)).min()
+        else panic("there's a panel")
+      roofs.expect_rounded_down(distance * step, step, truth, roofs.longest_side(shape))
+    }
+  }
+}
+
+test "on any roof, the panels that hang over each kind of edge are named" (seed: u32) {
+  var rng = random.new(seed)
+  given = roofs.draw(edit rng)
+  (face, notes) = (given.faces[0], texts(given))
+  for kind in EdgeKind.all {
+    var edges = List<List<Place>>()
+    for at, corner in face.outline {
+      if corner.edge == kind { edges.push(roofs.side_of(roofs.outline_of(face), at)) }
+    }
+
+    text = notes.filter(note => note.contains(" crosses the {kind.name} ")).join(" ")
+    expect_names_those_over(text, given, edges)
+  }
 }

@@ -7,9 +7,21 @@ import ./layout { Obstruction, Panel }
 // A gap is in micrometers, and is never more than the true one.
 pub type Approach = under(panels: List<Size>) | clear(nearest: Size, gap: Int)
 
+// The panel is no nearer than that to any side of the obstruction.
+pub spec fn is_clear(panel: Panel, obstruction: Obstruction, micrometers: Int) -> Bool {
+  every at in 0..obstruction.outline.size {
+    gaps.are_apart(panel.footprint, gaps.side_of(obstruction.outline, at), panel.slack, micrometers)
+  }
+}
+
 // `members` are the positions of the panels on the obstruction's face.
 pub fn approach(obstruction: Obstruction, panels: [Panel], members: [Size]) -> Approach {
   require members.size >= 1
+
+  // That includes the panels that were never measured.
+  claim if result is :clear(_, gap) {
+    every at in members { is_clear(panels[at], obstruction, gap) }
+  }
 
   // The boxes around the shapes rule out most panels cheaply.
   rough = members.map(at => {
@@ -28,17 +40,43 @@ pub fn approach(obstruction: Obstruction, panels: [Panel], members: [Size]) -> A
 
   if not covering.is_empty() { return :under(covering.map(((at, _)) => at)) }
   (nearest, gap) = smallest(measured)
+  prove every i in 0..members.size { is_clear(panels[members[i]], obstruction, gap) } by {
+    spec panel = panels[members[i]]
+    if rough[i].1 <= limit {
+      prove measured.has((members[i], gap_to(obstruction, panel)))
+      clear_by_less(panel, obstruction, gap_to(obstruction, panel), gap)
+    } else {
+      prove measured.has((likeliest, gap_to(obstruction, panels[likeliest])))
+      clear_of_each_side(panel, obstruction, rough[i].1)
+      clear_by_less(panel, obstruction, rough[i].1, gap)
+    }
+  }
+
   :clear(nearest, gap)
 }
 
 fn smallest(measured: [(Size, Int)]) -> (Size, Int) {
+  claim measured.has(result) and every other in measured { result.1 <= other.1 }
+
   measured.min_by(((_, gap)) => gap) else panic("there's a panel to measure")
 }
 
 // An obstruction needn't be convex, so this goes side by side.
 fn gap_to(obstruction: Obstruction, panel: Panel) -> Int {
+  claim is_clear(panel, obstruction, result)
+
   gaps.sides(obstruction.outline)
       .map(side => gaps.between(panel.footprint, side, panel.slack))
       .min()
     else panic("an outline has sides")
+}
+
+proof fn clear_of_each_side(panel: Panel, obstruction: Obstruction, gap: Int) {
+  require gaps.are_apart(panel.footprint, obstruction.outline, panel.slack, gap)
+  claim is_clear(panel, obstruction, gap)
+}
+
+proof fn clear_by_less(panel: Panel, obstruction: Obstruction, more: Int, less: Int) {
+  require is_clear(panel, obstruction, more), less <= more
+  claim is_clear(panel, obstruction, less)
 }
