@@ -66,15 +66,26 @@ pub fn of(site: Layout, limits: Limits, units: Unit) -> Permit {
       and result.arrays.sum(array => array.watts.units) == result.watts.units
   }
 
+  // Each panel is named in exactly one array's record, and is counted once.
   claim if succeeds {
-    describe_all(result.arrays, site, arrays.find(site, limits), result.units)
+    is_permutation(
+      result.arrays.flat_map(array => joined(array.panel_ids)),
+      site.panels.map(panel => panel.id),
+    )
+      and result.panels == site.panels.size
+      and result.arrays.sum(array => array.rows * array.columns) == result.panels
+  }
+
+  claim if succeeds {
+    result.units == units and describe_all(result.arrays, site, arrays.find(site, limits), units)
   }
 
   overlaps.refuse_any(site, limits.tolerance)
   wired = wiring.trace_all(site.panels)
   found = arrays.find(site, limits)
   records = array_records(site, found, units)
-  proof watts_add_up(site, found)
+  proof totals_add_up(site, found)
+  proof ids_are_listed_once(records, site, found, units)
   Permit {
     panels: site.panels.size,
     watts: records.sum(array => array.watts),
@@ -95,10 +106,29 @@ spec fn nameplate(site: Layout, array: Array) -> Int {
   array.rows * array.columns * rating(site, array.model)
 }
 
-// The record has the array's size, face and model, and a true clearance to each kind of edge.
+spec fn id_of(site: Layout, at: Int) -> Text {
+  if site.panels.get(at) is some(panel) { panel.id } else { "" }
+}
+
+spec fn joined(lists: [List<Text>]) -> [Text] { lists.flat_map(list => list) }
+
+// The ids are those of the array's panels, each at its row and column.
+spec fn names_members(ids: [List<Text>], site: Layout, array: Array) -> Bool {
+  ids.size == array.rows
+    and (every row in ids { row.size == array.columns })
+    and joined(ids) == array.members.map(at => id_of(site, at))
+}
+
+// The record has the array's size, panels, angles, face and model, and a true clearance to each
+// kind of edge.
 spec fn describes(record: ArrayRecord, site: Layout, array: Array, unit: Unit) -> Bool {
   record.rows == array.rows
     and record.columns == array.columns
+    and names_members(record.panel_ids, site, array)
+    and record.watts.units == nameplate(site, array)
+    and record.orientation == array.orientation
+    and identical(record.tilt, array.slope.tilt)
+    and identical(record.azimuth, array.slope.azimuth)
     and array.model < site.models.size
     and record.model == site.models[array.model].id
     and array.face < site.faces.size
@@ -115,6 +145,8 @@ spec fn describe_all(records: [ArrayRecord], site: Layout, found: [Array], unit:
 }
 
 fn array_records(site: Layout, found: [Array], unit: Unit) -> List<ArrayRecord> {
+  proved require every array in found { arrays.is_full_and_uniform(array, site.panels) }
+
   claim result.sum(record => record.watts.units) == found.sum(array => nameplate(site, array))
   claim describe_all(result, site, found, unit)
 
@@ -127,7 +159,7 @@ fn array_records(site: Layout, found: [Array], unit: Unit) -> List<ArrayRecord> 
 }
 
 fn array_record(site: Layout, array: Array, id: Str, unit: Unit) -> ArrayRecord {
-  claim result.watts.units == nameplate(site, array)
+  proved require arrays.is_full_and_uniform(array, site.panels)
   claim describes(result, site, array, unit)
 
   model = site.models[array.model]
@@ -142,8 +174,16 @@ fn array_record(site: Layout, array: Array, id: Str, unit: Unit) -> ArrayRecord 
     columns: array.columns,
     watts: model.watts * (array.rows * array.columns),
     clearances: clearances.of(site, array, unit),
-    panel_ids: array.by_row().map(row => row.map(at => site.panels[at].id)),
+    panel_ids: ids_of(site, array.by_row()),
   }
+}
+
+fn ids_of(site: Layout, lists: [List<Size>]) -> List<List<Text>> {
+  claim result.size == lists.size
+  claim every i, ids in result { ids == lists[i].map(at => id_of(site, at)) }
+  claim joined(result) == lists.flat_map(list => list).map(at => id_of(site, at))
+
+  lists.map(list => list.map(at => site.panels[at].id))
 }
 
 // A face with no panels isn't listed.

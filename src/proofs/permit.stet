@@ -1,34 +1,73 @@
-// Shows that counting watts by arrays gives the same total as counting them by panels.
+// Shows that counting by arrays gives the same totals as counting by panels.
 part of permit
 
-spec fn rating_of_panel(site: Layout, at: Int) -> Int {
-  if site.panels.get(at) is some(panel) { rating(site, panel.model) } else { 0 }
+// `worth` gives what one panel counts for, from its face and its model.
+spec fn worth_at(site: Layout, at: Int, worth: fn(Int, Int) -> Int) -> Int {
+  if site.panels.get(at) is some(panel) { worth(panel.face, panel.model) } else { 0 }
 }
 
-proof fn watts_add_up(site: Layout, found: [Array]) {
+proof fn totals_add_up(site: Layout, found: [Array]) {
   require arrays.hold_each_once(found, site.panels.size)
   require every array in found { arrays.is_full_and_uniform(array, site.panels) }
   claim found.sum(array => nameplate(site, array))
     == site.panels.sum(panel => rating(site, panel.model))
+  claim found.sum(array => array.rows * array.columns) == site.panels.size
 
-  watts_of_members(site, found)
+  worth_adds_up(site, found, (_, model) => rating(site, model))
+  worth_adds_up(site, found, (_, _) => 1)
+}
+
+proof fn worth_adds_up(site: Layout, found: [Array], worth: fn(Int, Int) -> Int) {
+  require arrays.hold_each_once(found, site.panels.size)
+  require every array in found { arrays.is_full_and_uniform(array, site.panels) }
+  claim found.sum(array => array.rows * array.columns * worth(array.face, array.model))
+    == site.panels.sum(panel => worth(panel.face, panel.model))
+
+  worth_of_members(site, found, worth)
 
   // The arrays only put the panels in another order.
   permutation_sum(
     found.flat_map(array => array.members),
     range_list(0, site.panels.size),
-    at => rating_of_panel(site, at),
+    at => worth_at(site, at, worth),
   )
 }
 
-proof fn watts_of_members(site: Layout, found: [Array]) {
+proof fn worth_of_members(site: Layout, found: [Array], worth: fn(Int, Int) -> Int) {
   require every array in found { arrays.is_full_and_uniform(array, site.panels) }
-  claim found.sum(array => nameplate(site, array))
-    == found.flat_map(array => array.members).sum(at => rating_of_panel(site, at))
+  claim found.sum(array => array.rows * array.columns * worth(array.face, array.model))
+    == found.flat_map(array => array.members).sum(at => worth_at(site, at, worth))
 
   if found.last() is some(last) {
-    watts_of_members(site, found[..found.size - 1])
-    prove last.members.sum(at => rating_of_panel(site, at))
-      == last.members.size * rating(site, last.model)
+    worth_of_members(site, found[..found.size - 1], worth)
+    prove last.members.sum(at => worth_at(site, at, worth))
+      == last.members.size * worth(last.face, last.model)
+  }
+}
+
+proof fn ids_are_listed_once(records: [ArrayRecord], site: Layout, found: [Array], unit: Unit) {
+  require arrays.hold_each_once(found, site.panels.size), describe_all(records, site, found, unit)
+  claim is_permutation(
+    records.flat_map(record => joined(record.panel_ids)),
+    site.panels.map(panel => panel.id),
+  )
+
+  ids_of_members(records, site, found, unit)
+  permutation_map(
+    found.flat_map(array => array.members),
+    range_list(0, site.panels.size),
+    at => id_of(site, at),
+  )
+  prove range_list(0, site.panels.size).map(at => id_of(site, at))
+    == site.panels.map(panel => panel.id)
+}
+
+proof fn ids_of_members(records: [ArrayRecord], site: Layout, found: [Array], unit: Unit) {
+  require describe_all(records, site, found, unit)
+  claim records.flat_map(record => joined(record.panel_ids))
+    == found.flat_map(array => array.members).map(at => id_of(site, at))
+
+  if found.size > 0 {
+    ids_of_members(records[..found.size - 1], site, found[..found.size - 1], unit)
   }
 }
