@@ -127,7 +127,7 @@ fn is_lined_up(array: Array, site: Layout, limits: Limits) -> Bool {
     and lineup.check(centers_by_row(array, site.panels), array.columns, size, limits)
 }
 
-fn positions(count: Size) -> List<Size> {
+pub fn positions(count: Size) -> List<Size> {
   claim result == range_list(0, count)
 
   List.filled_by(count, at => at)

@@ -80,6 +80,8 @@ pub fn of(site: Layout, limits: Limits, units: Unit) -> Permit {
     result.units == units and describe_all(result.arrays, site, arrays.find(site, limits), units)
   }
 
+  claim if succeeds { sum_up_all(result.faces, site, arrays.find(site, limits)) }
+
   overlaps.refuse_any(site, limits.tolerance)
   wired = wiring.trace_all(site.panels)
   found = arrays.find(site, limits)
@@ -90,7 +92,7 @@ pub fn of(site: Layout, limits: Limits, units: Unit) -> Permit {
     panels: site.panels.size,
     watts: records.sum(array => array.watts),
     units,
-    faces: face_records(site, records),
+    faces: face_records(site, found),
     arrays: records,
     wiring_groups: wiring_records(site, wired.groups, found),
     notes: notes.list(site, found, wired, units),
@@ -162,20 +164,25 @@ fn array_record(site: Layout, array: Array, id: Str, unit: Unit) -> ArrayRecord 
   proved require arrays.is_full_and_uniform(array, site.panels)
   claim describes(result, site, array, unit)
 
-  model = site.models[array.model]
   ArrayRecord {
     id,
     face: site.faces[array.face].id,
-    model: model.id,
+    model: site.models[array.model].id,
     orientation: array.orientation,
     tilt: array.slope.tilt,
     azimuth: array.slope.azimuth,
     rows: array.rows,
     columns: array.columns,
-    watts: model.watts * (array.rows * array.columns),
+    watts: watts_of(site, array),
     clearances: clearances.of(site, array, unit),
     panel_ids: ids_of(site, array.by_row()),
   }
+}
+
+fn watts_of(site: Layout, array: Array) -> Watts {
+  claim result.units == nameplate(site, array)
+
+  site.models[array.model].watts * (array.rows * array.columns)
 }
 
 fn ids_of(site: Layout, lists: [List<Size>]) -> List<List<Text>> {
@@ -186,20 +193,62 @@ fn ids_of(site: Layout, lists: [List<Size>]) -> List<List<Text>> {
   lists.map(list => list.map(at => site.panels[at].id))
 }
 
+// The positions of the faces that have panels, in order.
+spec fn faces_in_use(site: Layout) -> [Int] {
+  range_list(0, site.faces.size).filter(face => site.panels.any(panel => panel.face == face))
+}
+
+// The record has the face's angles, and exactly the count and the watts of the panels on it.
+spec fn sums_up(record: FaceRecord, site: Layout, found: [Array], face: Int) -> Bool {
+  0 <= face < site.faces.size
+    and record.id == site.faces[face].id
+    and identical(record.pitch, site.faces[face].slope.tilt)
+    and identical(record.azimuth, site.faces[face].slope.azimuth)
+    and record.arrays == found.count(array => array.face == face)
+    and record.panels == site.panels.count(panel => panel.face == face)
+    and record.watts.units
+      == site.panels.filter(panel => panel.face == face).sum(panel => rating(site, panel.model))
+}
+
+spec fn sum_up_all(records: [FaceRecord], site: Layout, found: [Array]) -> Bool {
+  records.size == faces_in_use(site).size
+    and every i in 0..records.size { sums_up(records[i], site, found, faces_in_use(site)[i]) }
+}
+
 // A face with no panels isn't listed.
-fn face_records(site: Layout, array_list: [ArrayRecord]) -> List<FaceRecord> {
-  by_face = array_list.group_by(array => array.face)
-  site.faces.filter_map(face => {
-    on_face = try by_face.get(face.id)
-    FaceRecord {
-      id: face.id,
-      pitch: face.slope.tilt,
-      azimuth: face.slope.azimuth,
-      arrays: on_face.size,
-      panels: on_face.sum(array => array.rows * array.columns),
-      watts: on_face.sum(array => array.watts),
-    }
-  })
+fn face_records(site: Layout, found: [Array]) -> List<FaceRecord> {
+  proved require arrays.hold_each_once(found, site.panels.size)
+  proved require every array in found { arrays.is_full_and_uniform(array, site.panels) }
+  claim sum_up_all(result, site, found)
+
+  prove every face in 0..site.faces.size {
+    found.any(array => array.face == face) == site.panels.any(panel => panel.face == face)
+  } by {
+    face_adds_up(site, found, face)
+  }
+
+  used = arrays.positions(site.faces.size).filter(face => found.any(array => array.face == face))
+  prove used == faces_in_use(site)
+  used.map(face => face_record(site, found, face))
+}
+
+fn face_record(site: Layout, found: [Array], face: Size) -> FaceRecord {
+  proved require arrays.hold_each_once(found, site.panels.size)
+  proved require every array in found { arrays.is_full_and_uniform(array, site.panels) }
+  claim sums_up(result, site, found, face)
+
+  on_face = found.filter(array => array.face == face)
+  watts = on_face.map(array => watts_of(site, array))
+  proof face_adds_up(site, found, face)
+  prove watts.sum(each => each.units) == on_face.sum(array => nameplate(site, array))
+  FaceRecord {
+    id: site.faces[face].id,
+    pitch: site.faces[face].slope.tilt,
+    azimuth: site.faces[face].slope.azimuth,
+    arrays: on_face.size,
+    panels: on_face.sum(array => array.rows * array.columns),
+    watts: watts.sum(each => each),
+  }
 }
 
 fn wiring_records(site: Layout, groups: [wiring.Group], found: [Array]) -> List<WiringRecord> {

@@ -17,6 +17,41 @@ proof fn totals_add_up(site: Layout, found: [Array]) {
   worth_adds_up(site, found, (_, _) => 1)
 }
 
+proof fn face_adds_up(site: Layout, found: [Array], face: Int) {
+  spec its_arrays = found.filter(array => array.face == face)
+  spec its_panels = site.panels.filter(panel => panel.face == face)
+
+  require arrays.hold_each_once(found, site.panels.size)
+  require every array in found { arrays.is_full_and_uniform(array, site.panels) }
+
+  claim its_arrays.sum(array => nameplate(site, array))
+    == its_panels.sum(panel => rating(site, panel.model))
+  claim its_arrays.sum(array => array.rows * array.columns) == its_panels.size
+  claim (its_arrays.size > 0) == site.panels.any(panel => panel.face == face)
+
+  worth_on_face(site, found, face, (_, model) => rating(site, model))
+  worth_on_face(site, found, face, (_, _) => 1)
+  prove every array in its_arrays { array.rows * array.columns >= 1 }
+  prove its_arrays.sum(array => array.rows * array.columns) >= its_arrays.size
+}
+
+proof fn worth_on_face(site: Layout, found: [Array], face: Int, worth: fn(Int, Int) -> Int) {
+  require arrays.hold_each_once(found, site.panels.size)
+  require every array in found { arrays.is_full_and_uniform(array, site.panels) }
+  claim found
+      .filter(array => array.face == face)
+      .sum(array => array.rows * array.columns * worth(array.face, array.model))
+    == site.panels.filter(panel => panel.face == face).sum(panel => worth(panel.face, panel.model))
+
+  worth_adds_up(site, found, (on, model) => if on == face { worth(on, model) } else { 0 })
+  filter_sum(
+    found,
+    array => array.face == face,
+    array => array.rows * array.columns * worth(array.face, array.model),
+  )
+  filter_sum(site.panels, panel => panel.face == face, panel => worth(panel.face, panel.model))
+}
+
 proof fn worth_adds_up(site: Layout, found: [Array], worth: fn(Int, Int) -> Int) {
   require arrays.hold_each_once(found, site.panels.size)
   require every array in found { arrays.is_full_and_uniform(array, site.panels) }
