@@ -1,4 +1,5 @@
 // Follows the wires from panel to panel, and groups the strings that they make.
+import ./arrays
 import ./design { Id, Refusal }
 import ./layout { Panel }
 
@@ -17,8 +18,82 @@ pub data Wiring { groups: List<Group>, unwired: List<Size> }
 // What the permit calls the group at this position in the list.
 pub fn name(at: Size) -> Text { "W{at + 1}" }
 
+// Every panel is in exactly one string, or else among the unwired.
+pub spec fn holds_each_once(wired: Wiring, panel_count: Int) -> Bool {
+  is_permutation(
+    wired.groups.flat_map(group => group.strings.flat_map(string => string)) + wired.unwired,
+    range_list(0, panel_count),
+  )
+}
+
+// The chain goes from panel to panel as the wires do, as far as they go, and then to `input`.
+pub spec fn follows_wires(chain: [Size], input: Id?, panels: [Panel]) -> Bool {
+  chain.size >= 1
+    and (every at in chain { at < panels.size })
+    and (every i in 1..chain.size { panels[chain[i - 1]].next == panels[chain[i]].id })
+    and panels[chain[chain.size - 1]].next is none
+    and panels[chain[chain.size - 1]].input == input
+}
+
+// Each string is real, is as long as the others, and has the models that the group says.
+pub spec fn is_true_group(group: Group, panels: [Panel]) -> Bool {
+  group.strings.size >= 1 and every string in group.strings {
+    follows_wires(string, group.input, panels)
+      and string.size == group.strings[0].size
+      and (every at in string {
+        group.makeup.count(share => share.0 == panels[at].model) == 1
+      })
+      and every share in group.makeup { string.count(at => panels[at].model == share.0) == share.1 }
+  }
+}
+
 // The groups come in order of their inputs' names, and those with no input come last.
 pub fn trace_all(panels: [Panel]) -> Wiring {
+  claim if succeeds { is_traced(result, panels) }
+
+  wired = search(panels)
+  if not obeys_rules(wired, panels) { panic("the strings that were found aren't the design's") }
+  wired
+}
+
+pub spec fn is_traced(wired: Wiring, panels: [Panel]) -> Bool {
+  holds_each_once(wired, panels.size)
+    and (every group in wired.groups { is_true_group(group, panels) })
+    and every at in wired.unwired { follows_wires([at], none, panels) }
+}
+
+fn obeys_rules(wired: Wiring, panels: [Panel]) -> Bool {
+  claim if result { is_traced(wired, panels) }
+
+  listed = wired.groups.flat_map(group => group.strings.flat_map(string => string)) + wired.unwired
+  listed.sorted() == arrays.positions(panels.size)
+    and wired.groups.all(group => check_group(group, panels))
+    and wired.unwired.all(at => panels[at].next is none and panels[at].input is none)
+}
+
+fn check_group(group: Group, panels: [Panel]) -> Bool {
+  claim if result { is_true_group(group, panels) }
+
+  group.strings.size >= 1 and group.strings.all(string => {
+    check_chain(string, group.input, panels)
+      and string.size == group.strings[0].size
+      and string.all(at => group.makeup.count(share => share.0 == panels[at].model) == 1)
+      and group.makeup.all(share => string.count(at => panels[at].model == share.0) == share.1)
+  })
+}
+
+fn check_chain(chain: [Size], input: Id?, panels: [Panel]) -> Bool {
+  claim if result { follows_wires(chain, input, panels) }
+
+  last = chain.last() else return false
+  for i in 1..chain.size {
+    if panels[chain[i - 1]].next != panels[chain[i]].id { return false }
+  }
+
+  panels[last].next is none and panels[last].input == input
+}
+
+fn search(panels: [Panel]) -> Wiring {
   var chains = chains_of(panels)
   chains.sort_by(chain => {
     input = input_of(panels, chain)

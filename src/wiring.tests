@@ -52,3 +52,57 @@ test "the chains that were wired are the ones that are found" (seed: u32) {
   for at in found.unwired { traced.push([at]) }
   expect traced.sorted() == chains.sorted()
 }
+
+test "the check refuses a panel that's lost or repeated, and a string that isn't the design's" {
+  panels = layout.of(on_flat_roof(wired(pictured("#o#o#"), "a1>a2>X a3>a4>X"))).panels
+  var found = trace_all(panels)
+  expect obeys_rules(found, panels)
+  edit group = found.groups[0]
+  match each(0..10) {
+    0 => found.unwired = []
+    1 => found.unwired = [4, 4]
+    2 => group.strings = [[0, 1], [0, 1]]
+    3 => group.strings = [[1, 0], [2, 3]]
+    4 => group.strings = [[0, 3], [2, 1]]
+    5 => group.input = "Y"
+    6 => group.makeup = [(0, 1)]
+    7 => group.makeup = [(0, 1), (1, 2)]
+    8 => group.makeup = [(0, 1), (0, 1), (1, 1)]
+    else => {
+      group.strings = [[0, 1]]
+      found.unwired = [2, 3, 4]
+    }
+  }
+
+  expect not obeys_rules(found, panels)
+}
+
+// Any panel may lead to any other, so there are loops and forks too.
+test "any wiring is traced, unless it has a loop or a fork" (wires: [u8; 5]) {
+  var panels = pictured("#o##o"), targets = List<Int>()
+  for at, wire in wires {
+    target = Int(wire) % 9
+    if target < 5 { panels[at].next = panels[target].id }
+    if target is 5 | 6 { panels[at].input = "input {target}" }
+    targets.push(target)
+  }
+
+  var is_sound = true
+  for start in 0..5 {
+    var at = start
+    for _ in 0..5 {
+      if at < 5 { at = targets[at] }
+    }
+
+    if at < 5 or targets.count(target => target == start) > 1 { is_sound = false }
+  }
+
+  placed = layout.of(on_flat_roof(panels)).panels
+  if not is_sound {
+    expect trace_all(placed) fails Refusal { .. }
+    return
+  }
+
+  loose = arrays.positions(5).filter(at => targets[at] > 6 and not targets.has(at))
+  expect trace_all(placed).unwired == loose
+}
