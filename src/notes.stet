@@ -29,18 +29,18 @@ const least_angle = 0.5    // degrees
 
 // Notes of one kind come together, in the order of Kind's cases.
 pub fn list(site: Layout, found: [Array], wired: Wiring, unit: Unit) -> List<Note> {
+  claim wired.unwired.is_empty() or result.has(about_unwired(site, wired.unwired))
+
   var notes = about_obstructions(site, found, unit) + divided_grids(found)
   for at, array in found { notes.append(about_array(site, array, arrays.name(at))) }
   for at, group in wired.groups { notes.append(about_group(site, group, wiring.name(at))) }
   notes.append(unequal_strings(wired.groups))
-  if not wired.unwired.is_empty() {
-    notes.push(Note {
-      kind: :unwired,
-      text: "No wiring is given for {panel_names(site, wired.unwired)}.",
-    })
-  }
-
+  if not wired.unwired.is_empty() { notes.push(about_unwired(site, wired.unwired)) }
   notes.sorted_by(note => Int(note.kind))
+}
+
+pub fn about_unwired(site: Layout, unwired: [Size]) -> Note {
+  Note { kind: :unwired, text: "No wiring is given for {panel_names(site, unwired)}." }
 }
 
 // As in "A1, A2 and A3".

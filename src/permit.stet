@@ -81,6 +81,7 @@ pub fn of(site: Layout, limits: Limits, units: Unit) -> Permit {
   }
 
   claim if succeeds { sum_up_all(result.faces, site, arrays.find(site, limits)) }
+  claim if succeeds { accounts_for(result, site, wiring.trace_all(site.panels)) }
 
   overlaps.refuse_any(site, limits.tolerance)
   wired = wiring.trace_all(site.panels)
@@ -251,24 +252,62 @@ fn face_record(site: Layout, found: [Array], face: Size) -> FaceRecord {
   }
 }
 
-fn wiring_records(site: Layout, groups: [wiring.Group], found: [Array]) -> List<WiringRecord> {
-  array_of = arrays.by_panel(found)
-  List.filled_by(groups.size, at => {
-    group = groups[at]
-    members = group.strings.flat_map(string => string)
-    used = Set.of(members.map(member => array_of[member]))
-    WiringRecord {
-      id: wiring.name(at),
-      input: group.input,
-      strings: group.strings.size,
-      panels_per_string: group.strings[0].size,
-      each_string: group.makeup.map(((model, count)) => ModelCount {
-        model: site.models[model].id,
-        count,
-      }),
-      watts: members.sum(member => site.models[site.panels[member].model].watts),
-      arrays: used.keys().sorted().map(array => arrays.name(array)),
-      panel_ids: group.strings.map(string => string.map(member => site.panels[member].id)),
+// The record has the group's input and strings, and counts their panels, models and watts exactly.
+spec fn describes_group(record: WiringRecord, site: Layout, group: wiring.Group) -> Bool {
+  record.input == group.input
+    and record.strings == group.strings.size
+    and (every string in group.strings { string.size == record.panels_per_string })
+    and record.panel_ids.size == group.strings.size
+    and (every i, ids in record.panel_ids { ids == group.strings[i].map(at => id_of(site, at)) })
+    and record.watts.units
+      == group.strings.flat_map(string => string).sum(at => rating_at(site, at))
+    and record.each_string.size == group.makeup.size
+    and every i, share in group.makeup {
+      share.0 < site.models.size
+        and record.each_string[i].model == site.models[share.0].id
+        and record.each_string[i].count == share.1
     }
-  })
+}
+
+spec fn rating_at(site: Layout, at: Int) -> Int {
+  if site.panels.get(at) is some(panel) { rating(site, panel.model) } else { 0 }
+}
+
+// Each group has its record, and a note names the panels that are in none.
+spec fn accounts_for(records: Permit, site: Layout, wired: wiring.Wiring) -> Bool {
+  records.wiring_groups.size == wired.groups.size
+    and (every i, group in wired.groups { describes_group(records.wiring_groups[i], site, group) })
+    and (wired.unwired.size == 0 or records.notes.has(notes.about_unwired(site, wired.unwired)))
+}
+
+fn wiring_records(site: Layout, groups: [wiring.Group], found: [Array]) -> List<WiringRecord> {
+  proved require every group in groups { wiring.is_true_group(group, site.panels) }
+  claim result.size == groups.size
+  claim every i, group in groups { describes_group(result[i], site, group) }
+
+  array_of = arrays.by_panel(found)
+  List.filled_by(groups.size, at => wiring_record(site, groups[at], wiring.name(at), array_of))
+}
+
+fn wiring_record(site: Layout, group: wiring.Group, id: Str, array_of: [Size]) -> WiringRecord {
+  proved require wiring.is_true_group(group, site.panels)
+  claim describes_group(result, site, group)
+
+  members = group.strings.flat_map(string => string)
+  used = Set.of(members.map(member => array_of[member]))
+  watts: List<Watts> = members.map(member => site.models[site.panels[member].model].watts)
+  prove watts.sum(each => each.units) == members.sum(at => rating_at(site, at))
+  WiringRecord {
+    id,
+    input: group.input,
+    strings: group.strings.size,
+    panels_per_string: group.strings[0].size,
+    each_string: group.makeup.map(share => ModelCount {
+      model: site.models[share.0].id,
+      count: share.1,
+    }),
+    watts: watts.sum(each => each),
+    arrays: used.keys().sorted().map(array => arrays.name(array)),
+    panel_ids: ids_of(site, group.strings),
+  }
 }

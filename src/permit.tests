@@ -198,3 +198,34 @@ test "so it is with hips, notches and turned racks, in either unit" (seed: u32, 
     }
   }
 }
+
+test "each panel is in one string's record, or else the clerk is told that it isn't wired" (
+  seed: u32,
+) {
+  var rng = random.new(seed), given = roofs.draw(edit rng)
+  roofs.wire(edit rng, edit given.panels)
+  records = of(layout.of(given), limits, :mm)
+  told = records.notes.filter(note => note.kind is :unwired).map(note => note.text).join(" ")
+  strings = records.wiring_groups.flat_map(group => group.panel_ids)
+  for panel in given.panels {
+    is_wired = panel.next is not none
+      or panel.input is not none
+      or given.panels.any(other => other.next == panel.id)
+    expect strings.sum(ids => ids.count(id => id == panel.id)) == if is_wired { 1 } else { 0 }
+    expect told.count(panel.id) == if is_wired { 0 } else { 1 }
+  }
+
+  for group in records.wiring_groups {
+    ids = group.panel_ids.flat_map(string => string)
+    reached = records.arrays.filter(array => array.panel_ids.any(row => row.any(id => ids.has(id))))
+    expect group.arrays == reached.map(array => array.id)
+    expect records.wiring_groups.count(
+      other => (other.input, other.each_string) == (group.input, group.each_string)
+    ) == 1
+    expect (group.input is none)
+      == records.notes.any(note => note.text.starts_with("{group.id} reaches no"))
+  }
+
+  rng.shuffle(edit given.panels)
+  expect of(layout.of(given), limits, :mm) == records
+}

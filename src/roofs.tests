@@ -35,6 +35,20 @@ pub fn draw(edit rng: Rng) -> Design {
   Design { models, faces: [face], panels }
 }
 
+// Wires the panels into short chains, of which some reach no input and some are a lone panel.
+pub fn wire(edit rng: Rng, edit panels: List<Panel>) {
+  rng.shuffle(edit panels)
+  for at in 0..panels.size {
+    if at + 1 < panels.size and rng.chance(0.5) {
+      panels[at].next = panels[at + 1].id
+    } else if rng.chance(0.7) {
+      panels[at].input = "input {rng.below(2)}"
+    }
+  }
+
+  rng.shuffle(edit panels)
+}
+
 fn pick<T: Copy>(edit rng: Rng, choices: [T]) -> T { choices[rng.below(choices.size)] }
 
 fn shifted(from: Position, east: Int, north: Int) -> Position {
