@@ -23,6 +23,7 @@
   A center that's right on an outline counts as over that face.
 - Angles within 2 degrees count as the same. An array's panels share a tilt, an azimuth and an
   orientation, and its record gives the median angles.
+- The tables round angles to the nearest tenth of a degree, and the JSON has them in full.
 - A gap wider than three quarters of a panel parts two arrays, whatever `--max-gap` says.
 - Panels that are out of line by half a panel aren't in one row or column, whatever `--tolerance` says.
 - Rows are sought along the median angles of the panels that are near each other, and along the

@@ -1,6 +1,9 @@
 // These tests run the real main on a simulated machine.
 import json
+import random
 import server/scenarios { CommandResult, run_command }
+import ./printed
+import ./roofs
 import ./samples { on_flat_roof, panel_at }
 
 fn with_tool(scene: fn()) {
@@ -99,6 +102,19 @@ test "a design with no panels has empty tables" with scenarios {
     result = run_command("-", input: json.encode(on_flat_roof([])))
     expect result.exit_code == 0 and result.stdout.starts_with("TOTAL\n0 panels, 0 W\n")
     expect result.stdout.count("None.") == 5
+  })
+}
+
+test "the tables and the JSON both show the records of any building" (seed: u32, units: Unit)
+    with scenarios {
+  var rng = random.new(seed)
+  given = roofs.draw_building(edit rng)
+  records = permit.of(layout.of(given), samples.limits, units)
+  input = json.encode(given)
+  with_tool(() => {
+    printed.expect_shows(run_command("- --units {units.name}", input: input).stdout, records)
+    as_json = run_command("- --units {units.name} --format json", input: input).stdout
+    expect json.decode_strict<permit.Permit>(as_json) == records
   })
 }
 

@@ -202,8 +202,7 @@ test "so it is with hips, notches and turned racks, in either unit" (seed: u32, 
 test "each panel is in one string's record, or else the clerk is told that it isn't wired" (
   seed: u32,
 ) {
-  var rng = random.new(seed), given = roofs.draw(edit rng)
-  roofs.wire(edit rng, edit given.panels)
+  var rng = random.new(seed), given = roofs.draw_building(edit rng)
   records = of(layout.of(given), limits, :mm)
   told = records.notes.filter(note => note.kind is :unwired).map(note => note.text).join(" ")
   strings = records.wiring_groups.flat_map(group => group.panel_ids)

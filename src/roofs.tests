@@ -35,8 +35,29 @@ pub fn draw(edit rng: Rng) -> Design {
   Design { models, faces: [face], panels }
 }
 
+// Up to three such faces, with panels that are wired. Faces may cover each other, so each panel
+// names its own.
+pub fn draw_building(edit rng: Rng) -> Design {
+  var building = Design { models: [], faces: [], panels: [] }
+  for at in 0..rng.between(1, 3) {
+    wing = draw(edit rng)
+    building.faces.push(Face { ..wing.faces[0], id: "wing {at}" })
+    for model in wing.models {
+      building.models.push(Model { ..model, id: "{model.id}-{at}" })
+    }
+
+    for panel in wing.panels {
+      id = "<{building.panels.size}>"
+      building.panels.push(Panel { ..panel, id, model: "{panel.model}-{at}", face: "wing {at}" })
+    }
+  }
+
+  wire(edit rng, edit building.panels)
+  building
+}
+
 // Wires the panels into short chains, of which some reach no input and some are a lone panel.
-pub fn wire(edit rng: Rng, edit panels: List<Panel>) {
+fn wire(edit rng: Rng, edit panels: List<Panel>) {
   rng.shuffle(edit panels)
   for at in 0..panels.size {
     if at + 1 < panels.size and rng.chance(0.5) {
