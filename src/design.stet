@@ -65,6 +65,13 @@ pub data Refusal { reason: Text }
 
 // Unknown names are refused, since a misspelled one would drop something from the permit.
 pub fn read(source: [u8]) -> Design {
+  // The permit names things by their ids, so "each once" means nothing unless those differ.
+  claim if succeeds {
+    all_differ(result.models.map(model => model.id))
+      and all_differ(result.faces.map(face => face.id))
+      and all_differ(result.panels.map(panel => panel.id))
+  }
+
   design = json.decode_strict<Design>(source) catch e { fail Refusal { reason: "{e}" } }
   refuse_repeats("models", design.models.map(model => model.id))
   refuse_repeats("faces", design.faces.map(face => face.id))
@@ -72,7 +79,15 @@ pub fn read(source: [u8]) -> Design {
   design
 }
 
+pub spec fn all_differ(ids: [Id]) -> Bool {
+  every later in 0..ids.size {
+    every earlier in 0..later { ids[earlier] != ids[later] }
+  }
+}
+
 fn refuse_repeats(what: Str, ids: [Id]) {
+  claim if succeeds { all_differ(ids) }
+
   var seen = Set<Text>()
   for id in ids {
     if seen.has(id) { fail Refusal { reason: "two {what} have the id {id}" } }

@@ -38,6 +38,27 @@ pub data Panel {
 
 pub data Layout { models: List<Model>, faces: List<Face>, panels: List<Panel> }
 
+// The panel has the design's place, angles and wires.
+spec fn is_as_given(panel: Panel, given: design.Panel) -> Bool {
+  panel.center.x == given.x.units
+    and panel.center.y == given.y.units
+    and panel.orientation == given.orientation
+    and identical(panel.slope.tilt, given.tilt)
+    and identical(panel.slope.azimuth, given.azimuth)
+    and panel.next == given.next
+    and panel.input == given.input
+}
+
+// The face has the design's angles and obstructions, and an edge of the right kind for each corner.
+spec fn keeps_edges(face: Face, given: design.Face) -> Bool {
+  face.id == given.id
+    and identical(face.slope.tilt, given.pitch)
+    and identical(face.slope.azimuth, given.azimuth)
+    and face.obstructions.size == given.obstructions.size
+    and face.edges.size == given.outline.size
+    and every i, edge in face.edges { edge.kind == given.outline[i].edge }
+}
+
 pub fn of(given: Design) -> Layout {
   // No panel is lost or added, and each keeps its model.
   claim if succeeds {
@@ -46,6 +67,15 @@ pub fn of(given: Design) -> Layout {
       and every i, panel in result.panels {
         panel.id == given.panels[i].id and result.models[panel.model].id == given.panels[i].model
       }
+  }
+
+  claim if succeeds {
+    every i, panel in result.panels { is_as_given(panel, given.panels[i]) }
+  }
+
+  claim if succeeds {
+    result.faces.size == given.faces.size
+      and every i, face in result.faces { keeps_edges(face, given.faces[i]) }
   }
 
   faces = given.faces.map(face => face_of(face))
@@ -59,6 +89,8 @@ pub fn of(given: Design) -> Layout {
 fn point_at(x: Coordinate, y: Coordinate) -> Point { Point { x: x.units, y: y.units } }
 
 fn face_of(given: design.Face) -> Face {
+  claim keeps_edges(result, given)
+
   slope = Slope { tilt: given.pitch, azimuth: given.azimuth }
   plan = given.outline.map(corner => point_at(corner.x, corner.y))
   lines = gaps.sides(plan.map(point => slope.locate(point)))
@@ -80,6 +112,8 @@ fn place(given: design.Panel, models: [Model], faces: [Face]) -> Panel {
   claim if succeeds {
     result.id == given.id and result.model < models.size and models[result.model].id == given.model
   }
+
+  claim if succeeds { is_as_given(result, given) }
 
   model = models.find_where(model => model.id == given.model)
     else fail Refusal { reason: "panel {given.id} has the model {given.model}, which isn't listed" }
