@@ -228,3 +228,39 @@ test "full blocks side by side never take more arrays than there are blocks" (se
 
   expect memberships(panels).size <= count
 }
+
+test "neighbors at the widest gap and offset are one array, whichever way they face" {
+  slope = level(F64(each(0..8)) * 45.0 + 1.5)
+  panels = block("a", 1, 1, slope, 0, 0) + block("b", 1, 1, slope, each(-49, 49), -1871)
+  expect summary(warehouse(panels)) == "2x1@a0"
+}
+
+test "a grid whose angles differ slightly stays whole, unless parting it saves an array" {
+  var panels = pictured("####/#.##/####") + [panel_at("stray", 6080, 19_000)]
+  for edit panel in panels {
+    if panel.x > 4000 { panel.tilt = 0.1 }
+  }
+
+  expect summary(on_flat_roof(panels)) == "1x4@a1 1x1@b1 1x2@b3 1x4@c1 1x1@stray"
+}
+
+test "where columns drift apart, the order of the export doesn't decide which of them join" (
+  seed: u32,
+) {
+  var panels = pictured("######/######"), rng = random.new(seed)
+  for at in 0..6 { panels[at].x += samples.millimeters(at * 30) }
+  before = summary(on_flat_roof(panels))
+  rng.shuffle(edit panels)
+  expect summary(on_flat_roof(panels)) == before
+}
+
+test "an array has its panels' median angles" {
+  var panels = pictured("###")
+  for at, (tilt, azimuth) in [(1.0, 180.5), (0.0, 179.5), (0.5, 180.25)] {
+    panels[at].tilt = tilt
+    panels[at].azimuth = azimuth
+  }
+
+  expect find(layout.of(on_flat_roof(panels)), limits).map(array => array.slope)
+    == [Slope { tilt: 0.5, azimuth: 180.25 }]
+}

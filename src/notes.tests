@@ -39,6 +39,12 @@ test "angles that vary, or aren't the roof's" {
     == ["A1 doesn't lie flat on roof. Its clearances are from the roof beneath it."]
 }
 
+test "on a level roof, a level panel lies flat whichever way it points" {
+  var given = tidy()
+  given.faces[0].azimuth = 45.0
+  expect texts(given).is_empty()
+}
+
 test "panels that hang over an edge, but not those that touch it" {
   expect texts(Design { ..tidy(), faces: [flat_face("roof", 1500, 0, 9000, 30_000)] }).is_empty()
   expect texts(Design { ..tidy(), faces: [flat_face("roof", 1501, 0, 9000, 30_000)] })
