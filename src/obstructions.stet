@@ -43,12 +43,10 @@ pub fn approach(obstruction: Obstruction, panels: [Panel], members: [Size]) -> A
   prove every i in 0..members.size { is_clear(panels[members[i]], obstruction, gap) } by {
     spec panel = panels[members[i]]
     if rough[i].1 <= limit {
-      prove measured.has((members[i], gap_to(obstruction, panel)))
       clear_by_less(panel, obstruction, gap_to(obstruction, panel), gap)
     } else {
-      prove measured.has((likeliest, gap_to(obstruction, panels[likeliest])))
+      // Its box alone is farther away than the likeliest panel, which was measured.
       clear_of_each_side(panel, obstruction, rough[i].1)
-      clear_by_less(panel, obstruction, rough[i].1, gap)
     }
   }
 

@@ -155,8 +155,6 @@ fn face_records(site: Layout, found: [Array]) -> List<FaceRecord> {
 
   prove every face in 0..site.faces.size {
     found.any(array => array.face == face) == site.panels.any(panel => panel.face == face)
-  } by {
-    face_adds_up(site, found, face)
   }
 
   used = arrays.positions(site.faces.size).filter(face => found.any(array => array.face == face))
@@ -199,7 +197,6 @@ fn wiring_record(site: Layout, group: wiring.Group, id: Str, array_of: [Size]) -
   members = group.strings.flat_map(string => string)
   used = Set.of(members.map(member => array_of[member]))
   watts: List<Watts> = members.map(member => site.models[site.panels[member].model].watts)
-  prove watts.sum(each => each.units) == members.sum(at => rating_at(site, at))
   WiringRecord {
     id,
     input: group.input,

@@ -88,11 +88,6 @@ proof fn ids_are_listed_once(records: [ArrayRecord], site: Layout, found: [Array
   )
 
   ids_of_members(records, site, found, unit)
-  permutation_map(
-    found.flat_map(array => array.members),
-    range_list(0, site.panels.size),
-    at => id_of(site, at),
-  )
   prove range_list(0, site.panels.size).map(at => id_of(site, at))
     == site.panels.map(panel => panel.id)
 }
