@@ -235,6 +235,22 @@ test "neighbors at the widest gap and offset are one array, whichever way they f
   expect summary(warehouse(panels)) == "2x1@a0"
 }
 
+test "so they are with a wide tolerance, which puts them farther apart from north to south" {
+  panels =
+    block("a", 1, 1, level(192.0), 0, 0) + block("b", 1, 1, level(192.0), each(-399, 399), -1871)
+  expect find(layout.of(warehouse(panels)), Limits { ..limits, tolerance: 400_000 }).size == 1
+}
+
+test "of two highest panels, the left one starts a grid, whichever the export lists first" {
+  // The lower row is too crooked to be one, so its middle panel goes with the grid that starts
+  // first.
+  var panels = pictured("#.#/###")
+  panels[3].y -= 30
+  panels[4].y -= 60
+  if each(false, true) { panels.reverse() }
+  expect summary(on_flat_roof(panels)) == "1x1@a1 1x2@b1 2x1@a3"
+}
+
 test "a grid whose angles differ slightly stays whole, unless parting it saves an array" {
   var panels = pictured("####/#.##/####") + [panel_at("stray", 6080, 19_000)]
   for edit panel in panels {
