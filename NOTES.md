@@ -25,10 +25,11 @@
   orientation, and its record gives the median angles.
 - The tables round angles to the nearest tenth of a degree, and the JSON has them in full.
 - A gap wider than three quarters of a panel parts two arrays, whatever `--max-gap` says.
-- Panels that are out of line by half a panel aren't in one row or column, whatever `--tolerance` says.
+- Panels that are out of line by half a panel aren't in one row or column, whatever `--tolerance`
+  says.
 - Rows are sought along the median angles of the panels that are near each other, and along the
-  face's azimuth if that's alike. Neighboring blocks whose angles differ slightly are also tried apart,
-  and the way with fewest arrays is taken. Panels elsewhere on the face make no difference.
+  face's azimuth if that's alike. Neighboring blocks whose angles differ slightly are also tried
+  apart, and the way with fewest arrays is taken. Panels elsewhere on the face make no difference.
 - Where neighbors' angles span more than 2 degrees, they're parted at the widest step between angles.
 - A grid grows from its highest panel, and a panel that doesn't fit goes to another grid. So where
   offsets pass the tolerance, the number of arrays may not be the smallest possible.
