@@ -31,6 +31,8 @@
   face's azimuth if that's alike. Neighboring blocks whose angles differ slightly are also tried
   apart, and the way with fewest arrays is taken. Panels elsewhere on the face make no difference.
 - Where neighbors' angles span more than 2 degrees, they're parted at the widest step between angles.
+  There, and where a block's rows don't run the way that its panels' angles or its face's say, the
+  number of arrays may not be the smallest possible.
 - A grid grows from its highest panel, and a panel that doesn't fit goes to another grid. So where
   offsets pass the tolerance, the number of arrays may not be the smallest possible.
 - Of equally few rectangles, those that follow the rows are chosen.
@@ -39,7 +41,8 @@
 - A clearance is the shortest distance along the roof from any real panel of the array, and not from
   its tidied grid. For a panel on a rack, it's from the roof that's directly beneath the panel.
 - Where a roof or an edge is at an angle, a clearance that's barely above a whole number may be given
-  as the number below. The margin is a few micrometers, and 1 more for each 10 m of the edge.
+  as the number below. The margin is a few micrometers, and 1 more for each 10 m of the edge or of
+  the clearance.
 - Only a face's own edges and obstructions count, so a dormer has to be cut out of the face around it
   or listed as an obstruction.
 - A panel that hangs over an edge or covers an obstruction is listed as a detail, and isn't refused.
