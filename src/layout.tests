@@ -56,3 +56,20 @@ test "on the line between two faces, a panel may name either" {
   face: Text = each("main", "garage")
   expect outcome(design.Panel { ..panel_at("P", 12_000, 3000), face }) == face
 }
+
+test "a center that's right on the ridge is on the side that the panel lies flat on" {
+  faces = [
+    design.Face { ..flat_face("south", 0, 0, 9000, 5000), pitch: 30.0 },
+    design.Face { ..flat_face("north", 0, 5000, 9000, 10_000), pitch: 30.0, azimuth: 0.0 },
+  ]
+
+  side = each(0..2)
+  panel = design.Panel { ..panel_at("P", 3000, 5000), tilt: 30.0, azimuth: faces[side].azimuth }
+  expect of(Design { ..on_flat_roof([panel]), faces }).panels[0].face == side
+}
+
+test "on the line between two faces that suit it equally, a panel needn't name either" {
+  faces = [flat_face("west", 0, 0, 3000, 9000), flat_face("east", 3000, 0, 9000, 9000)]
+  panel = design.Panel { ..panel_at("P", 3000, 5000), tilt: each(0.0, 20.0) }
+  expect of(Design { ..on_flat_roof([panel]), faces }).panels[0].face == 1
+}
