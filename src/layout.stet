@@ -49,6 +49,22 @@ spec fn is_as_given(panel: Panel, given: design.Panel) -> Bool {
     and panel.input == given.input
 }
 
+// The panel's face is beneath its center. It's the one that the design names, or else one that the
+// panel lies flat on, if there's any such face beneath it.
+spec fn is_on_its_face(panel: Panel, named: Id?, faces: [Face]) -> Bool {
+  panel.face < faces.size and suits(faces[panel.face], panel.center, panel.slope, named, faces)
+}
+
+spec fn suits(chosen: Face, center: Point, slope: Slope, named: Id?, faces: [Face]) -> Bool {
+  chosen.is_under(center)
+    and if named is some(id) {
+      chosen.id == id
+    } else {
+      slope.lies_on(chosen.slope)
+        or every face in faces { not (face.is_under(center) and slope.lies_on(face.slope)) }
+    }
+}
+
 // The face has the design's angles and obstructions, and an edge of the right kind for each corner.
 spec fn keeps_edges(face: Face, given: design.Face) -> Bool {
   face.id == given.id
@@ -71,6 +87,10 @@ pub fn of(given: Design) -> Layout {
 
   claim if succeeds {
     every i, panel in result.panels { is_as_given(panel, given.panels[i]) }
+  }
+
+  claim if succeeds {
+    every i, panel in result.panels { is_on_its_face(panel, given.panels[i].face, result.faces) }
   }
 
   claim if succeeds {
@@ -113,7 +133,9 @@ fn place(given: design.Panel, models: [Model], faces: [Face]) -> Panel {
     result.id == given.id and result.model < models.size and models[result.model].id == given.model
   }
 
-  claim if succeeds { is_as_given(result, given) }
+  claim if succeeds {
+    is_as_given(result, given) and is_on_its_face(result, given.face, faces)
+  }
 
   model = models.find_where(model => model.id == given.model)
     else fail Refusal { reason: "panel {given.id} has the model {given.model}, which isn't listed" }
@@ -138,6 +160,10 @@ fn place(given: design.Panel, models: [Model], faces: [Face]) -> Panel {
 
 // Seen from above, a dormer or an upper story covers another face, and then the tilt decides.
 fn face_under(given: design.Panel, center: Point, slope: Slope, faces: [Face]) -> Size {
+  claim if succeeds {
+    result < faces.size and suits(faces[result], center, slope, given.face, faces)
+  }
+
   if given.face is some(named) {
     return faces.find_where(face => face.id == named and face.is_under(center))
       else fail Refusal { reason: "panel {given.id} isn't on a face called {named}" }
