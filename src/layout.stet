@@ -169,15 +169,17 @@ fn face_under(given: design.Panel, center: Point, slope: Slope, faces: [Face]) -
       else fail Refusal { reason: "panel {given.id} isn't on a face called {named}" }
   }
 
-  // A center that's on the line between two faces is enclosed by just one of them.
-  var under = faces_where(faces, face => geometry.encloses(face.plan, center))
-  if under.is_empty() { under = faces_where(faces, face => face.is_under(center)) }
+  under = faces_under(center, faces)
   if under.is_empty() {
     fail Refusal { reason: "panel {given.id} isn't on any roof face" }
   }
 
-  if under is [only] { return only }
-  if under.filter(at => slope.lies_on(faces[at].slope)) is [only] { return only }
+  flush = under.filter(at => slope.lies_on(faces[at].slope))
+  likeliest = if flush.is_empty() { under } else { flush }
+  if likeliest is [only] { return only }
+
+  // A center that's on the line between two faces is enclosed by just one of them.
+  if likeliest.filter(at => geometry.encloses(faces[at].plan, center)) is [only] { return only }
   choices = under.map(at => faces[at].id).join(" or ")
   fail Refusal { reason: "panel {given.id} could be on {choices}, so give it a \"face\"" }
 }
@@ -186,10 +188,15 @@ fn Face.is_under(self, point: Point) -> Bool {
   geometry.encloses(@plan, point) or geometry.touches(@plan, point)
 }
 
-fn faces_where(faces: [Face], is_wanted: fn(Face) -> Bool) -> List<Size> {
+fn faces_under(point: Point, faces: [Face]) -> List<Size> {
+  claim every at in result { at < faces.size and faces[at].is_under(point) }
+  claim every at, face in faces {
+    if face.is_under(point) { result.has(at) }
+  }
+
   var found = List<Size>()
   for at, face in faces {
-    if is_wanted(face) { found.push(at) }
+    if face.is_under(point) { found.push(at) }
   }
 
   found
