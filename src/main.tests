@@ -64,6 +64,31 @@ test "the options decide what counts as one grid" with scenarios {
   })
 }
 
+// Panels on a roof of this slope, at these places along it, as they'd be exported.
+fn export_on_slope(pitch: F64, azimuth: F64, places: [(Int, Int)]) -> Text {
+  roof = samples.flat_face("roof", -90_000, -90_000, 90_000, 90_000)
+  panels = List.filled_by(places.size, at => {
+    (x, y) = samples.from_above(places[at].0, places[at].1, pitch, azimuth)
+    design.Panel { ..panel_at("P{at}", 0, 0), x, y, tilt: pitch, azimuth }
+  })
+
+  json.encode(design.Design {
+    ..on_flat_roof(panels),
+    faces: [design.Face { ..roof, pitch, azimuth }],
+  })
+}
+
+fn array_count(input: Str, options: Str) -> Int {
+  printed = run_command("- --format json {options}", input: input).stdout
+  json.decode_strict<permit.Permit>(printed).arrays.size
+}
+
+test "a block whose gaps are just the widest allowed is one array on a pitched roof"
+    with scenarios {
+  input = export_on_slope(26.6, 203.7, List.filled_by(40, at => (at % 10 * 1150, at / 10 * 1850)))
+  with_tool(() => { expect array_count(input, "") == 1 })
+}
+
 test "a panel that's there twice is refused, and nothing is printed" with scenarios {
   input = json.encode(on_flat_roof([panel_at("P1", 2000, 3000), panel_at("P2", 2000, 3000)]))
   with_tool(() => {
