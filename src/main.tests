@@ -89,6 +89,35 @@ test "a block whose gaps are just the widest allowed is one array on a pitched r
   with_tool(() => { expect array_count(input, "") == 1 })
 }
 
+test "on any slope, what's just at an option's limit is allowed, and a millimeter more isn't" (
+  seed: u32,
+) with scenarios {
+  var rng = random.new(seed)
+  (pitch, azimuth) = (rng.float() * 80.0, rng.float() * 360.0)
+  (offset, gap) = (rng.between(1, 400), rng.between(0, 700))
+  options = "--tolerance {offset} --max-gap {gap}"
+
+  // Where a neighbor is at the limit, and which way is past it. Panels are 1000 by 1700.
+  neighbors = [
+    ((1000 + gap, offset), (1, 0)),
+    ((1000 + gap, offset), (0, 1)),
+    ((offset, 1700 + gap), (1, 0)),
+    ((offset, 1700 + gap), (0, 1)),
+  ]
+
+  with_tool(() => {
+    for ((across, up), (right, higher)) in neighbors {
+      for past in 0..2 {
+        places = [(0, 0), (across + past * right, up + past * higher)]
+        expect array_count(export_on_slope(pitch, azimuth, places), options) == 1 + past
+      }
+    }
+
+    overlapping = [(0, 0), (1000 - offset, 0)]
+    expect array_count(export_on_slope(pitch, azimuth, overlapping), options) == 1
+  })
+}
+
 test "a panel that's there twice is refused, and nothing is printed" with scenarios {
   input = json.encode(on_flat_roof([panel_at("P1", 2000, 3000), panel_at("P2", 2000, 3000)]))
   with_tool(() => {
