@@ -24,6 +24,7 @@
 - Angles within 2 degrees count as the same. An array's panels share a tilt, an azimuth and an
   orientation, and its record gives the median angles.
 - The tables round angles to the nearest tenth of a degree, and the JSON has them in full.
+- `--tolerance` and `--max-gap` each allow 0.02 mm more than they say, for the rounding of positions.
 - A gap wider than three quarters of a panel parts two arrays, whatever `--max-gap` says.
 - Panels that are out of line by half a panel aren't in one row or column, whatever `--tolerance`
   says.

@@ -9,6 +9,15 @@ pub data Limits {
   max_gap: Int,    // the widest gap between neighbors
 }
 
+// Positions are rounded to a micrometer, and the steepest slope stretches that, so the distance
+// between two of them may be off by about half of this.
+const rounding = 20
+
+// What's exactly at a limit stays within it, however its positions were rounded.
+pub fn Limits.from_millimeters(tolerance: Int, max_gap: Int) -> Limits {
+  Limits { tolerance: tolerance * 1000 + rounding, max_gap: max_gap * 1000 + rounding }
+}
+
 // A panel's size in micrometers, along a row and along a column.
 pub data Extent { across: Int, up: Int } where across >= 1, up >= 1
 

@@ -36,7 +36,7 @@ fn report_error(exit_code: u8, message: Str) -> u8 {
 }
 
 fn render(source: [u8], options: Options) -> Text {
-  limits = Limits { tolerance: options.tolerance * 1000, max_gap: options.max_gap * 1000 }
+  limits = Limits.from_millimeters(options.tolerance, options.max_gap)
   records = permit.of(layout.of(design.read(source)), limits, options.units)
   match options.format {
     :text => tables.render(records)
