@@ -26,6 +26,12 @@ test "panels that are out of line, across or up" {
   expect texts(given) == ["A1 has panels up to 13 mm out of line."]
 }
 
+test "a straight row isn't out of line because its roof faces a slightly different way" {
+  var given = on_flat_roof(wired(pictured("###"), "a1>a2>a3>X"))
+  given.faces[0].azimuth = 181.0
+  expect texts(given).is_empty()
+}
+
 test "angles that vary, or aren't the roof's" {
   var given = tidy()
   if each(false, true) { given.panels[1].tilt = 1.0 } else { given.panels[1].azimuth = 179.0 }
