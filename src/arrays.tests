@@ -229,6 +229,22 @@ test "full blocks side by side never take more arrays than there are blocks" (se
   expect memberships(panels).size <= count
 }
 
+test "exact blocks aren't out of line, whichever way their roof and their neighbors face" (
+  seed: u32,
+) {
+  var rng = random.new(seed), panels = List<design.Panel>(), x = 0
+  tilt = rng.float() * 70.0
+  for at in 0..rng.between(1, 3) {
+    slope = Slope { tilt, azimuth: 178.5 + rng.float() * 3.0 }
+    columns = rng.between(1, 4)
+    panels.append(block_at("{at}/", rng.between(1, 2), columns, slope, x))
+    x += columns * 1154 + rng.between(400, 600)
+  }
+
+  // Only the rounding of their positions is left, which is a few micrometers.
+  expect find(layout.of(warehouse(panels)), limits).all(array => array.offset <= 10)
+}
+
 test "neighbors at the widest gap and offset are one array, whichever way they face" {
   slope = level(F64(each(0..8)) * 45.0 + 1.5)
   panels = block("a", 1, 1, slope, 0, 0) + block("b", 1, 1, slope, each(-49, 49), -1871)
