@@ -36,6 +36,8 @@
   number of arrays may not be the smallest possible.
 - A grid grows from its highest panel, and a panel that doesn't fit goes to another grid. So where
   offsets pass the tolerance, the number of arrays may not be the smallest possible.
+- How far an array is out of line is measured along its own azimuth, its face's if that's alike, and
+  the direction that its rows were found in. The least of those is given.
 - Of equally few rectangles, those that follow the rows are chosen.
 - Rows run from the top of the slope down, and columns from the left of someone who faces it.
 - The order of the export's panels doesn't change the permit. A face with no panels isn't listed.

@@ -191,16 +191,23 @@ fn divide_alike(site: Layout, members: [Size], limits: Limits) -> List<List<Arra
   if array_count(apart) < array_count(whole) { apart } else { whole }
 }
 
-// A long row looks crooked if the azimuth is even slightly off, and either the panels' or the
-// face's may be, so this tries both.
 fn divide_whole(site: Layout, members: [Size], limits: Limits) -> List<List<Array>> {
-  slope = slopes.typical(members.map(at => site.panels[at].slope))
-  by_panels = divide_along(slope, site, members, limits)
+  ways = stated_frames(site, members).map(frame => divide_along(frame, site, members, limits))
+  ways.min_by(divided => array_count(divided)) else panic("there's a frame")
+}
+
+// The ways that the design says these panels' rows may run. A long row looks crooked if the azimuth
+// is even slightly off, and either the panels' or the face's may be.
+fn stated_frames(site: Layout, members: [Size]) -> List<Slope> {
+  slope = typical_slope(site, members)
   face_azimuth = site.faces[site.panels[members[0]].face].slope.azimuth
   turn = slopes.turn_between(slope.azimuth, face_azimuth)
-  if turn == 0.0 or not slopes.is_within_tolerance(turn) { return by_panels }
-  by_face = divide_along(Slope { ..slope, azimuth: face_azimuth }, site, members, limits)
-  if array_count(by_panels) < array_count(by_face) { by_panels } else { by_face }
+  if turn == 0.0 or not slopes.is_within_tolerance(turn) { return [slope] }
+  [Slope { ..slope, azimuth: face_azimuth }, slope]
+}
+
+fn typical_slope(site: Layout, members: [Size]) -> Slope {
+  slopes.typical(members.map(at => site.panels[at].slope))
 }
 
 fn divide_along(slope: Slope, site: Layout, members: [Size], limits: Limits) -> List<List<Array>> {
@@ -212,7 +219,7 @@ fn divide_along(slope: Slope, site: Layout, members: [Size], limits: Limits) -> 
     seed = located[grid.values()[0]].1
     rectangles.divide(Set.of(grid.keys())).map(rectangle => {
       inside = rectangle.cells().map(cell => {
-        located[grid.get(cell) else panic("a rectangle covers only filled cells")]
+        located[grid.get(cell) else panic("a rectangle covers only filled cells")].1
       })
 
       array_of(site, slope, rectangle, inside, seed)
@@ -220,26 +227,36 @@ fn divide_along(slope: Slope, site: Layout, members: [Size], limits: Limits) -> 
   })
 }
 
-// `inside` has each cell's center and panel.
 fn array_of(
   site: Layout,
   frame: Slope,
   rectangle: Rectangle,
-  inside: [(Point, Size)],
+  members: [Size],
   grid: Size,
 ) -> Array {
-  members = inside.map(entry => entry.1)
   first = site.panels[members[0]]
   Array {
     face: first.face,
     model: first.model,
     orientation: first.orientation,
-    slope: slopes.typical(members.map(at => site.panels[at].slope)),
+    slope: typical_slope(site, members),
     frame,
     rows: rectangle.rows,
     columns: rectangle.columns,
     members,
     grid,
-    offset: grids.worst_offset(inside.map(entry => entry.0), rectangle.columns),
+    offset: offset_of(site, members, rectangle.columns, frame),
   }
+}
+
+// The frame that an array was found in may suit its face or its neighbors better than itself, so
+// this takes whichever way it's straightest.
+fn offset_of(site: Layout, members: [Size], columns: Int, found_in: Slope) -> Int {
+  var frames = stated_frames(site, members)
+  frames.push_unique(found_in)
+  offsets = frames.map(frame => {
+    grids.worst_offset(members.map(at => frame.locate(site.panels[at].center)), columns)
+  })
+
+  offsets.min() else panic("there's a frame")
 }
