@@ -245,6 +245,20 @@ test "exact blocks aren't out of line, whichever way their roof and their neighb
   expect find(layout.of(warehouse(panels)), limits).all(array => array.offset <= 10)
 }
 
+// The panels on a roof of their own slope, with every azimuth rounded to a whole degree.
+fn with_rounded_azimuths(panels: [design.Panel]) -> Design {
+  var given = warehouse(panels)
+  for edit panel in given.panels { panel.azimuth = panel.azimuth.round() }
+  given.faces[0].pitch = given.panels[0].tilt
+  given.faces[0].azimuth = given.panels[0].azimuth
+  given
+}
+
+test "a block is one array though the export rounds its azimuth to a whole degree" {
+  panels = block("a", 3, 12, Slope { tilt: 26.6, azimuth: 203.55 }, 0, 0)
+  expect summary(with_rounded_azimuths(panels)) == "3x12@a0"
+}
+
 test "neighbors at the widest gap and offset are one array, whichever way they face" {
   slope = level(F64(each(0..8)) * 45.0 + 1.5)
   panels = block("a", 1, 1, slope, 0, 0) + block("b", 1, 1, slope, each(-49, 49), -1871)
