@@ -259,6 +259,32 @@ test "a block is one array though the export rounds its azimuth to a whole degre
   expect summary(with_rounded_azimuths(panels)) == "3x12@a0"
 }
 
+// Moves each panel by up to `most` millimeters each way, along its slope.
+fn nudged(edit rng: random.Rng, panels: [design.Panel], most: Int) -> List<design.Panel> {
+  panels.map(panel => {
+    (across, up) = (rng.between(-most, most), rng.between(-most, most))
+    (east, north) = from_above(across, up, panel.tilt, panel.azimuth)
+    design.Panel { ..panel, x: panel.x + east, y: panel.y + north }
+  })
+}
+
+test "a block with holes and small offsets has its fewest rectangles, at any rounded azimuth" (
+  seed: u32,
+) {
+  var rng = random.new(seed), panels = List<design.Panel>(), cells = Set<rectangles.Cell>()
+  slope = Slope { tilt: rng.float() * 70.0, azimuth: rng.float() * 360.0 }
+  (short, long) = (rng.between(1, 4), rng.between(1, 30))
+  (rows, columns) = if rng.chance(0.5) { (short, long) } else { (long, short) }
+  for place, panel in block("a", rows, columns, slope, 0, 0) {
+    if place > 0 and rng.chance(0.05) { continue }
+    panels.push(panel)
+    cells.add(rectangles.Cell { row: place / columns, column: place % columns })
+  }
+
+  given = with_rounded_azimuths(nudged(edit rng, panels, rng.below(6)))
+  expect find(layout.of(given), limits).size == rectangles.divide(cells).size
+}
+
 test "neighbors at the widest gap and offset are one array, whichever way they face" {
   slope = level(F64(each(0..8)) * 45.0 + 1.5)
   panels = block("a", 1, 1, slope, 0, 0) + block("b", 1, 1, slope, each(-49, 49), -1871)
