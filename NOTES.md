@@ -29,11 +29,13 @@
 - Panels that are out of line by half a panel aren't in one row or column, whatever `--tolerance`
   says.
 - Rows are sought along the median angles of the panels that are near each other, and along the
-  face's azimuth if that's alike. Neighboring blocks whose angles differ slightly are also tried
-  apart, and the way with fewest arrays is taken. Panels elsewhere on the face make no difference.
+  face's azimuth if that's alike. Since an azimuth may be rounded, they're also sought the way that
+  the panels stand, up to half a degree from the median. Neighboring blocks whose angles differ
+  slightly are also tried apart, and the way with fewest arrays is taken. Panels elsewhere on the
+  face make no difference.
 - Where neighbors' angles span more than 2 degrees, they're parted at the widest step between angles.
-  There, and where a block's rows don't run the way that its panels' angles or its face's say, the
-  number of arrays may not be the smallest possible.
+  There, and where a block's rows run none of the ways above, the number of arrays may not be the
+  smallest possible.
 - A grid grows from its highest panel, and a panel that doesn't fit goes to another grid. So where
   offsets pass the tolerance, the number of arrays may not be the smallest possible.
 - How far an array is out of line is measured along its own azimuth, its face's if that's alike, and

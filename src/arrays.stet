@@ -192,8 +192,15 @@ fn divide_alike(site: Layout, members: [Size], limits: Limits) -> List<List<Arra
 }
 
 fn divide_whole(site: Layout, members: [Size], limits: Limits) -> List<List<Array>> {
-  ways = stated_frames(site, members).map(frame => divide_along(frame, site, members, limits))
-  ways.min_by(divided => array_count(divided)) else panic("there's a frame")
+  frames = stated_frames(site, members) + fitted_frames(site, members, limits)
+  var best = divide_along(frames[0], site, members, limits)
+  for frame in frames[1..] {
+    if array_count(best) == 1 { break }
+    divided = divide_along(frame, site, members, limits)
+    if array_count(divided) < array_count(best) { best = divided }
+  }
+
+  best
 }
 
 // The ways that the design says these panels' rows may run. A long row looks crooked if the azimuth
@@ -204,6 +211,13 @@ fn stated_frames(site: Layout, members: [Size]) -> List<Slope> {
   turn = slopes.turn_between(slope.azimuth, face_azimuth)
   if turn == 0.0 or not slopes.is_within_tolerance(turn) { return [slope] }
   [Slope { ..slope, azimuth: face_azimuth }, slope]
+}
+
+// The ways that the rows and the columns are seen to run, since an export may round its azimuths.
+fn fitted_frames(site: Layout, members: [Size], limits: Limits) -> List<Slope> {
+  slope = typical_slope(site, members)
+  centers = members.map(at => slope.locate(site.panels[at].center))
+  slope.fitted_to(grids.course(centers, extent_of(site, members), limits))
 }
 
 fn typical_slope(site: Layout, members: [Size]) -> Slope {

@@ -285,6 +285,13 @@ test "a block with holes and small offsets has its fewest rectangles, at any rou
   expect find(layout.of(given), limits).size == rectangles.divide(cells).size
 }
 
+test "a staircase that rounding can't explain isn't taken for a row" {
+  // Each step is 1.5 degrees, of which half a degree is let off.
+  panels =
+    block("a", 1, 6, level(181.5), 0, 0).map(panel => design.Panel { ..panel, azimuth: 180.0 })
+  expect summary(warehouse(panels)) == "1x3@a0 1x3@a3"
+}
+
 test "neighbors at the widest gap and offset are one array, whichever way they face" {
   slope = level(F64(each(0..8)) * 45.0 + 1.5)
   panels = block("a", 1, 1, slope, 0, 0) + block("b", 1, 1, slope, each(-49, 49), -1871)

@@ -56,6 +56,31 @@ pub fn find(centers: [Point], size: Extent, limits: Limits) -> List<Grid> {
   grids
 }
 
+// The steps from each panel to its neighbors on the right and above, added up. Panels' own offsets
+// cancel out, which leaves the way that the rows and the columns run.
+pub data Course { rows: Step = Step {}, columns: Step = Step {} }
+pub data Step { right: Int = 0, up: Int = 0 }
+
+pub fn course(centers: [Point], size: Extent, limits: Limits) -> Course {
+  near = Nearby(centers, limits.reach(size))
+  var total = Course {}
+  for from in centers {
+    for other in near.around(from) {
+      to = centers[other]
+      step = step_between(from, to, size, limits) else continue
+      if step.column == 1 { total.rows.add(from, to) }
+      if step.row == -1 { total.columns.add(from, to) }
+    }
+  }
+
+  total
+}
+
+fn Step.add(edit self, from: Point, to: Point) {
+  @right += to.x - from.x
+  @up += to.y - from.y
+}
+
 // No two neighbors' centers are farther apart than this, on a slope or seen from above.
 pub fn Limits.reach(self, size: Extent) -> Int {
   longer = max(size.across, size.up)

@@ -2,13 +2,16 @@
 import ./design { Azimuth, Tilt }
 import ./gaps { Shape, Slack }
 import ./geometry { Point }
-import ./grids { Extent }
+import ./grids { Course, Extent }
 
 // Angles that differ by no more than this many degrees count as the same.
 const angle_tolerance = 2.0
 
 // A turn this small moves a panel by 1 mm in 57 m.
 const least_turn = 0.001
+
+// How far off an azimuth may be if it was rounded to a whole degree.
+const azimuth_rounding = 0.5
 
 // Angles are floats, in which two that are written exactly 2 degrees apart may be a hair more.
 pub fn is_within_tolerance(difference: F64, tolerance: F64 = angle_tolerance) -> Bool {
@@ -46,6 +49,23 @@ fn Slope.locate_unrounded(self, east: F64, north: F64) -> Point {
 
 fn nearest(micrometers: F64) -> Int {
   micrometers.round().to_int() else panic("a design's lengths and angles are bounded")
+}
+
+// This slope, turned to follow the rows that are seen on it, and to follow the columns. A step
+// between two blocks misleads only one of those. It's turned no further than rounding would
+// explain, so that a staircase doesn't pass for a row.
+pub fn Slope.fitted_to(self, course: Course) -> List<Slope> {
+  shortening = @tilt.to_radians().cos()
+  by_rows = (-F64(course.rows.up) * shortening).atan2(F64(course.rows.right))
+  by_columns = F64(course.columns.right).atan2(F64(course.columns.up) * shortening)
+  [by_rows, by_columns]
+    .map(turn => turn.to_degrees().clamp(-azimuth_rounding, azimuth_rounding))
+    .filter(turn => turn.abs() >= least_turn)
+    .map(turn => @turned(turn))
+}
+
+fn Slope.turned(self, degrees: F64) -> Slope {
+  Slope { ..self, azimuth: (@azimuth + degrees + 360.0) % 360.0 }
 }
 
 // The part of this roof that's beneath a panel, whose center is seen from above.
