@@ -292,6 +292,12 @@ test "a staircase that rounding can't explain isn't taken for a row" {
   expect summary(warehouse(panels)) == "1x3@a0 1x3@a3"
 }
 
+test "two tidy blocks are two arrays, though only some of their columns line up" {
+  var rng = random.new(4)
+  panels = block("a", 2, 10, level(180.0), 0, 0) + block("b", 3, 8, level(180.0), 40, -3484)
+  expect summary(warehouse(nudged(edit rng, panels, 10))) == "2x10@a0 3x8@b0"
+}
+
 test "neighbors at the widest gap and offset are one array, whichever way they face" {
   slope = level(F64(each(0..8)) * 45.0 + 1.5)
   panels = block("a", 1, 1, slope, 0, 0) + block("b", 1, 1, slope, each(-49, 49), -1871)
