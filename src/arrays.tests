@@ -131,8 +131,7 @@ fn warehouse(panels: [design.Panel]) -> Design {
   }
 }
 
-// An exact block with gaps of 20 mm. `left` and `top` are where its first panel is, along its
-// slope.
+// An exact block. `left` and `top` are where its first panel is, along its slope.
 fn block(
   id: Str,
   rows: Int,
@@ -140,9 +139,10 @@ fn block(
   slope: Slope,
   left: Int,
   top: Int,
+  gap: Int = 20,
 ) -> List<design.Panel> {
   List.filled_by(rows * columns, at => {
-    (across, up) = (left + at % columns * 1154, top - at / columns * 1742)
+    (across, up) = (left + at % columns * (1134 + gap), top - at / columns * (1722 + gap))
     (x, y) = from_above(across, up, slope.tilt, slope.azimuth)
     design.Panel { ..panel_at("{id}{at}", 0, 0), x, y, tilt: slope.tilt, azimuth: slope.azimuth }
   })
@@ -296,6 +296,31 @@ test "two tidy blocks are two arrays, though only some of their columns line up"
   var rng = random.new(4)
   panels = block("a", 2, 10, level(180.0), 0, 0) + block("b", 3, 8, level(180.0), 40, -3484)
   expect summary(warehouse(nudged(edit rng, panels, 10))) == "2x10@a0 3x8@b0"
+}
+
+test "tidy blocks in a line never take more arrays than there are blocks, however they're offset" (
+  seed: u32,
+  is_stacked: Bool,
+) {
+  var rng = random.new(seed), panels = List<design.Panel>(), along = 0
+  slope = Slope { tilt: rng.float() * 70.0, azimuth: rng.float() * 360.0 }
+  count = rng.between(2, 4)
+  for at in 0..count {
+    (rows, columns, gap) = (rng.between(1, 5), rng.between(1, 10), rng.between(10, 30))
+    (shift, offset) = (rng.between(-2, 2), rng.between(-70, 70))
+    (left, top) = if is_stacked {
+      (shift * 1154 + offset, -along)
+    } else {
+      (along, shift * 1742 + offset)
+    }
+
+    panels.append(
+      nudged(edit rng, block("{at}/", rows, columns, slope, left, top, gap), rng.below(20))
+    )
+    along += if is_stacked { rows * (1722 + gap) } else { columns * (1134 + gap) }
+  }
+
+  expect memberships(panels).size <= count
 }
 
 test "neighbors at the widest gap and offset are one array, whichever way they face" {
