@@ -36,8 +36,11 @@
 - Where neighbors' angles span more than 2 degrees, they're parted at the widest step between angles.
   There, and where a block's rows run none of the ways above, the number of arrays may not be the
   smallest possible.
-- A grid grows from its highest panel, and a panel that doesn't fit goes to another grid. So where
-  offsets pass the tolerance, the number of arrays may not be the smallest possible.
+- A grid grows from its highest panel, and a panel that doesn't fit goes to another grid. Where
+  touching panels make several grids, they're also tried as whole rows and as whole columns, and if
+  that takes fewer arrays, those are listed as one grid. So blocks that are stacked, or side by side,
+  take no more arrays than there are blocks. Where other offsets pass the tolerance, the number of
+  arrays may not be the smallest possible.
 - How far an array is out of line is measured along its own azimuth, its face's if that's alike, and
   the direction that its rows were found in. The least of those is given.
 - Of equally few rectangles, those that follow the rows are chosen.

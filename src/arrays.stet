@@ -1,11 +1,11 @@
 // Remodels a layout's panels as rectangular arrays.
+import ./blocks
 import ./design { Orientation }
 import ./geometry { Point }
-import ./grids { Extent, Grid, Limits }
+import ./grids { Extent, Limits }
 import ./layout { Layout, Panel }
 import ./lineup
 import ./nearby
-import ./rectangles { Rectangle }
 import ./slopes { Slope }
 
 pub data Array {
@@ -229,25 +229,15 @@ fn divide_along(slope: Slope, site: Layout, members: [Size], limits: Limits) -> 
   located = members
     .map(at => (slope.locate(site.panels[at].center), at))
     .sorted_by(((center, _)) => (-center.y, center.x))
-  grids.find(located.map(entry => entry.0), extent_of(site, members), limits).map(grid => {
-    seed = located[grid.values()[0]].1
-    rectangles.divide(Set.of(grid.keys())).map(rectangle => {
-      inside = rectangle.cells().map(cell => {
-        located[grid.get(cell) else panic("a rectangle covers only filled cells")].1
-      })
-
-      array_of(site, slope, rectangle, inside, seed)
-    })
+  blocks.find(located.map(entry => entry.0), extent_of(site, members), limits).map(grid => {
+    first = located[grid[0].members[0]].1
+    grid.map(
+      block => array_of(site, slope, block.members.map(at => located[at].1), block.columns, first)
+    )
   })
 }
 
-fn array_of(
-  site: Layout,
-  frame: Slope,
-  rectangle: Rectangle,
-  members: [Size],
-  grid: Size,
-) -> Array {
+fn array_of(site: Layout, frame: Slope, members: [Size], columns: Int, grid: Size) -> Array {
   first = site.panels[members[0]]
   Array {
     face: first.face,
@@ -255,11 +245,11 @@ fn array_of(
     orientation: first.orientation,
     slope: typical_slope(site, members),
     frame,
-    rows: rectangle.rows,
-    columns: rectangle.columns,
+    rows: members.size / columns,
+    columns,
     members,
     grid,
-    offset: offset_of(site, members, rectangle.columns, frame),
+    offset: offset_of(site, members, columns, frame),
   }
 }
 

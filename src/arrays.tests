@@ -1,5 +1,6 @@
 import random
 import ./design { Design }
+import ./rectangles
 import ./samples { flat_face, from_above, limits, on_flat_roof, panel_at, pictured }
 
 // Each array's size and first panel.

@@ -29,7 +29,9 @@ data Band { low: Int, high: Int }
 
 // A grid that's growing. It keeps whole rows and columns within the tolerance, and not just
 // neighbors, or a staircase of small steps would pass for a row.
-type Draft { cells: Grid = Map(), rows: Map<Int, Band> = Map(), columns: Map<Int, Band> = Map() }
+pub type Draft { cells: Grid, rows: Map<Int, Band>, columns: Map<Int, Band> }
+
+pub fn Draft.new() -> Draft { Draft { cells: Map(), rows: Map(), columns: Map() } }
 
 // Puts each center in exactly one grid. A grid grows outward from the first center that's left.
 pub fn find(centers: [Point], size: Extent, limits: Limits) -> List<Grid> {
@@ -37,11 +39,10 @@ pub fn find(centers: [Point], size: Extent, limits: Limits) -> List<Grid> {
   var is_placed = List.filled(centers.size, false), grids = List<Grid>()
   for seed in 0..centers.size {
     if is_placed[seed] { continue }
-    var draft = Draft {}, waiting = Deque<(Size, Cell)>()
+    var draft = Draft.new(), waiting = Deque<(Size, Cell)>()
     waiting.push_back((seed, Cell { row: 0, column: 0 }))
     while waiting.pop_front() is some((at, cell)) {
-      if is_placed[at] or not draft.suits_neighbors(cell, at, centers, size, limits) { continue }
-      if not draft.add(cell, at, centers[at], size, limits) { continue }
+      if is_placed[at] or not draft.place(cell, at, centers, size, limits) { continue }
       is_placed[at] = true
       for other in near.around(centers[at]) {
         if step_between(centers[at], centers[other], size, limits) is some(step) {
@@ -88,7 +89,7 @@ pub fn Limits.reach(self, size: Extent) -> Int {
 }
 
 // Which of the four neighboring cells `to` is in, if any.
-fn step_between(from: Point, to: Point, size: Extent, limits: Limits) -> Cell? {
+pub fn step_between(from: Point, to: Point, size: Extent, limits: Limits) -> Cell? {
   right = to.x - from.x
   down = from.y - to.y
   if limits.allow_offset(down.abs(), size.up) and limits.allow_spacing(right.abs(), size.across) {
@@ -131,10 +132,18 @@ fn Draft.suits_neighbors(
   })
 }
 
-// Returns false, and changes nothing, if the cell is taken or the center is out of line.
-fn Draft.add(edit self, cell: Cell, at: Size, center: Point, size: Extent, limits: Limits) -> Bool {
-  row = widened(@rows.get(cell.row), center.y)
-  column = widened(@columns.get(cell.column), center.x)
+// Returns false, and changes nothing, if the cell is taken or the center doesn't fit there.
+pub fn Draft.place(
+  edit self,
+  cell: Cell,
+  at: Size,
+  centers: [Point],
+  size: Extent,
+  limits: Limits,
+) -> Bool {
+  if not @suits_neighbors(cell, at, centers, size, limits) { return false }
+  row = widened(@rows.get(cell.row), centers[at].y)
+  column = widened(@columns.get(cell.column), centers[at].x)
   is_in_line =
     limits.allow_offset(row.width(), size.up) and limits.allow_offset(column.width(), size.across)
   if @cells.has(cell) or not is_in_line { return false }

@@ -30,24 +30,31 @@ pub fn Nearby.around(self, point: Point) -> List<Size> {
 
 // Groups the items so that those within reach of each other, both ways, are together.
 pub fn clusters(items: [Size], reach: Int, point_of: fn(Size) -> Point) -> List<List<Size>> {
-  points = items.map(item => point_of(item))
+  groups = linked(items.map(item => point_of(item)), reach, (from, to) => {
+    max((to.x - from.x).abs(), (to.y - from.y).abs()) <= reach
+  })
+
+  groups.map(group => group.map(at => items[at]))
+}
+
+// Groups the points' positions so that linked ones are together. No link is longer than `reach`.
+pub fn linked(points: [Point], reach: Int, is_link: fn(Point, Point) -> Bool) -> List<List<Size>> {
   near = Nearby(points, reach)
-  var is_taken = List.filled(items.size, false), found = List<List<Size>>()
-  for seed in 0..items.size {
+  var is_taken = List.filled(points.size, false), found = List<List<Size>>()
+  for seed in 0..points.size {
     if is_taken[seed] { continue }
     is_taken[seed] = true
-    var cluster = List<Size>(), waiting: List<Size> = [seed]
+    var group = List<Size>(), waiting: List<Size> = [seed]
     while waiting.pop() is some(at) {
-      cluster.push(items[at])
+      group.push(at)
       for other in near.around(points[at]) {
-        apart = max((points[other].x - points[at].x).abs(), (points[other].y - points[at].y).abs())
-        if is_taken[other] or apart > reach { continue }
+        if is_taken[other] or not is_link(points[at], points[other]) { continue }
         is_taken[other] = true
         waiting.push(other)
       }
     }
 
-    found.push(cluster)
+    found.push(group)
   }
 
   found
