@@ -6,8 +6,25 @@
 - **Does the export say which face a panel is on?** The spec lists only position, tilt and wiring, so
   the face is worked out from those. A panel may name its face where that isn't enough.
 - **Is an impossible design a "detail the form can't express"?** It's taken not to be. A panel that's
-  on no roof, two panels in one place and wiring that loops are refused, since records made from them
-  would be false.
+  on no roof, two panels in one place on a face and wiring that loops are refused, since records made
+  from them would be false.
+- **Should what's on another face count?** Today it doesn't. A panel under a dormer that isn't cut out
+  of its face, or over a ridge chimney that's listed on the other side, gets no detail, and its
+  clearances ignore them. Two panels that overlap across the line between faces are listed as
+  overhangs, and aren't refused. To do better, the design would need heights, since one face may
+  rightly be far above another.
+- **May an exact setback be given as the number below?** On a pitched roof, a panel that's drawn just
+  36 inches from the ridge is listed at 35, which a portal may reject. Allowing for the export's
+  rounding would give 36, but could overstate a clearance by a few micrometers.
+- **Is 2 degrees the right limit for an array's angles?** A block of 4 by 10 whose tilts vary at
+  random by 1.1 degrees either way takes about 20 arrays, and by 0.9 it takes one. The limit could be
+  an option, or be measured from the median.
+- **Must the count of arrays be the very smallest where offsets pass the tolerance?** It's taken that
+  "few" will do. Four touching blocks in a square, up to 50 mm out of line both ways, usually take 5
+  arrays or fewer, but may take 11. An exact block of 4 by 20 whose azimuth is wrong by 1 degree
+  takes 4. A wider `--tolerance` joins them.
+- **Should an outline that crosses itself be refused?** It's taken as drawn, so corners that are out
+  of order give clearances to edges that aren't there.
 
 ## Rules that must always hold
 1. Every panel is in exactly one array.
@@ -20,7 +37,8 @@
 
 ## Other rules
 - A panel is on the face beneath its center. If several are, it's on the one that it lies flat on.
-  A center that's right on an outline counts as over that face.
+  A center that's right on an outline counts as over that face. On the line between two faces that
+  suit it equally, it's on the one to the east, or to the north of a line that runs east.
 - Angles within 2 degrees count as the same. An array's panels share a tilt, an azimuth and an
   orientation, and its record gives the median angles.
 - The tables round angles to the nearest tenth of a degree, and the JSON has them in full.
