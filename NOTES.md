@@ -1,28 +1,11 @@
 # Notes
 
 ## Open questions about the spec
-- **Which design tool, and which portal?** The spec names neither, so both formats are this
-  program's own. A real export or portal will need a small converter.
-- **Does the export say which face a panel is on?** The spec lists only position, tilt and wiring, so
-  the face is worked out from those. A panel may name its face where that isn't enough.
-- **Is an impossible design a "detail the form can't express"?** It's taken not to be. A panel that's
-  on no roof, two panels in one place on a face and wiring that loops are refused, since records made
-  from them would be false.
 - **Should what's on another face count?** Today it doesn't. A panel under a dormer that isn't cut out
   of its face, or over a ridge chimney that's listed on the other side, gets no detail, and its
   clearances ignore them. Two panels that overlap across the line between faces are listed as
   overhangs, and aren't refused. To do better, the design would need heights, since one face may
   rightly be far above another.
-- **May an exact setback be given as the number below?** On a pitched roof, a panel that's drawn just
-  36 inches from the ridge is listed at 35, which a portal may reject. Allowing for the export's
-  rounding would give 36, but could overstate a clearance by a few micrometers.
-- **Is 2 degrees the right limit for an array's angles?** A block of 4 by 10 whose tilts vary at
-  random by 1.1 degrees either way takes about 20 arrays, and by 0.9 it takes one. The limit could be
-  an option, or be measured from the median.
-- **Must the count of arrays be the very smallest where offsets pass the tolerance?** It's taken that
-  "few" will do. Four touching blocks in a square, up to 50 mm out of line both ways, usually take 5
-  arrays or fewer, but may take 11. An exact block of 4 by 20 whose azimuth is wrong by 1 degree
-  takes 4. A wider `--tolerance` joins them.
 - **Should an outline that crosses itself be refused?** It's taken as drawn, so corners that are out
   of order give clearances to edges that aren't there.
 
@@ -36,6 +19,11 @@
 7. Every panel is counted in exactly one string, or else the clerk is told that it isn't wired.
 
 ## Other rules
+- The design's format and the permit's are both this program's own, so a real export or portal needs
+  a small converter.
+- An impossible design is refused, and isn't listed as a detail: a panel that's on no roof, two
+  panels in one place on a face, or wiring that loops.
+- A panel's face is worked out from its position and tilt, unless it names one.
 - A panel is on the face beneath its center. If several are, it's on the one that it lies flat on.
   A center that's right on an outline counts as over that face. On the line between two faces that
   suit it equally, it's on the one to the east, or to the north of a line that runs east.
@@ -57,8 +45,8 @@
 - A grid grows from its highest panel, and a panel that doesn't fit goes to another grid. Where
   touching panels make several grids, they're also tried as whole rows and as whole columns, and if
   that takes fewer arrays, those are listed as one grid. So blocks that are stacked, or side by side,
-  take no more arrays than there are blocks. Where other offsets pass the tolerance, the number of
-  arrays may not be the smallest possible.
+  take no more arrays than there are blocks. Where other offsets pass the tolerance, "few" arrays
+  will do, and their number needn't be the smallest possible.
 - How far an array is out of line is measured along its own azimuth, its face's if that's alike, and
   the direction that its rows were found in. The least of those is given.
 - Of equally few rectangles, those that follow the rows are chosen.

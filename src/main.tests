@@ -151,6 +151,15 @@ test "the same records are printed as JSON" with scenarios {
   })
 }
 
+test "the JSON leaves out the input of a wiring group that has none" with scenarios {
+  chain = each("a1>a2", "a1>a2>X")
+  input = json.encode(on_flat_roof(samples.wired(samples.pictured("##"), chain)))
+  with_tool(() => {
+    output = run_command("- --format json", input: input).stdout
+    expect output.contains(`"id": "W1"`) and output.contains(`"input"`) == chain.ends_with("X")
+  })
+}
+
 test "a design with no panels has empty tables" with scenarios {
   with_tool(() => {
     result = run_command("-", input: json.encode(on_flat_roof([])))
