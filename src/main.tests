@@ -2,6 +2,7 @@
 import json
 import random
 import server/scenarios { CommandResult, run_command }
+import ./houses
 import ./printed
 import ./roofs
 import ./samples { on_flat_roof, panel_at }
@@ -188,5 +189,32 @@ const house_tables: [u8] = embed "../examples/house.txt"
 test "the example house" with scenarios {
   with_tool(() => {
     expect run_command("-", input: house) == CommandResult { stdout: house_tables.utf8_lossy() }
+  })
+}
+
+fn run_on(given: design.Design, options: Str = "") -> CommandResult {
+  run_command("- {options}", input: json.encode(given))
+}
+
+test "a face with two corners swapped is refused" with scenarios {
+  var face = houses.south()
+  face.outline.swap(2, 3)
+  with_tool(() => {
+    expect run_on(houses.of([face], houses.row(1, 5000, 1000))) == CommandResult {
+      exit_code: 1,
+      stderr: "permit-tables: the outline of face south crosses itself\n",
+    }
+  })
+}
+
+test "an obstruction with two corners swapped is refused" with scenarios {
+  skylight =
+    houses.obstruction("skylight", [(6000, 2000), (7000, 2000), (6000, 3000), (7000, 3000)])
+  face = design.Face { ..houses.south(), obstructions: [skylight] }
+  with_tool(() => {
+    expect run_on(houses.of([face], houses.row(1, 1500.5, 2000))) == CommandResult {
+      exit_code: 1,
+      stderr: "permit-tables: the outline of skylight, on face south, crosses itself\n",
+    }
   })
 }

@@ -1,0 +1,33 @@
+// Small houses for the tests that run the whole command. Lengths are in millimeters.
+import ./design { Corner, Design, EdgeKind, Face, Model, Obstruction, Panel, Position }
+import ./samples { flat_face, millimeters, panel_at }
+
+pub fn of(faces: [Face], panels: [Panel]) -> Design {
+  Design { models: [Model { id: "M", watts: 400, width: 1134, length: 1722 }], faces, panels }
+}
+
+pub fn south() -> Face {
+  Face { ..flat_face("south", 0, 0, 10_000, 5000), pitch: 30.0 }
+}
+
+pub fn outline(corners: [(Int, Int, EdgeKind)]) -> List<Corner> {
+  corners.map(((x, y, edge)) => Corner { x: millimeters(x), y: millimeters(y), edge })
+}
+
+pub fn obstruction(id: Str, corners: [(Int, Int)]) -> Obstruction {
+  Obstruction {
+    id,
+    outline: corners.map(((x, y)) => Position { x: millimeters(x), y: millimeters(y) }),
+  }
+}
+
+// A string of panels that face south, 20 mm apart. They're named P1, P2 and so on.
+pub fn row(count: Size, x: design.Coordinate, y: Int) -> List<Panel> {
+  var panels = List.filled_by(count, at => {
+    Panel { ..panel_at("P{at + 1}", 0, y), model: "M", x: x + millimeters(at * 1154), tilt: 30.0 }
+  })
+
+  for at in 1..count { panels[at - 1].next = panels[at].id }
+  panels[count - 1].input = "A"
+  panels
+}
