@@ -1,3 +1,5 @@
+import random
+import ./roofs
 import ./samples { flat_face, on_flat_roof, panel_at }
 
 // A main roof that faces south, with a dormer on it that faces east, and a garage beside it.
@@ -72,4 +74,31 @@ test "on the line between two faces that suit it equally, a panel needn't name e
   faces = [flat_face("west", 0, 0, 3000, 9000), flat_face("east", 3000, 0, 9000, 9000)]
   panel = design.Panel { ..panel_at("P", 3000, 5000), tilt: each(0.0, 20.0) }
   expect of(Design { ..on_flat_roof([panel]), faces }).panels[0].face == 1
+}
+
+test "any outline is refused if two of its edges cross, and not if it only touches itself" (
+  seed: u32,
+) {
+  var rng = random.new(seed)
+  sound = roofs.draw_on_lattice(edit rng)
+  for moved in 0..sound.size {
+    var outline = sound
+    outline[moved] = roofs.draw_lattice_point(edit rng)
+    obstructions: List<design.Obstruction> = [
+      design.Obstruction { id: "vent", outline: sound },
+      design.Obstruction { id: "skylight", outline },
+    ]
+
+    for (face, what) in [
+      (roofs.level_face("shed", outline), "face shed"),
+      (design.Face { ..roofs.level_face("shed", sound), obstructions }, "skylight, on face shed,"),
+    ] {
+      given = Design { ..on_flat_roof([]), faces: [roofs.level_face("main", sound), face] }
+      if roofs.is_tangled(outline) {
+        expect of(given) fails Refusal { reason: "the outline of {what} crosses itself" }
+      } else {
+        expect of(given).faces.size == 2
+      }
+    }
+  }
 }

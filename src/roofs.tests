@@ -118,6 +118,28 @@ fn draw_star(edit rng: Rng, center: Position, radius: Int) -> List<Position> {
   })
 }
 
+// An outline with its corners on a small lattice of meters. It often repeats a corner, touches
+// itself or runs back along itself, but it never crosses itself.
+pub fn draw_on_lattice(edit rng: Rng) -> List<Position> {
+  var corners = List.filled_by(3, _ => draw_lattice_point(edit rng))
+  for _ in 0..rng.below(40) {
+    at = rng.below(corners.size)
+    corners.insert(at, draw_lattice_point(edit rng))
+    if is_tangled(corners) { _ = corners.remove(at) }
+  }
+
+  corners
+}
+
+pub fn draw_lattice_point(edit rng: Rng) -> Position {
+  Position { x: millimeters(rng.below(5) * 1000), y: millimeters(rng.below(5) * 1000) }
+}
+
+pub fn level_face(id: Str, corners: [Position]) -> Face {
+  outline = corners.map(corner => Corner { x: corner.x, y: corner.y, edge: :parapet })
+  Face { id, pitch: 0.0, azimuth: 180.0, outline }
+}
+
 fn draw_block(edit rng: Rng, face: Face, model: Model, first: Position) -> List<Panel> {
   tilt = if rng.chance(0.5) { F64(face.pitch) } else { draw_tilt(edit rng) }
   azimuth = if rng.chance(0.5) { F64(face.azimuth) } else { draw_azimuth(edit rng) }
@@ -250,6 +272,16 @@ pub fn distance(a: [Place], b: [Place]) -> F64 {
 
 fn straddles(side: [Place], line: [Place]) -> Bool {
   turn(line[0], line[1], side[0]) * turn(line[0], line[1], side[1]) < 0.0
+}
+
+// Tries every pair of sides. It's exact for corners on the lattice.
+pub fn is_tangled(corners: [Position]) -> Bool {
+  sides = sides_around(outline_of(level_face("any", corners)))
+  sides.any(a => sides.any(b => straddles(a, b) and straddles(b, a)))
+}
+
+fn sides_around(shape: [Place]) -> List<List<Place>> {
+  List.filled_by(shape.size, at => side_of(shape, at))
 }
 
 // `micrometers` was rounded down to a whole `step`. It may be a little less for the rounding of
