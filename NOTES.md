@@ -6,8 +6,9 @@
   clearances ignore them. Two panels that overlap across the line between faces are listed as
   overhangs, and aren't refused. To do better, the design would need heights, since one face may
   rightly be far above another.
-- **Should an outline that crosses itself be refused?** It's taken as drawn, so corners that are out
-  of order give clearances to edges that aren't there.
+- **Should an outline be refused if it crosses itself right at a corner?** It isn't, since the ticket
+  only refuses a crossing that's inside both edges. A figure of eight with a corner at its waist is
+  taken as two lobes that touch.
 
 ## Rules that must always hold
 1. Every panel is in exactly one array.
@@ -62,6 +63,9 @@
 - A panel that hangs over an edge or covers an obstruction is listed as a detail, and isn't refused.
   An overlap of under 1 mm, an offset of under 5 mm and a turn of under half a degree aren't listed.
 - Two panels on a face are refused if they overlap by more than the tolerance, or by more than half.
+- An outline is refused if two of its edges cross at a point that's inside both, however slightly.
+  That goes for obstructions too, and for faces with no panels. One that only touches itself is
+  accepted.
 - A wiring group is the strings that end at one input and have as many panels of each model.
 - A panel that's wired to nothing, and a string with no input, are listed as details. A loop, two
   wires into one panel, and a wire to an unknown panel are refused.

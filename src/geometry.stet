@@ -4,6 +4,24 @@
 pub type Micrometers = Int where -100_000_000_000 <= it <= 100_000_000_000
 
 pub data Point { x: Micrometers, y: Micrometers }
+pub Point is Ordered
+
+// Its ends are in order, so it's the same whichever way it was drawn.
+pub data Line { from: Point, to: Point }
+pub Line is Ordered
+
+// The line from each corner to the next.
+pub fn lines(outline: [Point]) -> List<Line> {
+  List.filled_by(outline.size, at => {
+    (corner, next) = (outline[at], outline[(at + 1) % outline.size])
+    if corner < next { Line { from: corner, to: next } } else { Line { from: next, to: corner } }
+  })
+}
+
+// 1 if the point is to the line's left, -1 if it's to the right, and 0 if it's in line.
+pub fn Line.side_of(self, point: Point) -> Int {
+  if is_left_of(point, @from, @to) { 1 } else if is_left_of(point, @to, @from) { -1 } else { 0 }
+}
 
 // A point on the line between two neighboring outlines is in just one of them.
 pub fn encloses(outline: [Point], point: Point) -> Bool {

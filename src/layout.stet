@@ -4,6 +4,7 @@ import ./gaps { Shape, Slack }
 import ./geometry { Point }
 import ./grids { Extent }
 import ./slopes { Slope }
+import ./tangles
 
 // Edges and footprints are on the slope of their face, so distances between them are along the
 // roof.
@@ -99,6 +100,7 @@ pub fn of(given: Design) -> Layout {
   }
 
   faces = given.faces.map(face => face_of(face))
+  for face in faces { refuse_tangles(face) }
   Layout {
     models: given.models,
     faces,
@@ -126,6 +128,17 @@ fn face_of(given: design.Face) -> Face {
 fn obstruction_of(given: design.Obstruction, roof: Slope) -> Obstruction {
   plan = given.outline.map(corner => point_at(corner.x, corner.y))
   Obstruction { id: given.id, plan, outline: plan.map(point => roof.locate(point)) }
+}
+
+// Corners that are out of order would give distances to edges that aren't there.
+fn refuse_tangles(face: Face) {
+  if tangles.crosses_itself(face.plan) {
+    fail Refusal { reason: "the outline of face {face.id} crosses itself" }
+  }
+
+  if face.obstructions.first_where(other => tangles.crosses_itself(other.plan)) is some(tangled) {
+    fail Refusal { reason: "the outline of {tangled.id}, on face {face.id}, crosses itself" }
+  }
 }
 
 fn place(given: design.Panel, models: [Model], faces: [Face]) -> Panel {
