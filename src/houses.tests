@@ -10,6 +10,13 @@ pub fn south() -> Face {
   Face { ..flat_face("south", 0, 0, 10_000, 5000), pitch: 30.0 }
 }
 
+// It stands in the middle of south.
+pub fn dormer() -> Face {
+  var face = Face { ..flat_face("dormer", 3000, 1000, 6000, 4000), pitch: 10.0 }
+  face.outline[2].edge = :wall
+  face
+}
+
 pub fn outline(corners: [(Int, Int, EdgeKind)]) -> List<Corner> {
   corners.map(((x, y, edge)) => Corner { x: millimeters(x), y: millimeters(y), edge })
 }

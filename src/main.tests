@@ -218,3 +218,124 @@ test "an obstruction with two corners swapped is refused" with scenarios {
     }
   })
 }
+
+test "panels that run under a dormer are named" with scenarios {
+  given = houses.of([houses.south(), houses.dormer()], houses.row(3, 1500.5, 2000))
+  expected = """
+    TOTAL
+    3 panels, 1200 W
+
+    ROOF FACES
+    Face   Pitch  Azimuth  Arrays  Panels  Watts
+    south     30      180       1       3   1200
+
+    ARRAYS
+    Array  Face   Model  Orientation  Top left  Tilt  Azimuth  Rows  Columns  Panels  Watts
+    A1     south  M      portrait     P1          30      180     1        3       3   1200
+
+    CLEARANCES (mm, rounded down)
+    Array  To eave  To ridge  To rake
+    A1        1448      2603      933
+
+    WIRING GROUPS
+    Group  Input  Arrays  Each string  Strings  Panels  Watts
+    W1     A      A1      3 x M              1       3   1200
+
+    DETAILS THAT THE FORM CAN'T EXPRESS
+    - Seen from above, the face dormer overlaps panels P2 and P3 of south. Check which is on top.
+
+    """
+  with_tool(() => {
+    expect run_on(given) == CommandResult { stdout: expected }
+    expect run_on(given, "--format json").stdout.contains(`"kind": "other_face"`)
+  })
+}
+
+test "an uncut dormer's own panels overlap the face around it, and aren't over the dormer"
+    with scenarios {
+  outline = [(3000, 1000), (6000, 1000), (6000, 4000), (3000, 4000)]
+  south = design.Face { ..houses.south(), obstructions: [houses.obstruction("dormer", outline)] }
+  on_dormer = design.Panel { ..panel_at("D1", 0, 2400), model: "M", tilt: 10.0 }
+  panels = houses.row(1, 1500.5, 2000) + [
+    design.Panel { ..on_dormer, x: 3900.5, next: "D2" },
+    design.Panel { ..on_dormer, id: "D2", x: 5054.5, input: "B" },
+  ]
+
+  expected = """
+    TOTAL
+    3 panels, 1200 W
+
+    ROOF FACES
+    Face    Pitch  Azimuth  Arrays  Panels  Watts
+    south      30      180       1       1    400
+    dormer     10      180       1       2    800
+
+    ARRAYS
+    Array  Face    Model  Orientation  Top left  Tilt  Azimuth  Rows  Columns  Panels  Watts
+    A1     south   M      portrait     P1          30      180     1        1       1    400
+    A2     dormer  M      portrait     D1          10      180     1        2       2    800
+
+    CLEARANCES (mm, rounded down)
+    Array  To eave  To ridge  To rake  To wall
+    A1        1448      2603      933        -
+    A2         560         -      333      763
+
+    WIRING GROUPS
+    Group  Input  Arrays  Each string  Strings  Panels  Watts
+    W1     A      A1      1 x M              1       1    400
+    W2     B      A2      2 x M              1       2    800
+
+    DETAILS THAT THE FORM CAN'T EXPRESS
+    - Seen from above, the face south overlaps panels D1 and D2 of dormer. Check which is on top.
+    - On south, dormer is 932 mm from the nearest array, A1.
+
+    """
+  with_tool(() => {
+    expect run_on(houses.of([south, houses.dormer()], panels)) == CommandResult { stdout: expected }
+  })
+}
+
+test "a panel that only touches a cut-out dormer has no detail" with scenarios {
+  var south = houses.south(), dormer = houses.dormer()
+  south.outline = houses.outline([
+    (0, 0, :eave),
+    (3000, 0, :wall),
+    (3000, 3000, :wall),
+    (6000, 3000, :wall),
+    (6000, 0, :eave),
+    (10_000, 0, :rake),
+    (10_000, 5000, :ridge),
+    (0, 5000, :rake),
+    (0, 0, :eave),
+  ])
+
+  for edit corner in dormer.outline { corner.y -= 1000 }
+  expected = """
+    TOTAL
+    1 panel, 400 W
+
+    ROOF FACES
+    Face   Pitch  Azimuth  Arrays  Panels  Watts
+    south     30      180       1       1    400
+
+    ARRAYS
+    Array  Face   Model  Orientation  Top left  Tilt  Azimuth  Rows  Columns  Panels  Watts
+    A1     south  M      portrait     P1          30      180     1        1       1    400
+
+    CLEARANCES (in, rounded down)
+    Array  To eave  To ridge  To rake  To wall
+    A1          57       102       73        0
+
+    WIRING GROUPS
+    Group  Input  Arrays  Each string  Strings  Panels  Watts
+    W1     A      A1      1 x M              1       1    400
+
+    DETAILS THAT THE FORM CAN'T EXPRESS
+    None.
+
+    """
+  with_tool(() => {
+    expect run_on(houses.of([south, dormer], houses.row(1, 2433, 2000)), "--units inches")
+      == CommandResult { stdout: expected }
+  })
+}
