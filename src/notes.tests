@@ -167,3 +167,45 @@ test "on any roof, the panels that hang over each kind of edge are named" (seed:
     expect_names_those_over(text, given, edges)
   }
 }
+
+// The design with just one face and its panels, which is what the model measures.
+fn only(given: Design, face: design.Face) -> Design {
+  Design { ..given, faces: [face], panels: given.panels.filter(panel => panel.face == face.id) }
+}
+
+test "in any building, the panels that overlap another face are named, in order" (seed: u32) {
+  var rng = random.new(seed), expected = List<Text>()
+  given = roofs.draw_building(edit rng)
+  listed = arrays.find(layout.of(given), limits).flat_map(array => array.members)
+  notes = texts(given).filter(note => note.starts_with("Seen from above"))
+  for face in given.faces {
+    for other in given.faces.filter(other => other.id != face.id) {
+      start = "Seen from above, the face {other.id} overlaps"
+      end = "of {face.id}. Check which is on top."
+      text = notes.filter(note => note.starts_with(start) and note.ends_with(end)).join(" ")
+      expect_names_those_over(text, only(given, face), [roofs.shadow_on(face, other)])
+      ids = listed.map(at => given.panels[at].id).filter(id => text.contains(id))
+      if ids.is_empty() { continue }
+      expected.push(
+        "{start} {if ids.size == 1 { "panel" } else { "panels" }} {in_words(ids)} {end}"
+      )
+    }
+  }
+
+  expect notes == expected
+}
+
+test "a panel overlaps any face that it shares some area with, and none that it only touches" (
+  seed: u32,
+) {
+  var rng = random.new(seed)
+  other = roofs.level_face("other", roofs.draw_on_lattice(edit rng))
+  for at in 0..16 {
+    panel = samples.panel_at("P", at % 4 * 1000 + 500, at / 4 * 1000 + 850)
+    var given = on_flat_roof([design.Panel { ..panel, face: "roof" }])
+    given.faces.push(other)
+    pieces = roofs.pieces(roofs.beneath(given, panel), roofs.shadow_on(given.faces[0], other))
+    expect texts(given).any(note => note.starts_with("Seen from above"))
+      == pieces.any(piece => piece.is_in_a and piece.is_in_b)
+  }
+}

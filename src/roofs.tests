@@ -211,6 +211,11 @@ pub fn outline_of(face: Face) -> List<Place> {
   face.outline.map(corner => on_roof(face, corner.x, corner.y))
 }
 
+// The part of a face's plane that's straight above or below another face.
+pub fn shadow_on(face: Face, other: Face) -> List<Place> {
+  other.outline.map(corner => on_roof(face, corner.x, corner.y))
+}
+
 pub fn perimeter_of(face: Face, obstruction: Obstruction) -> List<Place> {
   obstruction.outline.map(corner => on_roof(face, corner.x, corner.y))
 }
@@ -282,6 +287,44 @@ pub fn is_tangled(corners: [Position]) -> Bool {
 
 fn sides_around(shape: [Place]) -> List<List<Place>> {
   List.filled_by(shape.size, at => side_of(shape, at))
+}
+
+// A place in one of the pieces that two outlines cut a roof into, and which of them it's inside.
+pub data Piece { place: Place, is_in_a: Bool, is_in_b: Bool }
+
+// Cuts the roof into strips at every corner and crossing, and walks north up the middle of each.
+// A piece that's under a micrometer wide is this model's own error.
+pub fn pieces(a: [Place], b: [Place]) -> List<Piece> {
+  sides = sides_around(a) + sides_around(b)
+  var cuts = sides.map(side => side[0][0]), found = List<Piece>()
+  for p in sides {
+    for q in sides.filter(q => straddles(p, q) and straddles(q, p)) {
+      (before, after) = (turn(q[0], q[1], p[0]), turn(q[0], q[1], p[1]))
+      cuts.push(p[0][0] + (p[1][0] - p[0][0]) * before / (before - after))
+    }
+  }
+
+  cuts.sort_by(east => east)
+  for strip in 1..cuts.size {
+    if cuts[strip] - cuts[strip - 1] < 1.0 { continue }
+    east = (cuts[strip - 1] + cuts[strip]) / 2.0
+    var met = List<(Place, Bool)>(), is_in_a = false, is_in_b = false
+    for at, side in sides {
+      if (side[0][0] < east) == (side[1][0] < east) { continue }
+      run = minus(side[1], side[0])
+      met.push((plus(side[0], run, (east - side[0][0]) / run[0]), at < a.size))
+    }
+
+    met.sort_by(((place, _)) => place[1])
+    for at in 1..met.size {
+      (place, is_of_a) = met[at - 1]
+      if is_of_a { is_in_a = not is_in_a } else { is_in_b = not is_in_b }
+      run = minus(met[at].0, place)
+      if run[1] >= 1.0 { found.push(Piece { place: plus(place, run, 0.5), is_in_a, is_in_b }) }
+    }
+  }
+
+  found
 }
 
 // `micrometers` was rounded down to a whole `step`. It may be a little less for the rounding of
