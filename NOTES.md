@@ -1,11 +1,8 @@
 # Notes
 
 ## Open questions about the spec
-- **Should what's on another face count?** Today it doesn't. A panel under a dormer that isn't cut out
-  of its face, or over a ridge chimney that's listed on the other side, gets no detail, and its
-  clearances ignore them. Two panels that overlap across the line between faces are listed as
-  overhangs, and aren't refused. To do better, the design would need heights, since one face may
-  rightly be far above another.
+- **Should an obstruction that's listed on another face count?** Today it doesn't, so a panel over a
+  ridge chimney that's listed on the other side gets no detail.
 - **Should an outline be refused if it crosses itself right at a corner?** It isn't, since the ticket
   only refuses a crossing that's inside both edges. A figure of eight with a corner at its waist is
   taken as two lobes that touch.
@@ -18,6 +15,7 @@
 5. A clearance on the permit is never more than the real one.
 6. A grid of panels is divided into as few rectangles as it can be.
 7. Every panel is counted in exactly one string, or else the clerk is told that it isn't wired.
+8. If a panel overlaps another face, the details name that panel.
 
 ## Other rules
 - The design's format and the permit's are both this program's own, so a real export or portal needs
@@ -58,8 +56,13 @@
 - Where a roof or an edge is at an angle, a clearance that's barely above a whole number may be given
   as the number below. The margin is a few micrometers, and 1 more for each 10 m of the edge or of
   the clearance.
-- Only a face's own edges and obstructions count, so a dormer has to be cut out of the face around it
-  or listed as an obstruction.
+- Only a face's own edges count for its clearances, so a dormer has to be cut out of the face around
+  it, or listed as an obstruction, to get a distance.
+- Panels that overlap another face have one detail for each pair of faces, in the design's order,
+  straight after the overhangs. They aren't refused, even if they overlap that face's panels. The
+  overlap is measured along the panel's own roof, as an overhang is.
+- Where a face's outline runs back along itself, as in a slit or a spike, it has no area, so it
+  overlaps nothing there.
 - A panel that hangs over an edge or covers an obstruction is listed as a detail, and isn't refused.
   An overlap of under 1 mm, an offset of under 5 mm and a turn of under half a degree aren't listed.
 - Two panels on a face are refused if they overlap by more than the tolerance, or by more than half.

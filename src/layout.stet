@@ -3,6 +3,7 @@ import ./design { Coordinate, Design, EdgeKind, Id, Model, Orientation, Refusal 
 import ./gaps { Shape, Slack }
 import ./geometry { Point }
 import ./grids { Extent }
+import ./regions { Region }
 import ./slopes { Slope }
 import ./tangles
 
@@ -19,7 +20,7 @@ pub data Obstruction {
 pub data Face {
   id: Id,
   slope: Slope,
-  plan: List<Point>,  // its outline, seen from above
+  plan: Region,
   edges: List<Edge>,
   obstructions: List<Obstruction>,
 }
@@ -119,7 +120,7 @@ fn face_of(given: design.Face) -> Face {
   Face {
     id: given.id,
     slope,
-    plan,
+    plan: regions.of_face(plan),
     edges: List.filled_by(lines.size, at => Edge { kind: given.outline[at].edge, line: lines[at] }),
     obstructions: given.obstructions.map(obstruction => obstruction_of(obstruction, slope)),
   }
@@ -132,7 +133,7 @@ fn obstruction_of(given: design.Obstruction, roof: Slope) -> Obstruction {
 
 // Corners that are out of order would give distances to edges that aren't there.
 fn refuse_tangles(face: Face) {
-  if tangles.crosses_itself(face.plan) {
+  if tangles.crosses_itself(face.plan.corners) {
     fail Refusal { reason: "the outline of face {face.id} crosses itself" }
   }
 
@@ -192,13 +193,13 @@ fn face_under(given: design.Panel, center: Point, slope: Slope, faces: [Face]) -
   if likeliest is [only] { return only }
 
   // A center that's on the line between two faces is enclosed by just one of them.
-  if likeliest.filter(at => geometry.encloses(faces[at].plan, center)) is [only] { return only }
+  if likeliest.filter(at => faces[at].plan.encloses(center)) is [only] { return only }
   choices = under.map(at => faces[at].id).join(" or ")
   fail Refusal { reason: "panel {given.id} could be on {choices}, so give it a \"face\"" }
 }
 
 fn Face.is_under(self, point: Point) -> Bool {
-  geometry.encloses(@plan, point) or geometry.touches(@plan, point)
+  @plan.encloses(point) or geometry.touches(@plan.corners, point)
 }
 
 fn faces_under(point: Point, faces: [Face]) -> List<Size> {

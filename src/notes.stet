@@ -4,11 +4,13 @@ import ./clearances { Unit }
 import ./design { EdgeKind }
 import ./layout { Layout }
 import ./obstructions
+import ./overlaps
 import ./slopes
 import ./wiring { Group, Wiring }
 
 pub type Kind =
   | overhang
+  | other_face
   | covered_obstruction
   | obstruction
   | divided_grid
@@ -31,7 +33,8 @@ const least_angle = 0.5    // degrees
 pub fn list(site: Layout, found: [Array], wired: Wiring, unit: Unit) -> List<Note> {
   claim wired.unwired.is_empty() or result.has(about_unwired(site, wired.unwired))
 
-  var notes = about_obstructions(site, found, unit) + divided_grids(found)
+  var notes =
+    about_other_faces(site, found) + about_obstructions(site, found, unit) + divided_grids(found)
   for at, array in found { notes.append(about_array(site, array, arrays.name(at))) }
   for at, group in wired.groups { notes.append(about_group(site, group, wiring.name(at))) }
   notes.append(unequal_strings(wired.groups))
@@ -56,11 +59,30 @@ fn panel_names(site: Layout, members: [Size]) -> Text {
   if members.size == 1 { "panel {ids}" } else { "panels {ids}" }
 }
 
+// The faces that have panels come in the design's order, and their panels in the arrays' order.
+fn panels_by_face(site: Layout, found: [Array]) -> Map<Size, List<Size>> {
+  found.flat_map(array => array.members).group_by(at => site.panels[at].face)
+}
+
+fn about_other_faces(site: Layout, found: [Array]) -> List<Note> {
+  var notes = List<Note>()
+  for face, members in panels_by_face(site, found) {
+    for (other, panels) in overlaps.with_other_faces(site, face, members) {
+      overlapped = "{panel_names(site, panels)} of {site.faces[face].id}"
+      notes.push(Note {
+        kind: :other_face,
+        text: "Seen from above, the face {site.faces[other].id} overlaps {overlapped}. Check which is on top.",
+      })
+    }
+  }
+
+  notes
+}
+
 fn about_obstructions(site: Layout, found: [Array], unit: Unit) -> List<Note> {
   array_of = arrays.by_panel(found)
-  by_face = found.flat_map(array => array.members).group_by(at => site.panels[at].face)
   var notes = List<Note>()
-  for at, members in by_face {
+  for at, members in panels_by_face(site, found) {
     face = site.faces[at]
     for obstruction in face.obstructions {
       place = "On {face.id}, {obstruction.id}"

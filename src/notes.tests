@@ -57,6 +57,19 @@ test "panels that hang over an edge, but not those that touch it" {
     == ["A1 crosses the rake of roof at panels a1 and b1. Its clearance is listed as 0."]
 }
 
+test "a panel that hangs 1 mm over the ridge overlaps the other side, and less is ignored" {
+  faces = [flat_face("south", 0, 0, 9000, 20_850), flat_face("north", 0, 20_850, 9000, 30_000)]
+  var given = with_chimney(Design { ..tidy(), faces }, box(1600, 18_000, 100))
+  given.panels[1].y += 0.999
+  expect texts(given) == ["On south, chimney is under panel b1."]
+  given.panels[1].y += 0.001
+  expect texts(given) == [
+    "A1 crosses the ridge of south at panel a2. Its clearance is listed as 0.",
+    "Seen from above, the face north overlaps panel a2 of south. Check which is on top.",
+    "On south, chimney is under panel b1.",
+  ]
+}
+
 test "wiring that's unfinished" {
   expect texts(on_flat_roof(wired(pictured("#####"), "a1>a2"))) == [
     "No wiring is given for panels a3, a4 and a5.",

@@ -320,7 +320,9 @@ pub fn pieces(a: [Place], b: [Place]) -> List<Piece> {
       (place, is_of_a) = met[at - 1]
       if is_of_a { is_in_a = not is_in_a } else { is_in_b = not is_in_b }
       run = minus(met[at].0, place)
-      if run[1] >= 1.0 { found.push(Piece { place: plus(place, run, 0.5), is_in_a, is_in_b }) }
+      if run[1] >= 1.0 {
+        found.push(Piece { place: plus(place, run, 0.5), is_in_a, is_in_b })
+      }
     }
   }
 
