@@ -10,6 +10,18 @@ pub fn south() -> Face {
   Face { ..flat_face("south", 0, 0, 10_000, 5000), pitch: 30.0 }
 }
 
+pub fn north() -> Face {
+  corners =
+    outline([(0, 5000, :ridge), (10_000, 5000, :rake), (10_000, 10_000, :eave), (0, 10_000, :rake)])
+  Face { id: "north", pitch: 30.0, azimuth: 0.0, outline: corners }
+}
+
+// It straddles the ridge between south and north.
+pub fn with_chimney(face: Face) -> Face {
+  chimney = obstruction("chimney", [(2400, 4400), (3000, 4400), (3000, 5600), (2400, 5600)])
+  Face { ..face, obstructions: [chimney] }
+}
+
 // It stands in the middle of south.
 pub fn dormer() -> Face {
   var face = Face { ..flat_face("dormer", 3000, 1000, 6000, 4000), pitch: 10.0 }

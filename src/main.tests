@@ -339,3 +339,95 @@ test "a panel that only touches a cut-out dormer has no detail" with scenarios {
       == CommandResult { stdout: expected }
   })
 }
+
+test "a ridge chimney that's listed on the other side is under a panel" with scenarios {
+  given =
+    houses.of([houses.south(), houses.with_chimney(houses.north())], houses.row(3, 1500.5, 4000))
+  expected = """
+    TOTAL
+    3 panels, 1200 W
+
+    ROOF FACES
+    Face   Pitch  Azimuth  Arrays  Panels  Watts
+    south     30      180       1       3   1200
+
+    ARRAYS
+    Array  Face   Model  Orientation  Top left  Tilt  Azimuth  Rows  Columns  Panels  Watts
+    A1     south  M      portrait     P1          30      180     1        3       3   1200
+
+    CLEARANCES (mm, rounded down)
+    Array  To eave  To ridge  To rake
+    A1        3757       293      933
+
+    WIRING GROUPS
+    Group  Input  Arrays  Each string  Strings  Panels  Watts
+    W1     A      A1      3 x M              1       3   1200
+
+    DETAILS THAT THE FORM CAN'T EXPRESS
+    - On south, chimney is under panel P2.
+
+    """
+  with_tool(() => { expect run_on(given) == CommandResult { stdout: expected } })
+}
+
+test "a ridge chimney that's listed on the other side has a distance" with scenarios {
+  given =
+    houses.of([houses.south(), houses.with_chimney(houses.north())], houses.row(3, 1500.5, 3000))
+  expected = """
+    TOTAL
+    3 panels, 1200 W
+
+    ROOF FACES
+    Face   Pitch  Azimuth  Arrays  Panels  Watts
+    south     30      180       1       3   1200
+
+    ARRAYS
+    Array  Face   Model  Orientation  Top left  Tilt  Azimuth  Rows  Columns  Panels  Watts
+    A1     south  M      portrait     P1          30      180     1        3       3   1200
+
+    CLEARANCES (in, rounded down)
+    Array  To eave  To ridge  To rake
+    A1         102        57       36
+
+    WIRING GROUPS
+    Group  Input  Arrays  Each string  Strings  Panels  Watts
+    W1     A      A1      3 x M              1       3   1200
+
+    DETAILS THAT THE FORM CAN'T EXPRESS
+    - On south, chimney is 29 in from the nearest array, A1.
+
+    """
+  with_tool(() => {
+    expect run_on(given, "--units inches") == CommandResult { stdout: expected }
+  })
+}
+
+test "a ridge chimney that's listed on both sides is told once" with scenarios {
+  faces = [houses.south(), houses.north()].map(face => houses.with_chimney(face))
+  given = houses.of(faces, houses.row(3, 1500.5, 3000))
+  expected = """
+    TOTAL
+    3 panels, 1200 W
+
+    ROOF FACES
+    Face   Pitch  Azimuth  Arrays  Panels  Watts
+    south     30      180       1       3   1200
+
+    ARRAYS
+    Array  Face   Model  Orientation  Top left  Tilt  Azimuth  Rows  Columns  Panels  Watts
+    A1     south  M      portrait     P1          30      180     1        3       3   1200
+
+    CLEARANCES (mm, rounded down)
+    Array  To eave  To ridge  To rake
+    A1        2603      1448      933
+
+    WIRING GROUPS
+    Group  Input  Arrays  Each string  Strings  Panels  Watts
+    W1     A      A1      3 x M              1       3   1200
+
+    DETAILS THAT THE FORM CAN'T EXPRESS
+    - On south, chimney is 755 mm from the nearest array, A1.
+
+    """
+  with_tool(() => { expect run_on(given) == CommandResult { stdout: expected } })
+}
