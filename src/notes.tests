@@ -1,5 +1,6 @@
 import random
 import ./design { Design }
+import ./permit
 import ./roofs { Place }
 import ./samples { flat_face, limits, millimeters, on_flat_roof, pictured, wired }
 
@@ -133,6 +134,26 @@ fn expect_names_those_over(text: Str, given: Design, shapes: [List<Place>]) {
   }
 }
 
+// Expects `rest`, which ends a note about this shape, to be true of a design with one face.
+fn expect_true_approach(rest: Str, given: Design, shape: [Place], records: permit.Permit) {
+  expect_names_those_over(rest, given, [copy shape])
+  if rest.starts_with("under") { return }
+
+  distance = rest.cut(' ').0.to_int() else panic("it starts with the distance")
+  (symbol, step) = if records.units is :mm { ("mm", 1000) } else { ("in", 25_400) }
+  array = records.arrays.first_where(
+    array => rest == "{distance} {symbol} from the nearest array, {array.id}."
+  ) else panic("it names an array")
+
+  // The distance is right for the array that's named, and for the whole roof.
+  named = given.panels.filter(panel => array.panel_ids.any(row => row.has(panel.id)))
+  for panels in [named, given.panels] {
+    truth = panels.map(panel => roofs.distance(roofs.beneath(given, panel), shape)).min()
+      else panic("there's a panel")
+    roofs.expect_rounded_down(distance * step, step, truth, roofs.longest_side(shape))
+  }
+}
+
 test "on any roof, each obstruction has its true distance or the panels that cover it" (
   seed: u32,
   unit: Unit,
@@ -140,29 +161,12 @@ test "on any roof, each obstruction has its true distance or the panels that cov
   var rng = random.new(seed)
   given = roofs.draw(edit rng)
   if given.panels.is_empty() { return }
-  site = layout.of(given)
-  found = arrays.find(site, limits)
-  notes = list(site, found, wiring.trace_all(site.panels), unit)
+  records = permit.of(layout.of(given), limits, unit)
   for obstruction in given.faces[0].obstructions {
     start = "On roof, {obstruction.id} is "
-    [rest] = notes.filter_map(note => note.text.strip_prefix(start)) else panic("it has one note")
-    shape = roofs.perimeter_of(given.faces[0], obstruction)
-    expect_names_those_over(rest, given, [shape])
-    if rest.starts_with("under") { continue }
-
-    distance = rest.cut(' ').0.to_int() else panic("it starts with the distance")
-    (symbol, step) = if unit is :mm { ("mm", 1000) } else { ("in", 25_400) }
-    name = List
-        .filled_by(found.size, at => at)
-        .first_where(at => rest == "{distance} {symbol} from the nearest array, A{at + 1}.")
-      else panic("it names an array")
-
-    // The distance is right for the array that's named, and for the whole roof.
-    for panels in [found[name].members.map(at => given.panels[at]), given.panels] {
-      truth = panels.map(panel => roofs.distance(roofs.beneath(given, panel), shape)).min()
-        else panic("there's a panel")
-      roofs.expect_rounded_down(distance * step, step, truth, roofs.longest_side(shape))
-    }
+    [rest] =
+      records.notes.filter_map(note => note.text.strip_prefix(start)) else panic("it has one note")
+    expect_true_approach(rest, given, roofs.perimeter_of(given.faces[0], obstruction), records)
   }
 }
 
@@ -220,5 +224,77 @@ test "a panel overlaps any face that it shares some area with, and none that it 
     pieces = roofs.pieces(roofs.beneath(given, panel), roofs.shadow_on(given.faces[0], other))
     expect texts(given).any(note => note.starts_with("Seen from above"))
       == pieces.any(piece => piece.is_in_a and piece.is_in_b)
+  }
+}
+
+// How far the model finds that a shape reaches into an outline, or out of it. That's none if it
+// doesn't at all. The deepest place may be missed, so the truth may be more.
+fn depth(shape: [Place], outline: [Place], is_inward: Bool) -> F64? {
+  roofs.pieces(shape, outline)
+    .filter(piece => piece.is_in_a and piece.is_in_b == is_inward)
+    .map(piece => roofs.distance_to_outline(piece.place, outline))
+    .max()
+}
+
+test "in any building, an obstruction that leaves its face is truly told on the others that it overlaps" (
+  seed: u32,
+  unit: Unit,
+) {
+  var rng = random.new(seed), given = roofs.draw_building(edit rng)
+  for edit face in given.faces {
+    for edit obstruction in face.obstructions { obstruction.id += " of {face.id}" }
+  }
+
+  records = permit.of(layout.of(given), limits, unit)
+  for face in given.faces.filter(face => not only(given, face).panels.is_empty()) {
+    level = design.Face { ..face, pitch: 0.0 }
+    for owner in given.faces.filter(owner => owner.id != face.id) {
+      for obstruction in owner.obstructions {
+        start = "On {face.id}, {obstruction.id} is "
+        told = records.notes.filter_map(note => note.text.strip_prefix(start))
+        plan = roofs.perimeter_of(level, obstruction)
+        (some(past), some(over)) = (
+          depth(plan, roofs.shadow_on(level, owner), false),
+          depth(plan, roofs.outline_of(level), true),
+        ) else {
+          expect told.is_empty()
+          continue
+        }
+
+        // Other tests are about the 1 mm that's let off.
+        if told.is_empty() and min(past, over) < 1500.0 { continue }
+        expect told.size == 1
+        expect_true_approach(
+          told[0],
+          only(given, face),
+          roofs.perimeter_of(face, obstruction),
+          records,
+        )
+      }
+    }
+  }
+}
+
+test "an obstruction that only touches an outline, to within 1 mm, doesn't pass it or overlap it" (
+  seed: u32,
+) {
+  var rng = random.new(seed)
+  [owner, face] = ["owner", "roof"].map(id => roofs.level_face(id, roofs.draw_on_lattice(edit rng)))
+    else panic("there are two")
+  (x, y) = (face.outline[0].x, face.outline[0].y)
+  var given = on_flat_roof([design.Panel { ..samples.panel_at("P", 0, 0), x, y, face: "roof" }])
+  for _ in 0..20 {
+    var vent = design.Obstruction { id: "vent", outline: roofs.draw_lattice_box(edit rng) }
+    plan = roofs.perimeter_of(face, vent)
+    counts = depth(plan, roofs.shadow_on(face, owner), false) is not none
+      and depth(plan, roofs.outline_of(face), true) is not none
+    for edit corner in vent.outline {
+      corner.x += design.Millimeters.units(rng.between(-700, 700))
+      corner.y += design.Millimeters.units(rng.between(-700, 700))
+    }
+
+    given.faces = [design.Face { ..owner, obstructions: [vent] }, face]
+    expect texts(given).count(note => note.starts_with("On roof, vent is"))
+      == if counts { 1 } else { 0 }
   }
 }

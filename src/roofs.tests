@@ -131,6 +131,14 @@ pub fn draw_on_lattice(edit rng: Rng) -> List<Position> {
   corners
 }
 
+// A box, or half of one.
+pub fn draw_lattice_box(edit rng: Rng) -> List<Position> {
+  first = draw_lattice_point(edit rng)
+  (east, north) = (pick(edit rng, [-2000, -1000, 1000, 4000]), pick(edit rng, [-2000, -1000, 1000, 4000]))
+  corners = [(0, 0), (east, 0), (east, north), (0, north)].map(((x, y)) => shifted(first, x, y))
+  corners[..rng.between(3, 4)]
+}
+
 pub fn draw_lattice_point(edit rng: Rng) -> Position {
   Position { x: millimeters(rng.below(5) * 1000), y: millimeters(rng.below(5) * 1000) }
 }
@@ -251,6 +259,11 @@ fn surrounds(shape: [Place], place: Place) -> Bool {
   }
 
   shape.size > 2 and angle.abs() > pi
+}
+
+// The distance to the nearest side, from inside the shape or outside it.
+pub fn distance_to_outline(place: Place, shape: [Place]) -> F64 {
+  sides_around(shape).map(side => distance_to_side(place, side)).min() else panic("it has sides")
 }
 
 fn distance_to_side(place: Place, side: [Place]) -> F64 {
