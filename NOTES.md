@@ -1,8 +1,10 @@
 # Notes
 
 ## Open questions about the spec
-- **Should an obstruction that's listed on another face count?** Today it doesn't, so a panel over a
-  ridge chimney that's listed on the other side gets no detail.
+- **Should a dormer that's cut out of a face, and is also listed as its obstruction, be "under" the
+  dormer's own panels?** It is. The hole isn't part of the face, so the obstruction reaches past it,
+  just as a chimney in that hole would. The same goes for a listed dormer that sticks out past the
+  eave. The ticket says "never" of a listed dormer, but gives staying within its face as the reason.
 - **Should an outline be refused if it crosses itself right at a corner?** It isn't, since the ticket
   only refuses a crossing that's inside both edges. A figure of eight with a corner at its waist is
   taken as two lobes that touch.
@@ -15,7 +17,9 @@
 5. A clearance on the permit is never more than the real one.
 6. A grid of panels is divided into as few rectangles as it can be.
 7. Every panel is counted in exactly one string, or else the clerk is told that it isn't wired.
-8. If a panel overlaps another face, the details name that panel.
+8. If a panel overlaps another face, or an obstruction that counts on its face, the details name
+   that panel.
+9. A distance to an obstruction is never more than the real one, whichever face lists it.
 
 ## Other rules
 - The design's format and the permit's are both this program's own, so a real export or portal needs
@@ -61,8 +65,13 @@
 - Panels that overlap another face have one detail for each pair of faces, in the design's order,
   straight after the overhangs. They aren't refused, even if they overlap that face's panels. The
   overlap is measured along the panel's own roof, as an overhang is.
+- Another face's obstructions are told after a face's own, in the design's order. Whether one reaches
+  past its face, or overlaps another, is measured from above, and under 1 mm is ignored. Its distance
+  is along the panels' roof, as if that went on under all of it.
+- An obstruction from another face isn't told if this face already has one with its id and outline,
+  even if that starts at another corner or runs the other way.
 - Where a face's outline runs back along itself, as in a slit or a spike, it has no area, so it
-  overlaps nothing there.
+  overlaps nothing there. An obstruction with no width still counts.
 - A panel that hangs over an edge or covers an obstruction is listed as a detail, and isn't refused.
   An overlap of under 1 mm, an offset of under 5 mm and a turn of under half a degree aren't listed.
 - Two panels on a face are refused if they overlap by more than the tolerance, or by more than half.

@@ -6,6 +6,10 @@ pub type Micrometers = Int where -100_000_000_000 <= it <= 100_000_000_000
 pub data Point { x: Micrometers, y: Micrometers }
 pub Point is Ordered
 
+pub fn nearest(micrometers: F64) -> Int {
+  micrometers.round().to_int() else panic("a design's lengths and angles are bounded")
+}
+
 // Its ends are in order, so it's the same whichever way it was drawn.
 pub data Line { from: Point, to: Point }
 pub Line is Ordered

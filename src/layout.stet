@@ -13,8 +13,8 @@ pub data Edge { kind: EdgeKind, line: Shape }
 
 pub data Obstruction {
   id: Id,
-  plan: List<Point>,  // its outline, seen from above
-  outline: Shape,     // on the slope
+  plan: Region,
+  outline: Shape,  // on the slope
 }
 
 pub data Face {
@@ -128,7 +128,11 @@ fn face_of(given: design.Face) -> Face {
 
 fn obstruction_of(given: design.Obstruction, roof: Slope) -> Obstruction {
   plan = given.outline.map(corner => point_at(corner.x, corner.y))
-  Obstruction { id: given.id, plan, outline: plan.map(point => roof.locate(point)) }
+  obstruction_on(roof, given.id, regions.of_obstruction(plan))
+}
+
+pub fn obstruction_on(roof: Slope, id: Id, plan: Region) -> Obstruction {
+  Obstruction { id, plan, outline: plan.corners.map(point => roof.locate(point)) }
 }
 
 // Corners that are out of order would give distances to edges that aren't there.
@@ -137,7 +141,8 @@ fn refuse_tangles(face: Face) {
     fail Refusal { reason: "the outline of face {face.id} crosses itself" }
   }
 
-  if face.obstructions.first_where(other => tangles.crosses_itself(other.plan)) is some(tangled) {
+  if face.obstructions.first_where(other => tangles.crosses_itself(other.plan.corners))
+      is some(tangled) {
     fail Refusal { reason: "the outline of {tangled.id}, on face {face.id}, crosses itself" }
   }
 }

@@ -81,10 +81,11 @@ fn about_other_faces(site: Layout, found: [Array]) -> List<Note> {
 
 fn about_obstructions(site: Layout, found: [Array], unit: Unit) -> List<Note> {
   array_of = arrays.by_panel(found)
+  strays = obstructions.straying(site.faces)
   var notes = List<Note>()
   for at, members in panels_by_face(site, found) {
     face = site.faces[at]
-    for obstruction in face.obstructions {
+    for obstruction in obstructions.counting_on(face, strays) {
       place = "On {face.id}, {obstruction.id}"
       notes.push(match obstructions.approach(obstruction, site.panels, members) {
         :under(panels) => Note {

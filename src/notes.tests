@@ -1,5 +1,6 @@
 import random
 import ./design { Design }
+import ./houses
 import ./permit
 import ./roofs { Place }
 import ./samples { flat_face, limits, millimeters, on_flat_roof, pictured, wired }
@@ -122,6 +123,30 @@ test "an obstruction that's partly under panels, wholly under one, or all around
     == ["On roof, chimney is under panel b1."]
   expect texts(with_chimney(tidy(), box(100, 15_000, 9000)))
     == ["On roof, chimney is under panels a1, a2, b1 and b2."]
+}
+
+test "other faces' obstructions come after a face's own, in the design's order, and once each" {
+  var given = tidy()
+  given.faces = [
+    flat_face("west", -9000, 0, 0, 9000),
+    given.faces[0],
+    flat_face("south", 0, -9000, 9000, 0),
+  ]
+  (own, stray) = (box(1600, 16_000, 400), box(1600, 15_000, 400))
+
+  // It's the same outline, though it runs the other way, and repeats the corner that it starts at.
+  redrawn = [stray[2], stray[1], stray[0], stray[3], stray[2]]
+  given.faces[0].obstructions = [houses.obstruction("flue", stray), houses.obstruction("vent", own)]
+  given.faces[1].obstructions = [houses.obstruction("vent", own)]
+  given.faces[2].obstructions = [
+    houses.obstruction("flue", redrawn),
+    houses.obstruction("vent", stray),
+  ]
+  expect texts(given) == [
+    "On roof, vent is 1030 mm from the nearest array, A1.",
+    "On roof, flue is 2030 mm from the nearest array, A1.",
+    "On roof, vent is 2030 mm from the nearest array, A1.",
+  ]
 }
 
 // Expects `text` to name each panel that's well over one of the shapes, and none that's clear of

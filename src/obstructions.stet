@@ -1,8 +1,32 @@
 // How near the panels come to a chimney, a vent or a skylight.
 import ./clearances
 import ./gaps
-import ./geometry
-import ./layout { Obstruction, Panel }
+import ./geometry { Line, Point }
+import ./layout { Face, Obstruction, Panel }
+
+// The obstructions that reach past the face that lists them, in the design's order.
+pub fn straying(faces: [Face]) -> List<Obstruction> {
+  faces.flat_map(face => face.obstructions.filter(listed => listed.plan.reaches_past(face.plan)))
+}
+
+// The face's own obstructions, and then the strays that overlap it, unless it has them already.
+pub fn counting_on(face: Face, strays: [Obstruction]) -> List<Obstruction> {
+  var counted = face.obstructions, known = Set.of(face.obstructions.map(own => identity(own)))
+  for stray in strays {
+    if not stray.plan.overlaps(face.plan) or known.has(identity(stray)) { continue }
+    known.add(identity(stray))
+    counted.push(layout.obstruction_on(face.slope, stray.id, stray.plan))
+  }
+
+  counted
+}
+
+// An outline is the same whichever corner it starts at or repeats, and whichever way it runs.
+fn identity(obstruction: Obstruction) -> (Text, List<Point>, List<Line>) {
+  corners = Set.of(obstruction.plan.corners).keys().sorted()
+  sides = obstruction.plan.border.filter(side => side.from != side.to).sorted()
+  (obstruction.id, corners, sides)
+}
 
 // A gap is in micrometers, and is never more than the true one.
 pub type Approach = under(panels: List<Size>) | clear(nearest: Size, gap: Int)
@@ -14,7 +38,7 @@ pub spec fn is_clear(panel: Panel, obstruction: Obstruction, micrometers: Int) -
   }
 }
 
-// `members` are the positions of the panels on the obstruction's face.
+// `members` are the positions of the panels on the face whose slope the obstruction is on.
 pub fn approach(obstruction: Obstruction, panels: [Panel], members: [Size]) -> Approach {
   require members.size >= 1
 
@@ -35,7 +59,7 @@ pub fn approach(obstruction: Obstruction, panels: [Panel], members: [Size]) -> A
 
   // A panel that's wholly inside the obstruction crosses none of its sides.
   covering = measured.filter(((at, gap)) => {
-    clearances.is_overlap(gap) or geometry.encloses(obstruction.plan, panels[at].center)
+    clearances.is_overlap(gap) or obstruction.plan.encloses(panels[at].center)
   })
 
   if not covering.is_empty() { return :under(covering.map(((at, _)) => at)) }

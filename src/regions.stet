@@ -1,6 +1,13 @@
 // The part of a design that's inside an outline, seen from above.
 import ./geometry { Line, Point }
 
+// Less than a millimeter is taken for rounding in the export. This is in micrometers, and is just
+// under that, so that a float's error can't decide about exactly 1 mm.
+const margin = 999.5
+
+// Even a margin's corners are nearer than this to its line.
+const corner_reach = 1500
+
 // A box that's square to the compass.
 pub data Bounds { west: Int, south: Int, east: Int, north: Int }
 
@@ -48,6 +55,13 @@ pub fn of_face(corners: [Point]) -> Region {
   Region { corners, bounds: Bounds.around(corners), border }
 }
 
+// An obstruction that's drawn with no width, such as a cable, is still in the way.
+pub fn of_obstruction(corners: [Point]) -> Region {
+  require corners.size >= 1
+
+  Region { corners, bounds: Bounds.around(corners), border: geometry.lines(corners) }
+}
+
 // It's the same for all the parts of one endless line.
 fn course(line: Line) -> (Int, Int, i128) {
   (east, north) = (line.to.x - line.from.x, line.to.y - line.from.y)
@@ -57,3 +71,91 @@ fn course(line: Line) -> (Int, Int, i128) {
 }
 
 pub fn Region.encloses(self, point: Point) -> Bool { geometry.encloses(@corners, point) }
+
+// Whether part of this is 1 mm or more outside the other.
+pub fn Region.reaches_past(self, other: Region) -> Bool { @reaches(other, is_inward: false) }
+
+// Whether part of either is 1 mm or more inside the other.
+pub fn Region.overlaps(self, other: Region) -> Bool {
+  @bounds.meets(other.bounds)
+    and (@reaches(other, is_inward: true) or other.reaches(self, is_inward: true))
+}
+
+// Whether part of this is clear of the margin around the other's border, on the given side of it.
+fn Region.reaches(self, other: Region, is_inward: Bool) -> Bool {
+  box = @bounds.grown(corner_reach)
+  near = other.border.filter(line => box.is_near(line))
+  if near.is_empty() { return other.encloses(@corners[0]) == is_inward }
+  for line in @border {
+    if clear_points(line, near).any(point => other.encloses(point) == is_inward) { return true }
+  }
+
+  // This border never goes there, but it may go all around such a place, as when it's the same as
+  // the other's, or covers a hole in it.
+  near.flat_map(line => around_margin(line)).any(line => {
+    clear_points(line, near).any(point => @encloses(point) and other.encloses(point) == is_inward)
+  })
+}
+
+// The middle of each stretch of the line that's outside the margins of all the sides.
+fn clear_points(line: Line, sides: [Line]) -> List<Point> {
+  box = Bounds.around([line.from, line.to]).grown(corner_reach)
+  var blocked =
+    sides.filter_map(side => if box.is_near(side) { in_margin(line, side) } else { none })
+  blocked.sort_by(((start, _)) => start)
+  blocked.push((1.0, 1.0))
+
+  (east, north) = (F64(line.to.x - line.from.x), F64(line.to.y - line.from.y))
+  var points = List<Point>(), done = 0.0
+  for (start, end) in blocked {
+    middle = (done + start) / 2.0
+    if start > done { points.push(moved(line.from, east * middle, north * middle)) }
+    done = max(done, end)
+  }
+
+  points
+}
+
+// Where the line enters and leaves a side's margin, as shares of its length. The margin is a
+// rectangle, which goes as far past the side's ends as it does to its left and right.
+fn in_margin(line: Line, side: Line) -> (F64, F64)? {
+  (east, north, length) = heading(side)
+  (x, y) = (F64(line.from.x - side.from.x), F64(line.from.y - side.from.y))
+  (run_x, run_y) = (F64(line.to.x - line.from.x), F64(line.to.y - line.from.y))
+  along =
+    try shares_between(x * east + y * north, run_x * east + run_y * north, -margin, length + margin)
+  across = try shares_between(y * east - x * north, run_y * east - run_x * north, -margin, margin)
+  (start, end) = (max(along.0, across.0), min(along.1, across.1))
+  if start <= end { (start, end) } else { none }
+}
+
+// The least and the greatest share, from 0 to 1, for which `start + share * run` is in the range.
+fn shares_between(start: F64, run: F64, low: F64, high: F64) -> (F64, F64)? {
+  if max(start, start + run) < low or min(start, start + run) > high { return none }
+  if run == 0.0 { return (0.0, 1.0) }
+  (a, b) = ((low - start) / run, (high - start) / run)
+  (max(min(a, b), 0.0), min(max(a, b), 1.0))
+}
+
+// The sides of a rectangle that's outside a line's margin, even after its corners are rounded.
+fn around_margin(line: Line) -> List<Line> {
+  (east, north, _) = heading(line)
+  (x, y) = (east * (margin + 2.0), north * (margin + 2.0))
+  geometry.lines([
+    moved(line.from, -x - y, x - y),
+    moved(line.to, x - y, x + y),
+    moved(line.to, x + y, y - x),
+    moved(line.from, y - x, -x - y),
+  ])
+}
+
+// How far east and north each unit of the line goes, and its length. One of no length runs east.
+fn heading(line: Line) -> (F64, F64, F64) {
+  (east, north) = (F64(line.to.x - line.from.x), F64(line.to.y - line.from.y))
+  length = (east * east + north * north).sqrt()
+  if length == 0.0 { (1.0, 0.0, 0.0) } else { (east / length, north / length, length) }
+}
+
+fn moved(point: Point, east: F64, north: F64) -> Point {
+  Point { x: point.x + geometry.nearest(east), y: point.y + geometry.nearest(north) }
+}

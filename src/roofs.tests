@@ -134,7 +134,8 @@ pub fn draw_on_lattice(edit rng: Rng) -> List<Position> {
 // A box, or half of one.
 pub fn draw_lattice_box(edit rng: Rng) -> List<Position> {
   first = draw_lattice_point(edit rng)
-  (east, north) = (pick(edit rng, [-2000, -1000, 1000, 4000]), pick(edit rng, [-2000, -1000, 1000, 4000]))
+  (east, north) =
+    (pick(edit rng, [-2000, -1000, 1000, 4000]), pick(edit rng, [-2000, -1000, 1000, 4000]))
   corners = [(0, 0), (east, 0), (east, north), (0, north)].map(((x, y)) => shifted(first, x, y))
   corners[..rng.between(3, 4)]
 }

@@ -44,11 +44,7 @@ fn Slope.locate_unrounded(self, east: F64, north: F64) -> Point {
   (sine, cosine) = (@azimuth.to_radians().sin(), @azimuth.to_radians().cos())
   across = north * sine - east * cosine
   up = -(east * sine + north * cosine) / @tilt.to_radians().cos()
-  Point { x: nearest(across), y: nearest(up) }
-}
-
-fn nearest(micrometers: F64) -> Int {
-  micrometers.round().to_int() else panic("a design's lengths and angles are bounded")
+  Point { x: geometry.nearest(across), y: geometry.nearest(up) }
 }
 
 // This slope, turned to follow the rows that are seen on it, and to follow the columns. A step
