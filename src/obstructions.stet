@@ -11,8 +11,20 @@ pub fn straying(faces: [Face]) -> List<Obstruction> {
 
 // The face's own obstructions, and then the strays that overlap it, unless it has them already.
 pub fn counting_on(face: Face, strays: [Obstruction]) -> List<Obstruction> {
+  // None is lost.
+  claim result.size >= face.obstructions.size
+    and every i, own in face.obstructions { identical(result[i], own) }
+  claim every stray in strays {
+    if stray.plan.overlaps(face.plan) { result.map(each => identity(each)).has(identity(stray)) }
+  }
+
   var counted = face.obstructions, known = Set.of(face.obstructions.map(own => identity(own)))
-  for stray in strays {
+  for at, stray in strays {
+    invariant every key in known { counted.map(each => identity(each)).has(key) }
+    invariant every done in strays[..at] {
+      if done.plan.overlaps(face.plan) { known.has(identity(done)) }
+    }
+
     if not stray.plan.overlaps(face.plan) or known.has(identity(stray)) { continue }
     known.add(identity(stray))
     counted.push(layout.obstruction_on(face.slope, stray.id, stray.plan))
