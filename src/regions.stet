@@ -85,7 +85,10 @@ pub fn Region.overlaps(self, other: Region) -> Bool {
 fn Region.reaches(self, other: Region, is_inward: Bool) -> Bool {
   box = @bounds.grown(corner_reach)
   near = other.border.filter(line => box.is_near(line))
-  if near.is_empty() { return other.encloses(@corners[0]) == is_inward }
+  if near.is_empty() {
+    return @border.first() is some(line) and other.encloses(line.from) == is_inward
+  }
+
   for line in @border {
     if clear_points(line, near).any(point => other.encloses(point) == is_inward) { return true }
   }

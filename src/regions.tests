@@ -42,3 +42,8 @@ test "an obstruction with no width, or no size at all, is still somewhere" {
   expect cable.reaches_past(roof()) and cable.overlaps(roof())
   expect of_obstruction(box(1000, 5000, 1000, 5000)).overlaps(roof())
 }
+
+test "a face with no area isn't overlapped, even by what's all around it" {
+  flat = of_face(points([(4000, 3000), (3000, 3000), (4000, 3000)]))
+  expect not of_obstruction(box(0, 0, 9000, 9000)).overlaps(flat)
+}
