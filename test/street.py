@@ -1,0 +1,57 @@
+#!/usr/bin/env python3
+"""Runs the built program on 1,000 houses with dormers and ridge chimneys, and on a round roof of
+100,000 corners."""
+import json
+import math
+import os
+import subprocess
+
+HOUSES, CORNERS = 1000, 100_000
+
+
+def box(west, south, east, north):
+    corners = [(west, south), (east, south), (east, north), (west, north)]
+    return [{"x": x, "y": y} for x, y in corners]
+
+
+def face(name, pitch, azimuth, corners, obstructions=()):
+    outline = [{**corner, "edge": "eave"} for corner in corners]
+    angles = {"pitch": pitch, "azimuth": azimuth}
+    return {"id": name, **angles, "outline": outline, "obstructions": obstructions}
+
+
+def run(faces, panels):
+    models = [{"id": "M", "watts": 400, "width": 1000, "length": 1700}]
+    design = json.dumps({"models": models, "faces": faces, "panels": panels})
+    command = [os.environ["PROGRAM"], "-", "--format", "json"]
+    return subprocess.run(command, input=design, capture_output=True, text=True)
+
+
+faces, panels, overlaps, covered = [], [], [], []
+for at in range(HOUSES):
+    x, y = at % 40 * 10_000, at // 40 * 10_000
+    chimney = {"id": f"chimney {at}", "outline": box(x + 900, y + 4400, x + 1100, y + 5600)}
+    faces += [
+        face(f"south {at}", 30, 180, box(x, y, x + 10_000, y + 5000)),
+        face(f"north {at}", 30, 0, box(x, y + 5000, x + 10_000, y + 10_000), [chimney]),
+        face(f"dormer {at}", 10, 180, box(x + 8400, y + 1000, x + 9900, y + 4000)),
+    ]
+    for column in range(8):
+        center = {"x": x + 1000 + column * 1020, "y": y + 4000}
+        angles = {"tilt": 30, "azimuth": 180, "orientation": "portrait"}
+        panels.append({"id": f"{at}-{column}", "model": "M", **center, **angles, "input": "A"})
+    overlaps.append(
+        f"Seen from above, the face dormer {at} overlaps panel {at}-7 of south {at}."
+        " Check which is on top."
+    )
+    covered.append(f"On south {at}, chimney {at} is under panel {at}-0.")
+
+notes = json.loads(run(faces, panels).stdout)["notes"]
+assert [note["text"] for note in notes] == overlaps + covered
+
+turns = [at * math.tau / CORNERS for at in range(CORNERS)]
+circle = [{"x": round(1e6 * math.cos(turn)), "y": round(1e6 * math.sin(turn))} for turn in turns]
+assert run([face("round", 0, 180, circle)], []).returncode == 0
+circle[70_000], circle[70_500] = circle[70_500], circle[70_000]
+tangled = run([face("round", 0, 180, circle)], [])
+assert tangled.returncode == 1 and "crosses itself" in tangled.stderr
