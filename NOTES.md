@@ -1,13 +1,12 @@
 # Notes
 
 ## Open questions about the spec
-- **Should a dormer that's cut out of a face, and is also listed as its obstruction, be "under" the
-  dormer's own panels?** It is. The hole isn't part of the face, so the obstruction reaches past it,
-  just as a chimney in that hole would. The same goes for a listed dormer that sticks out past the
-  eave. The ticket says "never" of a listed dormer, but gives staying within its face as the reason.
-- **Should an outline be refused if it crosses itself right at a corner?** It isn't, since the ticket
-  only refuses a crossing that's inside both edges. A figure of eight with a corner at its waist is
-  taken as two lobes that touch.
+- **Should panels that overlap each other count once toward the coverage?** They don't. "Overlaps
+  count once" is taken to be about the roof's faces. Each panel counts in full, even where it's under
+  a dormer's panels or hangs over an edge, so the share can only be too high.
+- **On a face with no ridge, should a rake that's drawn in two pieces be one side?** It isn't. The
+  ticket makes a side of each edge that adjoins an eave, so the upper piece isn't measured, and a
+  panel that's beside it doesn't block the pathway.
 
 ## Rules that must always hold
 1. Every panel is in exactly one array.
@@ -20,6 +19,9 @@
 8. If a panel overlaps another face, or an obstruction that counts on its face, the details name
    that panel.
 9. A distance to an obstruction is never more than the real one, whichever face lists it.
+10. No fire access check passes if the real distance is less than it needs.
+11. The share of the roof that's covered is never understated.
+12. Giving rules changes nothing else on the permit.
 
 ## Other rules
 - The design's format and the permit's are both this program's own, so a real export or portal needs
@@ -70,6 +72,9 @@
   is along the panels' roof, as if that went on under all of it.
 - An obstruction from another face isn't told if this face already has one with its id and outline,
   even if that starts at another corner or runs the other way.
+- An obstruction doesn't count on another face that has the very same outline: the same corners, to
+  the micrometer, and the same sides. It may start at another corner, repeat one or run the other
+  way. On the face that lists it, it always counts.
 - Where a face's outline runs back along itself, as in a slit or a spike, it has no area, so it
   overlaps nothing there. An obstruction with no width still counts.
 - A panel that hangs over an edge or covers an obstruction is listed as a detail, and isn't refused.
@@ -77,9 +82,21 @@
 - Two panels on a face are refused if they overlap by more than the tolerance, or by more than half.
 - An outline is refused if two of its edges cross at a point that's inside both, however slightly.
   That goes for obstructions too, and for faces with no panels. One that only touches itself is
-  accepted.
+  accepted. So is one that crosses itself only at a corner, and both its lobes are roof.
 - A wiring group is the strings that end at one input and have as many panels of each model.
 - A panel that's wired to nothing, and a string with no input, are listed as details. A loop, two
   wires into one panel, and a wire to an unknown panel are refused.
 - Unknown names in the design are refused, as are repeated ids of models, faces or panels. Only the
   first fault is reported.
+- The rules are read before the design, so wrong rules exit with 2 even if the design would be
+  refused. A `null`, or a name that's given twice, is a wrong value.
+- A hole that's cut out of a face isn't roof, unless another face fills it. Panels on a roof with no
+  area cover 100% of it.
+- Coverage that's exactly a tenth of a percent is given as that if the panels are level and no
+  slanted edge crosses another face's. Otherwise there's doubt, and it may be a tenth more.
+- The JSON's percentage drops a final ".0", as the text's do.
+- An edge of no length still has its setback, as it has its clearance. For a pathway it's as if it
+  weren't there, so a face whose only ridge has no length has no ridge.
+- An edge adjoins an eave if it comes straight before or after it in the outline. Where an eave meets
+  a ridge, there's no side between them.
+- An unchecked pathway isn't a failure, and only a check that fails names panels.
