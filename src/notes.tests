@@ -149,6 +149,24 @@ test "other faces' obstructions come after a face's own, in the design's order, 
   ]
 }
 
+test "an obstruction doesn't count on another face that has its very outline, however it's drawn" {
+  same = box(0, 0, 30_000)
+  var given = tidy()
+  given.faces.push(flat_face("west", -9000, 0, 0, 9000))
+  outline = each(same, [same[2], same[1], same[0], same[3], same[2]])
+  given.faces[1].obstructions = [houses.obstruction("wing", outline)]
+  expect texts(given).is_empty()
+
+  // It does if one corner is a micrometer off, or if the face lists it itself.
+  if each(false, true) {
+    given.faces[1].obstructions[0].outline[1].y += 0.001
+  } else {
+    given.faces[0].obstructions = given.faces[1].obstructions
+  }
+
+  expect texts(given) == ["On roof, wing is under panels a1, a2, b1 and b2."]
+}
+
 // Expects `text` to name each panel that's well over one of the shapes, and none that's clear of
 // them all. Even on the steepest rack, 10 mm of a panel covers more than the 1 mm that's let off.
 fn expect_names_those_over(text: Str, given: Design, shapes: [List<Place>]) {

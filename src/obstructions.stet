@@ -9,23 +9,23 @@ pub fn straying(faces: [Face]) -> List<Obstruction> {
   faces.flat_map(face => face.obstructions.filter(listed => listed.plan.reaches_past(face.plan)))
 }
 
-// The face's own obstructions, and then the strays that overlap it, unless it has them already.
+// The face's own obstructions, and then the strays that intrude on it, unless it has them already.
 pub fn counting_on(face: Face, strays: [Obstruction]) -> List<Obstruction> {
   // None is lost.
   claim result.size >= face.obstructions.size
     and every i, own in face.obstructions { identical(result[i], own) }
   claim every stray in strays {
-    if stray.plan.overlaps(face.plan) { result.map(each => identity(each)).has(identity(stray)) }
+    if intrudes(stray, face) { result.map(each => identity(each)).has(identity(stray)) }
   }
 
   var counted = face.obstructions, known = Set.of(face.obstructions.map(own => identity(own)))
   for at, stray in strays {
     invariant every key in known { counted.map(each => identity(each)).has(key) }
     invariant every done in strays[..at] {
-      if done.plan.overlaps(face.plan) { known.has(identity(done)) }
+      if intrudes(done, face) { known.has(identity(done)) }
     }
 
-    if not stray.plan.overlaps(face.plan) or known.has(identity(stray)) { continue }
+    if not intrudes(stray, face) or known.has(identity(stray)) { continue }
     known.add(identity(stray))
     counted.push(layout.obstruction_on(face.slope, stray.id, stray.plan))
   }
@@ -33,11 +33,21 @@ pub fn counting_on(face: Face, strays: [Obstruction]) -> List<Obstruction> {
   counted
 }
 
+// One with the face's very outline is that face, as when a dormer is listed on the roof around it.
+fn intrudes(stray: Obstruction, face: Face) -> Bool {
+  is_the_face = stray.plan.bounds == face.plan.bounds
+    and as_drawn(stray.plan.corners) == as_drawn(face.plan.corners)
+  not is_the_face and stray.plan.overlaps(face.plan)
+}
+
+fn identity(obstruction: Obstruction) -> (Text, (List<Point>, List<Line>)) {
+  (obstruction.id, as_drawn(obstruction.plan.corners))
+}
+
 // An outline is the same whichever corner it starts at or repeats, and whichever way it runs.
-fn identity(obstruction: Obstruction) -> (Text, List<Point>, List<Line>) {
-  corners = Set.of(obstruction.plan.corners).keys().sorted()
-  sides = obstruction.plan.border.filter(side => side.from != side.to).sorted()
-  (obstruction.id, corners, sides)
+fn as_drawn(outline: [Point]) -> (List<Point>, List<Line>) {
+  sides = geometry.lines(outline).filter(side => side.from != side.to).sorted()
+  (Set.of(outline).keys().sorted(), sides)
 }
 
 // A gap is in micrometers, and is never more than the true one.
