@@ -306,11 +306,9 @@ fn sides_around(shape: [Place]) -> List<List<Place>> {
 // A place in one of the pieces that two outlines cut a roof into, and which of them it's inside.
 pub data Piece { place: Place, is_in_a: Bool, is_in_b: Bool }
 
-// Cuts the roof into strips at every corner and crossing, and walks north up the middle of each.
-// A piece that's under a micrometer wide is this model's own error.
-pub fn pieces(a: [Place], b: [Place]) -> List<Piece> {
-  sides = sides_around(a) + sides_around(b)
-  var cuts = sides.map(side => side[0][0]), found = List<Piece>()
+// How far east each corner and crossing is, in order.
+fn cuts_of(sides: [List<Place>]) -> List<F64> {
+  var cuts = sides.map(side => side[0][0])
   for p in sides {
     for q in sides.filter(q => straddles(p, q) and straddles(q, p)) {
       (before, after) = (turn(q[0], q[1], p[0]), turn(q[0], q[1], p[1]))
@@ -318,7 +316,15 @@ pub fn pieces(a: [Place], b: [Place]) -> List<Piece> {
     }
   }
 
-  cuts.sort_by(east => east)
+  cuts.sorted_by(east => east)
+}
+
+// Cuts the roof into strips at every corner and crossing, and walks north up the middle of each.
+// A piece that's under a micrometer wide is this model's own error.
+pub fn pieces(a: [Place], b: [Place]) -> List<Piece> {
+  sides = sides_around(a) + sides_around(b)
+  cuts = cuts_of(sides)
+  var found = List<Piece>()
   for strip in 1..cuts.size {
     if cuts[strip] - cuts[strip - 1] < 1.0 { continue }
     east = (cuts[strip - 1] + cuts[strip]) / 2.0
@@ -341,6 +347,32 @@ pub fn pieces(a: [Place], b: [Place]) -> List<Piece> {
   }
 
   found
+}
+
+// The area that's inside any of the faces, seen from above. It goes by the same strips.
+pub fn area_inside(faces: [Face]) -> F64 {
+  outlines = faces.map(face => sides_around(shadow_on(Face { ..faces[0], pitch: 0.0 }, face)))
+  cuts = cuts_of(outlines.flat_map(sides => sides))
+  var area = 0.0
+  for strip in 1..cuts.size {
+    east = (cuts[strip - 1] + cuts[strip]) / 2.0
+    var spans = List<(F64, F64)>(), done = -F64.infinity()
+    for sides in outlines {
+      met = sides.filter(side => (side[0][0] < east) != (side[1][0] < east)).map(side => {
+        run = minus(side[1], side[0])
+        side[0][1] + run[1] * (east - side[0][0]) / run[0]
+      })
+
+      for ends in met.sorted_by(north => north).chunks(2) { spans.push((ends[0], ends[1])) }
+    }
+
+    for (south, north) in spans.sorted_by(span => span.0) {
+      area += max(north - max(south, done), 0.0) * (cuts[strip] - cuts[strip - 1])
+      done = max(done, north)
+    }
+  }
+
+  area
 }
 
 // `micrometers` was rounded down to a whole `step`. It may be a little less for the rounding of
