@@ -242,6 +242,12 @@ pub fn beneath(given: Design, panel: Panel, inset: F64 = 0.0) -> List<Place> {
   })
 }
 
+// Seen from above.
+pub fn area_beneath(given: Design, panel: Panel) -> F64 {
+  corners = beneath(given, panel)
+  turn(corners[0], corners[1], corners[3]).abs()
+}
+
 pub fn side_of(shape: [Place], at: Size) -> List<Place> {
   [shape[at], shape[(at + 1) % shape.size]]
 }
