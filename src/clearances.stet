@@ -1,4 +1,5 @@
 // The distances from an array to the edges of its roof face, along the roof.
+import json { Json }
 import ./arrays { Array }
 import ./design { EdgeKind }
 import ./gaps
@@ -8,6 +9,8 @@ pub table Unit | micrometers: Int | symbol: Str {
   mm           | 1000             | "mm"
   inches       | 25_400           | "in"
 }
+
+pub Unit is Json
 
 // The distance is in whole units, to the nearest edge of that kind.
 pub data Clearance { edge: EdgeKind, distance: Int }
