@@ -8,6 +8,7 @@ import ./design
 import ./grids { Limits }
 import ./layout
 import ./permit
+import ./rules { Rules }
 import ./tables
 
 // Turns a solar design's panels into the records that a permit portal asks for.
@@ -17,6 +18,7 @@ data Options {
   units: Unit = :mm,          // what distances are given in
   tolerance: Tolerance = 50,  // how far out of line a row or column may be, in millimeters
   max_gap: Gap = 150,         // the widest gap within an array, in millimeters
+  rules: cli.File?,           // the town's fire access rules, to check the design against
 }
 
 type Format = text | json
@@ -28,16 +30,19 @@ Options is cli.Cli {
   format as "--format",
   units as "--units",
   tolerance as "--tolerance MM",
-  max_gap as "--max-gap MM"
+  max_gap as "--max-gap MM",
+  rules as "--rules FILE"
 }
 
 fn report_error(exit_code: u8, message: Str) -> u8 {
   io.report(exit_code, "permit-tables: {system.unquoted_line(message)}")
 }
 
-fn render(source: [u8], options: Options) -> Text {
+fn read_rules(options: Options) -> Rules? { rules.read(io.read((try options.rules).path())) }
+
+fn render(source: [u8], town: Rules?, options: Options) -> Text {
   limits = Limits.from_millimeters(options.tolerance, options.max_gap)
-  records = permit.of(layout.of(design.read(source)), limits, options.units)
+  records = permit.of(layout.of(design.read(source)), limits, options.units, town)
   match options.format {
     :text => tables.render(records)
     :json => "{json.pretty(json.encode(records))}\n"
@@ -46,11 +51,18 @@ fn render(source: [u8], options: Options) -> Text {
 
 fn main() -> u8 {
   options = cli.read<Options>("permit-tables") catch e { return cli.report(e) }
+  town = read_rules(options) catch e {
+    return match e {
+      io.Error(unread) => report_error(2, "{unread}")
+      json.Error(wrong) => report_error(2, "the rules file: {wrong.public_message()}")
+    }
+  }
+
   source = io.reader_or_stdin(options.file.path()).read_all() catch e {
     return report_error(2, "{e}")
   }
 
-  output = render(source, options) catch e { return report_error(1, e.reason) }
+  output = render(source, town, options) catch e { return report_error(1, e.reason) }
   io.with_stdout(add => add(output)) catch e {
     return report_error(3, "the output is incomplete: {e}")
   }

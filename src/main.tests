@@ -1,7 +1,8 @@
 // These tests run the real main on a simulated machine.
 import json
 import random
-import server/scenarios { CommandResult, run_command }
+import server/scenarios { CommandResult, run_command, write_file }
+import ./coverage
 import ./houses
 import ./printed
 import ./roofs
@@ -430,4 +431,95 @@ test "a ridge chimney that's listed on both sides is told once" with scenarios {
 
     """
   with_tool(() => { expect run_on(given) == CommandResult { stdout: expected } })
+}
+
+fn run_with_rules(given: design.Design, town: Str, options: Str = "") -> CommandResult {
+  write_file("rules.json", town)
+  run_on(given, "--rules rules.json {options}")
+}
+
+test "wrong rules exit with 2, say what's wrong, and print no permit" with scenarios {
+  given = houses.of([houses.south()], houses.row(1, 1500.5, 3000))
+  (town, message) = each(
+    (`{"units": "inches", "setbacks": {"ridge": 0}}`, `"setbacks.ridge": must be 1 to 10000`),
+    (`{"units": "mm", "setbacks": {"chimney": 1}}`, `"setbacks.chimney": isn't allowed here`),
+  )
+
+  with_tool(() => {
+    expect run_with_rules(given, town)
+      == CommandResult { exit_code: 2, stderr: "permit-tables: the rules file: {message}\n" }
+    expect run_on(given, "--rules x")
+      == CommandResult { exit_code: 2, stderr: "permit-tables: \"x\": no such file or folder\n" }
+    expect run_command("- --rules rules.json", input: "\{}").exit_code == 2
+  })
+}
+
+test "the coverage is above the limit only if its rounded figure is, and drops a final .0"
+    with scenarios {
+  var given = on_flat_roof([panel_at("P1", 500, 850)])
+  given.faces = [samples.flat_face("roof", 0, 0, 2000, 3401)]
+  (above, clause) =
+    each(("25.0", ""), ("24.9", ", which is above 24.9%"), ("0.0", ", which is above 0%"))
+  town = `{"units": "mm", "crowded": {"above": LIMIT, "setbacks": {}}}`.replace("LIMIT", above)
+  with_tool(() => {
+    expect run_with_rules(given, town).stdout.ends_with(
+      "\n\nFIRE ACCESS (mm, rounded down)\nPanels cover 25% of the roof{clause}.\nNone.\n"
+    )
+    expect run_with_rules(given, town, "--format json").stdout
+      .contains("\"covered_percent\": 25,\n    \"crowded\": {clause != ""}")
+  })
+}
+
+test "every percentage is printed as it would be written" {
+  for tenths in 0..=1000 {
+    percent = coverage.Tenths.units(tenths)
+    written = percent.text().without_trailing_zeros()
+    expect "{F64(percent)}" == written and json.encode(F64(percent)) == written
+  }
+}
+
+test "both lobes of an outline that crosses itself at a corner are roof" with scenarios {
+  var south = houses.south()
+  south.outline = houses.outline([
+    (0, 0, :eave),
+    (8000, 0, :hip),
+    (4000, 4000, :valley),
+    (2000, 6000, :wall),
+    (6000, 6000, :valley),
+    (4000, 4000, :hip),
+  ])
+
+  given = houses.of([south], houses.row(1, 4000.5, 1500))
+  expected = """
+    TOTAL
+    1 panel, 400 W
+
+    ROOF FACES
+    Face   Pitch  Azimuth  Arrays  Panels  Watts
+    south     30      180       1       1    400
+
+    ARRAYS
+    Array  Face   Model  Orientation  Top left  Tilt  Azimuth  Rows  Columns  Panels  Watts
+    A1     south  M      portrait     P1          30      180     1        1       1    400
+
+    CLEARANCES (mm, rounded down)
+    Array  To eave  To hip  To valley  To wall
+    A1         871     897       2025     4335
+
+    WIRING GROUPS
+    Group  Input  Arrays  Each string  Strings  Panels  Watts
+    W1     A      A1      1 x M              1       1    400
+
+    DETAILS THAT THE FORM CAN'T EXPRESS
+    None.
+
+    FIRE ACCESS (mm, rounded down)
+    Panels cover 8.5% of the roof.
+    None.
+
+    """
+  with_tool(() => {
+    expect run_with_rules(given, `{"units": "mm", "setbacks": {"ridge": 450}}`)
+      == CommandResult { stdout: expected }
+  })
 }

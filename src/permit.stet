@@ -1,5 +1,6 @@
 // The records that the clerk types into the portal.
 import json { Json }
+import ./access
 import ./arrays { Array }
 import ./clearances { Clearance, Unit }
 import ./design { Azimuth, Orientation, Tilt, Watts }
@@ -7,6 +8,7 @@ import ./grids { Limits }
 import ./layout { Layout }
 import ./notes { Note }
 import ./overlaps
+import ./rules { Rules }
 import ./wiring
 
 part specs/permit, proofs/permit
@@ -55,11 +57,12 @@ pub data Permit {
   arrays: List<ArrayRecord>,
   wiring_groups: List<WiringRecord>,
   notes: List<Note>,
+  fire_access: access.Report? = none,
 }
 
-pub Permit is Json { writes_null = true }
+pub Permit is Json
 
-pub fn of(site: Layout, limits: Limits, units: Unit) -> Permit {
+pub fn of(site: Layout, limits: Limits, units: Unit, town: Rules? = none) -> Permit {
   // The total and the arrays both have exactly the panels' rated watts.
   claim if succeeds {
     result.watts.units == site.panels.sum(panel => rating(site, panel.model))
@@ -97,6 +100,7 @@ pub fn of(site: Layout, limits: Limits, units: Unit) -> Permit {
     arrays: records,
     wiring_groups: wiring_records(site, wired.groups, found),
     notes: notes.list(site, found, wired, units),
+    fire_access: town.map(given => access.report(site, given)),
   }
 }
 

@@ -1,6 +1,7 @@
 // Lays a permit out as tables for a person to read.
 import printf
 import unicode
+import ./access
 import ./clearances { Unit }
 import ./design { EdgeKind, Watts }
 import ./notes { Note }
@@ -8,14 +9,17 @@ import ./permit { ArrayRecord, FaceRecord, Permit, WiringRecord }
 
 pub fn render(records: Permit) -> Text {
   total = "TOTAL\n{records.panels.with_noun("panel", "panels")}, {watts(records.watts)} W\n"
-  [
+  var sections: List<Text> = [
     total,
     face_table(records.faces),
     array_table(records.arrays),
     clearance_table(records.arrays, records.units),
     wiring_table(records.wiring_groups),
     note_list(records.notes),
-  ].join("\n")
+  ]
+
+  if records.fire_access is some(report) { sections.push(fire_access(report)) }
+  sections.join("\n")
 }
 
 fn watts(amount: Watts) -> Text { amount.text().without_trailing_zeros() }
@@ -102,4 +106,10 @@ fn wiring_table(groups: [WiringRecord]) -> Text {
 fn note_list(details: [Note]) -> Text {
   lines = details.map(note => "- {printf.replace_control_chars(note.text)}\n")
   "DETAILS THAT THE FORM CAN'T EXPRESS\n{if lines.is_empty() { "None.\n" } else { lines.join("") }}"
+}
+
+fn fire_access(report: access.Report) -> Text {
+  crowding = if report.above is some(limit) { ", which is above {limit}%" } else { "" }
+  cover = "Panels cover {report.covered_percent}% of the roof{crowding}."
+  section("FIRE ACCESS ({report.units.symbol}, rounded down)\n{cover}", [], 0, [])
 }
