@@ -3,6 +3,7 @@
 // Looking along any one direction, the gap between two shapes is at most their true distance, and
 // along the best direction it's equal. So a poorly chosen direction can only make a gap smaller.
 import ./geometry { Point }
+import ./regions { Bounds }
 
 part proofs/gaps
 
@@ -82,6 +83,46 @@ pub fn between_boxes(a: Shape, b: Shape, slack: Slack = no_slack) -> Int {
   }
 
   widest
+}
+
+// More than `between` loses by rounding its directions, even at the ends of the largest design. A
+// quick gap is made less by this, so that it never takes the place of one that's measured in full.
+const allowance = 100_000
+
+// A shape and the box around it, for measuring it against many others.
+pub type Boxed { pub readonly shape: Shape, box: Bounds }
+  claim every corner in @shape { @box.holds(corner) }
+
+pub fn Boxed.new(shape: Shape) -> Boxed { Boxed { shape, box: Bounds.around(shape) } }
+
+// The shortest way from this box to the other.
+fn Boxed.way_to(self, other: Boxed) -> (Int, Int) {
+  (
+    max(other.box.west - @box.east, 0) + min(other.box.east - @box.west, 0),
+    max(other.box.south - @box.north, 0) + min(other.box.north - @box.south, 0),
+  )
+}
+
+pub fn Boxed.rough_gap_to(self, other: Boxed, slack: Slack) -> Int {
+  claim are_apart(@shape, other.shape, slack, result)
+
+  (x, y) = @way_to(other)
+  max(x.abs() - slack.x, y.abs() - slack.y) - allowance
+}
+
+// The gap as `between` gives it, unless a quicker look shows that it's `enough` or more. It doesn't
+// say how deep an overlap is.
+pub fn Boxed.gap_to(self, other: Boxed, slack: Slack, enough: Int) -> Int {
+  claim are_apart(@shape, other.shape, slack, result)
+
+  var widest = @rough_gap_to(other, slack)
+  if widest >= enough { return widest }
+  (x, y) = @way_to(other)
+  if direction_of(x, y) is some(direction) {
+    widest = max(widest, gap_along(direction, @shape, other.shape, slack) - allowance)
+  }
+
+  if widest >= enough { widest } else { max(widest, between(@shape, other.shape, slack)) }
 }
 
 fn gap_along(direction: Direction, a: Shape, b: Shape, slack: Slack) -> Int {

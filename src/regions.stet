@@ -13,6 +13,7 @@ pub data Bounds { west: Int, south: Int, east: Int, north: Int }
 
 pub fn Bounds.around(points: [Point]) -> Bounds {
   require points.size >= 1
+  claim every point in points { result.holds(point) }
 
   var box = Bounds { west: points[0].x, south: points[0].y, east: points[0].x, north: points[0].y }
   for point in points {
@@ -25,6 +26,10 @@ pub fn Bounds.around(points: [Point]) -> Bounds {
   }
 
   box
+}
+
+pub fn Bounds.holds(self, point: Point) -> Bool {
+  @west <= point.x <= @east and @south <= point.y <= @north
 }
 
 pub fn Bounds.grown(self, by: Int) -> Bounds {
