@@ -7,7 +7,7 @@ import ./clearances { Unit }
 import ./design
 import ./grids { Limits }
 import ./layout
-import ./permit
+import ./permit { Permit }
 import ./rules { Rules }
 import ./tables
 
@@ -40,10 +40,13 @@ fn report_error(exit_code: u8, message: Str) -> u8 {
 
 fn read_rules(options: Options) -> Rules? { rules.read(io.read((try options.rules).path())) }
 
-fn render(source: [u8], town: Rules?, options: Options) -> Text {
+fn permit_for(source: [u8], town: Rules?, options: Options) -> Permit {
   limits = Limits.from_millimeters(options.tolerance, options.max_gap)
-  records = permit.of(layout.of(design.read(source)), limits, options.units, town)
-  match options.format {
+  permit.of(layout.of(design.read(source)), limits, options.units, town)
+}
+
+fn render(records: Permit, format: Format) -> Text {
+  match format {
     :text => tables.render(records)
     :json => "{json.pretty(json.encode(records))}\n"
   }
@@ -62,10 +65,10 @@ fn main() -> u8 {
     return report_error(2, "{e}")
   }
 
-  output = render(source, town, options) catch e { return report_error(1, e.reason) }
-  io.with_stdout(add => add(output)) catch e {
+  records = permit_for(source, town, options) catch e { return report_error(1, e.reason) }
+  io.with_stdout(add => add(render(records, options.format))) catch e {
     return report_error(3, "the output is incomplete: {e}")
   }
 
-  0
+  if records.fire_access is some(report) and not report.failures().is_empty() { 4 } else { 0 }
 }

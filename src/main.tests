@@ -523,3 +523,16 @@ test "both lobes of an outline that crosses itself at a corner are roof" with sc
       == CommandResult { stdout: expected }
   })
 }
+
+test "a failed check prints everything and exits with 4, and its ids can't add lines"
+    with scenarios {
+  var given = on_flat_roof([panel_at("P\n1", 2000, 3000)])
+  given.faces[0].id = "roof\u{1b}"
+  with_tool(() => {
+    failed = run_with_rules(given, `{"units": "mm", "setbacks": {"eave": 2151}}`)
+    added = failed.stdout.strip_prefix(run_on(given).stdout) else panic("the rest is the same")
+    expect failed.exit_code == 4 and failed.stderr == ""
+    expect added.lines().size == 6 and not added.contains("\u{1b}")
+    expect run_with_rules(given, `{"units": "mm", "setbacks": {"eave": 2150}}`).exit_code == 0
+  })
+}

@@ -55,8 +55,11 @@ fn in_words(names: [Text]) -> Text {
 }
 
 fn panel_names(site: Layout, members: [Size]) -> Text {
-  ids = in_words(members.map(at => site.panels[at].id))
-  if members.size == 1 { "panel {ids}" } else { "panels {ids}" }
+  panels_called(members.map(at => site.panels[at].id))
+}
+
+pub fn panels_called(ids: [Text]) -> Text {
+  if ids.size == 1 { "panel {in_words(ids)}" } else { "panels {in_words(ids)}" }
 }
 
 // The faces that have panels come in the design's order, and their panels in the arrays' order.

@@ -100,7 +100,7 @@ pub fn of(site: Layout, limits: Limits, units: Unit, town: Rules? = none) -> Per
     arrays: records,
     wiring_groups: wiring_records(site, wired.groups, found),
     notes: notes.list(site, found, wired, units),
-    fire_access: town.map(given => access.report(site, given)),
+    fire_access: town.map(given => access.report(site, found, given)),
   }
 }
 

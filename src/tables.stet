@@ -103,13 +103,31 @@ fn wiring_table(groups: [WiringRecord]) -> Text {
   ]))
 }
 
+fn bullet(text: Str) -> Text { "- {printf.replace_control_chars(text)}\n" }
+
 fn note_list(details: [Note]) -> Text {
-  lines = details.map(note => "- {printf.replace_control_chars(note.text)}\n")
+  lines = details.map(note => bullet(note.text))
   "DETAILS THAT THE FORM CAN'T EXPRESS\n{if lines.is_empty() { "None.\n" } else { lines.join("") }}"
 }
 
 fn fire_access(report: access.Report) -> Text {
   crowding = if report.above is some(limit) { ", which is above {limit}%" } else { "" }
   cover = "Panels cover {report.covered_percent}% of the roof{crowding}."
-  section("FIRE ACCESS ({report.units.symbol}, rounded down)\n{cover}", [], 0, [])
+  title = "FIRE ACCESS ({report.units.symbol}, rounded down)\n{cover}"
+  header: List<Text> = ["Face", "Check", "Result", "Needs", "Has"]
+  checks = section(title, header, 3, report.checks.map(each => [
+    each.face,
+    each.subject.name,
+    each.verdict.word,
+    "{each.needs}",
+    "{each.has}",
+  ]))
+
+  checks
+    + report.failures()
+      .map(each => {
+        panels = notes.panels_called(each.panel_ids)
+        bullet("The {each.subject.name} check of {each.face} fails at {panels}.")
+      })
+      .join("")
 }

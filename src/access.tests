@@ -1,0 +1,115 @@
+import random { Rng }
+import ./design { Design }
+import ./permit { Permit }
+import ./roofs { Place }
+import ./samples { limits, on_flat_roof, panel_at, pictured }
+
+// The checks on a design, for rules that have these members besides their units.
+fn summary(given: Design, members: Str, units: Unit = :mm) -> List<Text> {
+  town = rules.read("\{\"units\": \"{units.name}\", {members}}")
+  site = layout.of(given)
+  report(site, arrays.find(site, limits), town).checks.map(each => {
+    words: List<Text> = [each.subject.name, each.verdict.word, "{each.has}"]
+    (words + each.panel_ids).join(" ")
+  })
+}
+
+// The panel is 1000 by 1700, so its left side is at `left`.
+fn beside_rake(left: design.Coordinate) -> Design {
+  on_flat_roof([design.Panel { ..panel_at("P", 0, 15_000), x: left + 500 }])
+}
+
+test "just what's needed passes, and a micrometer less fails, in either unit" {
+  expect summary(beside_rake(900), `"setbacks": {"rake": 900}`) == ["rake pass 900"]
+  expect summary(beside_rake(899.999), `"setbacks": {"rake": 900}`) == ["rake fail 899 P"]
+  expect summary(beside_rake(914.4), `"setbacks": {"rake": 36}`, :inches) == ["rake pass 36"]
+  expect summary(beside_rake(914.399), `"setbacks": {"rake": 36}`, :inches) == ["rake fail 35 P"]
+}
+
+test "a panel that hangs over an edge has 0, and a kind that the face lacks isn't checked" {
+  expect summary(beside_rake(-200), `"setbacks": {"hip": 1, "rake": 1}`) == ["rake fail 0 P"]
+}
+
+test "a failure names just the panels that are too near, array by array and row by row" {
+  expect summary(on_flat_roof(pictured("##o/##o/##o")), `"setbacks": {"ridge": 433}`, :inches)
+    == ["ridge fail 360 a1 a2 b1 b2 a3 b3"]
+}
+
+fn draw_setbacks(edit rng: Rng, most: Int) -> Map<Subject, Distance> {
+  var setbacks = Map<Subject, Distance>()
+  for subject in Subject.all.filter(subject => subject.edge is not none) {
+    if rng.chance(0.6) { setbacks[subject] = rng.between(1, most) }
+  }
+
+  setbacks
+}
+
+fn draw_rules(edit rng: Rng, units: Unit) -> Rules {
+  most = if units is :mm { 10_000 } else { 800 }
+  above = coverage.Tenths.units(rng.below(30))
+  crowded = rules.Crowded { above, setbacks: draw_setbacks(edit rng, most) }
+  Rules { units, setbacks: draw_setbacks(edit rng, most), crowded }
+}
+
+// The model's shapes that a rule is about.
+fn shapes_of(face: design.Face, subject: Subject) -> List<List<Place>> {
+  arrays.positions(face.outline.size)
+    .filter(at => face.outline[at].edge.name == subject.name)
+    .map(at => roofs.side_of(roofs.outline_of(face), at))
+}
+
+// `given` has one face, whose panels are in their arrays' order.
+fn expect_true(made: Check, given: Design, shapes: [List<Place>], units: Unit) {
+  step = if units is :mm { 1000 } else { 25_400 }
+  truths = given.panels.map(panel => {
+    shapes.map(shape => roofs.distance(roofs.beneath(given, panel), shape)).min()
+      else panic("there's a shape")
+  })
+
+  reach = roofs.longest_side(roofs.outline_of(given.faces[0]))
+  roofs.expect_rounded_down(made.has * step, step, truths.min() else panic("it has panels"), reach)
+  expect made.verdict == if made.has >= made.needs { :passed } else { :failed }
+  expect made.panel_ids.is_empty() == (made.verdict is :passed)
+  expect made.panel_ids == given.panels.map(panel => panel.id).filter(id => made.panel_ids.has(id))
+  if made.verdict is :passed { return }
+  for at, panel in given.panels {
+    spare = truths[at] - F64(made.needs * step)
+    expect if made.panel_ids.has(panel.id) { spare < 20.0 } else { spare >= -0.001 }
+  }
+}
+
+// The design with just one face, and its panels in the order that the permit lists them.
+fn only(given: Design, face: design.Face, records: Permit) -> Design {
+  rows = records.arrays.filter(array => array.face == face.id).flat_map(array => array.panel_ids)
+  panels = rows.flat_map(row => row).flat_map(id => given.panels.filter(panel => panel.id == id))
+  Design { ..given, faces: [face], panels }
+}
+
+test "on any building, the checks are the model's, and the rest of the permit is unchanged" (
+  seed: u32,
+  units: Unit,
+  permit_units: Unit,
+) {
+  var rng = random.new(seed), count = 0
+  (given, town) = (roofs.draw_building(edit rng), draw_rules(edit rng, units))
+  records = permit.of(layout.of(given), limits, permit_units, town)
+  expect Permit { ..records, fire_access: none }
+    == permit.of(layout.of(given), limits, permit_units)
+
+  (some(made), some(crowded)) = (records.fire_access, town.crowded) else panic("there are rules")
+  expect made.crowded == (made.covered_percent > F64(crowded.above))
+  for face in given.faces.filter(face => given.panels.any(panel => panel.face == face.id)) {
+    for subject in Subject.all {
+      stricter = if made.crowded { crowded.setbacks.get(subject) } else { none }
+      needs = (stricter else town.setbacks.get(subject)) else continue
+      shapes = shapes_of(face, subject)
+      if shapes.is_empty() { continue }
+      next = made.checks[count]
+      expect (next.face, next.subject, next.needs) == (face.id, subject, needs)
+      expect_true(next, only(given, face, records), shapes, units)
+      count += 1
+    }
+  }
+
+  expect made.checks.size == count
+}
