@@ -3,8 +3,11 @@ import json { Json }
 import ./arrays { Array }
 import ./clearances { Unit }
 import ./coverage
-import ./layout { Layout }
+import ./gaps { Shape }
+import ./layout { Face, Layout, Obstruction, Panel }
 import ./nearness
+import ./obstructions
+import ./regions { Region }
 import ./rules { Distance, Rules, Subject }
 
 pub table Verdict | word: Str {
@@ -48,12 +51,16 @@ pub fn Report.failures(self) -> List<Check> { @checks.filter(each => each.verdic
 pub fn report(site: Layout, found: [Array], town: Rules) -> Report {
   covered = coverage.of(site)
   above = town.crowding(covered).map(crowded => F64(crowded.above))
+  strays = obstructions.straying(site.faces)
   var checks = List<Check>()
-  for face in 0..site.faces.size {
-    members = found.filter(array => array.face == face).flat_map(array => array.members)
+  for at, face in site.faces {
+    members = found.filter(array => array.face == at).flat_map(array => array.members)
     if members.is_empty() { continue }
     checks.append(Subject.all.filter_map(subject => {
-      check_face(site, face, members, subject, try town.needs(subject, covered), town.units)
+      needs = try town.needs(subject, covered)
+      hazard = try hazard_on(face, subject, strays)
+      (verdict, has, panel_ids) = hazard.judge(site.panels, members, needs, town.units)
+      Check { face: face.id, subject, verdict, needs, has, panel_ids }
     }))
   }
 
@@ -66,21 +73,48 @@ pub fn report(site: Layout, found: [Array], town: Rules) -> Report {
   }
 }
 
+// What a rule keeps panels away from on one face: some lines, and any outlines that they go around.
+data Hazard { lines: List<Shape>, outlines: List<Region> = [] }
+
 // It's none if the face has nothing of the kind.
-fn check_face(
-  site: Layout,
-  face: Size,
+fn hazard_on(face: Face, subject: Subject, strays: [Obstruction]) -> Hazard? {
+  if subject is :obstruction {
+    counted = obstructions.counting_on(face, strays)
+    if counted.is_empty() { return none }
+    return Hazard {
+      lines: counted.flat_map(each => gaps.sides(each.outline)),
+      outlines: counted.map(each => each.plan),
+    }
+  }
+
+  lines = face.edges.filter(edge => edge.kind == subject.edge).map(edge => edge.line)
+  if lines.is_empty() { none } else { Hazard { lines } }
+}
+
+// A panel that's wholly inside an obstruction is near none of its sides.
+fn Hazard.surrounds(self, panel: Panel) -> Bool {
+  @outlines.any(plan => plan.bounds.holds(panel.center) and plan.encloses(panel.center))
+}
+
+fn Hazard.distance(self, panels: [Panel], members: [Size], unit: Unit) -> Int {
+  if members.any(at => @surrounds(panels[at])) { return 0 }
+  unit.round_down(nearness.least(panels, members, @lines))
+}
+
+fn Hazard.too_near(self, panels: [Panel], members: [Size], micrometers: Int) -> List<Text> {
+  near = Set.of(nearness.too_near(panels, members, @lines, micrometers))
+  members.filter(at => near.has(at) or @surrounds(panels[at])).map(at => panels[at].id)
+}
+
+// Gives the verdict, the distance that the panels have, and those that are too near.
+fn Hazard.judge(
+  self,
+  panels: [Panel],
   members: [Size],
-  subject: Subject,
   needs: Distance,
   unit: Unit,
-) -> Check? {
-  lines = site.faces[face].edges.filter(edge => edge.kind == subject.edge).map(edge => edge.line)
-  if lines.is_empty() { return none }
-  has = unit.round_down(nearness.least(site.panels, members, lines))
-  passed = Check { face: site.faces[face].id, subject, verdict: :passed, needs, has, panel_ids: [] }
-  if has >= needs { return passed }
-
-  near = nearness.too_near(site.panels, members, lines, needs * unit.micrometers)
-  Check { ..passed, verdict: :failed, panel_ids: near.map(at => site.panels[at].id) }
+) -> (Verdict, Int, List<Text>) {
+  has = @distance(panels, members, unit)
+  if has >= needs { return (:passed, has, []) }
+  (:failed, has, @too_near(panels, members, needs * unit.micrometers))
 }

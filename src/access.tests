@@ -1,5 +1,7 @@
 import random { Rng }
 import ./design { Design }
+import ./houses
+import ./notes { Note }
 import ./permit { Permit }
 import ./roofs { Place }
 import ./samples { limits, on_flat_roof, panel_at, pictured }
@@ -35,9 +37,18 @@ test "a failure names just the panels that are too near, array by array and row 
     == ["ridge fail 360 a1 a2 b1 b2 a3 b3"]
 }
 
+test "a panel that's wholly inside an obstruction, or wholly over one, has 0" {
+  var given = on_flat_roof([panel_at("P1", 5000, 5000), panel_at("P2", 20_000, 5000)])
+  expect summary(given, `"setbacks": {"obstruction": 1}`).is_empty()
+  (low, high) = each((1000, 9000), (4990, 5010))
+  corners = [(low, low), (high, low), (high, high), (low, high)]
+  given.faces[0].obstructions = [houses.obstruction("tank", corners)]
+  expect summary(given, `"setbacks": {"obstruction": 1}`) == ["obstruction fail 0 P1"]
+}
+
 fn draw_setbacks(edit rng: Rng, most: Int) -> Map<Subject, Distance> {
   var setbacks = Map<Subject, Distance>()
-  for subject in Subject.all.filter(subject => subject.edge is not none) {
+  for subject in Subject.all.filter(subject => subject is not :pathway) {
     if rng.chance(0.6) { setbacks[subject] = rng.between(1, most) }
   }
 
@@ -51,8 +62,21 @@ fn draw_rules(edit rng: Rng, units: Unit) -> Rules {
   Rules { units, setbacks: draw_setbacks(edit rng, most), crowded }
 }
 
-// The model's shapes that a rule is about.
-fn shapes_of(face: design.Face, subject: Subject) -> List<List<Place>> {
+// The model's shapes that a rule is about. Other tests show that the details tell the obstructions
+// that count on a face.
+fn shapes_of(
+  given: Design,
+  face: design.Face,
+  subject: Subject,
+  told: [Note],
+) -> List<List<Place>> {
+  if subject is :obstruction {
+    return given.faces
+      .flat_map(owner => owner.obstructions)
+      .filter(each => told.any(note => note.text.starts_with("On {face.id}, {each.id} is ")))
+      .map(each => roofs.perimeter_of(face, each))
+  }
+
   arrays.positions(face.outline.size)
     .filter(at => face.outline[at].edge.name == subject.name)
     .map(at => roofs.side_of(roofs.outline_of(face), at))
@@ -90,8 +114,12 @@ test "on any building, the checks are the model's, and the rest of the permit is
   units: Unit,
   permit_units: Unit,
 ) {
-  var rng = random.new(seed), count = 0
-  (given, town) = (roofs.draw_building(edit rng), draw_rules(edit rng, units))
+  var rng = random.new(seed), given = roofs.draw_building(edit rng), count = 0
+  for edit face in given.faces {
+    for edit obstruction in face.obstructions { obstruction.id += " of {face.id}" }
+  }
+
+  town = draw_rules(edit rng, units)
   records = permit.of(layout.of(given), limits, permit_units, town)
   expect Permit { ..records, fire_access: none }
     == permit.of(layout.of(given), limits, permit_units)
@@ -102,7 +130,7 @@ test "on any building, the checks are the model's, and the rest of the permit is
     for subject in Subject.all {
       stricter = if made.crowded { crowded.setbacks.get(subject) } else { none }
       needs = (stricter else town.setbacks.get(subject)) else continue
-      shapes = shapes_of(face, subject)
+      shapes = shapes_of(given, face, subject, records.notes)
       if shapes.is_empty() { continue }
       next = made.checks[count]
       expect (next.face, next.subject, next.needs) == (face.id, subject, needs)

@@ -16,6 +16,17 @@ pub fn north() -> Face {
   Face { id: "north", pitch: 30.0, azimuth: 0.0, outline: corners }
 }
 
+// The two sides of a gable roof that's 6 m wide, with its ridge 4 m from the south eave.
+pub fn cottage(north_eave: Int = 8000) -> List<Face> {
+  back = outline([
+    (0, 4000, :ridge),
+    (6000, 4000, :rake),
+    (6000, north_eave, :eave),
+    (0, north_eave, :rake),
+  ])
+  [Face { ..flat_face("south", 0, 0, 6000, 4000), pitch: 30.0 }, Face { ..north(), outline: back }]
+}
+
 // It straddles the ridge between south and north.
 pub fn with_chimney(face: Face) -> Face {
   chimney = obstruction("chimney", [(2400, 4400), (3000, 4400), (3000, 5600), (2400, 5600)])

@@ -536,3 +536,51 @@ test "a failed check prints everything and exits with 4, and its ids can't add l
     expect run_with_rules(given, `{"units": "mm", "setbacks": {"eave": 2150}}`).exit_code == 0
   })
 }
+
+test "the obstruction check takes in a face's own vent, and a chimney from the other side"
+    with scenarios {
+  var given = houses.of(houses.cottage(), houses.row(3, 1500.5, 2700))
+  given.faces[0].obstructions = [
+    houses.obstruction("vent", [(500, 2500), (700, 2500), (700, 2700), (500, 2700)]),
+  ]
+  given.faces[1].obstructions = [
+    houses.obstruction("chimney", [(3500, 3300), (4100, 3300), (4100, 4600), (3500, 4600)]),
+  ]
+  town = `{"units": "inches", "setbacks": {"ridge": 18, "obstruction": 12}}`
+  expected = """
+    TOTAL
+    3 panels, 1200 W
+
+    ROOF FACES
+    Face   Pitch  Azimuth  Arrays  Panels  Watts
+    south     30      180       1       3   1200
+
+    ARRAYS
+    Array  Face   Model  Orientation  Top left  Tilt  Azimuth  Rows  Columns  Panels  Watts
+    A1     south  M      portrait     P1          30      180     1        3       3   1200
+
+    CLEARANCES (in, rounded down)
+    Array  To eave  To ridge  To rake
+    A1          88        25       36
+
+    WIRING GROUPS
+    Group  Input  Arrays  Each string  Strings  Panels  Watts
+    W1     A      A1      3 x M              1       3   1200
+
+    DETAILS THAT THE FORM CAN'T EXPRESS
+    - On south, chimney is under panel P3.
+    - On south, vent is 9 in from the nearest array, A1.
+
+    FIRE ACCESS (in, rounded down)
+    Panels cover 10.6% of the roof.
+    Face   Check        Result  Needs  Has
+    south  ridge        pass       18   25
+    south  obstruction  fail       12    0
+    - The obstruction check of south fails at panels P1, P2 and P3.
+
+    """
+  with_tool(() => {
+    expect run_with_rules(given, town, "--units inches")
+      == CommandResult { exit_code: 4, stdout: expected }
+  })
+}
