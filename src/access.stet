@@ -7,12 +7,14 @@ import ./gaps { Shape }
 import ./layout { Face, Layout, Obstruction, Panel }
 import ./nearness
 import ./obstructions
+import ./pathways
 import ./regions { Region }
 import ./rules { Distance, Rules, Subject }
 
 pub table Verdict | word: Str {
   passed          | "pass"
   failed          | "fail"
+  unchecked       | "unchecked"
 }
 
 // Distances are in the rules' units.
@@ -21,7 +23,7 @@ pub data Check {
   subject: Subject,
   verdict: Verdict,
   needs: Int,
-  has: Int,
+  has: Int?,
   panel_ids: List<Text>,  // those that are too near, if it failed
 }
 
@@ -73,22 +75,24 @@ pub fn report(site: Layout, found: [Array], town: Rules) -> Report {
   }
 }
 
-// What a rule keeps panels away from on one face: some lines, and any outlines that they go around.
-data Hazard { lines: List<Shape>, outlines: List<Region> = [] }
+// What a rule keeps panels away from on one face. They have to be clear of all the lines in any one
+// of the choices, and outside all the outlines. Only a pathway has several choices, or none.
+data Hazard { choices: List<List<Shape>>, outlines: List<Region> = [] }
 
 // It's none if the face has nothing of the kind.
 fn hazard_on(face: Face, subject: Subject, strays: [Obstruction]) -> Hazard? {
+  if subject is :pathway { return Hazard { choices: pathways.sides(face) } }
   if subject is :obstruction {
     counted = obstructions.counting_on(face, strays)
     if counted.is_empty() { return none }
     return Hazard {
-      lines: counted.flat_map(each => gaps.sides(each.outline)),
+      choices: [counted.flat_map(each => gaps.sides(each.outline))],
       outlines: counted.map(each => each.plan),
     }
   }
 
   lines = face.edges.filter(edge => edge.kind == subject.edge).map(edge => edge.line)
-  if lines.is_empty() { none } else { Hazard { lines } }
+  if lines.is_empty() { none } else { Hazard { choices: [lines] } }
 }
 
 // A panel that's wholly inside an obstruction is near none of its sides.
@@ -96,13 +100,14 @@ fn Hazard.surrounds(self, panel: Panel) -> Bool {
   @outlines.any(plan => plan.bounds.holds(panel.center) and plan.encloses(panel.center))
 }
 
-fn Hazard.distance(self, panels: [Panel], members: [Size], unit: Unit) -> Int {
+fn Hazard.distance(self, panels: [Panel], members: [Size], unit: Unit) -> Int? {
   if members.any(at => @surrounds(panels[at])) { return 0 }
-  unit.round_down(nearness.least(panels, members, @lines))
+  @choices.map(lines => unit.round_down(nearness.least(panels, members, lines))).max()
 }
 
 fn Hazard.too_near(self, panels: [Panel], members: [Size], micrometers: Int) -> List<Text> {
-  near = Set.of(nearness.too_near(panels, members, @lines, micrometers))
+  all_lines = @choices.flat_map(lines => lines)
+  near = Set.of(nearness.too_near(panels, members, all_lines, micrometers))
   members.filter(at => near.has(at) or @surrounds(panels[at])).map(at => panels[at].id)
 }
 
@@ -113,8 +118,8 @@ fn Hazard.judge(
   members: [Size],
   needs: Distance,
   unit: Unit,
-) -> (Verdict, Int, List<Text>) {
-  has = @distance(panels, members, unit)
+) -> (Verdict, Int?, List<Text>) {
+  has = @distance(panels, members, unit) else return (:unchecked, none, [])
   if has >= needs { return (:passed, has, []) }
   (:failed, has, @too_near(panels, members, needs * unit.micrometers))
 }

@@ -11,7 +11,7 @@ fn summary(given: Design, members: Str, units: Unit = :mm) -> List<Text> {
   town = rules.read("\{\"units\": \"{units.name}\", {members}}")
   site = layout.of(given)
   report(site, arrays.find(site, limits), town).checks.map(each => {
-    words: List<Text> = [each.subject.name, each.verdict.word, "{each.has}"]
+    words: List<Text> = [each.subject.name, each.verdict.word, "{each.has else -1}"]
     (words + each.panel_ids).join(" ")
   })
 }
@@ -59,7 +59,7 @@ fn draw_rules(edit rng: Rng, units: Unit) -> Rules {
   most = if units is :mm { 10_000 } else { 800 }
   above = coverage.Tenths.units(rng.below(30))
   crowded = rules.Crowded { above, setbacks: draw_setbacks(edit rng, most) }
-  Rules { units, setbacks: draw_setbacks(edit rng, most), crowded }
+  Rules { units, setbacks: draw_setbacks(edit rng, most), crowded, pathway: rng.between(1, most) }
 }
 
 // The model's shapes that a rule is about. Other tests show that the details tell the obstructions
@@ -82,23 +82,61 @@ fn shapes_of(
     .map(at => roofs.side_of(roofs.outline_of(face), at))
 }
 
-// `given` has one face, whose panels are in their arrays' order.
-fn expect_true(made: Check, given: Design, shapes: [List<Place>], units: Unit) {
-  step = if units is :mm { 1000 } else { 25_400 }
-  truths = given.panels.map(panel => {
-    shapes.map(shape => roofs.distance(roofs.beneath(given, panel), shape)).min()
-      else panic("there's a shape")
-  })
+// The model's sides of a face. From each edge, it walks both ways to see what the edge leads to.
+// Drawn faces have no edges of no length.
+fn sides_of(face: design.Face) -> List<List<List<Place>>> {
+  kinds = face.outline.map(corner => corner.edge)
+  var sides = Map<Int, List<List<Place>>>()
+  for at, kind in kinds {
+    line = roofs.side_of(roofs.outline_of(face), at)
+    ahead = kinds[at + 1..] + kinds[..at]
+    if not kinds.has(:ridge) {
+      is_at_eave = ahead.first() == :eave or ahead.last() == :eave
+      if is_at_eave and kind is :rake | :hip | :valley { sides[at] = [line] }
+    } else if kind is not :eave | :ridge {
+      stops = ahead.filter(other => other is :eave | :ridge)
+      to_stop = ahead.find(stops[0]) else panic("it's one of them")
+      if stops.first() != stops.last() {
+        sides.get_or_insert((at + to_stop) % kinds.size, []).push(line)
+      }
+    }
+  }
 
-  reach = roofs.longest_side(roofs.outline_of(given.faces[0]))
-  roofs.expect_rounded_down(made.has * step, step, truths.min() else panic("it has panels"), reach)
-  expect made.verdict == if made.has >= made.needs { :passed } else { :failed }
+  sides.values()
+}
+
+fn least(distances: [F64]) -> F64 { distances.min() else panic("there's something to measure") }
+
+// Each panel's distance to the nearest of the shapes.
+fn distances(given: Design, shapes: [List<Place>]) -> List<F64> {
+  given.panels.map(panel => {
+    least(shapes.map(shape => roofs.distance(roofs.beneath(given, panel), shape)))
+  })
+}
+
+// `given` has one face, whose panels are in their arrays' order. They have to be clear of all the
+// shapes in one of the choices.
+fn expect_true(made: Check, given: Design, choices: [List<List<Place>>], units: Unit) {
+  truth = choices.map(shapes => least(distances(given, shapes))).max() else {
+    expect made.verdict is :unchecked and made.has is none and made.panel_ids.is_empty()
+    return
+  }
+
+  step = if units is :mm { 1000 } else { 25_400 }
+  has = made.has else panic("it was checked")
+  roofs.expect_rounded_down(
+    has * step,
+    step,
+    truth,
+    roofs.longest_side(roofs.outline_of(given.faces[0])),
+  )
+  expect made.verdict == if has >= made.needs { :passed } else { :failed }
   expect made.panel_ids.is_empty() == (made.verdict is :passed)
   expect made.panel_ids == given.panels.map(panel => panel.id).filter(id => made.panel_ids.has(id))
   if made.verdict is :passed { return }
-  for at, panel in given.panels {
-    spare = truths[at] - F64(made.needs * step)
-    expect if made.panel_ids.has(panel.id) { spare < 20.0 } else { spare >= -0.001 }
+  for at, distance in distances(given, choices.flat_map(shapes => shapes)) {
+    spare = distance - F64(made.needs * step)
+    expect if made.panel_ids.has(given.panels[at].id) { spare < 20.0 } else { spare >= -0.001 }
   }
 }
 
@@ -129,12 +167,14 @@ test "on any building, the checks are the model's, and the rest of the permit is
   for face in given.faces.filter(face => given.panels.any(panel => panel.face == face.id)) {
     for subject in Subject.all {
       stricter = if made.crowded { crowded.setbacks.get(subject) } else { none }
-      needs = (stricter else town.setbacks.get(subject)) else continue
+      usual = if subject is :pathway { town.pathway } else { town.setbacks.get(subject) }
+      needs = (stricter else usual) else continue
       shapes = shapes_of(given, face, subject, records.notes)
-      if shapes.is_empty() { continue }
+      if shapes.is_empty() and subject is not :pathway { continue }
+      choices = if subject is :pathway { sides_of(face) } else { [shapes] }
       next = made.checks[count]
       expect (next.face, next.subject, next.needs) == (face.id, subject, needs)
-      expect_true(next, only(given, face, records), shapes, units)
+      expect_true(next, only(given, face, records), choices, units)
       count += 1
     }
   }

@@ -584,3 +584,89 @@ test "the obstruction check takes in a face's own vent, and a chimney from the o
       == CommandResult { exit_code: 4, stdout: expected }
   })
 }
+
+test "a pathway runs along a rake and a hip, or a hip alone, and a porch with no side is unchecked"
+    with scenarios {
+  var south = houses.south(), porch = samples.flat_face("porch", 0, -4000, 4000, 0)
+  south.outline = houses.outline([
+    (0, 0, :eave),
+    (6000, 0, :rake),
+    (6000, 1000, :hip),
+    (4500, 4000, :ridge),
+    (0, 4000, :rake),
+  ])
+
+  for edit corner in porch.outline {
+    corner.edge = if corner.edge is :ridge { :wall } else { :parapet }
+  }
+
+  corners = houses.outline([(12_000, 0, :eave), (12_000, 8000, :hip), (8000, 4000, :hip)])
+  east = design.Face { id: "east", pitch: 30.0, azimuth: 90.0, outline: corners }
+  lone = houses.row(1, 0, 0)[0]
+  panels = houses.row(3, 1300.5, 2700) + [
+    design.Panel { ..lone, id: "E1", x: 10_900, y: 3400.5, azimuth: 90.0, input: "B" },
+    design.Panel { ..lone, id: "F1", x: 2000.5, y: -2000.5, tilt: 0.0, input: "C" },
+  ]
+
+  given = houses.of([south, east, porch], panels)
+  town = `{"units": "mm", "setbacks": {"eave": 300, "parapet": 1200}, "pathway": 900}`
+  expected = """
+    TOTAL
+    5 panels, 2000 W
+
+    ROOF FACES
+    Face   Pitch  Azimuth  Arrays  Panels  Watts
+    south     30      180       1       3   1200
+    east      30       90       1       1    400
+    porch      0      180       1       1    400
+
+    ARRAYS
+    Array  Face   Model  Orientation  Top left  Tilt  Azimuth  Rows  Columns  Panels  Watts
+    A1     south  M      portrait     P1          30      180     1        3       3   1200
+    A2     east   M      portrait     E1          30       90     1        1       1    400
+    A3     porch  M      portrait     F1           0      180     1        1       1    400
+
+    CLEARANCES (mm, rounded down)
+    Array  To eave  To ridge  To hip  To rake  To wall  To parapet
+    A1        2256       640     552      733        -           -
+    A2         409         -     746        -        -           -
+    A3           -         -       -        -     1139        1138
+
+    WIRING GROUPS
+    Group  Input  Arrays  Each string  Strings  Panels  Watts
+    W1     A      A1      3 x M              1       3   1200
+    W2     B      A2      1 x M              1       1    400
+    W3     C      A3      1 x M              1       1    400
+
+    DETAILS THAT THE FORM CAN'T EXPRESS
+    None.
+
+    FIRE ACCESS (mm, rounded down)
+    Panels cover 16.3% of the roof.
+    Face   Check    Result     Needs   Has
+    south  eave     pass         300  2256
+    south  pathway  fail         900   733
+    east   eave     pass         300   409
+    east   pathway  pass         900  1653
+    porch  parapet  fail        1200  1138
+    porch  pathway  unchecked    900     -
+    - The pathway check of south fails at panels P1 and P3.
+    - The parapet check of porch fails at panel F1.
+
+    """
+  with_tool(() => {
+    expect run_with_rules(given, town) == CommandResult { exit_code: 4, stdout: expected }
+
+    // An unchecked pathway has no distance, and isn't a failure.
+    alone = run_with_rules(
+      houses.of([porch], panels[4..]),
+      `{"units": "mm", "pathway": 9}`,
+      "--format json",
+    )
+    expect alone.exit_code == 0
+    expect alone.stdout.words()
+      .list()
+      .join("")
+      .contains(`"check":"pathway","result":"unchecked","needs":9,"panel_ids":[]}`)
+  })
+}

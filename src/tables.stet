@@ -120,7 +120,7 @@ fn fire_access(report: access.Report) -> Text {
     each.subject.name,
     each.verdict.word,
     "{each.needs}",
-    "{each.has}",
+    if each.has is some(distance) { "{distance}" } else { "-" },
   ]))
 
   checks
