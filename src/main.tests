@@ -670,3 +670,186 @@ test "a pathway runs along a rake and a hip, or a hip alone, and a porch with no
       .contains(`"check":"pathway","result":"unchecked","needs":9,"panel_ids":[]}`)
   })
 }
+
+const town_rules = """
+  \{"units": "inches", "setbacks": \{"ridge": 18},
+   "crowded": \{"above": 33, "setbacks": \{"ridge": 36}}, "pathway": 36}
+  """
+
+// Two rows of four, in one string.
+fn eight_panels() -> List<design.Panel> {
+  var panels = houses.row(8, 1500.5, 2700)
+  for at in 4..8 {
+    panels[at] = design.Panel { ..panels[at], x: panels[at - 4].x, y: 1190 }
+  }
+
+  panels
+}
+
+test "a roof that isn't crowded passes by the usual setback" with scenarios {
+  given = houses.of(houses.cottage(), eight_panels())
+  expected = """
+    TOTAL
+    8 panels, 3200 W
+
+    ROOF FACES
+    Face   Pitch  Azimuth  Arrays  Panels  Watts
+    south     30      180       1       8   3200
+
+    ARRAYS
+    Array  Face   Model  Orientation  Top left  Tilt  Azimuth  Rows  Columns  Panels  Watts
+    A1     south  M      portrait     P1          30      180     2        4       8   3200
+
+    CLEARANCES (in, rounded down)
+    Array  To eave  To ridge  To rake
+    A1          20        25       18
+
+    WIRING GROUPS
+    Group  Input  Arrays  Each string  Strings  Panels  Watts
+    W1     A      A1      8 x M              1       8   3200
+
+    DETAILS THAT THE FORM CAN'T EXPRESS
+    None.
+
+    FIRE ACCESS (in, rounded down)
+    Panels cover 28.2% of the roof.
+    Face   Check    Result  Needs  Has
+    south  ridge    pass       18   25
+    south  pathway  pass       36   36
+
+    """
+  with_tool(() => {
+    expect run_with_rules(given, town_rules, "--units inches") == CommandResult { stdout: expected }
+  })
+}
+
+test "the same panels crowd a smaller roof, whose dormer counts once, and fail" with scenarios {
+  corners = houses.outline([
+    (2000, 4500, :wall),
+    (4000, 4500, :rake),
+    (4000, 6700, :eave),
+    (2000, 6700, :rake),
+  ])
+  dormer = design.Face { id: "dormer", pitch: 10.0, azimuth: 0.0, outline: corners }
+  given = houses.of(houses.cottage(north_eave: 6500) + [dormer], eight_panels())
+  expected = """
+    TOTAL
+    8 panels, 3200 W
+
+    ROOF FACES
+    Face   Pitch  Azimuth  Arrays  Panels  Watts
+    south     30      180       1       8   3200
+
+    ARRAYS
+    Array  Face   Model  Orientation  Top left  Tilt  Azimuth  Rows  Columns  Panels  Watts
+    A1     south  M      portrait     P1          30      180     2        4       8   3200
+
+    CLEARANCES (mm, rounded down)
+    Array  To eave  To ridge  To rake
+    A1         513       640      470
+
+    WIRING GROUPS
+    Group  Input  Arrays  Each string  Strings  Panels  Watts
+    W1     A      A1      8 x M              1       8   3200
+
+    DETAILS THAT THE FORM CAN'T EXPRESS
+    None.
+
+    FIRE ACCESS (in, rounded down)
+    Panels cover 34.4% of the roof, which is above 33%.
+    Face   Check    Result  Needs  Has
+    south  ridge    fail       36   25
+    south  pathway  pass       36   36
+    - The ridge check of south fails at panels P1, P2, P3 and P4.
+
+    """
+  with_tool(() => {
+    expect run_with_rules(given, town_rules) == CommandResult { exit_code: 4, stdout: expected }
+  })
+}
+
+test "a dormer that's cut out and listed is an obstruction only to the face around it"
+    with scenarios {
+  var south = houses.south()
+  south.outline = houses.outline([
+    (0, 0, :eave),
+    (4500, 0, :wall),
+    (4500, 1000, :wall),
+    (3000, 1000, :wall),
+    (3000, 4000, :wall),
+    (6000, 4000, :wall),
+    (6000, 1000, :wall),
+    (4500, 1000, :wall),
+    (4500, 0, :eave),
+    (10_000, 0, :rake),
+    (10_000, 5000, :ridge),
+    (0, 5000, :rake),
+  ])
+
+  south.obstructions = [
+    houses.obstruction("dormer", [(3000, 1000), (6000, 1000), (6000, 4000), (3000, 4000)]),
+  ]
+  on_south = houses.row(1, 1500.5, 2000)[0]
+  on_dormer = design.Panel { ..on_south, id: "D1", x: 4400.5, y: 2500, tilt: 10.0, input: "B" }
+  given = houses.of([south, houses.dormer()], [on_south, on_dormer])
+  town = `{"units": "mm", "setbacks": {"obstruction": 300}, "pathway": 900}`
+  expected = """
+    TOTAL
+    2 panels, 800 W
+
+    ROOF FACES
+    Face    Pitch  Azimuth  Arrays  Panels  Watts
+    south      30      180       1       1    400
+    dormer     10      180       1       1    400
+
+    ARRAYS
+    Array  Face    Model  Orientation  Top left  Tilt  Azimuth  Rows  Columns  Panels  Watts
+    A1     south   M      portrait     P1          30      180     1        1       1    400
+    A2     dormer  M      portrait     D1          10      180     1        1       1    400
+
+    CLEARANCES (mm, rounded down)
+    Array  To eave  To ridge  To rake  To wall
+    A1        1448      2603      933      932
+    A2         662         -      833      662
+
+    WIRING GROUPS
+    Group  Input  Arrays  Each string  Strings  Panels  Watts
+    W1     A      A1      1 x M              1       1    400
+    W2     B      A2      1 x M              1       1    400
+
+    DETAILS THAT THE FORM CAN'T EXPRESS
+    - On south, dormer is 932 mm from the nearest array, A1.
+
+    FIRE ACCESS (mm, rounded down)
+    Panels cover 7.3% of the roof.
+    Face    Check        Result  Needs   Has
+    south   obstruction  pass      300   932
+    south   pathway      pass      900  7932
+    dormer  pathway      pass      900  1032
+
+    """
+  with_tool(() => {
+    expect run_with_rules(given, town) == CommandResult { stdout: expected }
+  })
+}
+
+test "the JSON gains the fire access checks" with scenarios {
+  given = houses.of(houses.cottage()[..1], houses.row(1, 1500.5, 3000))
+  expected = """
+    \{"panels":1,"watts":400.00,"units":"mm",
+    "faces":[\{"id":"south","pitch":30,"azimuth":180,"arrays":1,"panels":1,"watts":400.00}],
+    "arrays":[\{"id":"A1","face":"south","model":"M","orientation":"portrait",
+    "tilt":30,"azimuth":180,"rows":1,"columns":1,"watts":400.00,
+    "clearances":[\{"edge":"eave","distance":2603},\{"edge":"ridge","distance":293},
+    \{"edge":"rake","distance":933}],"panel_ids":[["P1"]]}],
+    "wiring_groups":[\{"id":"W1","input":"A","strings":1,"panels_per_string":1,
+    "each_string":[\{"model":"M","count":1}],"watts":400.00,"arrays":["A1"],"panel_ids":[["P1"]]}],
+    "notes":[],"fire_access":\{"units":"inches","covered_percent":7.1,"crowded":false,"checks":[
+    \{"face":"south","check":"ridge","result":"fail","needs":18,"has":11,"panel_ids":["P1"]},
+    \{"face":"south","check":"pathway","result":"pass","needs":36,"has":154,"panel_ids":[]}]}}
+    """
+  with_tool(() => {
+    expect run_with_rules(given, town_rules, "--format json")
+      == CommandResult { exit_code: 4, stdout: "{json.pretty(expected.replace("\n", ""))}\n" }
+  })
+}
