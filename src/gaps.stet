@@ -95,19 +95,12 @@ pub type Boxed { pub readonly shape: Shape, box: Bounds }
 
 pub fn Boxed.new(shape: Shape) -> Boxed { Boxed { shape, box: Bounds.around(shape) } }
 
-// The shortest way from this box to the other.
-fn Boxed.way_to(self, other: Boxed) -> (Int, Int) {
-  (
-    max(other.box.west - @box.east, 0) + min(other.box.east - @box.west, 0),
-    max(other.box.south - @box.north, 0) + min(other.box.north - @box.south, 0),
-  )
-}
-
 pub fn Boxed.rough_gap_to(self, other: Boxed, slack: Slack) -> Int {
   claim are_apart(@shape, other.shape, slack, result)
 
-  (x, y) = @way_to(other)
-  max(x.abs() - slack.x, y.abs() - slack.y) - allowance
+  across = max(other.box.west - @box.east, @box.west - other.box.east)
+  up = max(other.box.south - @box.north, @box.south - other.box.north)
+  max(across - slack.x, up - slack.y) - allowance
 }
 
 // The gap as `between` gives it, unless a quicker look shows that it's `enough` or more. It doesn't
@@ -117,7 +110,10 @@ pub fn Boxed.gap_to(self, other: Boxed, slack: Slack, enough: Int) -> Int {
 
   var widest = @rough_gap_to(other, slack)
   if widest >= enough { return widest }
-  (x, y) = @way_to(other)
+
+  // This is the shortest way from one box to the other.
+  x = max(other.box.west - @box.east, 0) + min(other.box.east - @box.west, 0)
+  y = max(other.box.south - @box.north, 0) + min(other.box.north - @box.south, 0)
   if direction_of(x, y) is some(direction) {
     widest = max(widest, gap_along(direction, @shape, other.shape, slack) - allowance)
   }

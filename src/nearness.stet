@@ -18,9 +18,13 @@ pub fn least(panels: [Panel], members: [Size], lines: [Shape]) -> Int {
 
   // Starting with the panel that looks nearest rules out most of the others cheaply.
   boxed = lines.map(line => Boxed(line))
-  likeliest = members.min_by(at => rough_gap(panels[at], boxed)) else panic("there's a panel")
-  var found = gap_up_to(panels[likeliest], boxed, Int.max_value())
-  for at in members { found = gap_up_to(panels[at], boxed, found) }
+  rough = members.map(at => rough_gap(panels[at], boxed))
+  likeliest = rough.find_min_by(gap => gap) else panic("there's a panel")
+  var found = gap_up_to(panels[members[likeliest]], boxed, Int.max_value())
+  for i, at in members {
+    if i != likeliest and rough[i] < found { found = gap_up_to(panels[at], boxed, found) }
+  }
+
   found
 }
 
