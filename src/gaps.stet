@@ -100,7 +100,12 @@ pub fn Boxed.rough_gap_to(self, other: Boxed, slack: Slack) -> Int {
 
   across = max(other.box.west - @box.east, @box.west - other.box.east)
   up = max(other.box.south - @box.north, @box.south - other.box.north)
-  max(across - slack.x, up - slack.y) - allowance
+  gap = max(across - slack.x, up - slack.y) - allowance
+  prove separates(Direction { x: 1, y: 0, length: 1 }, @shape, other.shape, slack, gap)
+    or separates(Direction { x: -1, y: 0, length: 1 }, @shape, other.shape, slack, gap)
+    or separates(Direction { x: 0, y: 1, length: 1 }, @shape, other.shape, slack, gap)
+    or separates(Direction { x: 0, y: -1, length: 1 }, @shape, other.shape, slack, gap)
+  gap
 }
 
 // The gap as `between` gives it, unless a quicker look shows that it's `enough` or more. It doesn't

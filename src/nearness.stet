@@ -18,11 +18,24 @@ pub fn least(panels: [Panel], members: [Size], lines: [Shape]) -> Int {
 
   // Starting with the panel that looks nearest rules out most of the others cheaply.
   boxed = lines.map(line => Boxed(line))
+  prove boxed.map(line => line.shape) == lines
   rough = members.map(at => rough_gap(panels[at], boxed))
   likeliest = rough.find_min_by(gap => gap) else panic("there's a panel")
   var found = gap_up_to(panels[members[likeliest]], boxed, Int.max_value())
   for i, at in members {
+    invariant is_clear(panels[members[likeliest]], lines, found)
+    invariant every done in members[..i] { is_clear(panels[done], lines, found) }
+
+    spec before = found
     if i != likeliest and rough[i] < found { found = gap_up_to(panels[at], boxed, found) }
+    proof clear_by_less(panels[members[likeliest]], lines, before, found)
+    prove every done in members[..i] { is_clear(panels[done], lines, found) } by {
+      clear_by_less(panels[done], lines, before, found)
+    }
+
+    prove is_clear(panels[at], lines, found) by {
+      if rough[i] >= found { clear_by_less(panels[at], lines, rough[i], found) }
+    }
   }
 
   found
@@ -40,6 +53,8 @@ pub fn too_near(panels: [Panel], members: [Size], lines: [Shape], needed: Int) -
 }
 
 fn rough_gap(panel: Panel, lines: [Boxed]) -> Int {
+  claim is_clear(panel, lines.map(line => line.shape), result)
+
   footprint = Boxed(panel.footprint)
   var found = Int.max_value()
   for line in lines {
@@ -50,6 +65,8 @@ fn rough_gap(panel: Panel, lines: [Boxed]) -> Int {
 }
 
 fn gap_up_to(panel: Panel, lines: [Boxed], limit: Int) -> Int {
+  claim result <= limit and is_clear(panel, lines.map(line => line.shape), result)
+
   footprint = Boxed(panel.footprint)
   var found = limit
   for line in lines {
@@ -57,4 +74,9 @@ fn gap_up_to(panel: Panel, lines: [Boxed], limit: Int) -> Int {
   }
 
   found
+}
+
+pub proof fn clear_by_less(panel: Panel, lines: [Shape], more: Int, less: Int) {
+  require is_clear(panel, lines, more), less <= more or less <= 0
+  claim is_clear(panel, lines, less)
 }
