@@ -2,7 +2,7 @@
 import json { Json }
 import ./arrays { Array }
 import ./clearances { Unit }
-import ./coverage
+import ./coverage { Percent }
 import ./gaps { Shape }
 import ./layout { Face, Layout, Obstruction, Panel }
 import ./nearness
@@ -10,6 +10,8 @@ import ./obstructions
 import ./pathways
 import ./regions { Region }
 import ./rules { Distance, Rules, Subject }
+
+part specs/access
 
 pub table Verdict | word: Str {
   passed          | "pass"
@@ -51,28 +53,104 @@ pub Report is Json { skip above }
 pub fn Report.failures(self) -> List<Check> { @checks.filter(each => each.verdict is :failed) }
 
 pub fn report(site: Layout, found: [Array], town: Rules) -> Report {
+  proved require arrays.hold_each_once(found, site.panels.size)
+  proved require every array in found { arrays.is_full_and_uniform(array, site.panels) }
+
+  claim result.units == town.units and checks_all(result.checks, site, town, coverage.of(site))
+  claim identical(result.covered_percent, F64(coverage.of(site)))
+
   covered = coverage.of(site)
   above = town.crowding(covered).map(crowded => F64(crowded.above))
-  strays = obstructions.straying(site.faces)
-  var checks = List<Check>()
-  for at, face in site.faces {
-    members = found.filter(array => array.face == at).flat_map(array => array.members)
-    if members.is_empty() { continue }
-    checks.append(Subject.all.filter_map(subject => {
-      needs = try town.needs(subject, covered)
-      hazard = try hazard_on(face, subject, strays)
-      (verdict, has, panel_ids) = hazard.judge(site.panels, members, needs, town.units)
-      Check { face: face.id, subject, verdict, needs, has, panel_ids }
-    }))
-  }
-
   Report {
     units: town.units,
     covered_percent: F64(covered),
     crowded: above is not none,
     above,
-    checks,
+    checks: check_faces(site, found, town, covered),
   }
+}
+
+fn check_faces(site: Layout, found: [Array], town: Rules, covered: Percent) -> List<Check> {
+  proved require arrays.hold_each_once(found, site.panels.size)
+  proved require every array in found { arrays.is_full_and_uniform(array, site.panels) }
+  claim checks_all(result, site, town, covered)
+
+  strays = obstructions.straying(site.faces)
+  var checks = List<Check>()
+  for at in 0..site.faces.size {
+    invariant every made in checks {
+      any done in 0..site.faces.size { is_owed(made, site, done, town, covered) }
+    }
+
+    invariant every done in 0..at { checks_face(checks, site, done, town, covered) }
+
+    members = panels_on(site, found, at)
+    if not members.is_empty() {
+      checks.append(check_face(site, at, members, strays, town, covered))
+    }
+  }
+
+  checks
+}
+
+// In their arrays' order, row by row.
+fn panels_on(site: Layout, found: [Array], at: Size) -> List<Size> {
+  proved require arrays.hold_each_once(found, site.panels.size)
+  proved require every array in found { arrays.is_full_and_uniform(array, site.panels) }
+  claim are_its_panels(result, site, at)
+
+  found.filter(array => array.face == at).flat_map(array => array.members)
+}
+
+fn check_face(
+  site: Layout,
+  at: Size,
+  members: [Size],
+  strays: [Obstruction],
+  town: Rules,
+  covered: Percent,
+) -> List<Check> {
+  proved require at < site.faces.size, are_its_panels(members, site, at)
+  proved require identical(strays, obstructions.straying(site.faces)[..])
+
+  claim every made in result { is_owed(made, site, at, town, covered) }
+  claim checks_face(result, site, at, town, covered)
+
+  Subject.all.filter_map(subject => {
+    check_one(site, at, members, strays, subject, try town.needs(subject, covered), town.units)
+  })
+}
+
+fn check_one(
+  site: Layout,
+  at: Size,
+  members: [Size],
+  strays: [Obstruction],
+  subject: Subject,
+  needs: Distance,
+  unit: Unit,
+) -> Check? {
+  proved require at < site.faces.size, are_its_panels(members, site, at)
+  proved require identical(strays, obstructions.straying(site.faces)[..])
+
+  claim if result is some(made) {
+    made.subject == subject and made.needs == needs and is_true(made, site, at, unit)
+  } else {
+    not applies(site, at, subject)
+  }
+
+  face = site.faces[at]
+  hazard = try hazard_on(face, subject, strays)
+  unchecked = Check { face: face.id, subject, verdict: :unchecked, needs, has: none, panel_ids: [] }
+  has = hazard.distance(site.panels, members, unit) else return unchecked
+  prove is_clear(site, at, subject, has * unit.micrometers)
+  if has >= needs {
+    proof clear_by_less(site, at, subject, has * unit.micrometers, needs * unit.micrometers)
+    return Check { ..unchecked, verdict: :passed, has }
+  }
+
+  panel_ids = hazard.too_near(site.panels, members, needs * unit.micrometers)
+  Check { ..unchecked, verdict: :failed, has, panel_ids }
 }
 
 // What a rule keeps panels away from on one face. They have to be clear of all the lines in any one
@@ -81,6 +159,8 @@ data Hazard { choices: List<List<Shape>>, outlines: List<Region> = [] }
 
 // It's none if the face has nothing of the kind.
 fn hazard_on(face: Face, subject: Subject, strays: [Obstruction]) -> Hazard? {
+  claim if result is some(hazard) { stands_for(hazard, face, subject, strays) }
+
   if subject is :pathway { return Hazard { choices: pathways.sides(face) } }
   if subject is :obstruction {
     counted = obstructions.counting_on(face, strays)
@@ -101,8 +181,27 @@ fn Hazard.surrounds(self, panel: Panel) -> Bool {
 }
 
 fn Hazard.distance(self, panels: [Panel], members: [Size], unit: Unit) -> Int? {
-  if members.any(at => @surrounds(panels[at])) { return 0 }
-  @choices.map(lines => unit.round_down(nearness.least(panels, members, lines))).max()
+  claim (result is none) == @choices.is_empty()
+  claim if result is some(has) { @is_clear(panels, members, has * unit.micrometers) }
+
+  farthest = try @choices.map(lines => least_distance(panels, members, lines, unit)).max()
+  if members.any(at => @surrounds(panels[at])) { 0 } else { farthest }
+}
+
+fn least_distance(panels: [Panel], members: [Size], lines: [Shape], unit: Unit) -> Int {
+  claim every i in members {
+    i < panels.size and nearness.is_clear(panels[i], lines, result * unit.micrometers)
+  }
+
+  gap = nearness.least(panels, members, lines)
+  distance = unit.round_down(gap)
+  prove every i in members {
+    nearness.is_clear(panels[i], lines, distance * unit.micrometers)
+  } by {
+    nearness.clear_by_less(panels[i], lines, gap, distance * unit.micrometers)
+  }
+
+  distance
 }
 
 fn Hazard.too_near(self, panels: [Panel], members: [Size], micrometers: Int) -> List<Text> {
@@ -111,15 +210,7 @@ fn Hazard.too_near(self, panels: [Panel], members: [Size], micrometers: Int) -> 
   members.filter(at => near.has(at) or @surrounds(panels[at])).map(at => panels[at].id)
 }
 
-// Gives the verdict, the distance that the panels have, and those that are too near.
-fn Hazard.judge(
-  self,
-  panels: [Panel],
-  members: [Size],
-  needs: Distance,
-  unit: Unit,
-) -> (Verdict, Int?, List<Text>) {
-  has = @distance(panels, members, unit) else return (:unchecked, none, [])
-  if has >= needs { return (:passed, has, []) }
-  (:failed, has, @too_near(panels, members, needs * unit.micrometers))
+proof fn clear_by_less(site: Layout, at: Int, subject: Subject, more: Int, less: Int) {
+  require is_clear(site, at, subject, more), less <= more
+  claim is_clear(site, at, subject, less)
 }

@@ -3,6 +3,7 @@ import json { Json }
 import ./access
 import ./arrays { Array }
 import ./clearances { Clearance, Unit }
+import ./coverage
 import ./design { Azimuth, Orientation, Tilt, Watts }
 import ./grids { Limits }
 import ./layout { Layout }
@@ -85,6 +86,16 @@ pub fn of(site: Layout, limits: Limits, units: Unit, town: Rules? = none) -> Per
 
   claim if succeeds { sum_up_all(result.faces, site, arrays.find(site, limits)) }
   claim if succeeds { accounts_for(result, site, wiring.trace_all(site.panels)) }
+  claim if succeeds {
+    if town is some(given) {
+      result.fire_access is some(report)
+        and report.units == given.units
+        and identical(report.covered_percent, F64(coverage.of(site)))
+        and access.checks_all(report.checks, site, given, coverage.of(site))
+    } else {
+      result.fire_access is none
+    }
+  }
 
   overlaps.refuse_any(site, limits.tolerance)
   wired = wiring.trace_all(site.panels)

@@ -101,3 +101,11 @@ proof fn ids_of_members(records: [ArrayRecord], site: Layout, found: [Array], un
     ids_of_members(records[..found.size - 1], site, found[..found.size - 1], unit)
   }
 }
+
+pub proof fn rules_change_nothing_else(site: Layout, limits: Limits, units: Unit, town: Rules) {
+  claim if of(site, limits, units, town) returns checked {
+    if of(site, limits, units) returns plain {
+      identical(Permit { ..checked, fire_access: none }, plain)
+    }
+  }
+}

@@ -1,0 +1,108 @@
+// What the claims mean by a true check.
+part of access
+
+// Every panel of the face is at least this far from what the subject names.
+spec fn is_clear(site: Layout, at: Int, subject: Subject, micrometers: Int) -> Bool {
+  0 <= at < site.faces.size and match subject {
+    :pathway => any side in pathways.sides(site.faces[at]) {
+      all_clear(site, at, side, micrometers)
+    }
+    :obstruction => every each in obstructions_on(site, at) {
+      every panel in site.panels {
+        if panel.face == at { obstructions.is_clear(panel, each, micrometers) }
+      }
+    }
+    else => every edge in site.faces[at].edges {
+      if edge.kind == subject.edge { all_clear(site, at, [edge.line], micrometers) }
+    }
+  }
+}
+
+spec fn all_clear(site: Layout, at: Int, lines: [Shape], micrometers: Int) -> Bool {
+  every panel in site.panels {
+    if panel.face == at { nearness.is_clear(panel, lines, micrometers) }
+  }
+}
+
+spec fn obstructions_on(site: Layout, at: Int) -> [Obstruction] {
+  if not 0 <= at < site.faces.size { return [] }
+  obstructions.counting_on(site.faces[at], obstructions.straying(site.faces))
+}
+
+// The face has panels, and something of the kind. Any face may be asked for a pathway.
+spec fn applies(site: Layout, at: Int, subject: Subject) -> Bool {
+  0 <= at < site.faces.size and site.panels.any(panel => panel.face == at) and match subject {
+    :pathway => true
+    :obstruction => obstructions_on(site, at).size > 0
+    else => site.faces[at].edges.any(edge => edge.kind == subject.edge)
+  }
+}
+
+// It passes just if it has what it needs, and then no panel is nearer than that. Only a pathway
+// with no side is unchecked.
+spec fn is_true(made: Check, site: Layout, at: Int, unit: Unit) -> Bool {
+  0 <= at < site.faces.size
+    and made.face == site.faces[at].id
+    and (made.verdict is not :passed
+      or is_clear(site, at, made.subject, made.needs * unit.micrometers))
+    and if made.has is some(has) {
+      is_clear(site, at, made.subject, has * unit.micrometers)
+        and made.verdict == if has >= made.needs { Verdict.passed } else { Verdict.failed }
+    } else {
+      made.verdict is :unchecked
+        and made.subject is :pathway
+        and pathways.sides(site.faces[at]).size == 0
+    }
+}
+
+spec fn is_owed(made: Check, site: Layout, at: Int, town: Rules, covered: Percent) -> Bool {
+  is_true(made, site, at, town.units) and town.needs(made.subject, covered) == some(made.needs)
+}
+
+spec fn checks_face(checks: [Check], site: Layout, at: Int, town: Rules, covered: Percent) -> Bool {
+  every subject in Subject.all {
+    if applies(site, at, subject) and town.needs(subject, covered) is not none {
+      any made in checks {
+        made.subject == subject and is_owed(made, site, at, town, covered)
+      }
+    }
+  }
+}
+
+// Each check is true of its face, and each rule is checked on every face that it applies to.
+pub spec fn checks_all(checks: [Check], site: Layout, town: Rules, covered: Percent) -> Bool {
+  (every made in checks {
+    any at in 0..site.faces.size { is_owed(made, site, at, town, covered) }
+  }) and every at in 0..site.faces.size { checks_face(checks, site, at, town, covered) }
+}
+
+// These are the positions of the face's panels.
+spec fn are_its_panels(members: [Size], site: Layout, at: Int) -> Bool {
+  every i, panel in site.panels {
+    if panel.face == at { members.has(i) }
+  }
+}
+
+spec fn Hazard.is_clear(self, panels: [Panel], members: [Size], micrometers: Int) -> Bool {
+  any lines in @choices {
+    every i in members {
+      i < panels.size and nearness.is_clear(panels[i], lines, micrometers)
+    }
+  }
+}
+
+// The hazard has every line that the subject names.
+spec fn stands_for(hazard: Hazard, face: Face, subject: Subject, strays: [Obstruction]) -> Bool {
+  match subject {
+    :pathway => hazard.choices == pathways.sides(face)
+    :obstruction => hazard.choices.size == 1
+      and every each in obstructions.counting_on(face, strays) {
+        every side in 0..each.outline.size {
+          any line in hazard.choices[0] { line == gaps.side_of(each.outline, side) }
+        }
+      }
+    else => hazard.choices.size == 1 and every edge in face.edges {
+      if edge.kind == subject.edge { hazard.choices[0].has(edge.line) }
+    }
+  }
+}
