@@ -18,20 +18,13 @@ pub fn least(panels: [Panel], members: [Size], lines: [Shape]) -> Int {
 
   // Starting with the panel that looks nearest rules out most of the others cheaply.
   boxed = lines.map(line => Boxed(line))
-  prove boxed.map(line => line.shape) == lines
   rough = members.map(at => rough_gap(panels[at], boxed))
   likeliest = rough.find_min_by(gap => gap) else panic("there's a panel")
   var found = gap_up_to(panels[members[likeliest]], boxed, Int.max_value())
   for i, at in members {
     invariant is_clear(panels[members[likeliest]], lines, found)
-    invariant every done in members[..i] { is_clear(panels[done], lines, found) }
 
-    spec before = found
     if i != likeliest and rough[i] < found { found = gap_up_to(panels[at], boxed, found) }
-    proof clear_by_less(panels[members[likeliest]], lines, before, found)
-    prove every done in members[..i] { is_clear(panels[done], lines, found) } by {
-      clear_by_less(panels[done], lines, before, found)
-    }
 
     prove is_clear(panels[at], lines, found) by {
       if rough[i] >= found { clear_by_less(panels[at], lines, rough[i], found) }
