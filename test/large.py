@@ -1,5 +1,6 @@
 #!/usr/bin/env python3
-"""Runs the built program on a warehouse roof of about 100,000 panels, with 1,000 vents."""
+"""Runs the built program on a warehouse roof of about 100,000 panels, with 1,000 vents, and
+then again with fire access rules."""
 import json
 import math
 import os
@@ -76,3 +77,26 @@ for array in permit["arrays"]:
     ], f"{array['id']} isn't a full rectangle of one model"
 
 assert sum(note["kind"] == "obstruction" for note in permit["notes"]) == len(vents)
+
+# The longest setback that rules can ask for is 254 m, which takes in many panels and leaves many out.
+with open("rules.json", "w") as file:
+    json.dump({"units": "inches", "setbacks": {"parapet": 36, "obstruction": 10_000}}, file)
+
+command = [os.environ["PROGRAM"], "large.json", "--format", "json", "--rules", "rules.json"]
+checked = subprocess.run(command, capture_output=True)
+with_rules = json.loads(checked.stdout, parse_float=Decimal)
+report = with_rules.pop("fire_access")
+assert checked.returncode == 4 and with_rules == permit
+
+share = len(panels) * 1000 * 1700 / ((SIDE * 1020 + 4000) * (SIDE * 1720 + 4000))
+assert report["covered_percent"] * 10 == math.ceil(share * 1000)
+
+parapet, obstruction = report["checks"]
+least = min(array["clearances"][0]["distance"] for array in permit["arrays"])
+assert (parapet["result"], parapet["has"]) == ("pass", least * 10 // 254)
+assert (obstruction["result"], obstruction["has"]) == ("fail", 16)
+
+# The vents are in the first 40 rows, and 254 m is about 148 rows.
+named = set(obstruction["panel_ids"])
+for name, (row, _, _) in spots.items():
+    assert (name in named) == (row < 170) or 170 <= row < 190

@@ -1,6 +1,6 @@
 #!/usr/bin/env python3
 """Runs the built program on 1,000 houses with dormers and ridge chimneys, and on a round roof of
-100,000 corners."""
+100,000 corners, with and without fire access rules."""
 import json
 import math
 import os
@@ -20,10 +20,10 @@ def face(name, pitch, azimuth, corners, obstructions=()):
     return {"id": name, **angles, "outline": outline, "obstructions": obstructions}
 
 
-def run(faces, panels):
+def run(faces, panels, *options):
     models = [{"id": "M", "watts": 400, "width": 1000, "length": 1700}]
     design = json.dumps({"models": models, "faces": faces, "panels": panels})
-    command = [os.environ["PROGRAM"], "-", "--format", "json"]
+    command = [os.environ["PROGRAM"], "-", "--format", "json", *options]
     return subprocess.run(command, input=design, capture_output=True, text=True)
 
 
@@ -49,9 +49,28 @@ for at in range(HOUSES):
 notes = json.loads(run(faces, panels).stdout)["notes"]
 assert [note["text"] for note in notes] == overlaps + covered
 
+with open("rules.json", "w") as file:
+    json.dump({"units": "mm", "setbacks": {"eave": 200, "obstruction": 1}, "pathway": 900}, file)
+
+# The houses stand wall to wall, and the dormers add nothing to their area.
+report = json.loads(run(faces, panels, "--rules", "rules.json").stdout)["fire_access"]
+assert report["covered_percent"] == math.ceil(8 * 1.7 * math.cos(math.radians(30)) * 10) / 10
+assert [list(check.values()) for check in report["checks"]] == [
+    [f"south {at}", *rest]
+    for at in range(HOUSES)
+    for rest in [
+        ("eave", "pass", 200, 304, []),
+        ("obstruction", "fail", 1, 0, [f"{at}-0"]),
+        ("pathway", "unchecked", 900, []),
+    ]
+]
+
 turns = [at * math.tau / CORNERS for at in range(CORNERS)]
 circle = [{"x": round(1e6 * math.cos(turn)), "y": round(1e6 * math.sin(turn))} for turn in turns]
 assert run([face("round", 0, 180, circle)], []).returncode == 0
+lone = {**panels[0], "x": 0, "y": 0}
+checked = run([face("round", 0, 180, circle)], [lone], "--rules", "rules.json")
+assert checked.returncode == 0 and json.loads(checked.stdout)["fire_access"]["covered_percent"] == 0.1
 circle[70_000], circle[70_500] = circle[70_500], circle[70_000]
 tangled = run([face("round", 0, 180, circle)], [])
 assert tangled.returncode == 1 and "crosses itself" in tangled.stderr
