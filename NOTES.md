@@ -1,12 +1,7 @@
 # Notes
 
 ## Open questions about the spec
-- **Should panels that overlap each other count once toward the coverage?** They don't. "Overlaps
-  count once" is taken to be about the roof's faces. Each panel counts in full, even where it's under
-  a dormer's panels or hangs over an edge, so the share can only be too high.
-- **On a face with no ridge, should a rake that's drawn in two pieces be one side?** It isn't. The
-  ticket makes a side of each edge that adjoins an eave, so the upper piece isn't measured, and a
-  panel that's beside it doesn't block the pathway.
+None.
 
 ## Rules that must always hold
 1. Every panel is in exactly one array.
@@ -22,6 +17,7 @@
 10. No fire access check passes if the real distance is less than it needs.
 11. The share of the roof that's covered is never understated.
 12. Giving rules changes nothing else on the permit.
+13. A round obstruction counts in every detail and check where one with an outline would.
 
 ## Other rules
 - The design's format and the permit's are both this program's own, so a real export or portal needs
@@ -72,6 +68,13 @@
   is along the panels' roof, as if that went on under all of it.
 - An obstruction from another face isn't told if this face already has one with its id and outline,
   even if that starts at another corner or runs the other way.
+- Two round obstructions have the same outline if their centers and diameters are the same. A round
+  one never has the same outline as a face, or as an obstruction with corners.
+- A round obstruction is a circle seen from above, so along a pitched roof it's an oval that's longer
+  up the slope. Distances are from that rim. The ticket lets them be a millimeter short, but never
+  long.
+- A `null` for an obstruction's `outline`, `x`, `y` or `diameter` is refused, and isn't taken as left
+  out.
 - An obstruction doesn't count on another face that has the very same outline: the same corners, to
   the micrometer, and the same sides. It may start at another corner, repeat one or run the other
   way. On the face that lists it, it always counts.
@@ -92,11 +95,15 @@
   refused. A `null`, or a name that's given twice, is a wrong value.
 - A hole that's cut out of a face isn't roof, unless another face fills it. Panels on a roof with no
   area cover 100% of it.
+- Each panel counts in full toward the coverage, even where it's under a dormer's panels or hangs over
+  an edge.
 - Coverage that's exactly a tenth of a percent is given as that if the panels are level and no
   slanted edge crosses another face's. Otherwise there's doubt, and it may be a tenth more.
 - The JSON's percentage drops a final ".0", as the text's do.
 - An edge of no length still has its setback, as it has its clearance. For a pathway it's as if it
   weren't there, so a face whose only ridge has no length has no ridge.
-- An edge adjoins an eave if it comes straight before or after it in the outline. Where an eave meets
-  a ridge, there's no side between them.
+- Where an eave meets a ridge, there's no side between them.
+- On a face with no ridge, a corner that's just 50 mm below the highest is part of the top. A side may
+  start at either end of an eave, if that end is below the top, and it needn't climb all the way. A
+  run that meets a wall, a parapet or an eave before the top isn't a side.
 - An unchecked pathway isn't a failure, and only a check that fails names panels.
