@@ -86,14 +86,12 @@ fn shapes_of(
 // Drawn faces have no edges of no length.
 fn sides_of(face: design.Face) -> List<List<List<Place>>> {
   kinds = face.outline.map(corner => corner.edge)
+  if not kinds.has(:ridge) { return sides_to_top(face) }
   var sides = Map<Int, List<List<Place>>>()
   for at, kind in kinds {
     line = roofs.side_of(roofs.outline_of(face), at)
     ahead = kinds[at + 1..] + kinds[..at]
-    if not kinds.has(:ridge) {
-      is_at_eave = ahead.first() == :eave or ahead.last() == :eave
-      if is_at_eave and kind is :rake | :hip | :valley { sides[at] = [line] }
-    } else if kind is not :eave | :ridge {
+    if kind is not :eave | :ridge {
       stops = ahead.filter(other => other is :eave | :ridge)
       to_stop = ahead.find(stops[0]) else panic("it's one of them")
       if stops.first() != stops.last() {
@@ -103,6 +101,29 @@ fn sides_of(face: design.Face) -> List<List<List<Place>>> {
   }
 
   sides.values()
+}
+
+// Tries every run of edges. At a pitch of 45 degrees, a corner is as high as it's far uphill.
+fn sides_to_top(face: design.Face) -> List<List<List<Place>>> {
+  heights = roofs.outline_of(design.Face { ..face, pitch: 45.0 }).map(place => place[2])
+  is_top = heights.map(height => heights.all(other => other - height <= 50_000.0))
+  count = heights.size
+  var sides = List<List<List<Place>>>()
+  for first in 0..count {
+    for size in 1..count {
+      run = List.filled_by(size, step => (first + step) % count)
+      (before, after) = ((first + count - 1) % count, (first + size) % count)
+      climbs = face.outline[before].edge is :eave and is_top[after]
+      descends = face.outline[after].edge is :eave and is_top[first]
+      if (climbs or descends)
+          and (run + [after]).count(at => is_top[at]) == 1
+          and run.all(at => face.outline[at].edge is :rake | :hip | :valley) {
+        sides.push(run.map(at => roofs.side_of(roofs.outline_of(face), at)))
+      }
+    }
+  }
+
+  sides
 }
 
 fn least(distances: [F64]) -> F64 { distances.min() else panic("there's something to measure") }
@@ -180,4 +201,18 @@ test "on any building, the checks are the model's, and the rest of the permit is
   }
 
   expect made.checks.size == count
+}
+
+test "on any face with no ridge, the pathway is the model's" (seed: u32) {
+  var rng = random.new(seed), given = roofs.draw(edit rng)
+  if given.panels.is_empty() { return }
+
+  // Most edges can be climbed, so that sides are often long.
+  kinds: List<design.EdgeKind> = [:eave, :eave, :rake, :rake, :hip, :hip, :valley, :wall, :parapet]
+  for edit corner in given.faces[0].outline { corner.edge = kinds[rng.below(kinds.size)] }
+  town = Rules { units: :mm, pathway: rng.between(1, 10_000) }
+  records = permit.of(layout.of(given), limits, :mm, town)
+  made = records.fire_access else panic("there are rules")
+  expect made.checks.size == 1
+  expect_true(made.checks[0], only(given, given.faces[0], records), sides_of(given.faces[0]), :mm)
 }

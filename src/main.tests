@@ -853,3 +853,112 @@ test "the JSON gains the fire access checks" with scenarios {
       == CommandResult { exit_code: 4, stdout: "{json.pretty(expected.replace("\n", ""))}\n" }
   })
 }
+
+// One string of panels that are 1000 by 1700, and lie flat on the first face.
+fn strung(faces: [design.Face], centers: [(design.Coordinate, Int)]) -> design.Design {
+  var panels = List.filled_by(centers.size, at => {
+    (x, y) = centers[at]
+    design.Panel { ..panel_at("P{at + 1}", 0, y), model: "M", x, tilt: faces[0].pitch }
+  })
+
+  for at in 1..panels.size { panels[at - 1].next = panels[at].id }
+  panels[centers.size - 1].input = "INV1"
+  model = design.Model { id: "M", watts: 400, width: 1000, length: 1700 }
+  design.Design { models: [model], faces, panels }
+}
+
+test "a pathway is blocked beside the upper piece of a rake" with scenarios {
+  outline = houses.outline([
+    (0, 0, :eave),
+    (6000, 0, :rake),
+    (6000, 1000, :rake),
+    (6000, 5000, :wall),
+    (0, 5030, :rake),
+  ])
+  face = design.Face { id: "leanto", pitch: 20.0, azimuth: 180.0, outline }
+  given = strung([face], [(800.5, 3500), (5099.5, 3500)])
+  expected = """
+    TOTAL
+    2 panels, 800 W
+
+    ROOF FACES
+    Face    Pitch  Azimuth  Arrays  Panels  Watts
+    leanto     20      180       2       2    800
+
+    ARRAYS
+    Array  Face    Model  Orientation  Top left  Tilt  Azimuth  Rows  Columns  Panels  Watts
+    A1     leanto  M      portrait     P1          20      180     1        1       1    400
+    A2     leanto  M      portrait     P2          20      180     1        1       1    400
+
+    CLEARANCES (mm, rounded down)
+    Array  To eave  To rake  To wall
+    A1        2874      300      771
+    A2        2874      400      748
+
+    WIRING GROUPS
+    Group  Input  Arrays  Each string  Strings  Panels  Watts
+    W1     INV1   A1 A2   2 x M              1       2    800
+
+    DETAILS THAT THE FORM CAN'T EXPRESS
+    None.
+
+    FIRE ACCESS (mm, rounded down)
+    Panels cover 10.7% of the roof.
+    Face    Check    Result  Needs  Has
+    leanto  pathway  fail      900  400
+    - The pathway check of leanto fails at panels P1 and P2.
+
+    """
+  with_tool(() => {
+    expect run_with_rules(given, `{"units": "mm", "pathway": 900}`)
+      == CommandResult { exit_code: 4, stdout: expected }
+  })
+}
+
+test "a short rake between two eaves is no pathway" with scenarios {
+  outline = houses.outline([
+    (0, 0, :eave),
+    (4000, 0, :rake),
+    (4000, -1500, :eave),
+    (7000, -1500, :rake),
+    (7000, 0, :eave),
+    (10_000, 0, :hip),
+    (5000, 5000, :hip),
+  ])
+  face = design.Face { id: "end", pitch: 30.0, azimuth: 180.0, outline }
+  given = strung([face], [(4490, 2600), (5510, 2600)])
+  expected = """
+    TOTAL
+    2 panels, 800 W
+
+    ROOF FACES
+    Face  Pitch  Azimuth  Arrays  Panels  Watts
+    end      30      180       1       2    800
+
+    ARRAYS
+    Array  Face  Model  Orientation  Top left  Tilt  Azimuth  Rows  Columns  Panels  Watts
+    A1     end   M      portrait     P1          30      180     1        2       2    800
+
+    CLEARANCES (mm, rounded down)
+    Array  To eave  To hip  To rake
+    A1        2152     494     2152
+
+    WIRING GROUPS
+    Group  Input  Arrays  Each string  Strings  Panels  Watts
+    W1     INV1   A1      2 x M              1       2    800
+
+    DETAILS THAT THE FORM CAN'T EXPRESS
+    None.
+
+    FIRE ACCESS (mm, rounded down)
+    Panels cover 10% of the roof.
+    Face  Check    Result  Needs  Has
+    end   pathway  fail      900  494
+    - The pathway check of end fails at panels P1 and P2.
+
+    """
+  with_tool(() => {
+    expect run_with_rules(given, `{"units": "mm", "pathway": 900}`)
+      == CommandResult { exit_code: 4, stdout: expected }
+  })
+}

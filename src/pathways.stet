@@ -3,16 +3,20 @@ import ./arrays
 import ./gaps { Shape }
 import ./layout { Edge, Face }
 
+// Corners this near the highest are a face's top. It's in micrometers, with a hair to spare so that
+// a float's error can't decide about exactly 50 mm.
+const top_depth = 50_000.001
+
 // Each side is the lines of its edges.
 pub fn sides(face: Face) -> List<List<Shape>> {
   corners = face.plan.corners
-  edges = arrays.positions(corners.size)
-    .filter(at => corners[at] != corners[(at + 1) % corners.size])
-    .map(at => face.edges[at])
+  kept =
+    arrays.positions(corners.size).filter(at => corners[at] != corners[(at + 1) % corners.size])
+  edges = kept.map(at => face.edges[at])
   if edges.any(edge => edge.kind is :ridge) {
     from_eave_to_ridge(edges)
   } else {
-    beside_eaves(edges)
+    from_eave_to_top(edges, kept.map(at => face.slope.uphill(corners[at])))
   }
 }
 
@@ -30,12 +34,33 @@ fn from_eave_to_ridge(edges: [Edge]) -> List<List<Shape>> {
   runs
 }
 
-fn beside_eaves(edges: [Edge]) -> List<List<Shape>> {
-  var found = List<List<Shape>>()
+// `heights` says how far uphill each edge starts.
+fn from_eave_to_top(edges: [Edge], heights: [F64]) -> List<List<Shape>> {
+  highest = heights.max() else return []
+  is_top = heights.map(height => highest - height <= top_depth)
+  var runs = List<List<Shape>>()
   for at, edge in edges {
-    adjoins_eave = [at - 1, at + 1].any(next => edges[next.floor_mod(edges.size)].kind is :eave)
-    if adjoins_eave and edge.kind is :rake | :hip | :valley { found.push([edge.line]) }
+    if edge.kind is not :eave { continue }
+    for (corner, step) in [(at, -1), ((at + 1) % edges.size, 1)] {
+      if climb(edges, is_top, corner, step) is some(run) { runs.push(run) }
+    }
   }
 
-  found
+  runs
+}
+
+// The run from an eave's corner to the top. A step of 1 follows the outline, and -1 goes against
+// it.
+fn climb(edges: [Edge], is_top: [Bool], start: Int, step: Int) -> List<Shape>? {
+  if is_top[start] { return none }
+  var run = List<Shape>(), corner = start
+  while not is_top[corner] {
+    next = (corner + step).floor_mod(edges.size)
+    edge = edges[if step == 1 { corner } else { next }]
+    if edge.kind is not :rake | :hip | :valley { return none }
+    run.push(edge.line)
+    corner = next
+  }
+
+  run
 }

@@ -47,6 +47,11 @@ fn Slope.locate_unrounded(self, east: F64, north: F64) -> Point {
   Point { x: geometry.nearest(across), y: geometry.nearest(up) }
 }
 
+// How far a point is against the azimuth, in micrometers seen from above.
+pub fn Slope.uphill(self, plan: Point) -> F64 {
+  -(F64(plan.x) * @azimuth.to_radians().sin() + F64(plan.y) * @azimuth.to_radians().cos())
+}
+
 // This slope, turned to follow the rows that are seen on it, and to follow the columns. A step
 // between two blocks misleads only one of those. It's turned no further than rounding would
 // explain, so that a staircase doesn't pass for a row.
