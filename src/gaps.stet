@@ -1,4 +1,4 @@
-// Measures the gap between two convex shapes, and never overstates it.
+// Measures the gap between two convex shapes, or a shape and an oval, and never overstates it.
 //
 // Looking along any one direction, the gap between two shapes is at most their true distance, and
 // along the best direction it's equal. So a poorly chosen direction can only make a gap smaller.
@@ -83,6 +83,80 @@ pub fn between_boxes(a: Shape, b: Shape, slack: Slack = no_slack) -> Int {
   }
 
   widest
+}
+
+// The widest pipe's radius is 5 m, and the steepest slope stretches that less than tenfold.
+type Radius = Int where 1 <= it <= 50_000_000
+
+// An ellipse whose axes run along x and y.
+pub data Oval { center: Point, across: Radius, up: Radius }
+
+// As `are_apart`. `oval_apart_means_no_nearer` shows what it means for the oval's points.
+pub spec fn is_apart_from_oval(a: [Point], oval: Oval, slack: Slack, distance: Int) -> Bool {
+  distance <= 0 or any direction: Direction { separates_oval(direction, a, oval, slack, distance) }
+}
+
+spec fn separates_oval(
+  direction: Direction,
+  a: [Point],
+  oval: Oval,
+  slack: Slack,
+  distance: Int,
+) -> Bool {
+  every p in a {
+    direction.along(oval.center) - oval.reach(direction) - direction.along(p)
+      >= distance * direction.length + direction.margin(slack)
+  }
+}
+
+// How far the rim goes past the center, as `Direction.along` measures. It's rounded up.
+fn Oval.reach(self, direction: Direction) -> Int {
+  (x, y) = (direction.x * @across, direction.y * @up)
+  squared = i128(x) * x + i128(y) * y
+  var root = geometry.nearest((F64(x) * F64(x) + F64(y) * F64(y)).sqrt().floor())
+  while i128(root) * root < squared { root += 1 }
+  root
+}
+
+// As `between`, for a convex shape and an oval.
+pub fn to_oval(a: Shape, oval: Oval, slack: Slack) -> Int {
+  claim is_apart_from_oval(a, oval, slack, result)
+
+  // The shortest line is square to a side, or runs from a corner and is square to the rim.
+  vectors = square_to_sides(a) + a.map(corner => oval.way_from(corner))
+  var widest = oval_gap_along(Direction { x: 1, y: 0, length: 1 }, a, oval, slack)
+  for direction in vectors.filter_map(((x, y)) => direction_of(x, y)) {
+    widest = max(widest, oval_gap_along(direction, a, oval, slack))
+  }
+
+  widest
+}
+
+fn oval_gap_along(direction: Direction, a: Shape, oval: Oval, slack: Slack) -> Int {
+  claim separates_oval(direction, a, oval, slack, result)
+
+  a_ends = a.map(corner => direction.along(corner)).max() else panic("a shape has corners")
+  rim_starts = direction.along(oval.center) - oval.reach(direction)
+  (rim_starts - a_ends - direction.margin(slack)).floor_div(direction.length)
+}
+
+// Which way the oval lies from a point, looking square at the nearest part of its rim. There's no
+// simple formula, so this halves a quarter turn until the rim that faces that way is straight
+// ahead.
+fn Oval.way_from(self, point: Point) -> (Int, Int) {
+  (east, north) = (@center.x - point.x, @center.y - point.y)
+  (across, up) = (F64(@across), F64(@up))
+  var low = 0, high = scale
+  while high - low > 1 {
+    middle = (low + high) / 2
+    (x, y) = (F64(scale - middle), F64(middle))
+    length = (x * across * x * across + y * up * y * up).sqrt()
+    rim_x = F64(east.abs()) - x * across * across / length
+    rim_y = F64(north.abs()) - y * up * up / length
+    if rim_y * x > rim_x * y { low = middle } else { high = middle }
+  }
+
+  (if east < 0 { low - scale } else { scale - low }, if north < 0 { -low } else { low })
 }
 
 // More than `between` loses by rounding its directions, even at the ends of the largest design. A

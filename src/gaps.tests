@@ -1,3 +1,6 @@
+import math { tau }
+import random
+
 fn shape(corners: [(Int, Int)]) -> Shape { corners.map(((x, y)) => Point { x, y }) }
 
 fn square() -> Shape { shape([(0, 0), (1000, 0), (1000, 1000), (0, 1000)]) }
@@ -41,4 +44,46 @@ test "the gap between two boxes is their distance, rounded down" (x: i16, y: i16
     distance = F64(across * across + up * up).sqrt()
     expect distance - 1.01 <= F64(gap) <= distance
   }
+}
+
+// The gap from the square to an oval.
+fn to_rim(x: Int, y: Int, across: Radius, up: Radius) -> Int {
+  to_oval(square(), Oval { center: Point { x, y }, across, up }, no_slack)
+}
+
+expect to_rim(1500, 500, 100, 400) == 400 and to_rim(500, 1500, 100, 400) == 100
+expect to_rim(1100, 500, 100, 400) == 0
+expect to_rim(1300, 1401, 100, 100) == 400  // 400.8, from a corner
+expect to_rim(1050, 500, 100, 400) == -50
+expect to_rim(400, 500, 100, 100) == -500     // wholly inside the square
+expect to_rim(500, 500, 9000, 9000) <= -9000  // all around it
+
+test "the most distant and the largest oval doesn't overflow" {
+  far = 100_000_000_000
+  oval = Oval { center: Point { x: far, y: far }, across: 50_000_000, up: 50_000_000 }
+  gap = to_oval(shape([(-far, -far), (-far, 1 - far)]), oval, no_slack)
+  expect 282_792_600_000 <= gap <= 282_792_712_474
+}
+
+// A corner is put a known distance straight out from the rim, or in from it, and the rest of its
+// shape is farther out.
+test "the gap from a corner to any oval is their distance, rounded down" (seed: u32) {
+  var rng = random.new(seed)
+  across = rng.between(5000, if rng.chance(0.5) { 10_000 } else { 5_000_000 })
+  up = across + rng.below(across * 4)
+  turn = if rng.chance(0.2) { F64(rng.below(4)) * tau / 4.0 } else { rng.float() * tau }
+  (out_x, out_y) = (turn.cos() / F64(across), turn.sin() / F64(up))
+  length = (out_x * out_x + out_y * out_y).sqrt()
+  distance = rng.between(-1000, if rng.chance(0.5) { 1000 } else { 5_000_000 })
+  corners = [(distance, 0), (distance + 900_000, 300_000), (distance + 700_000, -500_000)]
+  wedge = corners.map(((out, aside)) => Point {
+    x: geometry.nearest(
+      F64(across) * turn.cos() + (F64(out) * out_x - F64(aside) * out_y) / length
+    ),
+    y: geometry.nearest(F64(up) * turn.sin() + (F64(out) * out_y + F64(aside) * out_x) / length),
+  })
+
+  // Rounding the corner moves it by less than a micrometer.
+  gap = to_oval(wedge, Oval { center: Point { x: 0, y: 0 }, across, up }, no_slack)
+  expect distance - 2 <= gap <= distance
 }
