@@ -1,9 +1,12 @@
-// The part of a design that's inside an outline, seen from above.
+// The part of a design that's inside an outline or a circle, seen from above.
 import ./geometry { Line, Point }
 
 // Less than a millimeter is taken for rounding in the export. This is in micrometers, and is just
 // under that, so that a float's error can't decide about exactly 1 mm.
 const margin = 999.5
+
+// A line this much farther out is still outside a margin after its ends are rounded.
+const spare = 2.0
 
 // Even a margin's corners are nearer than this to its line.
 const corner_reach = 1500
@@ -105,6 +108,49 @@ fn Region.reaches(self, other: Region, is_inward: Bool) -> Bool {
   })
 }
 
+pub data Circle { center: Point, diameter: Int }
+
+fn Circle.radius(self) -> F64 { F64(@diameter) / 2.0 }
+
+fn Circle.bounds(self) -> Bounds { Bounds.around([@center]).grown(@diameter.ceil_div(2)) }
+
+// Whether part of this is 1 mm or more outside the region. Then either its center is, or it takes
+// in some of the outer rim of the region's margin.
+pub fn Circle.reaches_past(self, other: Region) -> Bool {
+  box = @bounds().grown(corner_reach)
+  near = other.border.filter(line => box.is_near(line))
+
+  // The circle is grown by as much as that rim was, and by half a micrometer for its rounding.
+  chords = near
+    .flat_map(line => around_margin(line))
+    .filter_map(line => part_within(line, @center, @radius() + spare + 0.5))
+  ([Line { from: @center, to: @center }] + chords).any(line => {
+    clear_points(line, near).any(point => not other.encloses(point))
+  })
+}
+
+// Whether part of either is 1 mm or more inside the other.
+pub fn Circle.overlaps(self, other: Region) -> Bool {
+  @bounds().meets(other.bounds)
+    and (other.encloses(@center)
+      or other.border.any(line => part_within(line, @center, @radius() - margin) is not none))
+}
+
+// The stretch of the line that's no farther than `radius` from the center.
+fn part_within(line: Line, center: Point, radius: F64) -> Line? {
+  (east, north, length) = heading(line)
+  (x, y) = (F64(center.x - line.from.x), F64(center.y - line.from.y))
+  (along, aside) = (x * east + y * north, y * east - x * north)
+  if aside.abs() > radius { return none }
+  half = (radius * radius - aside * aside).sqrt()
+  (start, end) = (max(along - half, 0.0), min(along + half, length))
+  if start > end { return none }
+  Line {
+    from: moved(line.from, east * start, north * start),
+    to: moved(line.from, east * end, north * end),
+  }
+}
+
 // The middle of each stretch of the line that's outside the margins of all the sides.
 fn clear_points(line: Line, sides: [Line]) -> List<Point> {
   box = Bounds.around([line.from, line.to]).grown(corner_reach)
@@ -148,7 +194,7 @@ fn shares_between(start: F64, run: F64, low: F64, high: F64) -> (F64, F64)? {
 // The sides of a rectangle that's outside a line's margin, even after its corners are rounded.
 fn around_margin(line: Line) -> List<Line> {
   (east, north, _) = heading(line)
-  (x, y) = (east * (margin + 2.0), north * (margin + 2.0))
+  (x, y) = (east * (margin + spare), north * (margin + spare))
   geometry.lines([
     moved(line.from, -x - y, x - y),
     moved(line.to, x - y, x + y),
