@@ -3,7 +3,7 @@ import json { Json }
 import ./arrays { Array }
 import ./clearances { Unit }
 import ./coverage { Percent }
-import ./gaps { Shape }
+import ./gaps { Figure, Shape }
 import ./layout { Face, Layout, Obstruction, Panel }
 import ./nearness
 import ./obstructions
@@ -153,27 +153,32 @@ fn check_one(
   Check { ..unchecked, verdict: :failed, has, panel_ids }
 }
 
-// What a rule keeps panels away from on one face. They have to be clear of all the lines in any one
-// of the choices, and outside all the outlines. Only a pathway has several choices, or none.
-data Hazard { choices: List<List<Shape>>, outlines: List<Region> = [] }
+// What a rule keeps panels away from on one face. They have to be clear of all the figures in any
+// one of the choices, and outside all the outlines. Only a pathway has several choices, or none.
+data Hazard { choices: List<List<Figure>>, outlines: List<Region> = [] }
 
 // It's none if the face has nothing of the kind.
 fn hazard_on(face: Face, subject: Subject, strays: [Obstruction]) -> Hazard? {
   claim if result is some(hazard) { stands_for(hazard, face, subject, strays) }
 
-  if subject is :pathway { return Hazard { choices: pathways.sides(face) } }
+  if subject is :pathway {
+    return Hazard { choices: pathways.sides(face).map(side => as_figures(side)) }
+  }
+
   if subject is :obstruction {
     counted = obstructions.counting_on(face, strays)
     if counted.is_empty() { return none }
     return Hazard {
-      choices: [counted.flat_map(each => gaps.sides(each.outline))],
+      choices: [counted.flat_map(each => as_figures(gaps.sides(each.outline)))],
       outlines: counted.map(each => each.plan),
     }
   }
 
   lines = face.edges.filter(edge => edge.kind == subject.edge).map(edge => edge.line)
-  if lines.is_empty() { none } else { Hazard { choices: [lines] } }
+  if lines.is_empty() { none } else { Hazard { choices: [as_figures(lines)] } }
 }
+
+fn as_figures(lines: [Shape]) -> List<Figure> { lines.map(line => Figure.straight(line)) }
 
 // A panel that's wholly inside an obstruction is near none of its sides.
 fn Hazard.surrounds(self, panel: Panel) -> Bool {
@@ -184,29 +189,29 @@ fn Hazard.distance(self, panels: [Panel], members: [Size], unit: Unit) -> Int? {
   claim (result is none) == @choices.is_empty()
   claim if result is some(has) { @is_clear(panels, members, has * unit.micrometers) }
 
-  farthest = try @choices.map(lines => least_distance(panels, members, lines, unit)).max()
+  farthest = try @choices.map(figures => least_distance(panels, members, figures, unit)).max()
   if members.any(at => @surrounds(panels[at])) { 0 } else { farthest }
 }
 
-fn least_distance(panels: [Panel], members: [Size], lines: [Shape], unit: Unit) -> Int {
+fn least_distance(panels: [Panel], members: [Size], figures: [Figure], unit: Unit) -> Int {
   claim every i in members {
-    i < panels.size and nearness.is_clear(panels[i], lines, result * unit.micrometers)
+    i < panels.size and nearness.is_clear(panels[i], figures, result * unit.micrometers)
   }
 
-  gap = nearness.least(panels, members, lines)
+  gap = nearness.least(panels, members, figures)
   distance = unit.round_down(gap)
   prove every i in members {
-    nearness.is_clear(panels[i], lines, distance * unit.micrometers)
+    nearness.is_clear(panels[i], figures, distance * unit.micrometers)
   } by {
-    nearness.clear_by_less(panels[i], lines, gap, distance * unit.micrometers)
+    nearness.clear_by_less(panels[i], figures, gap, distance * unit.micrometers)
   }
 
   distance
 }
 
 fn Hazard.too_near(self, panels: [Panel], members: [Size], micrometers: Int) -> List<Text> {
-  all_lines = @choices.flat_map(lines => lines)
-  near = Set.of(nearness.too_near(panels, members, all_lines, micrometers))
+  all_figures = @choices.flat_map(figures => figures)
+  near = Set.of(nearness.too_near(panels, members, all_figures, micrometers))
   members.filter(at => near.has(at) or @surrounds(panels[at])).map(at => panels[at].id)
 }
 

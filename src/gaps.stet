@@ -159,6 +159,51 @@ fn Oval.way_from(self, point: Point) -> (Int, Int) {
   (if east < 0 { low - scale } else { scale - low }, if north < 0 { -low } else { low })
 }
 
+// Something that a panel is measured against.
+pub type Figure = straight(Shape) | round(Oval)
+
+pub spec fn is_clear(a: [Point], figure: Figure, slack: Slack, distance: Int) -> Bool {
+  match figure {
+    :straight(shape) => are_apart(a, shape, slack, distance)
+    :round(oval) => is_apart_from_oval(a, oval, slack, distance)
+  }
+}
+
+// As `between`, so the figure has to be convex.
+pub fn to_figure(a: Shape, figure: Figure, slack: Slack) -> Int {
+  claim is_clear(a, figure, slack, result)
+
+  match figure {
+    :straight(shape) => between(a, shape, slack)
+    :round(oval) => to_oval(a, oval, slack)
+  }
+}
+
+fn figure_gap_along(direction: Direction, a: Shape, figure: Figure, slack: Slack) -> Int {
+  claim is_clear(a, figure, slack, result)
+
+  match figure {
+    :straight(shape) => gap_along(direction, a, shape, slack)
+    :round(oval) => oval_gap_along(direction, a, oval, slack)
+  }
+}
+
+fn Oval.bounds(self) -> Bounds {
+  Bounds {
+    west: @center.x - @across,
+    south: @center.y - @up,
+    east: @center.x + @across,
+    north: @center.y + @up,
+  }
+}
+
+spec fn is_around(box: Bounds, figure: Figure) -> Bool {
+  match figure {
+    :straight(shape) => every corner in shape { box.holds(corner) }
+    :round(oval) => box == oval.bounds()
+  }
+}
+
 // More than `between` loses by rounding its directions, even at the ends of the largest design. A
 // quick gap is made less by this, so that it never takes the place of one that's measured in full.
 const allowance = 100_000
@@ -169,23 +214,35 @@ pub type Boxed { pub readonly shape: Shape, box: Bounds }
 
 pub fn Boxed.new(shape: Shape) -> Boxed { Boxed { shape, box: Bounds.around(shape) } }
 
-pub fn Boxed.rough_gap_to(self, other: Boxed, slack: Slack) -> Int {
-  claim are_apart(@shape, other.shape, slack, result)
+// One of those others.
+pub type Target { pub readonly figure: Figure, box: Bounds }
+  claim is_around(@box, @figure)
 
-  across = max(other.box.west - @box.east, @box.west - other.box.east)
-  up = max(other.box.south - @box.north, @box.south - other.box.north)
-  gap = max(across - slack.x, up - slack.y) - allowance
-  prove separates(Direction { x: 1, y: 0, length: 1 }, @shape, other.shape, slack, gap)
-    or separates(Direction { x: -1, y: 0, length: 1 }, @shape, other.shape, slack, gap)
-    or separates(Direction { x: 0, y: 1, length: 1 }, @shape, other.shape, slack, gap)
-    or separates(Direction { x: 0, y: -1, length: 1 }, @shape, other.shape, slack, gap)
-  gap
+pub fn Target.new(figure: Figure) -> Target {
+  box = match figure {
+    :straight(shape) => Bounds.around(shape)
+    :round(oval) => oval.bounds()
+  }
+
+  Target { figure, box }
 }
 
-// The gap as `between` gives it, unless a quicker look shows that it's `enough` or more. It doesn't
-// say how deep an overlap is.
-pub fn Boxed.gap_to(self, other: Boxed, slack: Slack, enough: Int) -> Int {
-  claim are_apart(@shape, other.shape, slack, result)
+pub fn Boxed.rough_gap_to(self, other: Target, slack: Slack) -> Int {
+  claim is_clear(@shape, other.figure, slack, result)
+
+  box_gap(@box, other.box, slack) - allowance
+}
+
+fn box_gap(a: Bounds, b: Bounds, slack: Slack) -> Int {
+  across = max(b.west - a.east, a.west - b.east)
+  up = max(b.south - a.north, a.south - b.north)
+  max(across - slack.x, up - slack.y)
+}
+
+// The gap as `to_figure` gives it, unless a quicker look shows that it's `enough` or more. It
+// doesn't say how deep an overlap is.
+pub fn Boxed.gap_to(self, other: Target, slack: Slack, enough: Int) -> Int {
+  claim is_clear(@shape, other.figure, slack, result)
 
   var widest = @rough_gap_to(other, slack)
   if widest >= enough { return widest }
@@ -194,10 +251,10 @@ pub fn Boxed.gap_to(self, other: Boxed, slack: Slack, enough: Int) -> Int {
   x = max(other.box.west - @box.east, 0) + min(other.box.east - @box.west, 0)
   y = max(other.box.south - @box.north, 0) + min(other.box.north - @box.south, 0)
   if direction_of(x, y) is some(direction) {
-    widest = max(widest, gap_along(direction, @shape, other.shape, slack) - allowance)
+    widest = max(widest, figure_gap_along(direction, @shape, other.figure, slack) - allowance)
   }
 
-  if widest >= enough { widest } else { max(widest, between(@shape, other.shape, slack)) }
+  if widest >= enough { widest } else { max(widest, to_figure(@shape, other.figure, slack)) }
 }
 
 fn gap_along(direction: Direction, a: Shape, b: Shape, slack: Slack) -> Int {

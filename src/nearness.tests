@@ -8,17 +8,25 @@ test "on any roof, skipping pairs gives what measuring them all would" (seed: u3
   if site.panels.is_empty() { return }
   (face, members) = (site.faces[0], arrays.positions(site.panels.size))
   outlines = face.obstructions.map(obstruction => gaps.sides(obstruction.outline))
-  for lines in outlines + face.edges.map(edge => [edge.line]) {
+  straight = (outlines + face.edges.map(edge => [edge.line])).map(
+    lines => lines.map(line => Figure.straight(line))
+  )
+  ovals = face.edges.map(edge => {
+    across = rng.between(5000, 5_000_000)
+    Figure.round(gaps.Oval { center: edge.line[0], across, up: across + rng.below(across * 4) })
+  })
+
+  for figures in straight + [ovals, ovals + straight[0]] {
     measured = site.panels.map(panel => {
-      lines.map(line => max(gaps.between(panel.footprint, line, panel.slack), 0)).min()
-        else panic("there's a line")
+      figures.map(figure => max(gaps.to_figure(panel.footprint, figure, panel.slack), 0)).min()
+        else panic("there's a figure")
     })
 
-    expect max(least(site.panels, members, lines), 0) == measured.min()
+    expect max(least(site.panels, members, figures), 0) == measured.min()
 
     // One panel has just what's needed, or a micrometer less.
     needed = max(measured[rng.below(measured.size)] + rng.below(2), 1)
-    expect too_near(site.panels, members, lines, needed)
+    expect too_near(site.panels, members, figures, needed)
       == members.filter(at => measured[at] < needed)
   }
 }

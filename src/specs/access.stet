@@ -20,7 +20,11 @@ spec fn is_clear(site: Layout, at: Int, subject: Subject, micrometers: Int) -> B
 
 spec fn all_clear(site: Layout, at: Int, lines: [Shape], micrometers: Int) -> Bool {
   every panel in site.panels {
-    if panel.face == at { nearness.is_clear(panel, lines, micrometers) }
+    if panel.face == at {
+      every line in lines {
+        gaps.are_apart(panel.footprint, line, panel.slack, micrometers)
+      }
+    }
   }
 }
 
@@ -84,9 +88,9 @@ spec fn are_its_panels(members: [Size], site: Layout, at: Int) -> Bool {
 }
 
 spec fn Hazard.is_clear(self, panels: [Panel], members: [Size], micrometers: Int) -> Bool {
-  any lines in @choices {
+  any figures in @choices {
     every i in members {
-      i < panels.size and nearness.is_clear(panels[i], lines, micrometers)
+      i < panels.size and nearness.is_clear(panels[i], figures, micrometers)
     }
   }
 }
@@ -94,15 +98,17 @@ spec fn Hazard.is_clear(self, panels: [Panel], members: [Size], micrometers: Int
 // The hazard has every line that the subject names.
 spec fn stands_for(hazard: Hazard, face: Face, subject: Subject, strays: [Obstruction]) -> Bool {
   match subject {
-    :pathway => hazard.choices == pathways.sides(face)
+    :pathway => hazard.choices == pathways.sides(face).map(side => as_figures(side))
     :obstruction => hazard.choices.size == 1
       and every each in obstructions.counting_on(face, strays) {
         every side in 0..each.outline.size {
-          any line in hazard.choices[0] { line == gaps.side_of(each.outline, side) }
+          any figure in hazard.choices[0] {
+            figure is :straight(line) and line == gaps.side_of(each.outline, side)
+          }
         }
       }
     else => hazard.choices.size == 1 and every edge in face.edges {
-      if edge.kind == subject.edge { hazard.choices[0].has(edge.line) }
+      if edge.kind == subject.edge { hazard.choices[0].has(:straight(edge.line)) }
     }
   }
 }
