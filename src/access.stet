@@ -169,8 +169,12 @@ fn hazard_on(face: Face, subject: Subject, strays: [Obstruction]) -> Hazard? {
     counted = obstructions.counting_on(face, strays)
     if counted.is_empty() { return none }
     return Hazard {
-      choices: [counted.flat_map(each => as_figures(gaps.sides(each.outline)))],
-      outlines: counted.map(each => each.plan),
+      choices: [counted.flat_map(each => each.outline.convex_parts())],
+      outlines: counted.filter_map(each => if each.plan is :outlined(region) {
+        region
+      } else {
+        none
+      }),
     }
   }
 
@@ -180,7 +184,7 @@ fn hazard_on(face: Face, subject: Subject, strays: [Obstruction]) -> Hazard? {
 
 fn as_figures(lines: [Shape]) -> List<Figure> { lines.map(line => Figure.straight(line)) }
 
-// A panel that's wholly inside an obstruction is near none of its sides.
+// A panel that's wholly inside an outline is near none of its sides. An oval is solid.
 fn Hazard.surrounds(self, panel: Panel) -> Bool {
   @outlines.any(plan => plan.bounds.holds(panel.center) and plan.encloses(panel.center))
 }

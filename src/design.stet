@@ -29,8 +29,21 @@ pub type Outline = List<Corner> where it.size >= 3, "needs at least 3 corners"
 pub data Position { x: Coordinate, y: Coordinate }
 pub type Perimeter = List<Position> where it.size >= 3, "needs at least 3 corners"
 
-// A chimney, a vent, a skylight or the like.
-pub data Obstruction { id: Id, outline: Perimeter }
+pub type Diameter = Millimeters where 10 <= it <= 10_000
+
+// A chimney, a vent, a skylight or the like. An upright pipe has a center and a diameter in place
+// of its outline.
+pub data Obstruction {
+  id: Id,
+  outline: Perimeter? = none,
+  x: Coordinate? = none,
+  y: Coordinate? = none,
+  diameter: Diameter? = none,
+}
+  where [x is none, y is none, diameter is none].all(is_absent => is_absent != (outline is none)),
+    "needs either an outline, or x, y and diameter"
+
+pub Obstruction is Json { null_is_none = false }
 
 pub data Face {
   id: Id,

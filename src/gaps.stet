@@ -179,6 +179,24 @@ pub fn to_figure(a: Shape, figure: Figure, slack: Slack) -> Int {
   }
 }
 
+// As `between_boxes`.
+pub fn to_figure_box(a: Shape, figure: Figure, slack: Slack) -> Int {
+  claim is_clear(a, figure, slack, result)
+
+  match figure {
+    :straight(shape) => between_boxes(a, shape, slack)
+    :round(oval) => box_gap(Bounds.around(a), oval.bounds(), slack)
+  }
+}
+
+// An outline needn't be convex, so it's measured side by side. An oval is measured whole.
+pub fn Figure.convex_parts(self) -> List<Figure> {
+  match self {
+    :straight(corners) => sides(corners).map(side => Figure.straight(side))
+    :round(_) => [self]
+  }
+}
+
 fn figure_gap_along(direction: Direction, a: Shape, figure: Figure, slack: Slack) -> Int {
   claim is_clear(a, figure, slack, result)
 

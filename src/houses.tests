@@ -51,6 +51,10 @@ pub fn obstruction(id: Str, corners: [(Int, Int)]) -> Obstruction {
   }
 }
 
+pub fn pipe(id: Str, x: Int, y: Int, diameter: design.Diameter) -> Obstruction {
+  Obstruction { id, x: millimeters(x), y: millimeters(y), diameter }
+}
+
 // A string of panels that face south, 20 mm apart. They're named P1, P2 and so on.
 pub fn row(count: Size, x: design.Coordinate, y: Int) -> List<Panel> {
   var panels = List.filled_by(count, at => {

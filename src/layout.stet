@@ -1,9 +1,9 @@
 // Works out which roof face each of a design's panels is on.
 import ./design { Coordinate, Design, EdgeKind, Id, Model, Orientation, Refusal }
-import ./gaps { Shape, Slack }
+import ./gaps { Figure, Shape, Slack }
 import ./geometry { Point }
 import ./grids { Extent }
-import ./regions { Region }
+import ./regions { Circle, Plan, Region }
 import ./slopes { Slope }
 import ./tangles
 
@@ -13,8 +13,8 @@ pub data Edge { kind: EdgeKind, line: Shape }
 
 pub data Obstruction {
   id: Id,
-  plan: Region,
-  outline: Shape,  // on the slope
+  plan: Plan,
+  outline: Figure,  // on the slope
 }
 
 pub data Face {
@@ -127,12 +127,24 @@ fn face_of(given: design.Face) -> Face {
 }
 
 fn obstruction_of(given: design.Obstruction, roof: Slope) -> Obstruction {
-  plan = given.outline.map(corner => point_at(corner.x, corner.y))
-  obstruction_on(roof, given.id, regions.of_obstruction(plan))
+  if given.outline is some(outline) {
+    corners = outline.map(corner => point_at(corner.x, corner.y))
+    return obstruction_on(roof, given.id, :outlined(regions.of_obstruction(corners)))
+  }
+
+  (some(x), some(y), some(diameter)) =
+    (given.x, given.y, given.diameter) else panic("an obstruction with no outline is round")
+  pipe = Circle { center: point_at(x, y), diameter: diameter.units }
+  obstruction_on(roof, given.id, :round(pipe))
 }
 
-pub fn obstruction_on(roof: Slope, id: Id, plan: Region) -> Obstruction {
-  Obstruction { id, plan, outline: plan.corners.map(point => roof.locate(point)) }
+pub fn obstruction_on(roof: Slope, id: Id, plan: Plan) -> Obstruction {
+  outline: Figure = match plan {
+    :outlined(region) => :straight(region.corners.map(point => roof.locate(point)))
+    :round(pipe) => :round(roof.oval(pipe))
+  }
+
+  Obstruction { id, plan, outline }
 }
 
 // Corners that are out of order would give distances to edges that aren't there.
@@ -141,9 +153,10 @@ fn refuse_tangles(face: Face) {
     fail Refusal { reason: "the outline of face {face.id} crosses itself" }
   }
 
-  if face.obstructions.first_where(other => tangles.crosses_itself(other.plan.corners))
-      is some(tangled) {
-    fail Refusal { reason: "the outline of {tangled.id}, on face {face.id}, crosses itself" }
+  for listed in face.obstructions {
+    if listed.plan is :outlined(region) and tangles.crosses_itself(region.corners) {
+      fail Refusal { reason: "the outline of {listed.id}, on face {face.id}, crosses itself" }
+    }
   }
 }
 

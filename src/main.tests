@@ -962,3 +962,184 @@ test "a short rake between two eaves is no pathway" with scenarios {
       == CommandResult { exit_code: 4, stdout: expected }
   })
 }
+
+test "a round flue's distance is from its rim to a panel's corner" with scenarios {
+  var flat = samples.flat_face("flat", 0, 0, 8000, 6000)
+  for edit corner in flat.outline { corner.edge = :parapet }
+  flat.obstructions = [houses.pipe("flue", 3100, 3650, 600)]
+  expected = """
+    TOTAL
+    1 panel, 400 W
+
+    ROOF FACES
+    Face  Pitch  Azimuth  Arrays  Panels  Watts
+    flat      0      180       1       1    400
+
+    ARRAYS
+    Array  Face  Model  Orientation  Top left  Tilt  Azimuth  Rows  Columns  Panels  Watts
+    A1     flat  M      portrait     P1           0      180     1        1       1    400
+
+    CLEARANCES (in, rounded down)
+    Array  To parapet
+    A1             45
+
+    WIRING GROUPS
+    Group  Input  Arrays  Each string  Strings  Panels  Watts
+    W1     INV1   A1      1 x M              1       1    400
+
+    DETAILS THAT THE FORM CAN'T EXPRESS
+    - On flat, flue is 27 in from the nearest array, A1.
+
+    """
+  with_tool(() => {
+    expect run_on(strung([flat], [(2000, 2000)]), "--units inches")
+      == CommandResult { stdout: expected }
+  })
+}
+
+fn pitched(id: Str, west: Int, east: Int, obstructions: [design.Obstruction]) -> design.Face {
+  design.Face { ..samples.flat_face(id, west, 0, east, 4000), pitch: 30.0, obstructions }
+}
+
+const obstruction_rules = `{"units": "inches", "setbacks": {"obstruction": 12}}`
+
+test "a round vent and a chimney are told in the design's order, and share a check" with scenarios {
+  chimney = houses.obstruction("chimney", [(300, 1700), (900, 1700), (900, 2300), (300, 2300)])
+  south = pitched("south", 0, 8000, [houses.pipe("vent", 4200, 1800, 150), chimney])
+  given = strung([south], [(2000, 2000), (3020, 2000)])
+  expected = """
+    TOTAL
+    2 panels, 800 W
+
+    ROOF FACES
+    Face   Pitch  Azimuth  Arrays  Panels  Watts
+    south     30      180       1       2    800
+
+    ARRAYS
+    Array  Face   Model  Orientation  Top left  Tilt  Azimuth  Rows  Columns  Panels  Watts
+    A1     south  M      portrait     P1          30      180     1        2       2    800
+
+    CLEARANCES (in, rounded down)
+    Array  To eave  To ridge  To rake
+    A1          57        57       59
+
+    WIRING GROUPS
+    Group  Input  Arrays  Each string  Strings  Panels  Watts
+    W1     INV1   A1      2 x M              1       2    800
+
+    DETAILS THAT THE FORM CAN'T EXPRESS
+    - On south, vent is 23 in from the nearest array, A1.
+    - On south, chimney is 23 in from the nearest array, A1.
+
+    FIRE ACCESS (in, rounded down)
+    Panels cover 9.3% of the roof.
+    Face   Check        Result  Needs  Has
+    south  obstruction  pass       12   23
+
+    """
+  with_tool(() => {
+    expect run_with_rules(given, obstruction_rules, "--units inches")
+      == CommandResult { stdout: expected }
+  })
+}
+
+test "a round vent between two panels is under both" with scenarios {
+  south = pitched("south", 0, 8000, [houses.pipe("vent", 2510, 2000, 110.5)])
+  given = strung([south], [(2000, 2000), (3020, 2000), (4040, 2000)])
+  expected = """
+    TOTAL
+    3 panels, 1200 W
+
+    ROOF FACES
+    Face   Pitch  Azimuth  Arrays  Panels  Watts
+    south     30      180       1       3   1200
+
+    ARRAYS
+    Array  Face   Model  Orientation  Top left  Tilt  Azimuth  Rows  Columns  Panels  Watts
+    A1     south  M      portrait     P1          30      180     1        3       3   1200
+
+    CLEARANCES (mm, rounded down)
+    Array  To eave  To ridge  To rake
+    A1        1459      1459     1500
+
+    WIRING GROUPS
+    Group  Input  Arrays  Each string  Strings  Panels  Watts
+    W1     INV1   A1      3 x M              1       3   1200
+
+    DETAILS THAT THE FORM CAN'T EXPRESS
+    - On south, vent is under panels P1 and P2.
+
+    FIRE ACCESS (in, rounded down)
+    Panels cover 13.9% of the roof.
+    Face   Check        Result  Needs  Has
+    south  obstruction  fail       12    0
+    - The obstruction check of south fails at panels P1 and P2.
+
+    """
+  with_tool(() => {
+    expect run_with_rules(given, obstruction_rules)
+      == CommandResult { exit_code: 4, stdout: expected }
+  })
+}
+
+test "a round flue counts on the face that its rim reaches onto" with scenarios {
+  main_roof = pitched("house", 0, 5000, [houses.pipe("flue", 4900, 2000, 500)])
+  given = strung([main_roof, pitched("garage", 5000, 9000, [])], [(3500, 2000), (5890, 2000)])
+  expected = """
+    TOTAL
+    2 panels, 800 W
+
+    ROOF FACES
+    Face    Pitch  Azimuth  Arrays  Panels  Watts
+    house      30      180       1       1    400
+    garage     30      180       1       1    400
+
+    ARRAYS
+    Array  Face    Model  Orientation  Top left  Tilt  Azimuth  Rows  Columns  Panels  Watts
+    A1     house   M      portrait     P1          30      180     1        1       1    400
+    A2     garage  M      portrait     P2          30      180     1        1       1    400
+
+    CLEARANCES (in, rounded down)
+    Array  To eave  To ridge  To rake
+    A1          57        57       39
+    A2          57        57       15
+
+    WIRING GROUPS
+    Group  Input  Arrays  Each string  Strings  Panels  Watts
+    W1     INV1   A1 A2   2 x M              1       2    800
+
+    DETAILS THAT THE FORM CAN'T EXPRESS
+    - On house, flue is 25 in from the nearest array, A1.
+    - On garage, flue is 9 in from the nearest array, A2.
+    - W1's string from panel P1 runs across house and garage.
+
+    FIRE ACCESS (in, rounded down)
+    Panels cover 8.2% of the roof.
+    Face    Check        Result  Needs  Has
+    house   obstruction  pass       12   25
+    garage  obstruction  fail       12    9
+    - The obstruction check of garage fails at panel P2.
+
+    """
+  with_tool(() => {
+    expect run_with_rules(given, obstruction_rules, "--units inches")
+      == CommandResult { exit_code: 4, stdout: expected }
+  })
+}
+
+test "a wrong diameter is refused, and so is an obstruction with both forms" with scenarios {
+  south = pitched("south", 0, 8000, [houses.pipe("vent", 4200, 1800, 150)])
+  export = json.encode(strung([south], [(2000, 2000)]))
+  (diameter, message) = each(
+    ("9.999", `"faces[0].obstructions[0].diameter": must be 10 to 10000`),
+    (
+      `150,"outline":[{"x":4100,"y":1700},{"x":4300,"y":1700},{"x":4200,"y":1900}]`,
+      `"faces[0].obstructions[0]": needs either an outline, or x, y and diameter`,
+    ),
+  )
+
+  with_tool(() => {
+    expect run_command("-", input: export.replace("150.000", diameter))
+      == CommandResult { exit_code: 1, stderr: "permit-tables: {message}\n" }
+  })
+}

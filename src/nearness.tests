@@ -7,10 +7,8 @@ test "on any roof, skipping pairs gives what measuring them all would" (seed: u3
   site = layout.of(roofs.draw(edit rng))
   if site.panels.is_empty() { return }
   (face, members) = (site.faces[0], arrays.positions(site.panels.size))
-  outlines = face.obstructions.map(obstruction => gaps.sides(obstruction.outline))
-  straight = (outlines + face.edges.map(edge => [edge.line])).map(
-    lines => lines.map(line => Figure.straight(line))
-  )
+  outlines = face.obstructions.map(obstruction => obstruction.outline.convex_parts())
+  straight = outlines + face.edges.map(edge => [Figure.straight(edge.line)])
   ovals = face.edges.map(edge => {
     across = rng.between(5000, 5_000_000)
     Figure.round(gaps.Oval { center: edge.line[0], across, up: across + rng.below(across * 4) })

@@ -159,7 +159,8 @@ test "an obstruction doesn't count on another face that has its very outline, ho
 
   // It does if one corner is a micrometer off, or if the face lists it itself.
   if each(false, true) {
-    given.faces[1].obstructions[0].outline[1].y += 0.001
+    edit corners = given.faces[1].obstructions[0].outline else panic("it has an outline")
+    corners[1].y += 0.001
   } else {
     given.faces[0].obstructions = given.faces[1].obstructions
   }
@@ -327,15 +328,16 @@ test "an obstruction that only touches an outline, to within 1 mm, doesn't pass 
   (x, y) = (face.outline[0].x, face.outline[0].y)
   var given = on_flat_roof([design.Panel { ..samples.panel_at("P", 0, 0), x, y, face: "roof" }])
   for _ in 0..20 {
-    var vent = design.Obstruction { id: "vent", outline: roofs.draw_lattice_box(edit rng) }
-    plan = roofs.perimeter_of(face, vent)
+    var outline = roofs.draw_lattice_box(edit rng)
+    plan = roofs.perimeter_of(face, design.Obstruction { id: "vent", outline })
     counts = depth(plan, roofs.shadow_on(face, owner), false) is not none
       and depth(plan, roofs.outline_of(face), true) is not none
-    for edit corner in vent.outline {
+    for edit corner in outline {
       corner.x += design.Millimeters.units(rng.between(-700, 700))
       corner.y += design.Millimeters.units(rng.between(-700, 700))
     }
 
+    vent = design.Obstruction { id: "vent", outline }
     given.faces = [design.Face { ..owner, obstructions: [vent] }, face]
     expect texts(given).count(note => note.starts_with("On roof, vent is"))
       == if counts { 1 } else { 0 }

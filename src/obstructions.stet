@@ -3,6 +3,7 @@ import ./clearances
 import ./gaps
 import ./geometry { Line, Point }
 import ./layout { Face, Obstruction, Panel }
+import ./regions { Circle }
 
 // The obstructions that reach past the face that lists them, in the design's order.
 pub fn straying(faces: [Face]) -> List<Obstruction> {
@@ -35,28 +36,37 @@ pub fn counting_on(face: Face, strays: [Obstruction]) -> List<Obstruction> {
 
 // One with the face's very outline is that face, as when a dormer is listed on the roof around it.
 fn intrudes(stray: Obstruction, face: Face) -> Bool {
-  is_the_face = stray.plan.bounds == face.plan.bounds
-    and as_drawn(stray.plan.corners) == as_drawn(face.plan.corners)
+  is_the_face = stray.plan is :outlined(region)
+    and region.bounds == face.plan.bounds
+    and as_drawn(region.corners) == as_drawn(face.plan.corners)
   not is_the_face and stray.plan.overlaps(face.plan)
 }
 
-fn identity(obstruction: Obstruction) -> (Text, (List<Point>, List<Line>)) {
-  (obstruction.id, as_drawn(obstruction.plan.corners))
+type Drawing = outlined(corners: List<Point>, sides: List<Line>) | round(Circle)
+
+fn identity(obstruction: Obstruction) -> (Text, Drawing) {
+  match obstruction.plan {
+    :outlined(region) => (obstruction.id, as_drawn(region.corners))
+    :round(circle) => (obstruction.id, :round(circle))
+  }
 }
 
 // An outline is the same whichever corner it starts at or repeats, and whichever way it runs.
-fn as_drawn(outline: [Point]) -> (List<Point>, List<Line>) {
+fn as_drawn(outline: [Point]) -> Drawing {
   sides = geometry.lines(outline).filter(side => side.from != side.to).sorted()
-  (Set.of(outline).keys().sorted(), sides)
+  :outlined(Set.of(outline).keys().sorted(), sides)
 }
 
 // A gap is in micrometers, and is never more than the true one.
 pub type Approach = under(panels: List<Size>) | clear(nearest: Size, gap: Int)
 
-// The panel is no nearer than that to any side of the obstruction.
+// The panel is no nearer than that to any side of the obstruction, or to a round one at all.
 pub spec fn is_clear(panel: Panel, obstruction: Obstruction, micrometers: Int) -> Bool {
-  every at in 0..obstruction.outline.size {
-    gaps.are_apart(panel.footprint, gaps.side_of(obstruction.outline, at), panel.slack, micrometers)
+  match obstruction.outline {
+    :straight(corners) => every at in 0..corners.size {
+      gaps.are_apart(panel.footprint, gaps.side_of(corners, at), panel.slack, micrometers)
+    }
+    :round(oval) => gaps.is_apart_from_oval(panel.footprint, oval, panel.slack, micrometers)
   }
 }
 
@@ -71,7 +81,7 @@ pub fn approach(obstruction: Obstruction, panels: [Panel], members: [Size]) -> A
 
   // The boxes around the shapes rule out most panels cheaply.
   rough = members.map(at => {
-    (at, gaps.between_boxes(panels[at].footprint, obstruction.outline, panels[at].slack))
+    (at, gaps.to_figure_box(panels[at].footprint, obstruction.outline, panels[at].slack))
   })
 
   (likeliest, its_rough_gap) = smallest(rough)
@@ -79,9 +89,10 @@ pub fn approach(obstruction: Obstruction, panels: [Panel], members: [Size]) -> A
   measured =
     rough.filter(((_, gap)) => gap <= limit).map(((at, _)) => (at, gap_to(obstruction, panels[at])))
 
-  // A panel that's wholly inside the obstruction crosses none of its sides.
+  // A panel that's wholly inside an outline crosses none of its sides.
   covering = measured.filter(((at, gap)) => {
-    clearances.is_overlap(gap) or obstruction.plan.encloses(panels[at].center)
+    clearances.is_overlap(gap)
+      or (obstruction.plan is :outlined(region) and region.encloses(panels[at].center))
   })
 
   if not covering.is_empty() { return :under(covering.map(((at, _)) => at)) }
@@ -105,18 +116,17 @@ fn smallest(measured: [(Size, Int)]) -> (Size, Int) {
   measured.min_by(((_, gap)) => gap) else panic("there's a panel to measure")
 }
 
-// An obstruction needn't be convex, so this goes side by side.
 fn gap_to(obstruction: Obstruction, panel: Panel) -> Int {
   claim is_clear(panel, obstruction, result)
 
-  gaps.sides(obstruction.outline)
-      .map(side => gaps.between(panel.footprint, side, panel.slack))
+  obstruction.outline.convex_parts()
+      .map(figure => gaps.to_figure(panel.footprint, figure, panel.slack))
       .min()
     else panic("an outline has sides")
 }
 
 proof fn clear_of_each_side(panel: Panel, obstruction: Obstruction, gap: Int) {
-  require gaps.are_apart(panel.footprint, obstruction.outline, panel.slack, gap)
+  require gaps.is_clear(panel.footprint, obstruction.outline, panel.slack, gap)
   claim is_clear(panel, obstruction, gap)
 }
 

@@ -136,6 +136,23 @@ pub fn Circle.overlaps(self, other: Region) -> Bool {
       or other.border.any(line => part_within(line, @center, @radius() - margin) is not none))
 }
 
+// What an obstruction takes up.
+pub type Plan = outlined(Region) | round(Circle)
+
+pub fn Plan.reaches_past(self, face: Region) -> Bool {
+  match self {
+    :outlined(region) => region.reaches_past(face)
+    :round(circle) => circle.reaches_past(face)
+  }
+}
+
+pub fn Plan.overlaps(self, face: Region) -> Bool {
+  match self {
+    :outlined(region) => region.overlaps(face)
+    :round(circle) => circle.overlaps(face)
+  }
+}
+
 // The stretch of the line that's no farther than `radius` from the center.
 fn part_within(line: Line, center: Point, radius: F64) -> Line? {
   (east, north, length) = heading(line)

@@ -226,7 +226,8 @@ pub fn shadow_on(face: Face, other: Face) -> List<Place> {
 }
 
 pub fn perimeter_of(face: Face, obstruction: Obstruction) -> List<Place> {
-  obstruction.outline.map(corner => on_roof(face, corner.x, corner.y))
+  corners = obstruction.outline else panic("it isn't round")
+  corners.map(corner => on_roof(face, corner.x, corner.y))
 }
 
 // The roof that's beneath a panel, less `inset` on each of the panel's sides.

@@ -1,8 +1,9 @@
 // The angles of a roof face or a panel, and positions along such a slope.
 import ./design { Azimuth, Tilt }
-import ./gaps { Shape, Slack }
+import ./gaps { Oval, Shape, Slack }
 import ./geometry { Point }
 import ./grids { Course, Extent }
+import ./regions { Circle }
 
 // Angles that differ by no more than this many degrees count as the same.
 const angle_tolerance = 2.0
@@ -80,6 +81,16 @@ pub fn Slope.footprint(self, center: Point, panel: Slope, size: Extent) -> Shape
       F64(center.y) + right * sine - back * cosine,
     )
   })
+}
+
+// Where an upright pipe goes through this roof. Its radii are rounded up.
+pub fn Slope.oval(self, pipe: Circle) -> Oval {
+  stretched = F64(pipe.diameter) / 2.0 / @tilt.to_radians().cos()
+  Oval {
+    center: @locate(pipe.center),
+    across: pipe.diameter.ceil_div(2),
+    up: geometry.nearest(stretched.ceil()),
+  }
 }
 
 // How far rounding may move a panel's footprint relative to anything else on this roof. Each point

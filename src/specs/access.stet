@@ -95,16 +95,19 @@ spec fn Hazard.is_clear(self, panels: [Panel], members: [Size], micrometers: Int
   }
 }
 
-// The hazard has every line that the subject names.
+// The hazard has every line and oval that the subject names.
 spec fn stands_for(hazard: Hazard, face: Face, subject: Subject, strays: [Obstruction]) -> Bool {
   match subject {
     :pathway => hazard.choices == pathways.sides(face).map(side => as_figures(side))
     :obstruction => hazard.choices.size == 1
       and every each in obstructions.counting_on(face, strays) {
-        every side in 0..each.outline.size {
-          any figure in hazard.choices[0] {
-            figure is :straight(line) and line == gaps.side_of(each.outline, side)
+        match each.outline {
+          :straight(corners) => every side in 0..corners.size {
+            any figure in hazard.choices[0] {
+              figure is :straight(line) and line == gaps.side_of(corners, side)
+            }
           }
+          :round(_) => hazard.choices[0].has(each.outline)
         }
       }
     else => hazard.choices.size == 1 and every edge in face.edges {
