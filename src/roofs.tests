@@ -56,6 +56,17 @@ pub fn draw_building(edit rng: Rng) -> Design {
   building
 }
 
+// A pipe of any size. Most are near a panel or a face's corner, where they matter.
+pub fn draw_pipe(edit rng: Rng, given: Design, id: Str) -> Obstruction {
+  corners = given.faces.flat_map(face => face.outline).map(at => Position { x: at.x, y: at.y })
+  centers = given.panels.map(panel => Position { x: panel.x, y: panel.y })
+  near = pick(edit rng, if centers.is_empty() or rng.chance(0.3) { corners } else { centers })
+  diameter = rng.between(10_000, pick(edit rng, [10_001, 300_000, 3_000_000, 10_000_000]))
+  reach = diameter / 1000 + 2000
+  center = shifted(near, rng.between(-reach, reach), rng.between(-reach, reach))
+  Obstruction { id, x: center.x, y: center.y, diameter: design.Millimeters.units(diameter) }
+}
+
 // Wires the panels into short chains, of which some reach no input and some are a lone panel.
 fn wire(edit rng: Rng, edit panels: List<Panel>) {
   rng.shuffle(edit panels)
@@ -228,6 +239,43 @@ pub fn shadow_on(face: Face, other: Face) -> List<Place> {
 pub fn perimeter_of(face: Face, obstruction: Obstruction) -> List<Place> {
   corners = obstruction.outline else panic("it isn't round")
   corners.map(corner => on_roof(face, corner.x, corner.y))
+}
+
+// Where a pipe's axis meets a face's plane, and its radius.
+fn axis_of(face: Face, pipe: Obstruction) -> (Place, F64) {
+  (some(x), some(y), some(diameter)) = (pipe.x, pipe.y, pipe.diameter) else panic("it's round")
+  (on_roof(face, x, y), F64(diameter.units) / 2.0)
+}
+
+// How far a pipe goes into a shape, or out of it, seen from above. It's negative if it falls short.
+pub fn pipe_depth(face: Face, pipe: Obstruction, shape: [Place], is_inward: Bool) -> F64 {
+  (center, radius) = axis_of(Face { ..face, pitch: 0.0 }, pipe)
+  level: List<Place> = shape.map(place => [place[0], place[1], 0.0])
+  to_outline = distance_to_outline(center, level)
+  if surrounds(level, center) == is_inward { radius + to_outline } else { radius - to_outline }
+}
+
+// The shortest distance along a roof from a convex shape to a pipe, which is 0 if they meet. It
+// tries places all around the rim, and then closes in on the best.
+pub fn distance_to_pipe(face: Face, pipe: Obstruction, shape: [Place]) -> F64 {
+  if pipe_depth(face, pipe, shape, true) >= 0.0 { return 0.0 }
+  (center, radius) = axis_of(face, pipe)
+  var best = 0.0, nearest = F64.infinity(), step = pi / 36.0
+  for round in 0..25 {
+    (middle, count) = (best, if round == 0 { 36 } else { 1 })
+    for at in -count..=count {
+      bearing = middle + F64(at) * step
+      rim = dropped(face, plus(center, [bearing.sin(), bearing.cos(), 0.0], radius))
+      found = distance_to_outline(rim, shape)
+      if found >= nearest { continue }
+      best = bearing
+      nearest = found
+    }
+
+    step /= 2.0
+  }
+
+  nearest
 }
 
 // The roof that's beneath a panel, less `inset` on each of the panel's sides.
