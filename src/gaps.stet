@@ -93,27 +93,41 @@ pub data Oval { center: Point, across: Radius, up: Radius }
 
 // As `are_apart`. `oval_apart_means_no_nearer` shows what it means for the oval's points.
 pub spec fn is_apart_from_oval(a: [Point], oval: Oval, slack: Slack, distance: Int) -> Bool {
-  distance <= 0 or any direction: Direction { separates_oval(direction, a, oval, slack, distance) }
+  distance <= 0 or any direction: Direction {
+    any reach: Int {
+      oval.stays_within(direction, reach)
+        and separates_center(direction, a, oval.center, reach, slack, distance)
+    }
+  }
 }
 
-spec fn separates_oval(
+// The rim goes no farther than that past the center, as `Direction.along` measures.
+spec fn Oval.stays_within(self, direction: Direction, reach: Int) -> Bool {
+  (x, y) = (direction.x * @across, direction.y * @up)
+  reach >= 0 and x * x + y * y <= reach * reach
+}
+
+// The strip ends `reach` short of the center.
+spec fn separates_center(
   direction: Direction,
   a: [Point],
-  oval: Oval,
+  center: Point,
+  reach: Int,
   slack: Slack,
   distance: Int,
 ) -> Bool {
   every p in a {
-    direction.along(oval.center) - oval.reach(direction) - direction.along(p)
+    direction.along(center) - reach - direction.along(p)
       >= distance * direction.length + direction.margin(slack)
   }
 }
 
-// How far the rim goes past the center, as `Direction.along` measures. It's rounded up.
 fn Oval.reach(self, direction: Direction) -> Int {
+  claim @stays_within(direction, result)
+
   (x, y) = (direction.x * @across, direction.y * @up)
   squared = i128(x) * x + i128(y) * y
-  var root = geometry.nearest((F64(x) * F64(x) + F64(y) * F64(y)).sqrt().floor())
+  var root: Size = geometry.nearest((F64(x) * F64(x) + F64(y) * F64(y)).sqrt().floor())
   while i128(root) * root < squared { root += 1 }
   root
 }
@@ -133,11 +147,14 @@ pub fn to_oval(a: Shape, oval: Oval, slack: Slack) -> Int {
 }
 
 fn oval_gap_along(direction: Direction, a: Shape, oval: Oval, slack: Slack) -> Int {
-  claim separates_oval(direction, a, oval, slack, result)
+  claim is_apart_from_oval(a, oval, slack, result)
 
   a_ends = a.map(corner => direction.along(corner)).max() else panic("a shape has corners")
-  rim_starts = direction.along(oval.center) - oval.reach(direction)
-  (rim_starts - a_ends - direction.margin(slack)).floor_div(direction.length)
+  reach = oval.reach(direction)
+  rim_starts = direction.along(oval.center) - reach
+  gap = (rim_starts - a_ends - direction.margin(slack)).floor_div(direction.length)
+  prove separates_center(direction, a, oval.center, reach, slack, gap)
+  gap
 }
 
 // Which way the oval lies from a point, looking square at the nearest part of its rim. There's no
@@ -185,7 +202,11 @@ pub fn to_figure_box(a: Shape, figure: Figure, slack: Slack) -> Int {
 
   match figure {
     :straight(shape) => between_boxes(a, shape, slack)
-    :round(oval) => box_gap(Bounds.around(a), oval.bounds(), slack)
+    :round(oval) => {
+      around = Bounds.around(a)
+      proof boxes_keep_apart(a, around, figure, oval.bounds(), slack, 0)
+      box_gap(around, oval.bounds(), slack)
+    }
   }
 }
 
@@ -248,6 +269,7 @@ pub fn Target.new(figure: Figure) -> Target {
 pub fn Boxed.rough_gap_to(self, other: Target, slack: Slack) -> Int {
   claim is_clear(@shape, other.figure, slack, result)
 
+  proof boxes_keep_apart(@shape, @box, other.figure, other.box, slack, allowance)
   box_gap(@box, other.box, slack) - allowance
 }
 

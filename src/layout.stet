@@ -67,12 +67,25 @@ spec fn suits(chosen: Face, center: Point, slope: Slope, named: Id?, faces: [Fac
     }
 }
 
+// It's round on its slope just if the design gives it no outline. Then it has the design's center
+// and diameter, and is no narrower on the slope.
+spec fn keeps_form(listed: Obstruction, given: design.Obstruction) -> Bool {
+  listed.id == given.id and match listed.outline {
+    :straight(_) => given.outline is not none
+    :round(oval) => listed.plan is :round(pipe)
+      and (given.x, given.y, given.diameter) is (some(x), some(y), some(diameter))
+      and (pipe.center.x, pipe.center.y, pipe.diameter) == (x.units, y.units, diameter.units)
+      and 2 * oval.across >= diameter.units
+  }
+}
+
 // The face has the design's angles and obstructions, and an edge of the right kind for each corner.
 spec fn keeps_edges(face: Face, given: design.Face) -> Bool {
   face.id == given.id
     and identical(face.slope.tilt, given.pitch)
     and identical(face.slope.azimuth, given.azimuth)
     and face.obstructions.size == given.obstructions.size
+    and (every i, listed in face.obstructions { keeps_form(listed, given.obstructions[i]) })
     and face.edges.size == given.outline.size
     and every i, edge in face.edges { edge.kind == given.outline[i].edge }
 }
@@ -127,6 +140,8 @@ fn face_of(given: design.Face) -> Face {
 }
 
 fn obstruction_of(given: design.Obstruction, roof: Slope) -> Obstruction {
+  claim keeps_form(result, given)
+
   if given.outline is some(outline) {
     corners = outline.map(corner => point_at(corner.x, corner.y))
     return obstruction_on(roof, given.id, :outlined(regions.of_obstruction(corners)))

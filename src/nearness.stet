@@ -40,10 +40,18 @@ pub fn too_near(panels: [Panel], members: [Size], figures: [Figure], needed: Int
   claim every at in members { result.has(at) or is_clear(panels[at], figures, needed) }
 
   targets = figures.map(figure => Target(figure))
-  members.filter(at => {
-    footprint = Boxed(panels[at].footprint)
-    targets.any(target => footprint.gap_to(target, panels[at].slack, needed) < needed)
-  })
+  members.filter(at => is_nearer(panels[at], targets, needed))
+}
+
+fn is_nearer(panel: Panel, targets: [Target], needed: Int) -> Bool {
+  claim result or is_clear(panel, targets.map(target => target.figure), needed)
+
+  footprint = Boxed(panel.footprint)
+  for target in targets {
+    if footprint.gap_to(target, panel.slack, needed) < needed { return true }
+  }
+
+  false
 }
 
 fn rough_gap(panel: Panel, targets: [Target]) -> Int {

@@ -57,6 +57,123 @@ pub proof fn apart_means_no_nearer(
   }
 }
 
+// The point (center.x + x / total, center.y + y / total) is inside the oval, or on its rim.
+pub spec fn Oval.holds(self, x: Int, y: Int, total: Int) -> Bool {
+  (x * @up) * (x * @up) + (y * @across) * (y * @across)
+    <= (@across * @up * total) * (@across * @up * total)
+}
+
+// The same, for any point of a shape and any point of an oval.
+pub proof fn oval_apart_means_no_nearer(
+  a: [Point],
+  oval: Oval,
+  slack: Slack,
+  distance: Int,
+  weights: [Size],
+  offset_x: Int,
+  offset_y: Int,
+  error_x: Int,
+  error_y: Int,
+) {
+  spec p = mean(a, weights)
+  spec x = oval.center.x * p.total + offset_x - p.x + error_x
+  spec y = oval.center.y * p.total + offset_y - p.y + error_y
+
+  require is_apart_from_oval(a, oval, slack, distance), distance > 0, p.total > 0
+  require oval.holds(offset_x, offset_y, p.total)
+  require error_x.abs() <= slack.x * p.total, error_y.abs() <= slack.y * p.total
+
+  claim x * x + y * y >= (distance * p.total) * (distance * p.total)
+
+  prove every direction: Direction {
+    every reach: Int {
+      if oval.stays_within(direction, reach)
+          and separates_center(direction, a, oval.center, reach, slack, distance) {
+        x * x + y * y >= (distance * p.total) * (distance * p.total)
+      }
+    }
+  } by {
+    mean_keeps_bound(
+      a,
+      weights,
+      direction.x,
+      direction.y,
+      direction.along(oval.center) - reach - distance * direction.length - direction.margin(slack),
+    )
+    rim_keeps_bound(oval, direction, reach, offset_x, offset_y, p.total)
+    product_is_bounded(direction.x, error_x, slack.x * p.total)
+    product_is_bounded(direction.y, error_y, slack.y * p.total)
+    shadow_is_shorter(direction.x, direction.y, direction.length, x, y, distance * p.total)
+  }
+}
+
+// Stretching the oval into a circle makes this the Cauchy-Schwarz inequality too.
+proof fn rim_keeps_bound(oval: Oval, direction: Direction, reach: Int, x: Int, y: Int, total: Int) {
+  require oval.stays_within(direction, reach), oval.holds(x, y, total), total > 0
+  claim direction.x * x + direction.y * y >= -reach * total
+
+  dot_is_bounded(
+    direction.x * oval.across,
+    direction.y * oval.up,
+    reach,
+    x * oval.up,
+    y * oval.across,
+    oval.across * oval.up * total,
+  )
+  prove (oval.across * oval.up) * (direction.x * x + direction.y * y + reach * total) >= 0
+}
+
+proof fn dot_is_bounded(u: Int, v: Int, first: Int, x: Int, y: Int, second: Int) {
+  require first >= 0, u * u + v * v <= first * first
+  require second >= 0, x * x + y * y <= second * second
+  claim u * x + v * y >= -first * second
+
+  spec dot = u * x + v * y
+  prove (u * u + v * v) * (x * x + y * y) == dot * dot + (u * y - v * x) * (u * y - v * x)
+  product_grows(u * u + v * v, first * first, x * x + y * y, second * second)
+  prove dot * dot <= (first * second) * (first * second)
+  if dot < -first * second { square_grows(first * second + 1, -dot) }
+}
+
+// A gap between two boxes is a strip that runs along x or along y.
+proof fn boxes_keep_apart(
+  a: [Point],
+  around: Bounds,
+  figure: Figure,
+  box: Bounds,
+  slack: Slack,
+  less: Size,
+) {
+  spec across = max(box.west - around.east, around.west - box.east)
+  spec up = max(box.south - around.north, around.south - box.north)
+  spec gap = max(across - slack.x, up - slack.y) - less
+  spec east = Direction { x: 1, y: 0, length: 1 }
+  spec west = Direction { x: -1, y: 0, length: 1 }
+  spec north = Direction { x: 0, y: 1, length: 1 }
+  spec south = Direction { x: 0, y: -1, length: 1 }
+
+  require is_around(box, figure), every corner in a { around.holds(corner) }
+
+  claim is_clear(a, figure, slack, gap)
+
+  match figure {
+    :straight(b) => {
+      prove separates(east, a, b, slack, gap)
+        or separates(west, a, b, slack, gap)
+        or separates(north, a, b, slack, gap)
+        or separates(south, a, b, slack, gap)
+    }
+    :round(oval) => {
+      prove oval.stays_within(east, oval.across) and oval.stays_within(west, oval.across)
+      prove oval.stays_within(north, oval.up) and oval.stays_within(south, oval.up)
+      prove separates_center(east, a, oval.center, oval.across, slack, gap)
+        or separates_center(west, a, oval.center, oval.across, slack, gap)
+        or separates_center(north, a, oval.center, oval.up, slack, gap)
+        or separates_center(south, a, oval.center, oval.up, slack, gap)
+    }
+  }
+}
+
 spec fn farthest(direction: Direction, corners: [Point]) -> Int {
   claim every corner in corners { direction.along(corner) <= result }
   claim corners.size == 0 or any corner in corners { direction.along(corner) == result }
@@ -96,6 +213,11 @@ proof fn shadow_is_shorter(u: Int, v: Int, length: Int, x: Int, y: Int, shadow: 
   square_grows(shadow * length, dot)
   prove (length * length) * (x * x + y * y) >= (u * u + v * v) * (x * x + y * y)
   prove (length * length) * (x * x + y * y) >= (length * length) * (shadow * shadow)
+}
+
+proof fn product_grows(a: Int, more_a: Int, b: Int, more_b: Int) {
+  require 0 <= a <= more_a, 0 <= b <= more_b
+  claim a * b <= more_a * more_b
 }
 
 proof fn square_grows(low: Int, high: Int) {
