@@ -150,11 +150,8 @@ fn oval_gap_along(direction: Direction, a: Shape, oval: Oval, slack: Slack) -> I
   claim is_apart_from_oval(a, oval, slack, result)
 
   a_ends = a.map(corner => direction.along(corner)).max() else panic("a shape has corners")
-  reach = oval.reach(direction)
-  rim_starts = direction.along(oval.center) - reach
-  gap = (rim_starts - a_ends - direction.margin(slack)).floor_div(direction.length)
-  prove separates_center(direction, a, oval.center, reach, slack, gap)
-  gap
+  rim_starts = direction.along(oval.center) - oval.reach(direction)
+  (rim_starts - a_ends - direction.margin(slack)).floor_div(direction.length)
 }
 
 // Which way the oval lies from a point, looking square at the nearest part of its rim. There's no

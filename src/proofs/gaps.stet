@@ -101,8 +101,6 @@ pub proof fn oval_apart_means_no_nearer(
       direction.along(oval.center) - reach - distance * direction.length - direction.margin(slack),
     )
     rim_keeps_bound(oval, direction, reach, offset_x, offset_y, p.total)
-    product_is_bounded(direction.x, error_x, slack.x * p.total)
-    product_is_bounded(direction.y, error_y, slack.y * p.total)
     shadow_is_shorter(direction.x, direction.y, direction.length, x, y, distance * p.total)
   }
 }
@@ -120,7 +118,6 @@ proof fn rim_keeps_bound(oval: Oval, direction: Direction, reach: Int, x: Int, y
     y * oval.across,
     oval.across * oval.up * total,
   )
-  prove (oval.across * oval.up) * (direction.x * x + direction.y * y + reach * total) >= 0
 }
 
 proof fn dot_is_bounded(u: Int, v: Int, first: Int, x: Int, y: Int, second: Int) {
@@ -129,6 +126,8 @@ proof fn dot_is_bounded(u: Int, v: Int, first: Int, x: Int, y: Int, second: Int)
   claim u * x + v * y >= -first * second
 
   spec dot = u * x + v * y
+
+  // Lagrange's identity, which is why the inequality holds.
   prove (u * u + v * v) * (x * x + y * y) == dot * dot + (u * y - v * x) * (u * y - v * x)
   product_grows(u * u + v * v, first * first, x * x + y * y, second * second)
   prove dot * dot <= (first * second) * (first * second)
@@ -156,21 +155,9 @@ proof fn boxes_keep_apart(
 
   claim is_clear(a, figure, slack, gap)
 
-  match figure {
-    :straight(b) => {
-      prove separates(east, a, b, slack, gap)
-        or separates(west, a, b, slack, gap)
-        or separates(north, a, b, slack, gap)
-        or separates(south, a, b, slack, gap)
-    }
-    :round(oval) => {
-      prove oval.stays_within(east, oval.across) and oval.stays_within(west, oval.across)
-      prove oval.stays_within(north, oval.up) and oval.stays_within(south, oval.up)
-      prove separates_center(east, a, oval.center, oval.across, slack, gap)
-        or separates_center(west, a, oval.center, oval.across, slack, gap)
-        or separates_center(north, a, oval.center, oval.up, slack, gap)
-        or separates_center(south, a, oval.center, oval.up, slack, gap)
-    }
+  if figure is :round(oval) {
+    prove oval.stays_within(east, oval.across) and oval.stays_within(west, oval.across)
+    prove oval.stays_within(north, oval.up) and oval.stays_within(south, oval.up)
   }
 }
 
