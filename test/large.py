@@ -1,6 +1,6 @@
 #!/usr/bin/env python3
 """Runs the built program on a warehouse roof of about 100,000 panels, with 1,000 vents, and
-then again with fire access rules."""
+then again with fire access rules, and with round vents."""
 import json
 import math
 import os
@@ -26,7 +26,7 @@ def box(left, bottom, right, top):
 
 
 rng = random.Random(1)
-panels, spots, vents = [], {}, []
+panels, spots, vents, pipes = [], {}, [], []
 for row in range(SIDE):
     for column in range(SIDE):
         across, up = column * 1020, -row * 1720
@@ -34,6 +34,7 @@ for row in range(SIDE):
             if len(vents) < 1000:
                 outline = box(across - 100, up - 100, across + 100, up + 100)
                 vents.append({"id": f"vent {len(vents)}", "outline": outline})
+                pipes.append({"id": vents[-1]["id"], **from_above(across, up), "diameter": 200})
             continue
         name, model = f"P{len(panels)}", "small" if rng.random() < 0.01 else "big"
         center = from_above(across + rng.randint(-8, 8), up + rng.randint(-8, 8))
@@ -97,6 +98,29 @@ assert (parapet["result"], parapet["has"]) == ("pass", least * 10 // 254)
 assert (obstruction["result"], obstruction["has"]) == ("fail", 16)
 
 # The vents are in the first 40 rows, and 254 m is about 148 rows.
+named = set(obstruction["panel_ids"])
+for name, (row, _, _) in spots.items():
+    assert (name in named) == (row < 170) or 170 <= row < 190
+
+design["faces"][0]["obstructions"] = pipes
+with open("large.json", "w") as file:
+    json.dump(design, file)
+
+checked = subprocess.run(command, capture_output=True)
+with_pipes = json.loads(checked.stdout, parse_float=Decimal)
+assert checked.returncode == 4 and with_pipes["arrays"] == permit["arrays"]
+
+
+def distances(records):
+    told = [note["text"].split() for note in records["notes"] if note["kind"] == "obstruction"]
+    return [int(words[5]) for words in told]
+
+
+# Each pipe is as wide as its square vent was, and 42 mm short of that one's corners.
+assert len(distances(with_pipes)) == len(pipes)
+assert all(-1 <= new - old <= 42 for new, old in zip(distances(with_pipes), distances(permit)))
+obstruction = with_pipes["fire_access"]["checks"][1]
+assert (obstruction["result"], obstruction["has"]) == ("fail", 16)
 named = set(obstruction["panel_ids"])
 for name, (row, _, _) in spots.items():
     assert (name in named) == (row < 170) or 170 <= row < 190
