@@ -71,8 +71,7 @@ None.
 - Two round obstructions have the same outline if their centers and diameters are the same. A round
   one never has the same outline as a face, or as an obstruction with corners.
 - A round obstruction is a circle seen from above, so along a pitched roof it's an oval that's longer
-  up the slope. Distances are from that rim. The ticket lets them be a millimeter short, but never
-  long.
+  up the slope. Distances are from that rim. They may be up to a millimeter short, but never long.
 - A `null` for an obstruction's `outline`, `x`, `y` or `diameter` is refused, and isn't taken as left
   out.
 - An obstruction doesn't count on another face that has the very same outline: the same corners, to
