@@ -1,5 +1,93 @@
 # Reviews
 
+## 2027-01-09, at 0901477
+This second review looked where the one below didn't. I found one bug, which is in the number of
+arrays. I found no wrong distance or total, and no panic. The code hasn't changed since that review, so
+its bug and its questions stand.
+
+In the examples, the model is 1000 x 1700 mm and panels are portrait.
+
+### Bug: two tidy blocks at slightly different angles become 22 arrays
+**Input.** A level roof with two full blocks of 6 x 12, side by side, at azimuths of 180 and 182. The
+gap between them is about 70 mm at the south end, and 430 mm at the north. The options are the
+defaults.
+
+    import json, math
+    def block(name, east, azimuth):
+        c, s = math.cos(math.radians(azimuth - 180)), math.sin(math.radians(azimuth - 180))
+        return [{"id": f"{name}{i}_{k}", "model": "M", "x": round(east + 1020 * k * c + 1720 * i * s),
+                 "y": round(1720 * i * c - 1020 * k * s), "tilt": 0, "azimuth": azimuth,
+                 "orientation": "portrait", "input": "I"} for i in range(6) for k in range(12)]
+    corners = [(-3000, -3000), (30000, -3000), (30000, 12000), (-3000, 12000)]
+    outline = [{"x": x, "y": y, "edge": "parapet"} for x, y in corners]
+    print(json.dumps({
+        "models": [{"id": "M", "watts": 400, "width": 1000, "length": 1700}],
+        "faces": [{"id": "r", "pitch": 0, "azimuth": 180, "outline": outline}],
+        "panels": block("a", 0, 180) + block("b", 12320, 182)}))
+
+**Right answer.** Two arrays of 6 x 12. SPEC.md asks for few rectangles. README.md says that full blocks
+"side by side at slightly different angles" take no more arrays together than alone, and each of these
+is one array alone. NOTES.md says that such blocks "are also tried apart, and the way with fewest arrays
+is taken". Its exceptions don't apply: the angles span no more than 2 degrees, and each block's rows run
+exactly along its own azimuth.
+
+**What it did.** It listed 22 arrays, said that they "are built as one grid", and exited with 0. It cut
+the east block into 18 arrays of 2 x 2, and the west one, which is square to the roof, into 4. It gives 2
+if the east block is 100 mm farther off, or at 182.1.
+
+It isn't only at the limit of 2 degrees, or on large roofs:
+- With `block("b", 12370, 181.5)` it gives 16 arrays.
+- Two rows of 4, one from (0, 0) at 180 and one from (0, 1850) at 178.5, are 3 arrays.
+- I tried 8,714 pairs of full blocks that don't overlap, side by side or stacked, 20 to 200 mm apart at
+  one corner and turned by 0.5 to 2 degrees. Of those, 2,450 took more than 2 arrays.
+
+### For the owner to decide
+Each of these follows the rules as they're written, but could hurt a user. Worst first. Faces have a
+pitch of 30 and an azimuth of 180, and panels lie flat on them, unless it says otherwise. The rules are
+`{"units": "mm", "pathway": 900, "setbacks": {"valley": 450, "ridge": 450}}`.
+
+1. **A row whose panels all overlap gets a clean permit.** That's what a layout that was drawn for a
+   narrower model looks like. On a gable of 12500 x 4000, put 12 panels at y = 2000 and x = 500, 1455,
+   ... 11005, so that each overlaps the next by 45 mm. There are no details, the pathway passes with 995,
+   and it exits with 0. Built, the row is at least 12000 wide, which leaves 500. Should an overlap that's
+   within the tolerance get a detail?
+2. **A setback isn't checked if the edge is another face's.** NOTES.md says so of clearances, but the
+   permit gives no warning. Both of these have no details, and exit with 0. Should a nearby face's edges
+   count?
+   - On a gable of 12000 x 6000, a dormer of pitch 10 from (6000, 1000) to (9000, 4000) has valleys at
+     its sides, and isn't cut out. A panel at (5480, 2500) is 20 mm from a valley, and there's no valley
+     check.
+   - A gable of 12000 x 4000 is drawn as two faces in one plane, which meet in a `wall` at y = 3800. A
+     panel at (5480, 3000) is 304 mm from the ridge, and there's no ridge check.
+3. **A second `--rules` silently replaces the first.** With a ridge setback of 5000 mm in a.json,
+   examples/house.json exits with 4. Adding `--rules b.json`, which has only `units`, makes that 0.
+   Someone who gives the state's rules and then the town's has only the town's checked. Should it be
+   refused?
+4. **Blocks that are well apart can split each other if their azimuths were rounded.** On a level roof,
+   two rows of 12 start at (0, 0) and (12820, 0), so they're 600 mm apart. They really face 180.4 and
+   179.6, and both are exported as 180. They're 4 arrays, with four details that call them out of line.
+   Start the second at (13320, 0), and they're 2, with no details. Should blocks that don't touch each
+   be lined up by themselves?
+5. **Nothing says why a block fell apart when its angles span over 2 degrees.** A full block of 2 x 8,
+   whose tilts alternate between 28.9 and 31.1, is 16 arrays, and the details say "None." Should one say
+   that they're built as one grid?
+
+### What I tried
+- 20,000 random wirings, with mixed models, loops, forks and strings across faces, against a model of my
+  own. The groups, their watts and arrays, their table, their details and the refusals all agreed.
+- 17,500 random outlines, with repeated corners and either direction, against my own reading of the
+  pathway's sides, with a ridge and without. All agreed.
+- 30,000 sets of blocks at one angle, with offsets, different gaps, and rounded azimuths or tilts. None
+  took more arrays than it had blocks. 15,000 more, with holes or at different angles, were compared with
+  each block alone, which found the bug and question 4.
+- 40,000 designs at the limits: models of 100 x 10,000 mm, a pitch of 80, azimuths around north, faces
+  20 km wide, and outlines with no area. None panicked, and shuffling the panels changed no permit.
+- A byte order mark, UTF-16, repeated names, nulls, exponents, numbers in quotes, -0, and options that
+  are repeated, misspelled or out of order.
+- About 100,000 panels in east-west racks, in staggered rows, with scattered angles, on 316 faces, all in
+  one place, and in one loop: 5 s at most. With 1,000 vents of 64 corners: 14 s. With a model each: 17 s.
+  With 5,400 skylights: 26 s.
+
 ## 2027-01-09, at be30e58
 I found one bug, which is about speed. I found no wrong distance, count or total, and no panic.
 
