@@ -1143,3 +1143,79 @@ test "a wrong diameter is refused, and so is an obstruction with both forms" wit
       == CommandResult { exit_code: 1, stderr: "permit-tables: {message}\n" }
   })
 }
+
+// Panels in a row at `y`, 20 mm apart.
+fn row_on(face: design.Face, count: Size, x: Int, y: Int) -> design.Design {
+  strung([face], List.filled_by(count, at => (samples.millimeters(x + at * 1020), y)))
+}
+
+// Runs with a pathway of 900 mm. It keeps just what the rules add, after the line about coverage.
+fn run_with_pathway(given: design.Design) -> CommandResult {
+  checked = run_with_rules(given, `{"units": "mm", "pathway": 900}`)
+  added = checked.stdout.strip_prefix(run_on(given).stdout) else panic("the rest is the same")
+  CommandResult { ..checked, stdout: added.lines()[3..].join("\n") }
+}
+
+// It's across the west rake's pathway.
+fn west_chimney() -> design.Obstruction {
+  houses.obstruction("chimney", [(0, 1500), (1050, 1500), (1050, 2500), (0, 2500)])
+}
+
+test "a pathway with a chimney across its one clear side is unchecked, and exits with 5"
+    with scenarios {
+  given = row_on(pitched("S", 0, 8340, [west_chimney()]), 7, 1600, 2000)
+  expected = """
+    Face  Check    Result     Needs  Has
+    S     pathway  unchecked    900    -
+    - The pathway of S may be blocked by chimney. Check it by hand.
+    """
+  with_tool(() => {
+    expect run_with_pathway(given) == CommandResult { exit_code: 5, stdout: expected }
+  })
+}
+
+test "a pathway passes by a narrower side that nothing may block" with scenarios {
+  vent = houses.pipe("vent", 4110, 500, 101)
+  given = row_on(pitched("S", 0, 5070, [west_chimney(), vent]), 3, 1600, 2000)
+  expected = """
+    Face  Check    Result  Needs  Has
+    S     pathway  pass      900  930
+    """
+  with_tool(() => {
+    expect run_with_pathway(given) == CommandResult { stdout: expected }
+  })
+}
+
+test "the JSON names just the obstructions that may block a clear side" with scenarios {
+  pipes = [houses.pipe("vent", 4130, 500, 101), houses.pipe("flue", 2500, 500, 101)]
+  given = row_on(pitched("S", 0, 5070, pipes + [west_chimney()]), 3, 1600, 2000)
+  with_tool(() => {
+    checked = run_with_rules(given, `{"units": "mm", "pathway": 900}`, "--format json")
+    expect checked.exit_code == 5
+    expect checked.stdout.words()
+      .list()
+      .join("")
+      .ends_with(
+        `"result":"unchecked","needs":900,"panel_ids":[],"obstruction_ids":["vent","chimney"]}]}}`
+      )
+  })
+}
+
+test "a pathway with no side exits with 5 too" with scenarios {
+  outline = houses.outline([
+    (0, 0, :eave),
+    (8340, 0, :rake),
+    (8340, 3700, :wall),
+    (8340, 4000, :wall),
+    (0, 4000, :wall),
+    (0, 3700, :rake),
+  ])
+  given = row_on(design.Face { id: "S", pitch: 30.0, azimuth: 180.0, outline }, 8, 600, 2000)
+  expected = """
+    Face  Check    Result     Needs  Has
+    S     pathway  unchecked    900    -
+    """
+  with_tool(() => {
+    expect run_with_pathway(given) == CommandResult { exit_code: 5, stdout: expected }
+  })
+}
