@@ -27,6 +27,8 @@ pub data Check {
   needs: Int,
   has: Int?,
   panel_ids: List<Text>,  // those that are too near, if it failed
+  // those that may block a pathway, if that's why it's unchecked
+  obstruction_ids: List<Text>? = none,
 }
 
 // The percentages are floats, so that they're printed without a final ".0".

@@ -62,8 +62,15 @@ fn draw_rules(edit rng: Rng, units: Unit) -> Rules {
   Rules { units, setbacks: draw_setbacks(edit rng, most), crowded, pathway: rng.between(1, most) }
 }
 
-// The model's shapes that a rule is about. Other tests show that the details tell the obstructions
-// that count on a face.
+// The face's own come first. Other tests show that the details tell those that count on a face.
+fn counted_on(given: Design, face: design.Face, told: [Note]) -> List<design.Obstruction> {
+  given.faces
+    .sorted_by(owner => owner.id != face.id)
+    .flat_map(owner => owner.obstructions)
+    .filter(each => told.any(note => note.text.starts_with("On {face.id}, {each.id} is ")))
+}
+
+// The model's shapes that a rule is about.
 fn shapes_of(
   given: Design,
   face: design.Face,
@@ -71,10 +78,7 @@ fn shapes_of(
   told: [Note],
 ) -> List<List<Place>> {
   if subject is :obstruction {
-    return given.faces
-      .flat_map(owner => owner.obstructions)
-      .filter(each => told.any(note => note.text.starts_with("On {face.id}, {each.id} is ")))
-      .map(each => roofs.perimeter_of(face, each))
+    return counted_on(given, face, told).map(each => roofs.perimeter_of(face, each))
   }
 
   arrays.positions(face.outline.size)
@@ -138,6 +142,7 @@ fn distances(given: Design, shapes: [List<Place>]) -> List<F64> {
 // `given` has one face, whose panels are in their arrays' order. They have to be clear of all the
 // shapes in one of the choices.
 fn expect_true(made: Check, given: Design, choices: [List<List<Place>>], units: Unit) {
+  expect made.obstruction_ids is none
   truth = choices.map(shapes => least(distances(given, shapes))).max() else {
     expect made.verdict is :unchecked and made.has is none and made.panel_ids.is_empty()
     return
@@ -158,6 +163,45 @@ fn expect_true(made: Check, given: Design, choices: [List<List<Place>>], units: 
   for at, distance in distances(given, choices.flat_map(shapes => shapes)) {
     spare = distance - F64(made.needs * step)
     expect if made.panel_ids.has(given.panels[at].id) { spare < 20.0 } else { spare >= -0.001 }
+  }
+}
+
+// It's 0 if the obstruction crosses the side or covers it.
+fn distance_to_side(
+  face: design.Face,
+  obstruction: design.Obstruction,
+  side: [List<Place>],
+) -> F64 {
+  least(side.map(line => if obstruction.outline is none {
+    roofs.distance_to_pipe(face, obstruction, line)
+  } else {
+    roofs.distance(roofs.perimeter_of(face, obstruction), line)
+  }))
+}
+
+// As `expect_true`, for the pathway of a face that these obstructions count on.
+fn expect_true_pathway(made: Check, given: Design, counted: [design.Obstruction], units: Unit) {
+  (face, sides) = (given.faces[0], sides_of(given.faces[0]))
+  needed = F64(made.needs * if units is :mm { 1000 } else { 25_400 }) - 0.001
+  clear = sides.filter(side => least(distances(given, side)) >= needed)
+  apart = counted.map(each => clear.map(side => distance_to_side(face, each, side)))
+  if apart.all(each => each.all(distance => distance >= needed + 20.0)) {
+    expect_true(made, given, sides, units)
+    return
+  }
+
+  // Within these few micrometers, rounding may decide whether a side is clear or blocked.
+  deciding = apart.flat_map(each => each) + clear.map(side => least(distances(given, side)))
+  if deciding.any(distance => needed <= distance < needed + 20.0) { return }
+
+  open = arrays.positions(clear.size).filter(side => apart.all(each => each[side] >= needed))
+  if open.is_empty() {
+    blocking = arrays.positions(counted.size).filter(at => least(apart[at]) < needed)
+    expect made.verdict is :unchecked and made.has is none and made.panel_ids.is_empty()
+    expect made.obstruction_ids == blocking.map(at => Text(counted[at].id))
+  } else {
+    expect made.verdict is :passed
+    expect_true(made, given, open.map(side => clear[side]), units)
   }
 }
 
@@ -192,10 +236,14 @@ test "on any building, the checks are the model's, and the rest of the permit is
       needs = (stricter else usual) else continue
       shapes = shapes_of(given, face, subject, records.notes)
       if shapes.is_empty() and subject is not :pathway { continue }
-      choices = if subject is :pathway { sides_of(face) } else { [shapes] }
-      next = made.checks[count]
+      (next, alone) = (made.checks[count], only(given, face, records))
       expect (next.face, next.subject, next.needs) == (face.id, subject, needs)
-      expect_true(next, only(given, face, records), choices, units)
+      if subject is :pathway {
+        expect_true_pathway(next, alone, counted_on(given, face, records.notes), units)
+      } else {
+        expect_true(next, alone, [shapes], units)
+      }
+
       count += 1
     }
   }
@@ -203,16 +251,36 @@ test "on any building, the checks are the model's, and the rest of the permit is
   expect made.checks.size == count
 }
 
-test "on any face with no ridge, the pathway is the model's" (seed: u32) {
+test "on any face, with ridges or none, and among any obstructions, the pathway is the model's" (
+  seed: u32,
+  has_ridges: Bool,
+) {
   var rng = random.new(seed), given = roofs.draw(edit rng)
   if given.panels.is_empty() { return }
 
   // Most edges can be climbed, so that sides are often long.
-  kinds: List<design.EdgeKind> = [:eave, :eave, :rake, :rake, :hip, :hip, :valley, :wall, :parapet]
+  var kinds: List<design.EdgeKind> = [
+    :eave,
+    :eave,
+    :rake,
+    :rake,
+    :hip,
+    :hip,
+    :valley,
+    :wall,
+    :parapet,
+  ]
+  if has_ridges { kinds.extend([:ridge, :ridge]) }
   for edit corner in given.faces[0].outline { corner.edge = kinds[rng.below(kinds.size)] }
-  town = Rules { units: :mm, pathway: rng.between(1, 10_000) }
+  for at in 0..rng.below(8) {
+    drawn = roofs.draw_by_edge(edit rng, given.faces[0], "chimney {at}")
+    given.faces[0].obstructions.push(drawn)
+  }
+
+  town = Rules { units: :mm, pathway: rng.between(1, each(1000, 10_000)) }
   records = permit.of(layout.of(given), limits, :mm, town)
   made = records.fire_access else panic("there are rules")
   expect made.checks.size == 1
-  expect_true(made.checks[0], only(given, given.faces[0], records), sides_of(given.faces[0]), :mm)
+  face = given.faces[0]
+  expect_true_pathway(made.checks[0], only(given, face, records), face.obstructions, :mm)
 }

@@ -3,6 +3,7 @@ import cli
 import io
 import json
 import system
+import ./access { Check }
 import ./clearances { Unit }
 import ./design
 import ./grids { Limits }
@@ -52,6 +53,13 @@ fn render(records: Permit, format: Format) -> Text {
   }
 }
 
+fn exit_code_for(checks: [Check]) -> u8 {
+  // A script can take 0 for a pass.
+  claim (result == 0) == every each in checks { each.verdict is :passed }
+
+  if checks.any(each => each.verdict is :failed) { 4 } else { 0 }
+}
+
 fn main() -> u8 {
   options = cli.read<Options>("permit-tables") catch e { return cli.report(e) }
   town = read_rules(options) catch e {
@@ -70,5 +78,5 @@ fn main() -> u8 {
     return report_error(3, "the output is incomplete: {e}")
   }
 
-  if records.fire_access is some(report) and not report.failures().is_empty() { 4 } else { 0 }
+  if records.fire_access is some(report) { exit_code_for(report.checks) } else { 0 }
 }

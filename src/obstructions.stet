@@ -1,6 +1,6 @@
 // How near the panels come to a chimney, a vent or a skylight.
 import ./clearances
-import ./gaps
+import ./gaps { Shape, Slack }
 import ./geometry { Line, Point }
 import ./layout { Face, Obstruction, Panel }
 import ./regions { Circle }
@@ -60,14 +60,34 @@ fn as_drawn(outline: [Point]) -> Drawing {
 // A gap is in micrometers, and is never more than the true one.
 pub type Approach = under(panels: List<Size>) | clear(nearest: Size, gap: Int)
 
-// The panel is no nearer than that to any side of the obstruction, or to a round one at all.
-pub spec fn is_clear(panel: Panel, obstruction: Obstruction, micrometers: Int) -> Bool {
+// The shape is no nearer than that to any side of the obstruction, or to a round one at all.
+pub spec fn is_apart(
+  shape: [Point],
+  obstruction: Obstruction,
+  slack: Slack,
+  micrometers: Int,
+) -> Bool {
   match obstruction.outline {
     :straight(corners) => every at in 0..corners.size {
-      gaps.are_apart(panel.footprint, gaps.side_of(corners, at), panel.slack, micrometers)
+      gaps.are_apart(shape, gaps.side_of(corners, at), slack, micrometers)
     }
-    :round(oval) => gaps.is_apart_from_oval(panel.footprint, oval, panel.slack, micrometers)
+    :round(oval) => gaps.is_apart_from_oval(shape, oval, slack, micrometers)
   }
+}
+
+pub spec fn is_clear(panel: Panel, obstruction: Obstruction, micrometers: Int) -> Bool {
+  is_apart(panel.footprint, obstruction, panel.slack, micrometers)
+}
+
+// The line is that far from the obstruction, and is outside it.
+pub spec fn stays_off(
+  line: Shape,
+  obstruction: Obstruction,
+  slack: Slack,
+  micrometers: Int,
+) -> Bool {
+  is_apart(line, obstruction, slack, micrometers)
+    and not (obstruction.outline is :straight(corners) and geometry.encloses(corners, line[0]))
 }
 
 // `members` are the positions of the panels on the face whose slope the obstruction is on.

@@ -67,6 +67,24 @@ pub fn draw_pipe(edit rng: Rng, given: Design, id: Str) -> Obstruction {
   Obstruction { id, x: center.x, y: center.y, diameter: design.Millimeters.units(diameter) }
 }
 
+// A pipe or an outline on one of the face's edges or near it. The largest may cover a whole side.
+pub fn draw_by_edge(edit rng: Rng, face: Face, id: Str) -> Obstruction {
+  at = rng.below(face.outline.size)
+  (from, to) = (face.outline[at], face.outline[(at + 1) % face.outline.size])
+  share = rng.below(101)
+  on_edge = Position {
+    x: from.x + design.Millimeters.units((to.x.units - from.x.units) * share / 100),
+    y: from.y + design.Millimeters.units((to.y.units - from.y.units) * share / 100),
+  }
+
+  center = shifted(on_edge, rng.between(-2000, 2000), rng.between(-2000, 2000))
+  if rng.chance(0.5) {
+    Obstruction { id, x: center.x, y: center.y, diameter: millimeters(rng.between(10, 2000)) }
+  } else {
+    Obstruction { id, outline: draw_star(edit rng, center, pick(edit rng, [300, 3000, 50_000])) }
+  }
+}
+
 // Wires the panels into short chains, of which some reach no input and some are a lone panel.
 fn wire(edit rng: Rng, edit panels: List<Panel>) {
   rng.shuffle(edit panels)

@@ -18,6 +18,18 @@ spec fn is_clear(site: Layout, at: Int, subject: Subject, micrometers: Int) -> B
   }
 }
 
+// One whole side is this far from every panel of the face, and every obstruction that counts there.
+spec fn has_open_side(site: Layout, at: Int, micrometers: Int) -> Bool {
+  0 <= at < site.faces.size and any side in pathways.sides(site.faces[at]) {
+    roof = site.faces[at].slope
+    all_clear(site, at, side, micrometers) and every each in obstructions_on(site, at) {
+      every line in side {
+        obstructions.stays_off(line, each, roof.slack(roof), micrometers)
+      }
+    }
+  }
+}
+
 spec fn all_clear(site: Layout, at: Int, lines: [Shape], micrometers: Int) -> Bool {
   every panel in site.panels {
     if panel.face == at {
@@ -49,6 +61,8 @@ spec fn is_true(made: Check, site: Layout, at: Int, unit: Unit) -> Bool {
     and made.face == site.faces[at].id
     and (made.verdict is not :passed
       or is_clear(site, at, made.subject, made.needs * unit.micrometers))
+    and ((made.subject, made.verdict) is not (:pathway, :passed)
+      or has_open_side(site, at, made.needs * unit.micrometers))
     and if made.has is some(has) {
       is_clear(site, at, made.subject, has * unit.micrometers)
         and made.verdict == if has >= made.needs { Verdict.passed } else { Verdict.failed }
