@@ -18,6 +18,9 @@ None.
 11. The share of the roof that's covered is never understated.
 12. Giving rules changes nothing else on the permit.
 13. A round obstruction counts in every detail and check where one with an outline would.
+14. No pathway passes unless one whole side is as far as it needs from all the face's panels and
+    obstructions.
+15. With rules, the exit code is 0 only if every check passes.
 
 ## Other rules
 - The design's format and the permit's are both this program's own, so a real export or portal needs
@@ -105,4 +108,6 @@ None.
 - On a face with no ridge, a corner that's just 50 mm below the highest is part of the top. A side may
   start at either end of an eave, if that end is below the top, and it needn't climb all the way. A
   run that meets a wall, a parapet or an eave before the top isn't a side.
-- An unchecked pathway isn't a failure, and only a check that fails names panels.
+- Only a check that fails names panels.
+- The obstructions that may block a pathway are named with the face's own first, and then other faces',
+  each in the design's order, even if one is under a panel. Two that share an id are both named.

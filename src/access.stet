@@ -52,8 +52,6 @@ pub Check is Json {
 
 pub Report is Json { skip above }
 
-pub fn Report.failures(self) -> List<Check> { @checks.filter(each => each.verdict is :failed) }
-
 pub fn report(site: Layout, found: [Array], town: Rules) -> Report {
   proved require arrays.hold_each_once(found, site.panels.size)
   proved require every array in found { arrays.is_full_and_uniform(array, site.panels) }
@@ -141,37 +139,109 @@ fn check_one(
     not applies(site, at, subject)
   }
 
+  if subject is :pathway { return check_pathway(site, at, members, strays, needs, unit) }
+
   face = site.faces[at]
   hazard = try hazard_on(face, subject, strays)
-  unchecked = Check { face: face.id, subject, verdict: :unchecked, needs, has: none, panel_ids: [] }
-  has = hazard.distance(site.panels, members, unit) else return unchecked
+  has = hazard.distance(site.panels, members, unit)
   prove is_clear(site, at, subject, has * unit.micrometers)
+  passed = Check { face: face.id, subject, verdict: :passed, needs, has, panel_ids: [] }
   if has >= needs {
     proof clear_by_less(site, at, subject, has * unit.micrometers, needs * unit.micrometers)
-    return Check { ..unchecked, verdict: :passed, has }
+    return passed
   }
 
   panel_ids = hazard.too_near(site.panels, members, needs * unit.micrometers)
-  Check { ..unchecked, verdict: :failed, has, panel_ids }
+  Check { ..passed, verdict: :failed, panel_ids }
 }
 
-// What a rule keeps panels away from on one face. They have to be clear of all the figures in any
-// one of the choices, and outside all the outlines. Only a pathway has several choices, or none.
-data Hazard { choices: List<List<Figure>>, outlines: List<Region> = [] }
+// One of a face's sides, and its panels' least distance to it.
+data Side { lines: List<Shape>, has: Int }
 
-// It's none if the face has nothing of the kind.
+fn check_pathway(
+  site: Layout,
+  at: Size,
+  members: [Size],
+  strays: [Obstruction],
+  needs: Distance,
+  unit: Unit,
+) -> Check {
+  proved require at < site.faces.size, are_its_panels(members, site, at)
+  proved require identical(strays, obstructions.straying(site.faces)[..])
+
+  claim result.subject is :pathway and result.needs == needs and is_true(result, site, at, unit)
+
+  (face, needed) = (site.faces[at], needs * unit.micrometers)
+  unchecked = Check {
+    face: face.id,
+    subject: :pathway,
+    verdict: :unchecked,
+    needs,
+    has: none,
+    panel_ids: [],
+  }
+
+  sides = measure_sides(site, at, members, unit)
+  widest = sides.max_by(side => side.has) else return unchecked
+  prove is_clear(site, at, :pathway, widest.has * unit.micrometers)
+  if widest.has < needs {
+    hazard = Hazard { figures: sides.flat_map(side => as_figures(side.lines)) }
+    panel_ids = hazard.too_near(site.panels, members, needed)
+    return Check { ..unchecked, verdict: :failed, has: widest.has, panel_ids }
+  }
+
+  proof clear_by_less(site, at, :pathway, widest.has * unit.micrometers, needed)
+  clear = sides.filter(side => side.has >= needs)
+  counted = obstructions.counting_on(face, strays)
+  open = clear.filter(side => {
+    not counted.any(each => obstructions.may_block(each, side.lines, face.slope, needed))
+  })
+
+  if open.max_by(side => side.has) is some(best) {
+    prove sides.has(best) and best.has >= needs
+    prove pathways.sides(face).has(best.lines)
+    prove all_clear(site, at, best.lines, best.has * unit.micrometers)
+    prove all_clear(site, at, best.lines, needed)
+    prove every each in counted {
+      not obstructions.may_block(each, best.lines, face.slope, needed)
+    }
+
+    prove has_open_side(site, at, needed)
+    prove is_clear(site, at, :pathway, best.has * unit.micrometers)
+    return Check { ..unchecked, verdict: :passed, has: best.has }
+  }
+
+  blocking = counted.filter(each => {
+    clear.any(side => obstructions.may_block(each, side.lines, face.slope, needed))
+  })
+
+  Check { ..unchecked, obstruction_ids: blocking.map(each => Text(each.id)) }
+}
+
+fn measure_sides(site: Layout, at: Size, members: [Size], unit: Unit) -> List<Side> {
+  proved require at < site.faces.size, are_its_panels(members, site, at)
+
+  claim result.map(side => side.lines) == pathways.sides(site.faces[at])
+  claim every side in result { all_clear(site, at, side.lines, side.has * unit.micrometers) }
+
+  pathways.sides(site.faces[at]).map(lines => {
+    Side { lines, has: least_distance(site.panels, members, as_figures(lines), unit) }
+  })
+}
+
+// What a rule keeps panels away from on one face. They have to be clear of all the figures, and
+// outside all the outlines.
+data Hazard { figures: List<Figure>, outlines: List<Region> = [] }
+
+// For a setback. It's none if the face has nothing of the kind.
 fn hazard_on(face: Face, subject: Subject, strays: [Obstruction]) -> Hazard? {
   claim if result is some(hazard) { stands_for(hazard, face, subject, strays) }
-
-  if subject is :pathway {
-    return Hazard { choices: pathways.sides(face).map(side => as_figures(side)) }
-  }
 
   if subject is :obstruction {
     counted = obstructions.counting_on(face, strays)
     if counted.is_empty() { return none }
     return Hazard {
-      choices: [counted.flat_map(each => each.outline.convex_parts())],
+      figures: counted.flat_map(each => each.outline.convex_parts()),
       outlines: counted.filter_map(each => if each.plan is :outlined(region) {
         region
       } else {
@@ -181,7 +251,7 @@ fn hazard_on(face: Face, subject: Subject, strays: [Obstruction]) -> Hazard? {
   }
 
   lines = face.edges.filter(edge => edge.kind == subject.edge).map(edge => edge.line)
-  if lines.is_empty() { none } else { Hazard { choices: [as_figures(lines)] } }
+  if lines.is_empty() { none } else { Hazard { figures: as_figures(lines) } }
 }
 
 fn as_figures(lines: [Shape]) -> List<Figure> { lines.map(line => Figure.straight(line)) }
@@ -191,12 +261,13 @@ fn Hazard.surrounds(self, panel: Panel) -> Bool {
   @outlines.any(plan => plan.bounds.holds(panel.center) and plan.encloses(panel.center))
 }
 
-fn Hazard.distance(self, panels: [Panel], members: [Size], unit: Unit) -> Int? {
-  claim (result is none) == @choices.is_empty()
-  claim if result is some(has) { @is_clear(panels, members, has * unit.micrometers) }
+fn Hazard.distance(self, panels: [Panel], members: [Size], unit: Unit) -> Int {
+  claim every i in members {
+    i < panels.size and nearness.is_clear(panels[i], @figures, result * unit.micrometers)
+  }
 
-  farthest = try @choices.map(figures => least_distance(panels, members, figures, unit)).max()
-  if members.any(at => @surrounds(panels[at])) { 0 } else { farthest }
+  least = least_distance(panels, members, @figures, unit)
+  if members.any(at => @surrounds(panels[at])) { 0 } else { least }
 }
 
 fn least_distance(panels: [Panel], members: [Size], figures: [Figure], unit: Unit) -> Int {
@@ -216,8 +287,7 @@ fn least_distance(panels: [Panel], members: [Size], figures: [Figure], unit: Uni
 }
 
 fn Hazard.too_near(self, panels: [Panel], members: [Size], micrometers: Int) -> List<Text> {
-  all_figures = @choices.flat_map(figures => figures)
-  near = Set.of(nearness.too_near(panels, members, all_figures, micrometers))
+  near = Set.of(nearness.too_near(panels, members, @figures, micrometers))
   members.filter(at => near.has(at) or @surrounds(panels[at])).map(at => panels[at].id)
 }
 

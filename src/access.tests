@@ -12,7 +12,7 @@ fn summary(given: Design, members: Str, units: Unit = :mm) -> List<Text> {
   site = layout.of(given)
   report(site, arrays.find(site, limits), town).checks.map(each => {
     words: List<Text> = [each.subject.name, each.verdict.word, "{each.has else -1}"]
-    (words + each.panel_ids).join(" ")
+    (words + each.panel_ids + (each.obstruction_ids else [])).join(" ")
   })
 }
 
@@ -44,6 +44,47 @@ test "a panel that's wholly inside an obstruction, or wholly over one, has 0" {
   corners = [(low, low), (high, low), (high, high), (low, high)]
   given.faces[0].obstructions = [houses.obstruction("tank", corners)]
   expect summary(given, `"setbacks": {"obstruction": 1}`) == ["obstruction fail 0 P1"]
+}
+
+// The west rake is the one clear side, with 28,900 to spare.
+fn pathway_among(obstructions: [design.Obstruction], needs: Int = 900, units: Unit = :mm) -> Text {
+  var given = beside_rake(28_900)
+  given.faces[0].obstructions = obstructions
+  summary(given, "\"pathway\": {needs}", units).join("")
+}
+
+test "an obstruction that's just as far as is needed doesn't block, and one a micrometer nearer may" {
+  (needs, units, micrometers) = each((900, Unit.mm, 900_000), (36, Unit.inches, 914_400))
+  is_nearer = each(false, true)
+  x = design.Millimeters.units(micrometers - if is_nearer { 1 } else { 0 })
+  corners = [(x, 100), (x + 200, 100), (x, 300)].map(((east, north)) => design.Position {
+    x: east,
+    y: samples.millimeters(north),
+  })
+
+  vent = each(
+    design.Obstruction { id: "vent", outline: corners },
+    design.Obstruction { id: "vent", x: x + 50, y: 200, diameter: 100 },
+  )
+
+  expect pathway_among([vent], needs, units)
+    == if is_nearer { "pathway unchecked -1 vent" } else { pathway_among([], needs, units) }
+}
+
+test "an obstruction that covers a whole side may block it, though its outline is far away" {
+  tower =
+    houses.obstruction("tower", [(-5000, -5000), (5000, -5000), (5000, 35_000), (-5000, 35_000)])
+  expect pathway_among([]) == "pathway pass 28900"
+  expect pathway_among([tower]) == "pathway unchecked -1 tower"
+}
+
+test "only those near a clear side are named, even if they share an id, and with none it fails" {
+  vents = [100, 29_900, 200].map(x => houses.pipe("vent", x, 500, 100))
+  expect pathway_among(vents) == "pathway unchecked -1 vent vent"
+
+  var given = on_flat_roof([panel_at("P1", 600, 5000), panel_at("P2", 29_300, 5000)])
+  given.faces[0].obstructions = vents
+  expect summary(given, `"pathway": 900`) == ["pathway fail 200 P1 P2"]
 }
 
 fn draw_setbacks(edit rng: Rng, most: Int) -> Map<Subject, Distance> {

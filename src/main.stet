@@ -57,7 +57,8 @@ fn exit_code_for(checks: [Check]) -> u8 {
   // A script can take 0 for a pass.
   claim (result == 0) == every each in checks { each.verdict is :passed }
 
-  if checks.any(each => each.verdict is :failed) { 4 } else { 0 }
+  if checks.any(each => each.verdict is :failed) { return 4 }
+  if checks.any(each => each.verdict is :unchecked) { 5 } else { 0 }
 }
 
 fn main() -> u8 {

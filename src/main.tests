@@ -657,13 +657,13 @@ test "a pathway runs along a rake and a hip, or a hip alone, and a porch with no
   with_tool(() => {
     expect run_with_rules(given, town) == CommandResult { exit_code: 4, stdout: expected }
 
-    // An unchecked pathway has no distance, and isn't a failure.
+    // An unchecked pathway has no distance, and is neither a failure nor a pass.
     alone = run_with_rules(
       houses.of([porch], panels[4..]),
       `{"units": "mm", "pathway": 9}`,
       "--format json",
     )
-    expect alone.exit_code == 0
+    expect alone.exit_code == 5
     expect alone.stdout.words()
       .list()
       .join("")
@@ -1217,5 +1217,24 @@ test "a pathway with no side exits with 5 too" with scenarios {
     """
   with_tool(() => {
     expect run_with_pathway(given) == CommandResult { exit_code: 5, stdout: expected }
+  })
+}
+
+test "a blocked pathway's line is among the failures, in the checks' order, and a failure exits with 4"
+    with scenarios {
+  // The flue is the garage's, so it's told last, and the duct is near both sides.
+  duct = houses.obstruction("duct", [(100, 300), (4900, 300), (4900, 400), (100, 400)])
+  garage = pitched("garage", 5000, 9000, [houses.pipe("flue", 5000, 3500, 200)])
+  south = pitched("S", 0, 5000, [houses.pipe("vent", 4500, 1000, 100), duct])
+  given = strung([pitched("shed", -4000, 0, []), garage, south], [(-2000, 1000), (2500, 2000)])
+  expected = """
+    - The eave check of shed fails at panel P1.
+    - The eave check of S fails at panel P2.
+    - The pathway of S may be blocked by vent, duct and flue. Check it by hand.
+
+    """
+  with_tool(() => {
+    checked = run_with_rules(given, `{"units": "mm", "setbacks": {"eave": 1500}, "pathway": 900}`)
+    expect checked.exit_code == 4 and checked.stdout.ends_with(expected)
   })
 }

@@ -3,7 +3,7 @@
 //
 // `members` are the positions of the panels. Gaps are in micrometers, and never more than the true
 // ones.
-import ./gaps { Boxed, Figure, Target }
+import ./gaps { Boxed, Figure, Shape, Slack, Target }
 import ./layout { Panel }
 
 pub spec fn is_clear(panel: Panel, figures: [Figure], micrometers: Int) -> Bool {
@@ -40,15 +40,15 @@ pub fn too_near(panels: [Panel], members: [Size], figures: [Figure], needed: Int
   claim every at in members { result.has(at) or is_clear(panels[at], figures, needed) }
 
   targets = figures.map(figure => Target(figure))
-  members.filter(at => is_nearer(panels[at], targets, needed))
+  members.filter(at => is_nearer(panels[at].footprint, panels[at].slack, targets, needed))
 }
 
-fn is_nearer(panel: Panel, targets: [Target], needed: Int) -> Bool {
-  claim result or is_clear(panel, targets.map(target => target.figure), needed)
+pub fn is_nearer(shape: Shape, slack: Slack, targets: [Target], needed: Int) -> Bool {
+  claim result or every target in targets { gaps.is_clear(shape, target.figure, slack, needed) }
 
-  footprint = Boxed(panel.footprint)
+  boxed = Boxed(shape)
   for target in targets {
-    if footprint.gap_to(target, panel.slack, needed) < needed { return true }
+    if boxed.gap_to(target, slack, needed) < needed { return true }
   }
 
   false

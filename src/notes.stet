@@ -47,7 +47,7 @@ pub fn about_unwired(site: Layout, unwired: [Size]) -> Note {
 }
 
 // As in "A1, A2 and A3".
-fn in_words(names: [Text]) -> Text {
+pub fn in_words(names: [Text]) -> Text {
   require names.size >= 1
 
   last = names[names.size - 1]

@@ -1,9 +1,11 @@
 // How near the panels come to a chimney, a vent or a skylight.
 import ./clearances
-import ./gaps { Shape, Slack }
+import ./gaps { Figure, Shape, Slack, Target }
 import ./geometry { Line, Point }
 import ./layout { Face, Obstruction, Panel }
+import ./nearness
 import ./regions { Circle }
+import ./slopes { Slope }
 
 // The obstructions that reach past the face that lists them, in the design's order.
 pub fn straying(faces: [Face]) -> List<Obstruction> {
@@ -90,6 +92,18 @@ pub spec fn stays_off(
     and not (obstruction.outline is :straight(corners) and geometry.encloses(corners, line[0]))
 }
 
+// Whether the obstruction is less than `needed` micrometers from a side of this roof, or covers it.
+pub fn may_block(obstruction: Obstruction, side: [Shape], roof: Slope, needed: Int) -> Bool {
+  claim result or every line in side { stays_off(line, obstruction, roof.slack(roof), needed) }
+
+  targets = obstruction.outline.convex_parts().map(figure => Target(figure))
+  slack = roof.slack(roof)
+  side.any(line => {
+    nearness.is_nearer(line, slack, targets, needed)
+      or (obstruction.outline is :straight(corners) and geometry.encloses(corners, line[0]))
+  })
+}
+
 // `members` are the positions of the panels on the face whose slope the obstruction is on.
 pub fn approach(obstruction: Obstruction, panels: [Panel], members: [Size]) -> Approach {
   require members.size >= 1
@@ -139,10 +153,11 @@ fn smallest(measured: [(Size, Int)]) -> (Size, Int) {
 fn gap_to(obstruction: Obstruction, panel: Panel) -> Int {
   claim is_clear(panel, obstruction, result)
 
-  obstruction.outline.convex_parts()
-      .map(figure => gaps.to_figure(panel.footprint, figure, panel.slack))
-      .min()
+  parts = obstruction.outline.convex_parts()
+  gap = parts.map(figure => gaps.to_figure(panel.footprint, figure, panel.slack)).min()
     else panic("an outline has sides")
+  prove nearness.is_clear(panel, parts, gap)
+  gap
 }
 
 proof fn clear_of_each_side(panel: Panel, obstruction: Obstruction, gap: Int) {

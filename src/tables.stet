@@ -123,11 +123,15 @@ fn fire_access(report: access.Report) -> Text {
     if each.has is some(distance) { "{distance}" } else { "-" },
   ]))
 
-  checks
-    + report.failures()
-      .map(each => {
-        panels = notes.panels_called(each.panel_ids)
-        bullet("The {each.subject.name} check of {each.face} fails at {panels}.")
-      })
-      .join("")
+  checks + report.checks.filter_map(each => bullet(try remark_on(each))).join("")
+}
+
+fn remark_on(made: access.Check) -> Text? {
+  if made.verdict is :failed {
+    panels = notes.panels_called(made.panel_ids)
+    return "The {made.subject.name} check of {made.face} fails at {panels}."
+  }
+
+  blocking = notes.in_words(try made.obstruction_ids)
+  "The pathway of {made.face} may be blocked by {blocking}. Check it by hand."
 }

@@ -70,7 +70,7 @@ circle = [{"x": round(1e6 * math.cos(turn)), "y": round(1e6 * math.sin(turn))} f
 assert run([face("round", 0, 180, circle)], []).returncode == 0
 lone = {**panels[0], "x": 0, "y": 0}
 checked = run([face("round", 0, 180, circle)], [lone], "--rules", "rules.json")
-assert checked.returncode == 0 and json.loads(checked.stdout)["fire_access"]["covered_percent"] == 0.1
+assert checked.returncode == 5 and json.loads(checked.stdout)["fire_access"]["covered_percent"] == 0.1
 
 # Two sides of nearly 50,000 rakes each climb from one short eave, and the widest pipe stands on one.
 tank = {"id": "tank", "x": 1_000_000, "y": 0, "diameter": 10_000}
@@ -79,6 +79,7 @@ for at, corner in enumerate(climbed["outline"]):
     corner["edge"] = "eave" if at == 75_000 else "rake"
 report = json.loads(run([climbed], [lone], "--rules", "rules.json").stdout)["fire_access"]
 _, obstruction, pathway = report["checks"]
+assert pathway["result"] == "pass"  # by the side that the tank isn't on
 assert obstruction["has"] == 1_000_000 - 5000 - 500
 assert abs(pathway["has"] - (1_000_000 - math.hypot(500, 850 * math.cos(math.radians(30))))) < 2
 

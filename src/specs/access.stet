@@ -54,8 +54,9 @@ spec fn applies(site: Layout, at: Int, subject: Subject) -> Bool {
   }
 }
 
-// It passes just if it has what it needs, and then no panel is nearer than that. Only a pathway
-// with no side is unchecked.
+// It passes just if it has what it needs, and then no panel is nearer than that. Only a pathway is
+// unchecked: one with no side, or one that names obstructions and has a side that's clear of
+// panels.
 spec fn is_true(made: Check, site: Layout, at: Int, unit: Unit) -> Bool {
   0 <= at < site.faces.size
     and made.face == site.faces[at].id
@@ -65,11 +66,16 @@ spec fn is_true(made: Check, site: Layout, at: Int, unit: Unit) -> Bool {
       or has_open_side(site, at, made.needs * unit.micrometers))
     and if made.has is some(has) {
       is_clear(site, at, made.subject, has * unit.micrometers)
+        and made.obstruction_ids is none
         and made.verdict == if has >= made.needs { Verdict.passed } else { Verdict.failed }
     } else {
       made.verdict is :unchecked
         and made.subject is :pathway
-        and pathways.sides(site.faces[at]).size == 0
+        and if made.obstruction_ids is some(ids) {
+          ids.size >= 1 and is_clear(site, at, :pathway, made.needs * unit.micrometers)
+        } else {
+          pathways.sides(site.faces[at]).size == 0
+        }
     }
 }
 
@@ -101,31 +107,22 @@ spec fn are_its_panels(members: [Size], site: Layout, at: Int) -> Bool {
   }
 }
 
-spec fn Hazard.is_clear(self, panels: [Panel], members: [Size], micrometers: Int) -> Bool {
-  any figures in @choices {
-    every i in members {
-      i < panels.size and nearness.is_clear(panels[i], figures, micrometers)
-    }
-  }
-}
-
-// The hazard has every line and oval that the subject names.
+// The hazard has every line and oval that the setback's subject names.
 spec fn stands_for(hazard: Hazard, face: Face, subject: Subject, strays: [Obstruction]) -> Bool {
-  match subject {
-    :pathway => hazard.choices == pathways.sides(face).map(side => as_figures(side))
-    :obstruction => hazard.choices.size == 1
-      and every each in obstructions.counting_on(face, strays) {
-        match each.outline {
-          :straight(corners) => every side in 0..corners.size {
-            any figure in hazard.choices[0] {
-              figure is :straight(line) and line == gaps.side_of(corners, side)
-            }
+  if subject is :obstruction {
+    every each in obstructions.counting_on(face, strays) {
+      match each.outline {
+        :straight(corners) => every side in 0..corners.size {
+          any figure in hazard.figures {
+            figure is :straight(line) and line == gaps.side_of(corners, side)
           }
-          :round(_) => hazard.choices[0].has(each.outline)
         }
+        :round(_) => hazard.figures.has(each.outline)
       }
-    else => hazard.choices.size == 1 and every edge in face.edges {
-      if edge.kind == subject.edge { hazard.choices[0].has(:straight(edge.line)) }
+    }
+  } else {
+    every edge in face.edges {
+      if edge.kind == subject.edge { hazard.figures.has(:straight(edge.line)) }
     }
   }
 }
