@@ -1238,3 +1238,38 @@ test "a blocked pathway's line is among the failures, in the checks' order, and 
     expect checked.exit_code == 4 and checked.stdout.ends_with(expected)
   })
 }
+
+// The wing's ridge is 3 m short of the main one.
+fn winged() -> design.Face {
+  outline = houses.outline([
+    (0, 0, :eave),
+    (11_000, 0, :rake),
+    (11_000, 1000, :ridge),
+    (8340, 1000, :rake),
+    (8340, 4000, :ridge),
+    (0, 4000, :rake),
+  ])
+  design.Face { id: "S", pitch: 30.0, azimuth: 180.0, outline }
+}
+
+test "a blocked pathway doesn't pass by the rake of a small wing" with scenarios {
+  expected = """
+    Face  Check    Result  Needs  Has
+    S     pathway  fail      900  100
+    - The pathway check of S fails at panels P1 and P8.
+    """
+  with_tool(() => {
+    expect run_with_pathway(row_on(winged(), 8, 600, 2500))
+      == CommandResult { exit_code: 4, stdout: expected }
+  })
+}
+
+test "a side goes on past a wing's ridge to the main one" with scenarios {
+  expected = """
+    Face  Check    Result  Needs   Has
+    S     pathway  pass      900  1120
+    """
+  with_tool(() => {
+    expect run_with_pathway(row_on(winged(), 7, 600, 2500)) == CommandResult { stdout: expected }
+  })
+}
