@@ -127,9 +127,25 @@ fn shapes_of(
     .map(at => roofs.side_of(roofs.outline_of(face), at))
 }
 
-// The model's sides of a face. From each edge, it walks both ways to see what the edge leads to.
-// Drawn faces have no edges of no length.
-fn sides_of(face: design.Face) -> List<List<List<Place>>> {
+// The design's one face, with a wall in place of each low ridge. Like that, it's part of a side
+// that leads to a ridge, and isn't one of the rakes, hips or valleys that lead to a top.
+fn without_low_ridges(given: Design) -> design.Face {
+  steep = design.Face { ..given.faces[0], pitch: 45.0 }
+  centers = given.panels.map(panel => roofs.on_roof(steep, panel.x, panel.y))
+  var face = given.faces[0]
+  for at in 0..face.outline.size {
+    ends = roofs.side_of(roofs.outline_of(steep), at)
+    is_low = centers.any(center => ends.all(end => center[2] - end[2] > 0.001))
+    if face.outline[at].edge is :ridge and is_low { face.outline[at].edge = :wall }
+  }
+
+  face
+}
+
+// The model's sides of a design's one face. From each edge, it walks both ways to see what the edge
+// leads to. Drawn faces have no edges of no length.
+fn sides_of(given: Design) -> List<List<List<Place>>> {
+  face = without_low_ridges(given)
   kinds = face.outline.map(corner => corner.edge)
   if not kinds.has(:ridge) { return sides_to_top(face) }
   var sides = Map<Int, List<List<Place>>>()
@@ -222,7 +238,7 @@ fn distance_to_side(
 
 // As `expect_true`, for the pathway of a face that these obstructions count on.
 fn expect_true_pathway(made: Check, given: Design, counted: [design.Obstruction], units: Unit) {
-  (face, sides) = (given.faces[0], sides_of(given.faces[0]))
+  (face, sides) = (given.faces[0], sides_of(given))
   needed = F64(made.needs * if units is :mm { 1000 } else { 25_400 }) - 0.001
   clear = sides.filter(side => least(distances(given, side)) >= needed)
   apart = counted.map(each => clear.map(side => distance_to_side(face, each, side)))
@@ -324,4 +340,52 @@ test "on any face, with ridges or none, and among any obstructions, the pathway 
   expect made.checks.size == 1
   face = given.faces[0]
   expect_true_pathway(made.checks[0], only(given, face, records), face.obstructions, :mm)
+}
+
+// The corners from the end of an eave, at `x`, in to the main roof, whose rake is at `rake`. Each
+// wing has an outer rake, and any kind of edge on top. All are below 6 m.
+fn draw_wings(edit rng: Rng, x: Int, rake: Int) -> List<(Int, Int, design.EdgeKind)> {
+  var corners = List<(Int, Int, design.EdgeKind)>(), y = 0
+  count = rng.between(1, 3)
+  for at in 0..count {
+    across = x + (rake - x) * at / count
+    corners.push((across, y, :rake))
+    y += rng.between(1, 1000)
+    kind = design.EdgeKind.all[rng.below(design.EdgeKind.all.size)]
+    corners.push((across, y, if rng.chance(0.5) { :ridge } else { kind }))
+    y += if rng.chance(0.5) { 0 } else { rng.between(1, 1000) }
+  }
+
+  corners + [(rake, y, :rake)]
+}
+
+// This doesn't go by the rule about sides, but by what a firefighter would find.
+test "no pathway passes if a row spans the roof, whatever wings are below it" (seed: u32) {
+  var rng = random.new(seed)
+  (pitch, azimuth) = (rng.float() * 60.0, rng.float() * 360.0)
+  top: design.EdgeKind = each(:ridge, :wall)
+  var corners = draw_wings(edit rng, 20_000, 8340) + [(8340, 9000, top), (0, 9000, :rake)]
+
+  // The west wings are drawn the other way, so each corner takes the edge that led to it.
+  west = draw_wings(edit rng, -12_000, 0)
+  for at, (x, y, _) in reverse west {
+    corners.push((x, y, if at == 0 { :eave } else { west[at - 1].2 }))
+  }
+
+  outline = corners.map(((across, up, edge)) => {
+    (x, y) = samples.from_above(across, up, pitch, azimuth)
+    design.Corner { x, y, edge }
+  })
+
+  panels = List.filled_by(8, at => {
+    (x, y) = samples.from_above(600 + at * 1020, 7500, pitch, azimuth)
+    design.Panel { ..panel_at("P{at}", 0, 0), x, y, tilt: pitch, azimuth }
+  })
+
+  given = Design {
+    ..on_flat_roof(panels),
+    faces: [design.Face { id: "S", pitch, azimuth, outline }],
+  }
+
+  expect summary(given, `"pathway": 900`).map(words => words.starts_with("pathway pass")) == [false]
 }

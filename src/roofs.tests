@@ -237,7 +237,7 @@ fn dropped(face: Face, place: Place) -> Place {
 }
 
 // Places are measured from the face's first corner.
-fn on_roof(face: Face, x: design.Coordinate, y: design.Coordinate) -> Place {
+pub fn on_roof(face: Face, x: design.Coordinate, y: design.Coordinate) -> Place {
   dropped(face, [
     F64(x.units - face.outline[0].x.units),
     F64(y.units - face.outline[0].y.units),
