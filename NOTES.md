@@ -1,7 +1,10 @@
 # Notes
 
 ## Open questions about the spec
-None.
+- On a face whose ridges are all low, may a side run along a low ridge? The ticket says that a low ridge
+  is part of a side, but also that the rule for a face with no ridge stays as it is, and that rule allows
+  only rakes, hips and valleys. For now it may not, which is the safer reading. So beside a shed roof's
+  wing, a pathway that's really clear can fail, or be `unchecked`.
 
 ## Rules that must always hold
 1. Every panel is in exactly one array.
@@ -104,10 +107,11 @@ None.
 - The JSON's percentage drops a final ".0", as the text's do.
 - An edge of no length still has its setback, as it has its clearance. For a pathway it's as if it
   weren't there, so a face whose only ridge has no length has no ridge.
-- Where an eave meets a ridge, there's no side between them.
+- Where an eave meets a ridge that isn't low, there's no side between them.
+- A ridge isn't low if one end is just level with the highest panel's center, to the micrometer.
 - On a face with no ridge, a corner that's just 50 mm below the highest is part of the top. A side may
   start at either end of an eave, if that end is below the top, and it needn't climb all the way. A
-  run that meets a wall, a parapet or an eave before the top isn't a side.
+  run that meets a wall, a parapet, a low ridge or an eave before the top isn't a side.
 - Only a check that fails names panels.
 - The obstructions that may block a pathway are named with the face's own first, and then other faces',
   each in the design's order, even if one is under a panel. Two that share an id are both named.

@@ -199,7 +199,7 @@ fn check_pathway(
 
   if open.max_by(side => side.has) is some(best) {
     prove sides.has(best) and best.has >= needs
-    prove pathways.sides(face).has(best.lines)
+    prove sides_on(site, at).has(best.lines)
     prove all_clear(site, at, best.lines, best.has * unit.micrometers)
     prove all_clear(site, at, best.lines, needed)
     prove every each in counted {
@@ -221,10 +221,14 @@ fn check_pathway(
 fn measure_sides(site: Layout, at: Size, members: [Size], unit: Unit) -> List<Side> {
   proved require at < site.faces.size, are_its_panels(members, site, at)
 
-  claim result.map(side => side.lines) == pathways.sides(site.faces[at])
+  claim result.map(side => side.lines) == sides_on(site, at)
   claim every side in result { all_clear(site, at, side.lines, side.has * unit.micrometers) }
 
-  pathways.sides(site.faces[at]).map(lines => {
+  face = site.faces[at]
+  heights = members.map(member => Int(face.slope.locate(site.panels[member].center).y))
+  highest = heights.max() else panic("the face has a panel")
+  prove highest == highest_center(site, at)
+  pathways.sides(face, highest).map(lines => {
     Side { lines, has: least_distance(site.panels, members, as_figures(lines), unit) }
   })
 }
@@ -294,4 +298,10 @@ fn Hazard.too_near(self, panels: [Panel], members: [Size], micrometers: Int) -> 
 proof fn clear_by_less(site: Layout, at: Int, subject: Subject, more: Int, less: Int) {
   require is_clear(site, at, subject, more), less <= more
   claim is_clear(site, at, subject, less)
+
+  if subject is :pathway {
+    prove every side in sides_on(site, at) {
+      if all_clear(site, at, side, more) { all_clear(site, at, side, less) }
+    }
+  }
 }

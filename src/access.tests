@@ -87,6 +87,29 @@ test "only those near a clear side are named, even if they share an id, and with
   expect summary(given, `"pathway": 900`) == ["pathway fail 200 P1 P2"]
 }
 
+test "a ridge is low by its own face's panels, and keeps its setback" {
+  corners = houses.outline([
+    (0, 0, :eave),
+    (11_000, 0, :rake),
+    (11_000, 2500, :ridge),
+    (3000, 2500, :rake),
+    (3000, 9000, :ridge),
+    (0, 9000, :rake),
+  ])
+  pitch = each(0.0, 30.0)
+  face = design.Face { id: "S", pitch, azimuth: 180.0, outline: corners }
+  (micrometers, has) = each((2_500_000, 8300), (2_500_001, 1700))
+  y = design.Millimeters.units(micrometers)
+  panels = [design.Panel { ..panel_at("P", 2200, 0), y, tilt: pitch }, panel_at("Q", 500, 20_000)]
+  given = Design {
+    ..on_flat_roof(panels),
+    faces: [face, samples.flat_face("N", 0, 9000, 9000, 30_000)],
+  }
+
+  expect summary(given, `"setbacks": {"ridge": 300}, "pathway": 900`)[..2]
+    == ["ridge pass 300", "pathway pass {has}"]
+}
+
 fn draw_setbacks(edit rng: Rng, most: Int) -> Map<Subject, Distance> {
   var setbacks = Map<Subject, Distance>()
   for subject in Subject.all.filter(subject => subject is not :pathway) {

@@ -7,22 +7,29 @@ import ./layout { Edge, Face }
 // a float's error can't decide about exactly 50 mm.
 const top_depth = 50_000.001
 
-// Each side is the lines of its edges.
-pub fn sides(face: Face) -> List<List<Shape>> {
+// Each side is the lines of its edges. `highest` is how far up the slope the highest panel's center
+// is.
+pub fn sides(face: Face, highest: Int) -> List<List<Shape>> {
   corners = face.plan.corners
   kept =
     arrays.positions(corners.size).filter(at => corners[at] != corners[(at + 1) % corners.size])
   edges = kept.map(at => face.edges[at])
-  if edges.any(edge => edge.kind is :ridge) {
-    from_eave_to_ridge(edges)
+  if edges.any(edge => is_high_ridge(edge, highest)) {
+    from_eave_to_ridge(edges, highest)
   } else {
     from_eave_to_top(edges, kept.map(at => face.slope.uphill(corners[at])))
   }
 }
 
+// A low ridge, such as a small wing's, doesn't get anyone past the panels.
+fn is_high_ridge(edge: Edge, highest: Int) -> Bool {
+  edge.kind is :ridge and edge.line.any(end => end.y >= highest)
+}
+
 // The outline may meet either of them first.
-fn from_eave_to_ridge(edges: [Edge]) -> List<List<Shape>> {
-  stops = arrays.positions(edges.size).filter(at => edges[at].kind is :eave | :ridge)
+fn from_eave_to_ridge(edges: [Edge], highest: Int) -> List<List<Shape>> {
+  stops = arrays.positions(edges.size)
+    .filter(at => edges[at].kind is :eave or is_high_ridge(edges[at], highest))
   var runs = List<List<Shape>>()
   for i, from in stops {
     to = stops[(i + 1) % stops.size]

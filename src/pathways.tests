@@ -24,9 +24,10 @@ fn south_face(corners: [(Int, Int, EdgeKind)]) -> design.Face {
   design.Face { ..houses.south(), outline: houses.outline(corners) }
 }
 
-fn sides_on(given: design.Face) -> List<List<Int>> {
+// `highest` is the highest panel's center, in micrometers up the slope.
+fn sides_on(given: design.Face, highest: Int = 0) -> List<List<Int>> {
   face = layout.of(design.Design { ..on_flat_roof([]), faces: [given] }).faces[0]
-  sides(face).map(side => side.map(line => {
+  sides(face, highest).map(side => side.map(line => {
     face.edges.find_where(edge => edge.line == line) else panic("it's one of the edges")
   }))
 }
@@ -109,4 +110,27 @@ test "an edge of no length doesn't make a side, end one or keep it from an eave"
   expect sides_of("eave rake (eave) hip ridge (rake) eave") == [[1, 3]]
   expect sides_of("eave (wall) hip (ridge) (eave) rake wall") == [[2, 5]]
   expect sides_of("wall (eave) rake hip").is_empty() and sides_of("(eave) (hip) (hip)").is_empty()
+}
+
+// A level face with a wing. The wing's ridge climbs from 1000 to 1200.
+fn winged(top: EdgeKind) -> design.Face {
+  face = south_face([
+    (0, 0, :eave),
+    (9000, 0, :rake),
+    (9000, 1000, :ridge),
+    (6000, 1200, :rake),
+    (6000, 4000, top),
+    (0, 4000, :rake),
+  ])
+  design.Face { ..face, pitch: 0.0 }
+}
+
+test "a ridge is part of a side if both its ends are below the highest center, and else ends it" {
+  expect sides_on(winged(:ridge), 1_200_001) == [[1, 2, 3], [5]]
+  expect sides_on(winged(:ridge), 1_200_000) == [[1], [5]]
+}
+
+test "if every ridge is low, a side is the rakes, hips and valleys from an eave to the top" {
+  expect sides_on(winged(:wall), 1_200_001) == [[5]]
+  expect sides_on(winged(:wall), 1_200_000) == [[1], [3, 4, 5]]
 }

@@ -4,9 +4,7 @@ part of access
 // Every panel of the face is at least this far from what the subject names.
 spec fn is_clear(site: Layout, at: Int, subject: Subject, micrometers: Int) -> Bool {
   0 <= at < site.faces.size and match subject {
-    :pathway => any side in pathways.sides(site.faces[at]) {
-      all_clear(site, at, side, micrometers)
-    }
+    :pathway => any side in sides_on(site, at) { all_clear(site, at, side, micrometers) }
     :obstruction => every each in obstructions_on(site, at) {
       every panel in site.panels {
         if panel.face == at { obstructions.is_clear(panel, each, micrometers) }
@@ -20,7 +18,7 @@ spec fn is_clear(site: Layout, at: Int, subject: Subject, micrometers: Int) -> B
 
 // One whole side is this far from every panel of the face, and every obstruction that counts there.
 spec fn has_open_side(site: Layout, at: Int, micrometers: Int) -> Bool {
-  0 <= at < site.faces.size and any side in pathways.sides(site.faces[at]) {
+  0 <= at < site.faces.size and any side in sides_on(site, at) {
     roof = site.faces[at].slope
     all_clear(site, at, side, micrometers) and every each in obstructions_on(site, at) {
       every line in side {
@@ -38,6 +36,21 @@ spec fn all_clear(site: Layout, at: Int, lines: [Shape], micrometers: Int) -> Bo
       }
     }
   }
+}
+
+spec fn sides_on(site: Layout, at: Int) -> [List<Shape>] {
+  if not 0 <= at < site.faces.size { return [] }
+  pathways.sides(site.faces[at], highest_center(site, at))
+}
+
+// How far up the face's slope the center of its highest panel is.
+spec fn highest_center(site: Layout, at: Int) -> Int {
+  if not 0 <= at < site.faces.size { return 0 }
+  site.panels
+      .filter(panel => panel.face == at)
+      .map(panel => Int(site.faces[at].slope.locate(panel.center).y))
+      .max()
+    else 0
 }
 
 spec fn obstructions_on(site: Layout, at: Int) -> [Obstruction] {
@@ -74,7 +87,7 @@ spec fn is_true(made: Check, site: Layout, at: Int, unit: Unit) -> Bool {
         and if made.obstruction_ids is some(ids) {
           ids.size >= 1 and is_clear(site, at, :pathway, made.needs * unit.micrometers)
         } else {
-          pathways.sides(site.faces[at]).size == 0
+          sides_on(site, at).size == 0
         }
     }
 }
@@ -102,9 +115,10 @@ pub spec fn checks_all(checks: [Check], site: Layout, town: Rules, covered: Perc
 
 // These are the positions of the face's panels.
 spec fn are_its_panels(members: [Size], site: Layout, at: Int) -> Bool {
-  every i, panel in site.panels {
-    if panel.face == at { members.has(i) }
-  }
+  (every i in members { i < site.panels.size and site.panels[i].face == at })
+    and every i, panel in site.panels {
+      if panel.face == at { members.has(i) }
+    }
 }
 
 // The hazard has every line and oval that the setback's subject names.
