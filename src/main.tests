@@ -1273,3 +1273,67 @@ test "a side goes on past a wing's ridge to the main one" with scenarios {
     expect run_with_pathway(row_on(winged(), 7, 600, 2500)) == CommandResult { stdout: expected }
   })
 }
+
+// A level block of panels that are 20 mm apart, turned about its south-west one.
+fn turned_block(
+  name: Str,
+  rows: Int,
+  columns: Int,
+  x: Int,
+  y: Int,
+  azimuth: F64,
+) -> List<design.Panel> {
+  List.filled_by(rows * columns, at => {
+    (row, column) = (at / columns, at % columns)
+    (east, north) = samples.from_above(column * 1020, row * 1720, 0.0, azimuth)
+    first = panel_at("{name}{row}_{column}", x, y)
+    design.Panel { ..first, model: "M", x: first.x + east, y: first.y + north, azimuth, input: "I" }
+  })
+}
+
+fn behind_parapets(panels: [design.Panel]) -> design.Design {
+  var roof = samples.flat_face("r", -3000, -3000, 30_000, 12_000)
+  for edit corner in roof.outline { corner.edge = :parapet }
+  model = design.Model { id: "M", watts: 400, width: 1000, length: 1700 }
+  design.Design { models: [model], faces: [roof], panels }
+}
+
+test "two full blocks that nearly touch, 2 degrees apart, are two arrays" with scenarios {
+  panels = turned_block("a", 6, 12, 0, 0, 180.0) + turned_block("b", 6, 12, 12_320, 0, 182.0)
+  expected = """
+    TOTAL
+    144 panels, 57600 W
+
+    ROOF FACES
+    Face  Pitch  Azimuth  Arrays  Panels  Watts
+    r         0      180       2     144  57600
+
+    ARRAYS
+    Array  Face  Model  Orientation  Top left  Tilt  Azimuth  Rows  Columns  Panels  Watts
+    A1     r     M      portrait     a5_0         0      180     6       12      72  28800
+    A2     r     M      portrait     b5_0         0      182     6       12      72  28800
+
+    CLEARANCES (mm, rounded down)
+    Array  To parapet
+    A1           2150
+    A2           1741
+
+    WIRING GROUPS
+    Group  Input  Arrays  Each string  Strings  Panels  Watts
+    W1     I      A1 A2   1 x M            144     144  57600
+
+    DETAILS THAT THE FORM CAN'T EXPRESS
+    None.
+
+    """
+  with_tool(() => {
+    expect run_on(behind_parapets(panels)) == CommandResult { stdout: expected }
+  })
+}
+
+test "so are two stacked rows, 1.5 degrees apart" with scenarios {
+  panels = turned_block("a", 1, 4, 0, 0, 180.0) + turned_block("b", 1, 4, 0, 1850, 178.5)
+  with_tool(() => {
+    expect array_count(json.encode(behind_parapets(panels)), "") == 2
+  })
+}
