@@ -1,6 +1,7 @@
 import random
 import ./design { Design }
 import ./rectangles
+import ./regions
 import ./samples { flat_face, from_above, limits, on_flat_roof, panel_at, pictured }
 
 // Each array's size and first panel.
@@ -228,6 +229,43 @@ test "full blocks side by side never take more arrays than there are blocks" (se
   }
 
   expect memberships(panels).size <= count
+}
+
+// How far east and west, or north and south, the panels reach.
+fn span_of(panels: [design.Panel], is_north: Bool) -> (Int, Int) {
+  corners = layout.of(warehouse(panels)).panels.flat_map(panel => panel.footprint)
+  box = regions.Bounds.around(corners)
+  if is_north { (box.south, box.north) } else { (box.west, box.east) }
+}
+
+// Each block is pushed up to the last, until at most `gap` millimeters part them at one corner.
+// Their azimuths differ by anything from a hair to over 2 degrees, and their tilts may vary too.
+test "full blocks take no more arrays together than alone, however near they are" (
+  seed: u32,
+  is_stacked: Bool,
+) {
+  var rng = random.new(seed), together = List<design.Panel>(), alone = 0, end = 0
+  (tilt, turn, gap) = (rng.float() * 30.0, each(0.001, 2.0, 4.0), rng.between(0, 200))
+  (step, unevenness) = each((0.0, 0.0), (2.0, 0.0), (1.0, 1.9))
+  for at in 0..rng.between(2, 4) {
+    slope = Slope { tilt: tilt + rng.float() * step, azimuth: 180.0 + (rng.float() - 0.5) * turn }
+    var panels = block("{at}/", rng.between(1, 6), rng.between(1, 12), slope, 0, 0)
+    for edit panel in panels { panel.tilt += rng.float() * unevenness }
+
+    (low, high) = span_of(panels, is_stacked)
+    along = end + rng.between(0, gap) * 1000 - low
+    aside = rng.between(-70, 70) * 1000
+    for edit panel in panels {
+      panel.x += design.Millimeters.units(if is_stacked { aside } else { along })
+      panel.y += design.Millimeters.units(if is_stacked { along } else { aside })
+    }
+
+    end = along + high
+    alone += memberships(panels).size
+    together.append(panels)
+  }
+
+  expect memberships(together).size <= alone
 }
 
 test "exact blocks aren't out of line, whichever way their roof and their neighbors face" (
