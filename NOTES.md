@@ -46,6 +46,8 @@
   the panels stand, up to half a degree from the median. Neighboring blocks whose angles differ
   slightly are also tried apart, and the way with fewest arrays is taken. Panels elsewhere on the
   face make no difference.
+- The panels of each azimuth are also tried as if they were alone. So full blocks that don't overlap,
+  each at one azimuth of its own, take no more arrays together than alone, however near they are.
 - Where neighbors' angles span more than 2 degrees, they're parted at the widest step between angles.
   There, and where a block's rows run none of the ways above, the number of arrays may not be the
   smallest possible.

@@ -142,9 +142,7 @@ fn search(site: Layout, limits: Limits) -> List<Array> {
   var divided = List<List<Array>>()
   for _, kind in kinds {
     for cluster in clusters(site, kind, limits) {
-      for alike in clusters_alike(site, cluster, limits) {
-        divided.append(divide_alike(site, alike, limits))
-      }
+      divided.append(divide_cluster(site, cluster, limits))
     }
   }
 
@@ -176,19 +174,39 @@ fn listing_order(site: Layout, array: Array) -> (Int, Int, Int) {
 
 fn array_count(divided: [List<Array>]) -> Int { divided.sum(grid => grid.size) }
 
-// Returns the arrays of each grid, for a cluster whose angles count as the same. It may still be
-// blocks at slightly different angles, which no one direction suits, so it tries them apart too.
+// Returns the arrays of each grid. Parting panels by how alike their angles are may cut through a
+// block, so this also tries each azimuth's panels as if they were alone.
+fn divide_cluster(site: Layout, cluster: [Size], limits: Limits) -> List<List<Array>> {
+  together =
+    clusters_alike(site, cluster, limits).flat_map(alike => divide_alike(site, alike, limits))
+  groups = slopes.group_by_azimuth(cluster, at => site.panels[at].slope)
+  apart_if_fewer(site, together, groups, limits, part => divide_cluster(site, part, limits))
+}
+
+// The same, for a cluster whose angles count as the same. It may still be blocks at slightly
+// different angles, which no one direction suits, so it tries them apart too.
 fn divide_alike(site: Layout, members: [Size], limits: Limits) -> List<List<Array>> {
-  whole = divide_whole(site, members, limits)
-  if whole.size == 1 { return whole }
+  together = divide_whole(site, members, limits)
+  if array_count(together) == 1 { return together }
   groups = slopes.group_closer(members, at => site.panels[at].slope)
-  if groups.size == 1 { return whole }
+  apart_if_fewer(site, together, groups, limits, part => divide_alike(site, part, limits))
+}
+
+// Divides each cluster of each group by itself, and takes that if it has fewer arrays.
+fn apart_if_fewer(
+  site: Layout,
+  take together: List<List<Array>>,
+  groups: [List<Size>],
+  limits: Limits,
+  divide: fn([Size]) -> List<List<Array>>,
+) -> List<List<Array>> {
+  if groups.size == 1 { return together }
 
   // Each part takes an array, so this rules out angles that only vary at random.
   parts = groups.flat_map(group => clusters(site, group, limits))
-  if parts.size >= array_count(whole) { return whole }
-  apart = parts.flat_map(part => divide_alike(site, part, limits))
-  if array_count(apart) < array_count(whole) { apart } else { whole }
+  if parts.size >= array_count(together) { return together }
+  apart = parts.flat_map(part => divide(part))
+  if array_count(apart) < array_count(together) { apart } else { together }
 }
 
 fn divide_whole(site: Layout, members: [Size], limits: Limits) -> List<List<Array>> {

@@ -138,6 +138,11 @@ pub fn group_closer(items: [Size], slope_of: fn(Size) -> Slope) -> List<List<Siz
   if widest < least_turn { [copy items] } else { group_alike(items, slope_of, widest / 2.0) }
 }
 
+// Groups the items whose azimuths are the very same. North may be written as 0 or as 360.
+pub fn group_by_azimuth(items: [Size], slope_of: fn(Size) -> Slope) -> List<List<Size>> {
+  items.group_by(item => ((slope_of(item).azimuth + 360.0) % 360.0).bits()).values()
+}
+
 fn spread(angles: [F64]) -> F64 {
   (some(low), some(high)) = (angles.min(), angles.max()) else panic("there's an angle")
   high - low

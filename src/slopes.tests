@@ -24,6 +24,12 @@ expect by_azimuth([359.5, 180.0, 0.5, 360.0, 0.0]) == "[[0, 2, 3, 4], [1]]"
 expect by_azimuth([178.2, 179.9, 180.1, 180.3]) == "[[0], [1, 2, 3]]"
 expect typical([facing(359.0), facing(0.5), facing(359.5)]).azimuth == 359.5
 
+test "only the very same azimuths are grouped by azimuth, however north is written" {
+  azimuths: List<Azimuth> = [0.0, 180.0, 360.0, 180.0001, -0.0]
+  expect "{group_by_azimuth([0, 1, 2, 3, 4], at => facing(azimuths[at]))}"
+    == "[[0, 2, 4], [1], [3]]"
+}
+
 test "tilts may differ by 2 degrees, and no more" {
   slopes = [14.1, 16.1, 30.0, 32.1].map(tilt => Slope { tilt, azimuth: 180.0 })
   expect "{groups_of(slopes)}" == "[[0, 1], [2], [3]]"
