@@ -454,6 +454,19 @@ test "wrong rules exit with 2, say what's wrong, and print no permit" with scena
   })
 }
 
+test "a second --rules is refused, even for the same file, though other options may repeat"
+    with scenarios {
+  second = each("--rules town.json", "--rules=town.json", "--rules state.json")
+  with_tool(() => {
+    write_file("state.json", `{"units": "mm", "setbacks": {"eave": 5000}}`)
+    write_file("town.json", `{"units": "mm"}`)
+    refused = run_command("--rules state.json one.json {second}")
+    expect refused.exit_code == 2 and refused.stdout == "" and refused.stderr.contains("--rules")
+    expect run_command("one.json --units inches --format json --units mm --format text")
+      == run_command("one.json")
+  })
+}
+
 test "the coverage is above the limit only if its rounded figure is, and drops a final .0"
     with scenarios {
   var given = on_flat_roof([panel_at("P1", 500, 850)])
