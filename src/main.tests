@@ -464,6 +464,28 @@ test "a second --rules is refused, even for the same file, though other options 
     expect refused.exit_code == 2 and refused.stdout == "" and refused.stderr.contains("--rules")
     expect run_command("one.json --units inches --format json --units mm --format text")
       == run_command("one.json")
+
+    // After `--`, it's a design's name.
+    write_file("--rules", json.encode(on_flat_roof([])))
+    expect run_command("--rules town.json -- --rules").exit_code == 0
+  })
+}
+
+test "on any command line, the rules that are given are checked, or else it's refused" (seed: u32)
+    with scenarios {
+  var rng = random.new(seed), words: List<Text> = ["one.json"], files = List<Text>()
+  for _ in 0..rng.below(4) {
+    files.push(if rng.chance(0.5) { "state.json" } else { "town.json" })
+    words.push("--rules{if rng.chance(0.5) { " " } else { "=" }}{files[files.size - 1]}")
+  }
+
+  for _ in 0..rng.below(3) { words.extend(["--units inches", "--max-gap=10"]) }
+  rng.shuffle(edit words)
+  expected: u8 = if files.size > 1 { 2 } else if files.has("state.json") { 4 } else { 0 }
+  with_tool(() => {
+    write_file("state.json", `{"units": "mm", "setbacks": {"eave": 5000}}`)
+    write_file("town.json", `{"units": "mm"}`)
+    expect run_command(words.join(" ")).exit_code == expected
   })
 }
 
