@@ -39,6 +39,19 @@ fn report_error(exit_code: u8, message: Str) -> u8 {
   io.report(exit_code, "permit-tables: {system.unquoted_line(message)}")
 }
 
+// `cli.read` keeps an option's last value, which would leave the other rules unchecked. It could
+// collect them in a List, but then the help would say that the option can be repeated.
+fn read_options() -> Options {
+  options = cli.read<Options>("permit-tables")
+  words = Env.args()
+  end = words.find_where(word => word == "--") else words.size
+  if words[..end].count(word => word.cut('=').0 == "--rules") > 1 {
+    fail cli.invalid("permit-tables", "--rules can only be given once")
+  }
+
+  options
+}
+
 fn read_rules(options: Options) -> Rules? { rules.read(io.read((try options.rules).path())) }
 
 fn permit_for(source: [u8], town: Rules?, options: Options) -> Permit {
@@ -62,7 +75,7 @@ fn exit_code_for(checks: [Check]) -> u8 {
 }
 
 fn main() -> u8 {
-  options = cli.read<Options>("permit-tables") catch e { return cli.report(e) }
+  options = read_options() catch e { return cli.report(e) }
   town = read_rules(options) catch e {
     return match e {
       io.Error(unread) => report_error(2, "{unread}")
