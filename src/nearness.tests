@@ -28,3 +28,20 @@ test "on any roof, skipping pairs gives what measuring them all would" (seed: u3
       == members.filter(at => measured[at] < needed)
   }
 }
+
+test "on any roof, it finds just the panels that overlap an edge by some depth" (seed: u32) {
+  var rng = random.new(seed)
+  site = layout.of(roofs.draw(edit rng))
+  if site.panels.is_empty() { return }
+  (edges, members) = (site.faces[0].edges, arrays.positions(site.panels.size))
+  measured = site.panels.map(panel => {
+    edges.map(edge => gaps.between(panel.footprint, edge.line, panel.slack)).min()
+      else panic("there's an edge")
+  })
+
+  for gap in measured.filter(each => each < 0) {
+    needed = gap + rng.below(2)
+    expect too_near(site.panels, members, edges.map(edge => Figure.straight(edge.line)), needed)
+      == members.filter(at => measured[at] < needed)
+  }
+}
