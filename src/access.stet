@@ -254,8 +254,8 @@ fn hazard_on(face: Face, subject: Subject, strays: [Obstruction]) -> Hazard? {
     }
   }
 
-  lines = face.edges.filter(edge => edge.kind == subject.edge).map(edge => edge.line)
-  if lines.is_empty() { none } else { Hazard { figures: as_figures(lines) } }
+  lines = face.lines_of(try subject.edge)
+  if lines.is_empty() { none } else { Hazard { figures: lines } }
 }
 
 fn as_figures(lines: [Shape]) -> List<Figure> { lines.map(line => Figure.straight(line)) }

@@ -4,6 +4,10 @@ import ./arrays { Array }
 import ./design { EdgeKind }
 import ./gaps
 import ./layout { Edge, Layout, Panel }
+import ./nearness
+
+// In micrometers. Anything less is taken for rounding in the export.
+const least_overlap = 1000
 
 pub table Unit | micrometers: Int | symbol: Str {
   mm           | 1000             | "mm"
@@ -61,33 +65,29 @@ fn clearance_to(kind: EdgeKind, site: Layout, array: Array, unit: Unit) -> Clear
     clearance.edge == kind and is_kept(clearance, site, array, unit)
   }
 
-  edges = site.faces[array.face].edges.filter(edge => edge.kind == kind)
-  gaps_found = edges.map(edge => gap_to(edge, site, array))
-  distance = unit.round_down(try gaps_found.min())
-  prove every i in 0..edges.size {
-    all_clear(site, array, edges[i], distance * unit.micrometers)
+  lines = site.faces[array.face].lines_of(kind)
+  if lines.is_empty() { return none }
+  gap = nearness.least(site.panels, array.members, lines)
+  distance = unit.round_down(gap)
+  prove every edge in site.faces[array.face].edges {
+    if edge.kind == kind { all_clear(site, array, edge, distance * unit.micrometers) }
   } by {
-    clear_by_less(site, array, edges[i], gaps_found[i], distance * unit.micrometers)
+    prove lines.has(:straight(edge.line)) or edge.kind != kind
+    if edge.kind == kind {
+      clear_by_less(site, array, edge, gap, distance * unit.micrometers)
+    }
   }
 
   Clearance { edge: kind, distance }
 }
 
-fn gap_to(edge: Edge, site: Layout, array: Array) -> Int {
-  claim all_clear(site, array, edge, result)
-
-  array.members.map(at => panel_gap(site.panels[at], edge)).min() else panic("an array has a panel")
+// The array's panels that hang over an edge of this kind.
+pub fn overhanging(kind: EdgeKind, site: Layout, array: Array) -> List<Size> {
+  lines = site.faces[array.face].lines_of(kind)
+  nearness.too_near(site.panels, array.members, lines, 1 - least_overlap)
 }
 
-// In micrometers. It's negative if the panel hangs over the edge.
-pub fn panel_gap(panel: Panel, edge: Edge) -> Int {
-  claim is_clear(panel, edge, result)
-
-  gaps.between(panel.footprint, edge.line, panel.slack)
-}
-
-// An overlap of less than a millimeter is taken for rounding in the export.
-pub fn is_overlap(gap: Int) -> Bool { gap <= -1000 }
+pub fn is_overlap(gap: Int) -> Bool { gap <= -least_overlap }
 
 proof fn clear_by_less(site: Layout, array: Array, edge: Edge, more: Int, less: Int) {
   require all_clear(site, array, edge, more), less <= more or less <= 0

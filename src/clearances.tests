@@ -80,7 +80,7 @@ test "on any roof, a panel's gap to an edge is right to a few micrometers, and n
       line = roofs.side_of(outline, side)
       truth = roofs.distance(roofs.beneath(given, panel), line)
       roofs.expect_rounded_down(
-        max(panel_gap(site.panels[at], edge), 0),
+        max(nearness.least(site.panels, [at], [gaps.Figure.straight(edge.line)]), 0),
         1,
         truth,
         roofs.longest_side(line),

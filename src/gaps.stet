@@ -277,7 +277,7 @@ fn box_gap(a: Bounds, b: Bounds, slack: Slack) -> Int {
 }
 
 // The gap as `to_figure` gives it, unless a quicker look shows that it's `enough` or more. It
-// doesn't say how deep an overlap is.
+// doesn't say how deep an overlap with an oval is.
 pub fn Boxed.gap_to(self, other: Target, slack: Slack, enough: Int) -> Int {
   claim is_clear(@shape, other.figure, slack, result)
 

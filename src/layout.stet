@@ -25,6 +25,11 @@ pub data Face {
   obstructions: List<Obstruction>,
 }
 
+// Its edges of one kind, to measure panels against.
+pub fn Face.lines_of(self, kind: EdgeKind) -> List<Figure> {
+  @edges.filter_map(edge => if edge.kind == kind { Figure.straight(edge.line) } else { none })
+}
+
 pub data Panel {
   id: Id,
   face: Size,   // a position in the layout's faces

@@ -66,13 +66,25 @@ fn rough_gap(panel: Panel, targets: [Target]) -> Int {
   found
 }
 
-fn gap_up_to(panel: Panel, targets: [Target], limit: Int) -> Int {
+// The panel's least gap to a target, or `limit` if that's less.
+pub fn gap_up_to(panel: Panel, targets: [Target], limit: Int) -> Int {
   claim result <= limit and is_clear(panel, targets.map(target => target.figure), result)
 
+  // Taken in order, each side of a long wall would be nearer than the last, and be measured in
+  // full.
   footprint = Boxed(panel.footprint)
-  var found = limit
-  for target in targets {
-    found = min(found, footprint.gap_to(target, panel.slack, found))
+  likeliest =
+    targets.find_min_by(target => footprint.rough_gap_to(target, panel.slack)) else return limit
+  var found = min(limit, footprint.gap_to(targets[likeliest], panel.slack, limit))
+  for at, target in targets {
+    invariant gaps.is_clear(panel.footprint, targets[likeliest].figure, panel.slack, found)
+    invariant every done in targets[..at] {
+      gaps.is_clear(panel.footprint, done.figure, panel.slack, found)
+    }
+
+    if at != likeliest {
+      found = min(found, footprint.gap_to(target, panel.slack, found))
+    }
   }
 
   found

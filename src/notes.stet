@@ -149,11 +149,7 @@ fn differs(a: slopes.Slope, b: slopes.Slope) -> Bool {
 fn overhangs(site: Layout, array: Array, name: Str) -> List<Note> {
   face = site.faces[array.face]
   EdgeKind.all.filter_map(kind => {
-    edges = face.edges.filter(edge => edge.kind == kind)
-    over = array.members.filter(at => {
-      edges.any(edge => clearances.is_overlap(clearances.panel_gap(site.panels[at], edge)))
-    })
-
+    over = clearances.overhanging(kind, site, array)
     if over.is_empty() { return none }
     Note {
       kind: :overhang,

@@ -153,11 +153,8 @@ fn smallest(measured: [(Size, Int)]) -> (Size, Int) {
 fn gap_to(obstruction: Obstruction, panel: Panel) -> Int {
   claim is_clear(panel, obstruction, result)
 
-  parts = obstruction.outline.convex_parts()
-  gap = parts.map(figure => gaps.to_figure(panel.footprint, figure, panel.slack)).min()
-    else panic("an outline has sides")
-  prove nearness.is_clear(panel, parts, gap)
-  gap
+  targets = obstruction.outline.convex_parts().map(figure => Target(figure))
+  nearness.gap_up_to(panel, targets, Int.max_value())
 }
 
 proof fn clear_of_each_side(panel: Panel, obstruction: Obstruction, gap: Int) {
