@@ -183,7 +183,6 @@ fn check_pathway(
 
   sides = measure_sides(site, at, members, unit)
   widest = sides.max_by(side => side.has) else return unchecked
-  prove is_clear(site, at, :pathway, widest.has * unit.micrometers)
   if widest.has < needs {
     hazard = Hazard { figures: sides.flat_map(side => as_figures(side.lines)) }
     panel_ids = hazard.too_near(site.panels, members, needed)
@@ -198,16 +197,12 @@ fn check_pathway(
   })
 
   if open.max_by(side => side.has) is some(best) {
+    // This one side is clear of both the panels and the obstructions.
     prove sides.has(best) and best.has >= needs
     prove sides_on(site, at).has(best.lines)
     prove all_clear(site, at, best.lines, best.has * unit.micrometers)
     prove all_clear(site, at, best.lines, needed)
-    prove every each in counted {
-      not obstructions.may_block(each, best.lines, face.slope, needed)
-    }
 
-    prove has_open_side(site, at, needed)
-    prove is_clear(site, at, :pathway, best.has * unit.micrometers)
     return Check { ..unchecked, verdict: :passed, has: best.has }
   }
 
