@@ -3,7 +3,8 @@ import ./design { Design }
 import ./houses
 import ./notes { Note }
 import ./permit { Permit }
-import ./roofs { Place }
+import ./roof_model { Place }
+import ./roofs
 import ./samples { limits, on_flat_roof, panel_at, pictured }
 
 // The checks on a design, for rules that have these members besides their units.
@@ -142,22 +143,22 @@ fn shapes_of(
   told: [Note],
 ) -> List<List<Place>> {
   if subject is :obstruction {
-    return counted_on(given, face, told).map(each => roofs.perimeter_of(face, each))
+    return counted_on(given, face, told).map(each => roof_model.perimeter_of(face, each))
   }
 
   arrays.positions(face.outline.size)
     .filter(at => face.outline[at].edge.name == subject.name)
-    .map(at => roofs.side_of(roofs.outline_of(face), at))
+    .map(at => roof_model.side_of(roof_model.outline_of(face), at))
 }
 
 // The design's one face, with a wall in place of each low ridge. Like that, it's part of a side
 // that leads to a ridge, and isn't one of the rakes, hips or valleys that lead to a top.
 fn without_low_ridges(given: Design) -> design.Face {
   steep = design.Face { ..given.faces[0], pitch: 45.0 }
-  centers = given.panels.map(panel => roofs.on_roof(steep, panel.x, panel.y))
+  centers = given.panels.map(panel => roof_model.on_roof(steep, panel.x, panel.y))
   var face = given.faces[0]
   for at in 0..face.outline.size {
-    ends = roofs.side_of(roofs.outline_of(steep), at)
+    ends = roof_model.side_of(roof_model.outline_of(steep), at)
     is_low = centers.any(center => ends.all(end => center[2] - end[2] > 0.001))
     if face.outline[at].edge is :ridge and is_low { face.outline[at].edge = :wall }
   }
@@ -173,7 +174,7 @@ fn sides_of(given: Design) -> List<List<List<Place>>> {
   if not kinds.has(:ridge) { return sides_to_top(face) }
   var sides = Map<Int, List<List<Place>>>()
   for at, kind in kinds {
-    line = roofs.side_of(roofs.outline_of(face), at)
+    line = roof_model.side_of(roof_model.outline_of(face), at)
     ahead = kinds[at + 1..] + kinds[..at]
     if kind is not :eave | :ridge {
       stops = ahead.filter(other => other is :eave | :ridge)
@@ -189,7 +190,7 @@ fn sides_of(given: Design) -> List<List<List<Place>>> {
 
 // Tries every run of edges. At a pitch of 45 degrees, a corner is as high as it's far uphill.
 fn sides_to_top(face: design.Face) -> List<List<List<Place>>> {
-  heights = roofs.outline_of(design.Face { ..face, pitch: 45.0 }).map(place => place[2])
+  heights = roof_model.outline_of(design.Face { ..face, pitch: 45.0 }).map(place => place[2])
   is_top = heights.map(height => heights.all(other => other - height <= 50_000.0))
   count = heights.size
   var sides = List<List<List<Place>>>()
@@ -202,7 +203,7 @@ fn sides_to_top(face: design.Face) -> List<List<List<Place>>> {
       if (climbs or descends)
           and (run + [after]).count(at => is_top[at]) == 1
           and run.all(at => face.outline[at].edge is :rake | :hip | :valley) {
-        sides.push(run.map(at => roofs.side_of(roofs.outline_of(face), at)))
+        sides.push(run.map(at => roof_model.side_of(roof_model.outline_of(face), at)))
       }
     }
   }
@@ -215,7 +216,7 @@ fn least(distances: [F64]) -> F64 { distances.min() else panic("there's somethin
 // Each panel's distance to the nearest of the shapes.
 fn distances(given: Design, shapes: [List<Place>]) -> List<F64> {
   given.panels.map(panel => {
-    least(shapes.map(shape => roofs.distance(roofs.beneath(given, panel), shape)))
+    least(shapes.map(shape => roof_model.distance(roof_model.beneath(given, panel), shape)))
   })
 }
 
@@ -230,11 +231,11 @@ fn expect_true(made: Check, given: Design, choices: [List<List<Place>>], units: 
 
   step = if units is :mm { 1000 } else { 25_400 }
   has = made.has else panic("it was checked")
-  roofs.expect_rounded_down(
+  roof_model.expect_rounded_down(
     has * step,
     step,
     truth,
-    roofs.longest_side(roofs.outline_of(given.faces[0])),
+    roof_model.longest_side(roof_model.outline_of(given.faces[0])),
   )
   expect made.verdict == if has >= made.needs { :passed } else { :failed }
   expect made.panel_ids.is_empty() == (made.verdict is :passed)
@@ -253,9 +254,9 @@ fn distance_to_side(
   side: [List<Place>],
 ) -> F64 {
   least(side.map(line => if obstruction.outline is none {
-    roofs.distance_to_pipe(face, obstruction, line)
+    roof_model.distance_to_pipe(face, obstruction, line)
   } else {
-    roofs.distance(roofs.perimeter_of(face, obstruction), line)
+    roof_model.distance(roof_model.perimeter_of(face, obstruction), line)
   }))
 }
 

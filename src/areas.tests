@@ -1,7 +1,9 @@
 import random
 import ./design { Position }
 import ./geometry { Point }
+import ./roof_model
 import ./roofs
+import ./samples
 
 fn doubled_of(outlines: [List<(Int, Int)>]) -> i128 {
   doubled(outlines.map(corners => regions.of_face(corners.map(((x, y)) => Point { x, y }))))
@@ -49,7 +51,7 @@ fn expect_as_modeled(outlines: [List<Position>]) {
 
   sides = plans.flat_map(plan => plan.border).filter(side => side.from.x < side.to.x)
   slopes = sides.sum(side => (side.to.y - side.from.y).abs().ceil_div(side.to.x - side.from.x) + 1)
-  truth = roofs.area_inside(outlines.map(corners => roofs.level_face("any", corners)))
+  truth = roof_model.area_inside(outlines.map(corners => samples.level_face("any", corners)))
   lost = truth - F64(doubled(plans)) / 2.0
 
   // The model's floats are off by a share of the whole design's size, even if it has no area.

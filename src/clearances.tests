@@ -1,5 +1,6 @@
 import random
 import ./design { Design, Face }
+import ./roof_model
 import ./roofs
 import ./samples { flat_face, limits, on_flat_roof, panel_at }
 
@@ -74,16 +75,16 @@ test "on any roof, a panel's gap to an edge is right to a few micrometers, and n
   var rng = random.new(seed)
   given = roofs.draw(edit rng)
   site = layout.of(given)
-  outline = roofs.outline_of(given.faces[0])
+  outline = roof_model.outline_of(given.faces[0])
   for at, panel in given.panels {
     for side, edge in site.faces[0].edges {
-      line = roofs.side_of(outline, side)
-      truth = roofs.distance(roofs.beneath(given, panel), line)
-      roofs.expect_rounded_down(
+      line = roof_model.side_of(outline, side)
+      truth = roof_model.distance(roof_model.beneath(given, panel), line)
+      roof_model.expect_rounded_down(
         max(nearness.least(site.panels, [at], [gaps.Figure.straight(edge.line)]), 0),
         1,
         truth,
-        roofs.longest_side(line),
+        roof_model.longest_side(line),
       )
     }
   }

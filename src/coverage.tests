@@ -1,6 +1,7 @@
 import random
 import ./design { Design }
 import ./houses
+import ./roof_model
 import ./roofs
 import ./samples { flat_face, on_flat_roof, panel_at }
 
@@ -43,7 +44,7 @@ test "it's 0 with no panels, and at most 100, even if the roof has no area" {
 test "on any building, it's the model's share, rounded up" (seed: u32) {
   var rng = random.new(seed)
   given = roofs.draw_building(edit rng)
-  shadows = given.panels.sum(panel => roofs.area_beneath(given, panel))
-  truth = min(100.0 * shadows / roofs.area_inside(given.faces), 100.0)
+  shadows = given.panels.sum(panel => roof_model.area_beneath(given, panel))
+  truth = min(100.0 * shadows / roof_model.area_inside(given.faces), 100.0)
   expect truth - 1e-9 <= F64(covered(given)) < truth + 0.100001
 }

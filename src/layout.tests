@@ -1,4 +1,5 @@
 import random
+import ./roof_model
 import ./roofs
 import ./samples { flat_face, on_flat_roof, panel_at }
 
@@ -90,11 +91,14 @@ test "any outline is refused if two of its edges cross, and not if it only touch
     ]
 
     for (face, what) in [
-      (roofs.level_face("shed", outline), "face shed"),
-      (design.Face { ..roofs.level_face("shed", sound), obstructions }, "skylight, on face shed,"),
+      (samples.level_face("shed", outline), "face shed"),
+      (
+        design.Face { ..samples.level_face("shed", sound), obstructions },
+        "skylight, on face shed,",
+      ),
     ] {
-      given = Design { ..on_flat_roof([]), faces: [roofs.level_face("main", sound), face] }
-      if roofs.is_tangled(outline) {
+      given = Design { ..on_flat_roof([]), faces: [samples.level_face("main", sound), face] }
+      if roof_model.is_tangled(outline) {
         expect of(given) fails Refusal { reason: "the outline of {what} crosses itself" }
       } else {
         expect of(given).faces.size == 2

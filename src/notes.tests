@@ -2,7 +2,8 @@ import random
 import ./design { Design }
 import ./houses
 import ./permit
-import ./roofs { Place }
+import ./roof_model { Place }
+import ./roofs
 import ./samples { flat_face, limits, millimeters, on_flat_roof, pictured, wired }
 
 fn texts(given: Design) -> List<Text> {
@@ -173,7 +174,9 @@ test "an obstruction doesn't count on another face that has its very outline, ho
 fn expect_names_those_over(text: Str, given: Design, shapes: [List<Place>]) {
   for panel in given.panels {
     inset = if text.contains(panel.id) { 0.0 } else { 10_000.0 }
-    is_over = shapes.any(shape => roofs.distance(roofs.beneath(given, panel, inset), shape) == 0.0)
+    is_over = shapes.any(
+      shape => roof_model.distance(roof_model.beneath(given, panel, inset), shape) == 0.0
+    )
     expect is_over == text.contains(panel.id)
   }
 }
@@ -192,9 +195,9 @@ fn expect_true_approach(rest: Str, given: Design, shape: [Place], records: permi
   // The distance is right for the array that's named, and for the whole roof.
   named = given.panels.filter(panel => array.panel_ids.any(row => row.has(panel.id)))
   for panels in [named, given.panels] {
-    truth = panels.map(panel => roofs.distance(roofs.beneath(given, panel), shape)).min()
+    truth = panels.map(panel => roof_model.distance(roof_model.beneath(given, panel), shape)).min()
       else panic("there's a panel")
-    roofs.expect_rounded_down(distance * step, step, truth, roofs.longest_side(shape))
+    roof_model.expect_rounded_down(distance * step, step, truth, roof_model.longest_side(shape))
   }
 }
 
@@ -210,7 +213,7 @@ test "on any roof, each obstruction has its true distance or the panels that cov
     start = "On roof, {obstruction.id} is "
     [rest] =
       records.notes.filter_map(note => note.text.strip_prefix(start)) else panic("it has one note")
-    expect_true_approach(rest, given, roofs.perimeter_of(given.faces[0], obstruction), records)
+    expect_true_approach(rest, given, roof_model.perimeter_of(given.faces[0], obstruction), records)
   }
 }
 
@@ -221,7 +224,9 @@ test "on any roof, the panels that hang over each kind of edge are named" (seed:
   for kind in EdgeKind.all {
     var edges = List<List<Place>>()
     for at, corner in face.outline {
-      if corner.edge == kind { edges.push(roofs.side_of(roofs.outline_of(face), at)) }
+      if corner.edge == kind {
+        edges.push(roof_model.side_of(roof_model.outline_of(face), at))
+      }
     }
 
     text = notes.filter(note => note.contains(" crosses the {kind.name} ")).join(" ")
@@ -244,7 +249,7 @@ test "in any building, the panels that overlap another face are named, in order"
       start = "Seen from above, the face {other.id} overlaps"
       end = "of {face.id}. Check which is on top."
       text = notes.filter(note => note.starts_with(start) and note.ends_with(end)).join(" ")
-      expect_names_those_over(text, only(given, face), [roofs.shadow_on(face, other)])
+      expect_names_those_over(text, only(given, face), [roof_model.shadow_on(face, other)])
       ids = listed.map(at => given.panels[at].id).filter(id => text.contains(id))
       if ids.is_empty() { continue }
       expected.push(
@@ -260,12 +265,15 @@ test "a panel overlaps any face that it shares some area with, and none that it 
   seed: u32,
 ) {
   var rng = random.new(seed)
-  other = roofs.level_face("other", roofs.draw_on_lattice(edit rng))
+  other = samples.level_face("other", roofs.draw_on_lattice(edit rng))
   for at in 0..16 {
     panel = samples.panel_at("P", at % 4 * 1000 + 500, at / 4 * 1000 + 850)
     var given = on_flat_roof([design.Panel { ..panel, face: "roof" }])
     given.faces.push(other)
-    pieces = roofs.pieces(roofs.beneath(given, panel), roofs.shadow_on(given.faces[0], other))
+    pieces = roof_model.pieces(
+      roof_model.beneath(given, panel),
+      roof_model.shadow_on(given.faces[0], other),
+    )
     expect texts(given).any(note => note.starts_with("Seen from above"))
       == pieces.any(piece => piece.is_in_a and piece.is_in_b)
   }
@@ -274,9 +282,9 @@ test "a panel overlaps any face that it shares some area with, and none that it 
 // How far the model finds that a shape reaches into an outline, or out of it. That's none if it
 // doesn't at all. The deepest place may be missed, so the truth may be more.
 fn depth(shape: [Place], outline: [Place], is_inward: Bool) -> F64? {
-  roofs.pieces(shape, outline)
+  roof_model.pieces(shape, outline)
     .filter(piece => piece.is_in_a and piece.is_in_b == is_inward)
-    .map(piece => roofs.distance_to_outline(piece.place, outline))
+    .map(piece => roof_model.distance_to_outline(piece.place, outline))
     .max()
 }
 
@@ -296,10 +304,10 @@ test "in any building, an obstruction that leaves its face is truly told on the 
       for obstruction in owner.obstructions {
         start = "On {face.id}, {obstruction.id} is "
         told = records.notes.filter_map(note => note.text.strip_prefix(start))
-        plan = roofs.perimeter_of(level, obstruction)
+        plan = roof_model.perimeter_of(level, obstruction)
         (some(past), some(over)) = (
-          depth(plan, roofs.shadow_on(level, owner), false),
-          depth(plan, roofs.outline_of(level), true),
+          depth(plan, roof_model.shadow_on(level, owner), false),
+          depth(plan, roof_model.outline_of(level), true),
         ) else {
           expect told.is_empty()
           continue
@@ -311,7 +319,7 @@ test "in any building, an obstruction that leaves its face is truly told on the 
         expect_true_approach(
           told[0],
           only(given, face),
-          roofs.perimeter_of(face, obstruction),
+          roof_model.perimeter_of(face, obstruction),
           records,
         )
       }
@@ -323,15 +331,16 @@ test "an obstruction that only touches an outline, to within 1 mm, doesn't pass 
   seed: u32,
 ) {
   var rng = random.new(seed)
-  [owner, face] = ["owner", "roof"].map(id => roofs.level_face(id, roofs.draw_on_lattice(edit rng)))
-    else panic("there are two")
+  [owner, face] = ["owner", "roof"].map(
+    id => samples.level_face(id, roofs.draw_on_lattice(edit rng))
+  ) else panic("there are two")
   (x, y) = (face.outline[0].x, face.outline[0].y)
   var given = on_flat_roof([design.Panel { ..samples.panel_at("P", 0, 0), x, y, face: "roof" }])
   for _ in 0..20 {
     var outline = roofs.draw_lattice_box(edit rng)
-    plan = roofs.perimeter_of(face, design.Obstruction { id: "vent", outline })
-    counts = depth(plan, roofs.shadow_on(face, owner), false) is not none
-      and depth(plan, roofs.outline_of(face), true) is not none
+    plan = roof_model.perimeter_of(face, design.Obstruction { id: "vent", outline })
+    counts = depth(plan, roof_model.shadow_on(face, owner), false) is not none
+      and depth(plan, roof_model.outline_of(face), true) is not none
     for edit corner in outline {
       corner.x += design.Millimeters.units(rng.between(-700, 700))
       corner.y += design.Millimeters.units(rng.between(-700, 700))

@@ -5,6 +5,7 @@ import ./arrays
 import ./design { Design }
 import ./houses { pipe }
 import ./permit { Permit }
+import ./roof_model
 import ./roofs
 import ./rules { Rules }
 import ./samples { flat_face, limits, on_flat_roof, panel_at }
@@ -101,8 +102,8 @@ test "a pipe that stays within its own face counts only there" {
 // off may decide, which is farther in at a sharp notch.
 fn strays_onto(vent: design.Obstruction, owner: design.Face, face: design.Face) -> Bool? {
   depth = min(
-    roofs.pipe_depth(owner, vent, roofs.outline_of(owner), false),
-    roofs.pipe_depth(face, vent, roofs.outline_of(face), true),
+    roof_model.pipe_depth(owner, vent, roof_model.outline_of(owner), false),
+    roof_model.pipe_depth(face, vent, roof_model.outline_of(face), true),
   )
 
   if 990.0 < depth < 4000.0 { none } else { depth > 1000.0 }
@@ -111,14 +112,14 @@ fn strays_onto(vent: design.Obstruction, owner: design.Face, face: design.Face) 
 // Expects `rest`, which ends a note, to be true of a design with one face. Returns each panel's
 // distance.
 fn expect_true(rest: Str, vent: design.Obstruction, given: Design, records: Permit) -> List<F64> {
-  (face, shapes) = (given.faces[0], given.panels.map(panel => roofs.beneath(given, panel)))
+  (face, shapes) = (given.faces[0], given.panels.map(panel => roof_model.beneath(given, panel)))
   for at, panel in given.panels {
     // The steepest slope stretches an overlap nearly sixfold.
-    depth = roofs.pipe_depth(face, vent, shapes[at], true)
+    depth = roof_model.pipe_depth(face, vent, shapes[at], true)
     expect if rest.contains(panel.id) { depth > 170.0 } else { depth < 1010.0 }
   }
 
-  truths = shapes.map(shape => roofs.distance_to_pipe(face, vent, shape))
+  truths = shapes.map(shape => roof_model.distance_to_pipe(face, vent, shape))
   if rest.starts_with("under") { return truths }
   distance = rest.cut(' ').0.to_int() else panic("it starts with the distance")
   array = records.arrays.first_where(
@@ -127,7 +128,12 @@ fn expect_true(rest: Str, vent: design.Obstruction, given: Design, records: Perm
   named = arrays.positions(truths.size)
     .filter(at => array.panel_ids.any(row => row.has(given.panels[at].id)))
   for found in [truths, named.map(at => truths[at])] {
-    roofs.expect_rounded_down(distance * 1000, 1000, found.min() else panic("there's a panel"), 0.0)
+    roof_model.expect_rounded_down(
+      distance * 1000,
+      1000,
+      found.min() else panic("there's a panel"),
+      0.0,
+    )
   }
 
   truths
@@ -166,7 +172,7 @@ test "in any building, pipes have the model's details and check, on each face th
     expect made.size == if least == F64.infinity() { 0 } else { 1 }
     [check] = made else continue
     has = check.has else panic("it was checked")
-    roofs.expect_rounded_down(has * 1000, 1000, least, 0.0)
+    roof_model.expect_rounded_down(has * 1000, 1000, least, 0.0)
     expect check.verdict == if has >= needs { :passed } else { :failed }
     for at, panel in alone.panels {
       spare = nearest[at] - F64(needs * 1000)

@@ -1,5 +1,5 @@
 import random
-import ./roofs
+import ./roof_model
 import ./samples { millimeters, on_flat_roof, panel_at }
 
 // Whether this panel can share a roof with one at (5000, 5000).
@@ -48,10 +48,11 @@ test "level panels of any size and turn are refused if they're well over each ot
     given.panels[0].y = millimeters(y)
     given.panels[1].x = millimeters(x + rng.between(-2200, 2200))
     given.panels[1].y = millimeters(y + rng.between(-2200, 2200))
-    (first, second) = (given.panels[0], roofs.beneath(given, given.panels[1]))
-    if roofs.distance(roofs.beneath(given, first), second) > 0.0 {
+    (first, second) = (given.panels[0], roof_model.beneath(given, given.panels[1]))
+    if roof_model.distance(roof_model.beneath(given, first), second) > 0.0 {
       expect refuse_any(layout.of(given), 50_000) succeeds
-    } else if roofs.distance(roofs.beneath(given, first, inset: 51_000.0), second) == 0.0 {
+    } else if roof_model.distance(roof_model.beneath(given, first, inset: 51_000.0), second)
+        == 0.0 {
       expect refuse_any(layout.of(given), 50_000) fails Refusal { .. }
     }
   }

@@ -1,5 +1,6 @@
 import random
 import ./design { Corner, Design, EdgeKind }
+import ./roof_model
 import ./roofs
 import ./samples { from_above, limits, on_flat_roof, pictured, wired }
 
@@ -179,14 +180,17 @@ test "a clearance is the true one, rounded down, at any pitch and direction" (se
 test "so it is with hips, notches and turned racks, in either unit" (seed: u32, unit: Unit) {
   var rng = random.new(seed)
   given = roofs.draw(edit rng)
-  outline = roofs.outline_of(given.faces[0])
+  outline = roof_model.outline_of(given.faces[0])
   step = if unit is :mm { 1000 } else { 25_400 }
   for array in of(layout.of(given), limits, unit).arrays {
     var truths = Map<EdgeKind, F64>()
     for panel in given.panels.filter(panel => array.panel_ids.any(row => row.has(panel.id))) {
       for at, corner in given.faces[0].outline {
         edit truth = truths.get_or_insert(corner.edge, F64.infinity())
-        truth = min(truth, roofs.distance(roofs.beneath(given, panel), roofs.side_of(outline, at)))
+        truth = min(
+          truth,
+          roof_model.distance(roof_model.beneath(given, panel), roof_model.side_of(outline, at)),
+        )
       }
     }
 
@@ -194,7 +198,12 @@ test "so it is with hips, notches and turned racks, in either unit" (seed: u32, 
       == EdgeKind.all.filter(kind => truths.has(kind))
     for clearance in array.clearances {
       truth = truths.get(clearance.edge) else panic("the face has that kind of edge")
-      roofs.expect_rounded_down(clearance.distance * step, step, truth, roofs.longest_side(outline))
+      roof_model.expect_rounded_down(
+        clearance.distance * step,
+        step,
+        truth,
+        roof_model.longest_side(outline),
+      )
     }
   }
 }

@@ -1,5 +1,5 @@
 // Designs for the other tests to share.
-import ./design { Coordinate, Corner, Design, Face, Model, Panel }
+import ./design { Coordinate, Corner, Design, Face, Model, Panel, Position }
 import ./grids { Limits }
 
 pub const limits = Limits { tolerance: 50_000, max_gap: 150_000 }
@@ -23,6 +23,12 @@ pub fn flat_face(id: Str, west: Int, south: Int, east: Int, north: Int) -> Face 
     Corner { x: millimeters(west), y: millimeters(north), edge: :rake },
   ]
 
+  Face { id, pitch: 0.0, azimuth: 180.0, outline }
+}
+
+// A level face of any shape, with a parapet all around.
+pub fn level_face(id: Str, corners: [Position]) -> Face {
+  outline = corners.map(corner => Corner { x: corner.x, y: corner.y, edge: :parapet })
   Face { id, pitch: 0.0, azimuth: 180.0, outline }
 }
 
