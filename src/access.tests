@@ -5,7 +5,7 @@ import ./notes { Note }
 import ./permit { Permit }
 import ./roof_model { Place }
 import ./roofs
-import ./samples { limits, on_flat_roof, panel_at, pictured }
+import ./samples { box, limits, on_flat_roof, panel_at, pictured }
 
 // The checks on a design, for rules that have these members besides their units.
 fn summary(given: Design, members: Str, units: Unit = :mm) -> List<Text> {
@@ -42,7 +42,7 @@ test "a panel that's wholly inside an obstruction, or wholly over one, has 0" {
   var given = on_flat_roof([panel_at("P1", 5000, 5000), panel_at("P2", 20_000, 5000)])
   expect summary(given, `"setbacks": {"obstruction": 1}`).is_empty()
   (low, high) = each((1000, 9000), (4990, 5010))
-  corners = [(low, low), (high, low), (high, high), (low, high)]
+  corners = box(low, low, high, high)
   given.faces[0].obstructions = [houses.obstruction("tank", corners)]
   expect summary(given, `"setbacks": {"obstruction": 1}`) == ["obstruction fail 0 P1"]
 }
@@ -73,8 +73,7 @@ test "an obstruction that's just as far as is needed doesn't block, and one a mi
 }
 
 test "an obstruction that covers a whole side may block it, though its outline is far away" {
-  tower =
-    houses.obstruction("tower", [(-5000, -5000), (5000, -5000), (5000, 35_000), (-5000, 35_000)])
+  tower = houses.obstruction("tower", box(-5000, -5000, 5000, 35_000))
   expect pathway_among([]) == "pathway pass 28900"
   expect pathway_among([tower]) == "pathway unchecked -1 tower"
 }

@@ -3,14 +3,10 @@ import ./design { Position }
 import ./geometry { Point }
 import ./roof_model
 import ./roofs
-import ./samples
+import ./samples { box, points }
 
 fn doubled_of(outlines: [List<(Int, Int)>]) -> i128 {
-  doubled(outlines.map(corners => regions.of_face(corners.map(((x, y)) => Point { x, y }))))
-}
-
-fn box(west: Int, south: Int, east: Int, north: Int) -> List<(Int, Int)> {
-  [(west, south), (east, south), (east, north), (west, north)]
+  doubled(outlines.map(corners => regions.of_face(points(corners))))
 }
 
 test "an outline's area is exact, whichever way it runs, and however large it is" {

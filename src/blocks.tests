@@ -1,9 +1,11 @@
+import ./samples { points }
+
 const size = Extent { across: 1000, up: 1700 }
 const limits = Limits { tolerance: 50, max_gap: 150 }
 
 // Each grid's blocks, as their members and their count of columns.
 fn summary(centers: [(Int, Int)]) -> Text {
-  found = find(centers.map(((x, y)) => Point { x, y }), size, limits)
+  found = find(points(centers), size, limits)
   "{found.map(grid => grid.map(block => (block.members, block.columns)))}"
 }
 

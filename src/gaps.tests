@@ -1,13 +1,12 @@
 import math { tau }
 import random
+import ./samples { box, points }
 
-fn shape(corners: [(Int, Int)]) -> Shape { corners.map(((x, y)) => Point { x, y }) }
-
-fn square() -> Shape { shape([(0, 0), (1000, 0), (1000, 1000), (0, 1000)]) }
+fn square() -> Shape { points(box(0, 0, 1000, 1000)) }
 
 // The gap from the square to a line.
 fn to_line(from: (Int, Int), to: (Int, Int), slack: Slack = no_slack) -> Int {
-  between(square(), shape([from, to]), slack)
+  between(square(), points([from, to]), slack)
 }
 
 expect to_line((1500, -9000), (1500, 9000)) == 500
@@ -25,8 +24,8 @@ test "slack only counts in the way that it was given" {
 test "the most distant shapes don't overflow" {
   far = 100_000_000_000
   gap = between(
-    shape([(-far, -far), (-far, 1 - far)]),
-    shape([(far, far), (far, far - 1)]),
+    points([(-far, -far), (-far, 1 - far)]),
+    points([(far, far), (far, far - 1)]),
     no_slack,
   )
   expect 282_842_600_000 <= gap <= 282_842_712_474
@@ -61,7 +60,7 @@ expect to_rim(500, 500, 9000, 9000) <= -9000  // all around it
 test "the most distant and the largest oval doesn't overflow" {
   far = 100_000_000_000
   oval = Oval { center: Point { x: far, y: far }, across: 50_000_000, up: 50_000_000 }
-  gap = to_oval(shape([(-far, -far), (-far, 1 - far)]), oval, no_slack)
+  gap = to_oval(points([(-far, -far), (-far, 1 - far)]), oval, no_slack)
   expect 282_792_600_000 <= gap <= 282_792_712_474
 }
 

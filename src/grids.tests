@@ -1,11 +1,12 @@
 import random
+import ./samples { points }
 
 const size = Extent { across: 1000, up: 1700 }
 const limits = Limits { tolerance: 50, max_gap: 150 }
 
 // How many panels each grid has.
 fn counts(centers: [(Int, Int)], allowed: Limits = limits) -> List<Int> {
-  find(centers.map(((x, y)) => Point { x, y }), size, allowed).map(grid => grid.size)
+  find(points(centers), size, allowed).map(grid => grid.size)
 }
 
 expect counts([]).is_empty()

@@ -1,6 +1,6 @@
 // Small houses for the tests that run the whole command. Lengths are in millimeters.
 import ./design { Corner, Design, EdgeKind, Face, Model, Obstruction, Panel, Position }
-import ./samples { flat_face, millimeters, panel_at }
+import ./samples { box, flat_face, millimeters, panel_at }
 
 pub fn of(faces: [Face], panels: [Panel]) -> Design {
   Design { models: [Model { id: "M", watts: 400, width: 1134, length: 1722 }], faces, panels }
@@ -29,7 +29,7 @@ pub fn cottage(north_eave: Int = 8000) -> List<Face> {
 
 // It straddles the ridge between south and north.
 pub fn with_chimney(face: Face) -> Face {
-  chimney = obstruction("chimney", [(2400, 4400), (3000, 4400), (3000, 5600), (2400, 5600)])
+  chimney = obstruction("chimney", box(2400, 4400, 3000, 5600))
   Face { ..face, obstructions: [chimney] }
 }
 

@@ -6,7 +6,7 @@ import ./coverage
 import ./houses
 import ./printed
 import ./roofs
-import ./samples { on_flat_roof, panel_at }
+import ./samples { box, on_flat_roof, panel_at }
 
 fn with_tool(scene: fn()) {
   export = json.encode(on_flat_roof([panel_at("P1", 2000, 3000)]))
@@ -254,7 +254,7 @@ test "panels that run under a dormer are named" with scenarios {
 
 test "an uncut dormer's own panels overlap the face around it, and aren't over the dormer"
     with scenarios {
-  outline = [(3000, 1000), (6000, 1000), (6000, 4000), (3000, 4000)]
+  outline = box(3000, 1000, 6000, 4000)
   south = design.Face { ..houses.south(), obstructions: [houses.obstruction("dormer", outline)] }
   on_dormer = design.Panel { ..panel_at("D1", 0, 2400), model: "M", tilt: 10.0 }
   panels = houses.row(1, 1500.5, 2000) + [
@@ -575,12 +575,8 @@ test "a failed check prints everything and exits with 4, and its ids can't add l
 test "the obstruction check takes in a face's own vent, and a chimney from the other side"
     with scenarios {
   var given = houses.of(houses.cottage(), houses.row(3, 1500.5, 2700))
-  given.faces[0].obstructions = [
-    houses.obstruction("vent", [(500, 2500), (700, 2500), (700, 2700), (500, 2700)]),
-  ]
-  given.faces[1].obstructions = [
-    houses.obstruction("chimney", [(3500, 3300), (4100, 3300), (4100, 4600), (3500, 4600)]),
-  ]
+  given.faces[0].obstructions = [houses.obstruction("vent", box(500, 2500, 700, 2700))]
+  given.faces[1].obstructions = [houses.obstruction("chimney", box(3500, 3300, 4100, 4600))]
   town = `{"units": "inches", "setbacks": {"ridge": 18, "obstruction": 12}}`
   expected = """
     TOTAL
@@ -821,9 +817,7 @@ test "a dormer that's cut out and listed is an obstruction only to the face arou
     (0, 5000, :rake),
   ])
 
-  south.obstructions = [
-    houses.obstruction("dormer", [(3000, 1000), (6000, 1000), (6000, 4000), (3000, 4000)]),
-  ]
+  south.obstructions = [houses.obstruction("dormer", box(3000, 1000, 6000, 4000))]
   on_south = houses.row(1, 1500.5, 2000)[0]
   on_dormer = design.Panel { ..on_south, id: "D1", x: 4400.5, y: 2500, tilt: 10.0, input: "B" }
   given = houses.of([south, houses.dormer()], [on_south, on_dormer])
@@ -1039,7 +1033,7 @@ fn pitched(id: Str, west: Int, east: Int, obstructions: [design.Obstruction]) ->
 const obstruction_rules = `{"units": "inches", "setbacks": {"obstruction": 12}}`
 
 test "a round vent and a chimney are told in the design's order, and share a check" with scenarios {
-  chimney = houses.obstruction("chimney", [(300, 1700), (900, 1700), (900, 2300), (300, 2300)])
+  chimney = houses.obstruction("chimney", box(300, 1700, 900, 2300))
   south = pitched("south", 0, 8000, [houses.pipe("vent", 4200, 1800, 150), chimney])
   given = strung([south], [(2000, 2000), (3020, 2000)])
   expected = """
@@ -1192,9 +1186,7 @@ fn run_with_pathway(given: design.Design) -> CommandResult {
 }
 
 // It's across the west rake's pathway.
-fn west_chimney() -> design.Obstruction {
-  houses.obstruction("chimney", [(0, 1500), (1050, 1500), (1050, 2500), (0, 2500)])
-}
+fn west_chimney() -> design.Obstruction { houses.obstruction("chimney", box(0, 1500, 1050, 2500)) }
 
 test "a pathway with a chimney across its one clear side is unchecked, and exits with 5"
     with scenarios {
@@ -1258,7 +1250,7 @@ test "a pathway with no side exits with 5 too" with scenarios {
 test "a blocked pathway's line is among the failures, in the checks' order, and a failure exits with 4"
     with scenarios {
   // The flue is the garage's, so it's told last, and the duct is near both sides.
-  duct = houses.obstruction("duct", [(100, 300), (4900, 300), (4900, 400), (100, 400)])
+  duct = houses.obstruction("duct", box(100, 300, 4900, 400))
   garage = pitched("garage", 5000, 9000, [houses.pipe("flue", 5000, 3500, 200)])
   south = pitched("S", 0, 5000, [houses.pipe("vent", 4500, 1000, 100), duct])
   given = strung([pitched("shed", -4000, 0, []), garage, south], [(-2000, 1000), (2500, 2000)])

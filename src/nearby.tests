@@ -1,5 +1,7 @@
+import ./samples
+
 fn clusters_of(places: [(Int, Int)]) -> Text {
-  points = places.map(((x, y)) => Point { x, y })
+  points = samples.points(places)
   found = clusters(List.filled_by(points.size, at => at), 10, at => points[at])
   "{found.map(cluster => cluster.sorted())}"
 }

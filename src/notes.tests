@@ -4,7 +4,7 @@ import ./houses
 import ./permit
 import ./roof_model { Place }
 import ./roofs
-import ./samples { flat_face, limits, millimeters, on_flat_roof, pictured, wired }
+import ./samples { box, flat_face, limits, on_flat_roof, pictured, wired }
 
 fn texts(given: Design) -> List<Text> {
   site = layout.of(given)
@@ -62,7 +62,7 @@ test "panels that hang over an edge, but not those that touch it" {
 
 test "a panel that hangs 1 mm over the ridge overlaps the other side, and less is ignored" {
   faces = [flat_face("south", 0, 0, 9000, 20_850), flat_face("north", 0, 20_850, 9000, 30_000)]
-  var given = with_chimney(Design { ..tidy(), faces }, box(1600, 18_000, 100))
+  var given = with_chimney(Design { ..tidy(), faces }, box(1600, 18_000, 1700, 18_100))
   given.panels[1].y += 0.999
   expect texts(given) == ["On south, chimney is under panel b1."]
   given.panels[1].y += 0.001
@@ -94,19 +94,14 @@ test "a string that runs across faces" {
 }
 
 fn with_chimney(take given: Design, corners: [(Int, Int)]) -> Design {
-  outline = corners.map(((x, y)) => design.Position { x: millimeters(x), y: millimeters(y) })
-  given.faces[0].obstructions.push(design.Obstruction { id: "chimney", outline })
+  given.faces[0].obstructions.push(houses.obstruction("chimney", corners))
   given
-}
-
-fn box(west: Int, south: Int, side: Int) -> List<(Int, Int)> {
-  [(west, south), (west + side, south), (west + side, south + side), (west, south + side)]
 }
 
 test "an obstruction's distance from the nearest array" {
   // The gap in the top row runs from 2500 to 3540.
   given = on_flat_roof(wired(pictured("#.o"), "a1>X a3>Y"))
-  expect texts(with_chimney(given, box(2900, 20_000, 400)))
+  expect texts(with_chimney(given, box(2900, 20_000, 3300, 20_400)))
     == ["On roof, chimney is 240 mm from the nearest array, A2."]
 }
 
@@ -118,11 +113,11 @@ test "the nearest array needn't be the one that's deepest in an obstruction's bo
 }
 
 test "an obstruction that's partly under panels, wholly under one, or all around them" {
-  expect texts(with_chimney(tidy(), box(2400, 20_000, 300)))
+  expect texts(with_chimney(tidy(), box(2400, 20_000, 2700, 20_300)))
     == ["On roof, chimney is under panels a1 and a2."]
-  expect texts(with_chimney(tidy(), box(1600, 18_000, 100)))
+  expect texts(with_chimney(tidy(), box(1600, 18_000, 1700, 18_100)))
     == ["On roof, chimney is under panel b1."]
-  expect texts(with_chimney(tidy(), box(100, 15_000, 9000)))
+  expect texts(with_chimney(tidy(), box(100, 15_000, 9100, 24_000)))
     == ["On roof, chimney is under panels a1, a2, b1 and b2."]
 }
 
@@ -133,7 +128,7 @@ test "other faces' obstructions come after a face's own, in the design's order, 
     given.faces[0],
     flat_face("south", 0, -9000, 9000, 0),
   ]
-  (own, stray) = (box(1600, 16_000, 400), box(1600, 15_000, 400))
+  (own, stray) = (box(1600, 16_000, 2000, 16_400), box(1600, 15_000, 2000, 15_400))
 
   // It's the same outline, though it runs the other way, and repeats the corner that it starts at.
   redrawn = [stray[2], stray[1], stray[0], stray[3], stray[2]]
@@ -151,7 +146,7 @@ test "other faces' obstructions come after a face's own, in the design's order, 
 }
 
 test "an obstruction doesn't count on another face that has its very outline, however it's drawn" {
-  same = box(0, 0, 30_000)
+  same = box(0, 0, 30_000, 30_000)
   var given = tidy()
   given.faces.push(flat_face("west", -9000, 0, 0, 9000))
   outline = each(same, [same[2], same[1], same[0], same[3], same[2]])

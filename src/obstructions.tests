@@ -8,7 +8,7 @@ import ./permit { Permit }
 import ./roof_model
 import ./roofs
 import ./rules { Rules }
-import ./samples { flat_face, limits, on_flat_roof, panel_at }
+import ./samples { box, flat_face, limits, on_flat_roof, panel_at }
 
 fn permit_for(given: Design, needs: rules.Distance = 1) -> Permit {
   town = Rules { units: :mm, setbacks: Map.of_pairs([(rules.Subject.obstruction, needs)]) }
@@ -70,7 +70,7 @@ test "a pipe that's wholly under a panel, or all around it, leaves it 0" {
 
 test "another face's pipe is told once, unless its id, center or diameter differs" {
   var given = one_panel([pipe("vent", 0, 5000, 200)])
-  square = houses.obstruction("vent", [(-100, 4900), (100, 4900), (100, 5100), (-100, 5100)])
+  square = houses.obstruction("vent", box(-100, 4900, 100, 5100))
   strays: List<design.Obstruction> = [
     pipe("vent", 0, 5000, 200),
     pipe("flue", 0, 5000, 200),

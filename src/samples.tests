@@ -1,10 +1,18 @@
 // Designs for the other tests to share.
 import ./design { Coordinate, Corner, Design, Face, Model, Panel, Position }
+import ./geometry { Point }
 import ./grids { Limits }
 
 pub const limits = Limits { tolerance: 50_000, max_gap: 150_000 }
 
 pub fn millimeters(whole: Int) -> Coordinate { design.Millimeters.units(whole * 1000) }
+
+pub fn points(pairs: [(Int, Int)]) -> List<Point> { pairs.map(((x, y)) => Point { x, y }) }
+
+// Its corners run counterclockwise from the south-west.
+pub fn box(west: Int, south: Int, east: Int, north: Int) -> List<(Int, Int)> {
+  [(west, south), (east, south), (east, north), (west, north)]
+}
 
 // Both models are the same size, so only the rule keeps them out of one array.
 pub fn models() -> List<Model> {

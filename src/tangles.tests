@@ -1,6 +1,6 @@
-fn is_tangled(corners: [(Int, Int)]) -> Bool {
-  crosses_itself(corners.map(((x, y)) => Point { x, y }))
-}
+import ./samples { points }
+
+fn is_tangled(corners: [(Int, Int)]) -> Bool { crosses_itself(points(corners)) }
 
 test "an outline may repeat its first corner, or have a slit that leads to a hole" {
   square: List<(Int, Int)> = [(0, 0), (9, 0), (9, 9), (0, 9), (0, 0)]
