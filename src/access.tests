@@ -5,7 +5,7 @@ import ./notes { Note }
 import ./permit { Permit }
 import ./roof_model { Place }
 import ./roofs
-import ./samples { box, limits, on_flat_roof, panel_at, pictured }
+import ./samples { box, limits, on_flat_roof, only, panel_at, pictured }
 
 // The checks on a design, for rules that have these members besides their units.
 fn summary(given: Design, members: Str, units: Unit = :mm) -> List<Text> {
@@ -252,11 +252,7 @@ fn distance_to_side(
   obstruction: design.Obstruction,
   side: [List<Place>],
 ) -> F64 {
-  least(side.map(line => if obstruction.outline is none {
-    roof_model.distance_to_pipe(face, obstruction, line)
-  } else {
-    roof_model.distance(roof_model.perimeter_of(face, obstruction), line)
-  }))
+  least(side.map(line => roof_model.distance_to_obstruction(face, obstruction, line)))
 }
 
 // As `expect_true`, for the pathway of a face that these obstructions count on.
@@ -285,11 +281,10 @@ fn expect_true_pathway(made: Check, given: Design, counted: [design.Obstruction]
   }
 }
 
-// The design with just one face, and its panels in the order that the permit lists them.
-fn only(given: Design, face: design.Face, records: Permit) -> Design {
-  rows = records.arrays.filter(array => array.face == face.id).flat_map(array => array.panel_ids)
-  panels = rows.flat_map(row => row).flat_map(id => given.panels.filter(panel => panel.id == id))
-  Design { ..given, faces: [face], panels }
+// Puts the panels in the order that the permit lists them.
+fn in_listed_order(given: Design, records: Permit) -> Design {
+  ids = records.arrays.flat_map(array => array.panel_ids).flat_map(row => row)
+  Design { ..given, panels: ids.flat_map(id => given.panels.filter(panel => panel.id == id)) }
 }
 
 test "on any building, the checks are the model's, and the rest of the permit is unchanged" (
@@ -316,7 +311,7 @@ test "on any building, the checks are the model's, and the rest of the permit is
       needs = (stricter else usual) else continue
       shapes = shapes_of(given, face, subject, records.notes)
       if shapes.is_empty() and subject is not :pathway { continue }
-      (next, alone) = (made.checks[count], only(given, face, records))
+      (next, alone) = (made.checks[count], in_listed_order(only(given, face), records))
       expect (next.face, next.subject, next.needs) == (face.id, subject, needs)
       if subject is :pathway {
         expect_true_pathway(next, alone, counted_on(given, face, records.notes), units)
@@ -361,8 +356,8 @@ test "on any face, with ridges or none, and among any obstructions, the pathway 
   records = permit.of(layout.of(given), limits, :mm, town)
   made = records.fire_access else panic("there are rules")
   expect made.checks.size == 1
-  face = given.faces[0]
-  expect_true_pathway(made.checks[0], only(given, face, records), face.obstructions, :mm)
+  counted = given.faces[0].obstructions
+  expect_true_pathway(made.checks[0], in_listed_order(given, records), counted, :mm)
 }
 
 // The corners from the end of an eave, at `x`, in to the main roof, whose rake is at `rake`. Each

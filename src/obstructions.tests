@@ -1,14 +1,14 @@
-// Round obstructions, from the design to the details and the fire access check.
+// Obstructions of both forms, from the design to the details and the fire access check.
 import random
 import ./access
 import ./arrays
 import ./design { Design }
 import ./houses { pipe }
 import ./permit { Permit }
-import ./roof_model
+import ./roof_model { Place }
 import ./roofs
 import ./rules { Rules }
-import ./samples { box, flat_face, limits, on_flat_roof, panel_at }
+import ./samples { box, flat_face, limits, on_flat_roof, only, panel_at, pictured, tidy, wired }
 
 fn permit_for(given: Design, needs: rules.Distance = 1) -> Permit {
   town = Rules { units: :mm, setbacks: Map.of_pairs([(rules.Subject.obstruction, needs)]) }
@@ -21,9 +21,85 @@ fn told(records: Permit) -> List<Text> {
     .map(note => note.text)
 }
 
+// All of a design's details, whatever they're about.
+fn texts(given: Design) -> List<Text> {
+  permit.of(layout.of(given), limits, :mm).notes.map(note => note.text)
+}
+
 fn checks(records: Permit) -> List<access.Check> {
   report = records.fire_access else panic("there are rules")
   report.checks
+}
+
+fn with_chimney(take given: Design, corners: [(Int, Int)]) -> Design {
+  given.faces[0].obstructions.push(houses.obstruction("chimney", corners))
+  given
+}
+
+test "an obstruction's distance from the nearest array" {
+  // The gap in the top row runs from 2500 to 3540.
+  given = on_flat_roof(wired(pictured("#.o"), "a1>X a3>Y"))
+  expect texts(with_chimney(given, box(2900, 20_000, 3300, 20_400)))
+    == ["On roof, chimney is 240 mm from the nearest array, A2."]
+}
+
+test "the nearest array needn't be the one that's deepest in an obstruction's box" {
+  given = on_flat_roof(wired(pictured("#..o"), "a1>X a4>Y"))
+  hook = [(0, 25_000), (0, 26_000), (9000, 26_000), (9000, 20_000), (5600, 20_000), (8000, 25_000)]
+  expect texts(with_chimney(given, hook))
+    == ["On roof, chimney is 40 mm from the nearest array, A2."]
+}
+
+test "an obstruction that's partly under panels, wholly under one, or all around them" {
+  expect texts(with_chimney(tidy(), box(2400, 20_000, 2700, 20_300)))
+    == ["On roof, chimney is under panels a1 and a2."]
+  expect texts(with_chimney(tidy(), box(1600, 18_000, 1700, 18_100)))
+    == ["On roof, chimney is under panel b1."]
+  expect texts(with_chimney(tidy(), box(100, 15_000, 9100, 24_000)))
+    == ["On roof, chimney is under panels a1, a2, b1 and b2."]
+}
+
+test "other faces' obstructions come after a face's own, in the design's order, and once each" {
+  var given = tidy()
+  given.faces = [
+    flat_face("west", -9000, 0, 0, 9000),
+    given.faces[0],
+    flat_face("south", 0, -9000, 9000, 0),
+  ]
+  (own, stray) = (box(1600, 16_000, 2000, 16_400), box(1600, 15_000, 2000, 15_400))
+
+  // It's the same outline, though it runs the other way, and repeats the corner that it starts at.
+  redrawn = [stray[2], stray[1], stray[0], stray[3], stray[2]]
+  given.faces[0].obstructions = [houses.obstruction("flue", stray), houses.obstruction("vent", own)]
+  given.faces[1].obstructions = [houses.obstruction("vent", own)]
+  given.faces[2].obstructions = [
+    houses.obstruction("flue", redrawn),
+    houses.obstruction("vent", stray),
+  ]
+  expect texts(given) == [
+    "On roof, vent is 1030 mm from the nearest array, A1.",
+    "On roof, flue is 2030 mm from the nearest array, A1.",
+    "On roof, vent is 2030 mm from the nearest array, A1.",
+  ]
+}
+
+test "an obstruction doesn't count on another face that has its very outline, however it's drawn" {
+  same = box(0, 0, 30_000, 30_000)
+  var given = tidy()
+  given.faces.push(flat_face("west", -9000, 0, 0, 9000))
+  outline = each(same, [same[2], same[1], same[0], same[3], same[2]])
+  given.faces[1].obstructions = [houses.obstruction("wing", outline)]
+  expect texts(given).is_empty()
+
+  // It does if one corner is a micrometer off, or if the face lists it itself.
+  if each(false, true) {
+    edit corners = given.faces[1].obstructions[0].outline else panic("it has an outline")
+    corners[1].y += 0.001
+  } else {
+    given.faces[0].obstructions = given.faces[1].obstructions
+  }
+
+  expect texts(given) == ["On roof, wing is under panels a1, a2, b1 and b2."]
 }
 
 // The panel runs from 4500 to 5500 across, and from 4150 to 5850 up.
@@ -98,6 +174,144 @@ test "a pipe that stays within its own face counts only there" {
   expect told(records).size == count and checks(records).size == count
 }
 
+// Expects `text` to name each panel that's well over the obstruction, and none that's clear of it.
+fn expect_names_those_covering(text: Str, obstruction: design.Obstruction, given: Design) {
+  face = given.faces[0]
+  if obstruction.outline is not none {
+    roof_model.expect_names_those_over(text, given, [roof_model.perimeter_of(face, obstruction)])
+    return
+  }
+
+  for panel in given.panels {
+    // The steepest slope stretches an overlap nearly sixfold.
+    overlap = roof_model.pipe_depth(face, obstruction, roof_model.beneath(given, panel), true)
+    expect if text.contains(panel.id) { overlap > 170.0 } else { overlap < 1010.0 }
+  }
+}
+
+// Expects `rest`, which ends the obstruction's detail, to be true of a design with one face.
+// Returns each panel's distance.
+fn expect_true_detail(
+  rest: Str,
+  obstruction: design.Obstruction,
+  given: Design,
+  records: Permit,
+) -> List<F64> {
+  expect_names_those_covering(rest, obstruction, given)
+  face = given.faces[0]
+  truths = given.panels.map(panel => {
+    roof_model.distance_to_obstruction(face, obstruction, roof_model.beneath(given, panel))
+  })
+
+  if rest.starts_with("under") { return truths }
+  distance = rest.cut(' ').0.to_int() else panic("it starts with the distance")
+  (symbol, step) = if records.units is :mm { ("mm", 1000) } else { ("in", 25_400) }
+  array = records.arrays.first_where(
+    array => rest == "{distance} {symbol} from the nearest array, {array.id}."
+  ) else panic("it names an array")
+
+  reach = if obstruction.outline is none {
+    0.0
+  } else {
+    roof_model.longest_side(roof_model.perimeter_of(face, obstruction))
+  }
+
+  // The distance is right for the array that's named, and for the whole roof.
+  named = arrays.positions(truths.size)
+    .filter(at => array.panel_ids.any(row => row.has(given.panels[at].id)))
+  for found in [truths, named.map(at => truths[at])] {
+    truth = found.min() else panic("there's a panel")
+    roof_model.expect_rounded_down(distance * step, step, truth, reach)
+  }
+
+  truths
+}
+
+test "on any roof, each obstruction has its true distance or the panels that cover it" (
+  seed: u32,
+  unit: clearances.Unit,
+) {
+  var rng = random.new(seed)
+  given = roofs.draw(edit rng)
+  if given.panels.is_empty() { return }
+  records = permit.of(layout.of(given), limits, unit)
+  for obstruction in given.faces[0].obstructions {
+    start = "On roof, {obstruction.id} is "
+    [rest] =
+      records.notes.filter_map(note => note.text.strip_prefix(start)) else panic("it has one note")
+    _ = expect_true_detail(rest, obstruction, given, records)
+  }
+}
+
+// How far the model finds that a shape reaches into an outline, or out of it. That's none if it
+// doesn't at all. The deepest place may be missed, so the truth may be more.
+fn depth(shape: [Place], outline: [Place], is_inward: Bool) -> F64? {
+  roof_model.pieces(shape, outline)
+    .filter(piece => piece.is_in_a and piece.is_in_b == is_inward)
+    .map(piece => roof_model.distance_to_outline(piece.place, outline))
+    .max()
+}
+
+test "in any building, an obstruction that leaves its face is truly told on the others that it overlaps" (
+  seed: u32,
+  unit: clearances.Unit,
+) {
+  var rng = random.new(seed), given = roofs.draw_building(edit rng)
+  for edit face in given.faces {
+    for edit obstruction in face.obstructions { obstruction.id += " of {face.id}" }
+  }
+
+  records = permit.of(layout.of(given), limits, unit)
+  for face in given.faces.filter(face => not only(given, face).panels.is_empty()) {
+    level = design.Face { ..face, pitch: 0.0 }
+    for owner in given.faces.filter(owner => owner.id != face.id) {
+      for obstruction in owner.obstructions {
+        start = "On {face.id}, {obstruction.id} is "
+        details = records.notes.filter_map(note => note.text.strip_prefix(start))
+        plan = roof_model.perimeter_of(level, obstruction)
+        (some(past), some(over)) = (
+          depth(plan, roof_model.shadow_on(level, owner), false),
+          depth(plan, roof_model.outline_of(level), true),
+        ) else {
+          expect details.is_empty()
+          continue
+        }
+
+        // Other tests are about the 1 mm that's let off.
+        if details.is_empty() and min(past, over) < 1500.0 { continue }
+        expect details.size == 1
+        _ = expect_true_detail(details[0], obstruction, only(given, face), records)
+      }
+    }
+  }
+}
+
+test "an obstruction that only touches an outline, to within 1 mm, doesn't pass it or overlap it" (
+  seed: u32,
+) {
+  var rng = random.new(seed)
+  [owner, face] = ["owner", "roof"].map(
+    id => samples.level_face(id, roofs.draw_on_lattice(edit rng))
+  ) else panic("there are two")
+  (x, y) = (face.outline[0].x, face.outline[0].y)
+  var given = on_flat_roof([design.Panel { ..panel_at("P", 0, 0), x, y, face: "roof" }])
+  for _ in 0..20 {
+    var outline = roofs.draw_lattice_box(edit rng)
+    plan = roof_model.perimeter_of(face, design.Obstruction { id: "vent", outline })
+    counts = depth(plan, roof_model.shadow_on(face, owner), false) is not none
+      and depth(plan, roof_model.outline_of(face), true) is not none
+    for edit corner in outline {
+      corner.x += design.Millimeters.units(rng.between(-700, 700))
+      corner.y += design.Millimeters.units(rng.between(-700, 700))
+    }
+
+    vent = design.Obstruction { id: "vent", outline }
+    given.faces = [design.Face { ..owner, obstructions: [vent] }, face]
+    expect texts(given).count(note => note.starts_with("On roof, vent is"))
+      == if counts { 1 } else { 0 }
+  }
+}
+
 // Whether the model finds that a pipe counts on another face. It's none where the 1 mm that's let
 // off may decide, which is farther in at a sharp notch.
 fn strays_onto(vent: design.Obstruction, owner: design.Face, face: design.Face) -> Bool? {
@@ -107,36 +321,6 @@ fn strays_onto(vent: design.Obstruction, owner: design.Face, face: design.Face) 
   )
 
   if 990.0 < depth < 4000.0 { none } else { depth > 1000.0 }
-}
-
-// Expects `rest`, which ends a note, to be true of a design with one face. Returns each panel's
-// distance.
-fn expect_true(rest: Str, vent: design.Obstruction, given: Design, records: Permit) -> List<F64> {
-  (face, shapes) = (given.faces[0], given.panels.map(panel => roof_model.beneath(given, panel)))
-  for at, panel in given.panels {
-    // The steepest slope stretches an overlap nearly sixfold.
-    depth = roof_model.pipe_depth(face, vent, shapes[at], true)
-    expect if rest.contains(panel.id) { depth > 170.0 } else { depth < 1010.0 }
-  }
-
-  truths = shapes.map(shape => roof_model.distance_to_pipe(face, vent, shape))
-  if rest.starts_with("under") { return truths }
-  distance = rest.cut(' ').0.to_int() else panic("it starts with the distance")
-  array = records.arrays.first_where(
-    array => rest == "{distance} mm from the nearest array, {array.id}."
-  ) else panic("it names an array")
-  named = arrays.positions(truths.size)
-    .filter(at => array.panel_ids.any(row => row.has(given.panels[at].id)))
-  for found in [truths, named.map(at => truths[at])] {
-    roof_model.expect_rounded_down(
-      distance * 1000,
-      1000,
-      found.min() else panic("there's a panel"),
-      0.0,
-    )
-  }
-
-  truths
 }
 
 test "in any building, pipes have the model's details and check, on each face that they count on" (
@@ -151,7 +335,7 @@ test "in any building, pipes have the model's details and check, on each face th
   needs = rng.between(1, 10_000)
   records = permit_for(given, needs)
   for face in given.faces {
-    alone = Design { ..given, faces: [face], panels: given.panels.filter(at => at.face == face.id) }
+    alone = only(given, face)
     if alone.panels.is_empty() { continue }
     var nearest = List.filled(alone.panels.size, F64.infinity())
     for owner in given.faces {
@@ -161,7 +345,7 @@ test "in any building, pipes have the model's details and check, on each face th
         counts = owner.id == face.id or (strays_onto(vent, owner, face) else (notes.size > 0))
         expect notes.size == if counts { 1 } else { 0 }
         if not counts { continue }
-        for at, truth in expect_true(notes[0], vent, alone, records) {
+        for at, truth in expect_true_detail(notes[0], vent, alone, records) {
           nearest[at] = min(nearest[at], truth)
         }
       }

@@ -77,7 +77,7 @@ pub fn pipe_depth(face: Face, pipe: Obstruction, shape: [Place], is_inward: Bool
 
 // The shortest distance along a roof from a convex shape to a pipe, which is 0 if they meet. It
 // tries places all around the rim, and then closes in on the best.
-pub fn distance_to_pipe(face: Face, pipe: Obstruction, shape: [Place]) -> F64 {
+fn distance_to_pipe(face: Face, pipe: Obstruction, shape: [Place]) -> F64 {
   if pipe_depth(face, pipe, shape, true) >= 0.0 { return 0.0 }
   (center, radius) = axis_of(face, pipe)
   var best = 0.0, nearest = F64.infinity(), step = pi / 36.0
@@ -96,6 +96,12 @@ pub fn distance_to_pipe(face: Face, pipe: Obstruction, shape: [Place]) -> F64 {
   }
 
   nearest
+}
+
+// The same, to an obstruction of either form.
+pub fn distance_to_obstruction(face: Face, obstruction: Obstruction, shape: [Place]) -> F64 {
+  if obstruction.outline is none { return distance_to_pipe(face, obstruction, shape) }
+  distance(shape, perimeter_of(face, obstruction))
 }
 
 // The roof that's beneath a panel, less `inset` on each of the panel's sides.
@@ -253,6 +259,16 @@ pub fn area_inside(faces: [Face]) -> F64 {
   }
 
   area
+}
+
+// Expects `text` to name each panel that's well over one of the shapes, and none that's clear of
+// them all. Even on the steepest rack, 10 mm of a panel covers more than the 1 mm that's let off.
+pub fn expect_names_those_over(text: Str, given: Design, shapes: [List<Place>]) {
+  for panel in given.panels {
+    inset = if text.contains(panel.id) { 0.0 } else { 10_000.0 }
+    is_over = shapes.any(shape => distance(beneath(given, panel, inset), shape) == 0.0)
+    expect is_over == text.contains(panel.id)
+  }
 }
 
 // `micrometers` was rounded down to a whole `step`. It may be a little less for the rounding of

@@ -86,6 +86,14 @@ pub fn wired(take panels: List<Panel>, chains: Str) -> List<Panel> {
   panels
 }
 
+// Two rows of two, in one string. The left column's side is at 1500.
+pub fn tidy() -> Design { on_flat_roof(wired(pictured("##/##"), "a1>a2>b2>b1>X")) }
+
+// The design with just one face and its panels, which is what the model measures.
+pub fn only(given: Design, face: Face) -> Design {
+  Design { ..given, faces: [face], panels: given.panels.filter(panel => panel.face == face.id) }
+}
+
 // Where a point on a slope is seen from above. This is the reverse of what the program works out.
 pub fn from_above(across: Int, up: Int, pitch: F64, azimuth: F64) -> (Coordinate, Coordinate) {
   (right, uphill) = ((azimuth - 90.0).to_radians(), (azimuth + 180.0).to_radians())
