@@ -3,10 +3,10 @@
 then again with fire access rules, and with round vents."""
 import json
 import math
-import os
 import random
-import subprocess
 from decimal import Decimal
+
+from designs import MODEL, box, edged, face, obstruction, panel, pipe, run
 
 SIDE, PITCH, AZIMUTH = 330, 5, 203.7
 WATTS = {"big": Decimal("400"), "small": Decimal("327.55")}
@@ -14,14 +14,13 @@ WATTS = {"big": Decimal("400"), "small": Decimal("327.55")}
 
 def from_above(across, up):
     turn, level = math.radians(AZIMUTH - 180), up * math.cos(math.radians(PITCH))
-    return {
-        "x": round(across * math.cos(turn) + level * math.sin(turn), 3),
-        "y": round(level * math.cos(turn) - across * math.sin(turn), 3),
-    }
+    return (
+        round(across * math.cos(turn) + level * math.sin(turn), 3),
+        round(level * math.cos(turn) - across * math.sin(turn), 3),
+    )
 
 
-def box(left, bottom, right, top):
-    corners = [(left, bottom), (right, bottom), (right, top), (left, top)]
+def on_slope(corners):
     return [from_above(*corner) for corner in corners]
 
 
@@ -32,37 +31,34 @@ for row in range(SIDE):
         across, up = column * 1020, -row * 1720
         if rng.random() < 0.08:
             if len(vents) < 1000:
-                outline = box(across - 100, up - 100, across + 100, up + 100)
-                vents.append({"id": f"vent {len(vents)}", "outline": outline})
-                pipes.append({"id": vents[-1]["id"], **from_above(across, up), "diameter": 200})
+                square = on_slope(box(across - 100, up - 100, across + 100, up + 100))
+                vents.append(obstruction(f"vent {len(vents)}", square))
+                pipes.append(pipe(vents[-1]["id"], *from_above(across, up), 200))
             continue
         name, model = f"P{len(panels)}", "small" if rng.random() < 0.01 else "big"
         center = from_above(across + rng.randint(-8, 8), up + rng.randint(-8, 8))
-        angles = {"tilt": PITCH, "azimuth": AZIMUTH, "orientation": "portrait"}
-        panels.append({"id": name, "model": model, **center, **angles})
+        panels.append(panel(name, *center, PITCH, AZIMUTH, model))
         spots[name] = (row, column, model)
 
-for at, panel in enumerate(panels):
+for at, each in enumerate(panels):
     if at % 20 == 19 or at == len(panels) - 1:
-        panel["input"] = f"input {at // 60}"
+        each["input"] = f"input {at // 60}"
     else:
-        panel["next"] = panels[at + 1]["id"]
+        each["next"] = panels[at + 1]["id"]
 
 rng.shuffle(panels)
-corners = box(-2000, -SIDE * 1720 - 2000, SIDE * 1020 + 2000, 2000)
-outline = [{**corner, "edge": "parapet"} for corner in corners]
-design = {
-    "models": [{"id": m, "watts": float(w), "width": 1000, "length": 1700} for m, w in WATTS.items()],
-    "faces": [
-        {"id": "roof", "pitch": PITCH, "azimuth": AZIMUTH, "outline": outline, "obstructions": vents}
-    ],
-    "panels": panels,
-}
-with open("large.json", "w") as file:
-    json.dump(design, file)
+walls = edged("parapet", on_slope(box(-2000, -SIDE * 1720 - 2000, SIDE * 1020 + 2000, 2000)))
+models = [{**MODEL, "id": name, "watts": float(watts)} for name, watts in WATTS.items()]
 
-printed = subprocess.check_output([os.environ["PROGRAM"], "large.json", "--format", "json"])
-permit = json.loads(printed, parse_float=Decimal)
+
+def permit_with(obstructions, rules, exit_code):
+    roof = face("roof", walls, PITCH, AZIMUTH, obstructions)
+    done = run([roof], panels, rules, models, path="large.json")
+    assert done.returncode == exit_code
+    return json.loads(done.stdout, parse_float=Decimal)
+
+
+permit = permit_with(vents, None, exit_code=0)
 
 for records in (permit["arrays"], permit["wiring_groups"]):
     listed = [name for record in records for names in record["panel_ids"] for name in names]
@@ -80,35 +76,26 @@ for array in permit["arrays"]:
 assert sum(note["kind"] == "obstruction" for note in permit["notes"]) == len(vents)
 
 # The longest setback that rules can ask for is 254 m, which takes in many panels and leaves many out.
-with open("rules.json", "w") as file:
-    json.dump({"units": "inches", "setbacks": {"parapet": 36, "obstruction": 10_000}}, file)
-
-command = [os.environ["PROGRAM"], "large.json", "--format", "json", "--rules", "rules.json"]
-checked = subprocess.run(command, capture_output=True)
-with_rules = json.loads(checked.stdout, parse_float=Decimal)
+rules = {"units": "inches", "setbacks": {"parapet": 36, "obstruction": 10_000}}
+with_rules = permit_with(vents, rules, exit_code=4)
 report = with_rules.pop("fire_access")
-assert checked.returncode == 4 and with_rules == permit
+assert with_rules == permit
 
 share = len(panels) * 1000 * 1700 / ((SIDE * 1020 + 4000) * (SIDE * 1720 + 4000))
 assert report["covered_percent"] * 10 == math.ceil(share * 1000)
 
-parapet, obstruction = report["checks"]
+parapet, setback = report["checks"]
 least = min(array["clearances"][0]["distance"] for array in permit["arrays"])
 assert (parapet["result"], parapet["has"]) == ("pass", least * 10 // 254)
-assert (obstruction["result"], obstruction["has"]) == ("fail", 16)
+assert (setback["result"], setback["has"]) == ("fail", 16)
 
 # The vents are in the first 40 rows, and 254 m is about 148 rows.
-named = set(obstruction["panel_ids"])
+named = set(setback["panel_ids"])
 for name, (row, _, _) in spots.items():
     assert (name in named) == (row < 170) or 170 <= row < 190
 
-design["faces"][0]["obstructions"] = pipes
-with open("large.json", "w") as file:
-    json.dump(design, file)
-
-checked = subprocess.run(command, capture_output=True)
-with_pipes = json.loads(checked.stdout, parse_float=Decimal)
-assert checked.returncode == 4 and with_pipes["arrays"] == permit["arrays"]
+with_pipes = permit_with(pipes, rules, exit_code=4)
+assert with_pipes["arrays"] == permit["arrays"]
 
 
 def distances(records):
@@ -119,8 +106,8 @@ def distances(records):
 # Each pipe is as wide as its square vent was, and 42 mm short of that one's corners.
 assert len(distances(with_pipes)) == len(pipes)
 assert all(-1 <= new - old <= 42 for new, old in zip(distances(with_pipes), distances(permit)))
-obstruction = with_pipes["fire_access"]["checks"][1]
-assert (obstruction["result"], obstruction["has"]) == ("fail", 16)
-named = set(obstruction["panel_ids"])
+setback = with_pipes["fire_access"]["checks"][1]
+assert (setback["result"], setback["has"]) == ("fail", 16)
+named = set(setback["panel_ids"])
 for name, (row, _, _) in spots.items():
     assert (name in named) == (row < 170) or 170 <= row < 190
