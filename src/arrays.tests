@@ -1,5 +1,6 @@
 import random
 import ./design { Design }
+import ./houses { block, level }
 import ./rectangles
 import ./regions
 import ./samples { flat_face, from_above, limits, on_flat_roof, panel_at, pictured }
@@ -124,33 +125,10 @@ test "scattered panels of any size pass the check, whatever the options" (
   expect find(site, options).all(array => is_lined_up(array, site, options))
 }
 
-// A level roof of any size, for panels that are 1134 by 1722 mm.
+// A level roof that's large enough for any block.
 fn warehouse(panels: [design.Panel]) -> Design {
-  Design {
-    models: [design.Model { id: "M400", watts: 400, width: 1134, length: 1722 }],
-    faces: [flat_face("roof", -900_000, -900_000, 900_000, 900_000)],
-    panels,
-  }
+  houses.of([flat_face("roof", -900_000, -900_000, 900_000, 900_000)], panels)
 }
-
-// An exact block. `left` and `top` are where its first panel is, along its slope.
-fn block(
-  id: Str,
-  rows: Int,
-  columns: Int,
-  slope: Slope,
-  left: Int,
-  top: Int,
-  gap: Int = 20,
-) -> List<design.Panel> {
-  List.filled_by(rows * columns, at => {
-    (across, up) = (left + at % columns * (1134 + gap), top - at / columns * (1722 + gap))
-    (x, y) = from_above(across, up, slope.tilt, slope.azimuth)
-    design.Panel { ..panel_at("{id}{at}", 0, 0), x, y, tilt: slope.tilt, azimuth: slope.azimuth }
-  })
-}
-
-fn level(azimuth: F64) -> Slope { Slope { tilt: 0.0, azimuth } }
 
 test "blocks that are far apart are one array each, though their azimuths are alike" {
   panels = block("a", 4, 12, level(170.0), 0, 0) + block("b", 3, 12, level(171.5), 0, -50_000)
@@ -203,8 +181,7 @@ test "blocks with holes, at any angles, have the fewest rectangles that each has
 
 // A block that's turned about its first panel, which is `x` millimeters east of the origin.
 fn block_at(id: Str, rows: Int, columns: Int, slope: Slope, x: Int) -> List<design.Panel> {
-  block(id, rows, columns, slope, 0, 0)
-    .map(panel => design.Panel { ..panel, x: panel.x + samples.millimeters(x) })
+  houses.moved(block(id, rows, columns, slope, 0, 0), x, 0)
 }
 
 test "blocks that nearly touch are one array each, though their azimuths are alike" {

@@ -3,7 +3,7 @@ import json
 import random
 import server/scenarios { CommandResult, run_command, write_file }
 import ./coverage
-import ./houses
+import ./houses { block, level, narrow, pitched, row, sloping, strung, wide }
 import ./printed
 import ./roofs
 import ./samples { box, on_flat_roof, panel_at }
@@ -201,7 +201,7 @@ test "a face with two corners swapped is refused" with scenarios {
   var face = houses.south()
   face.outline.swap(2, 3)
   with_tool(() => {
-    expect run_on(houses.of([face], houses.row(1, 5000, 1000))) == CommandResult {
+    expect run_on(houses.of([face], row(wide, 1, 5000, 1000))) == CommandResult {
       exit_code: 1,
       stderr: "permit-tables: the outline of face south crosses itself\n",
     }
@@ -213,7 +213,7 @@ test "an obstruction with two corners swapped is refused" with scenarios {
     houses.obstruction("skylight", [(6000, 2000), (7000, 2000), (6000, 3000), (7000, 3000)])
   face = design.Face { ..houses.south(), obstructions: [skylight] }
   with_tool(() => {
-    expect run_on(houses.of([face], houses.row(1, 1500.5, 2000))) == CommandResult {
+    expect run_on(houses.of([face], row(wide, 1, 1500.5, 2000))) == CommandResult {
       exit_code: 1,
       stderr: "permit-tables: the outline of skylight, on face south, crosses itself\n",
     }
@@ -221,7 +221,7 @@ test "an obstruction with two corners swapped is refused" with scenarios {
 }
 
 test "panels that run under a dormer are named" with scenarios {
-  given = houses.of([houses.south(), houses.dormer()], houses.row(3, 1500.5, 2000))
+  given = houses.of([houses.south(), houses.dormer()], row(wide, 3, 1500.5, 2000))
   expected = """
     TOTAL
     3 panels, 1200 W
@@ -257,7 +257,7 @@ test "an uncut dormer's own panels overlap the face around it, and aren't over t
   outline = box(3000, 1000, 6000, 4000)
   south = design.Face { ..houses.south(), obstructions: [houses.obstruction("dormer", outline)] }
   on_dormer = design.Panel { ..panel_at("D1", 0, 2400), model: "M", tilt: 10.0 }
-  panels = houses.row(1, 1500.5, 2000) + [
+  panels = row(wide, 1, 1500.5, 2000) + [
     design.Panel { ..on_dormer, x: 3900.5, next: "D2" },
     design.Panel { ..on_dormer, id: "D2", x: 5054.5, input: "B" },
   ]
@@ -297,8 +297,7 @@ test "an uncut dormer's own panels overlap the face around it, and aren't over t
 }
 
 test "a panel that only touches a cut-out dormer has no detail" with scenarios {
-  var south = houses.south(), dormer = houses.dormer()
-  south.outline = houses.outline([
+  south = sloping("south", [
     (0, 0, :eave),
     (3000, 0, :wall),
     (3000, 3000, :wall),
@@ -310,6 +309,7 @@ test "a panel that only touches a cut-out dormer has no detail" with scenarios {
     (0, 0, :eave),
   ])
 
+  var dormer = houses.dormer()
   for edit corner in dormer.outline { corner.y -= 1000 }
   expected = """
     TOTAL
@@ -336,14 +336,14 @@ test "a panel that only touches a cut-out dormer has no detail" with scenarios {
 
     """
   with_tool(() => {
-    expect run_on(houses.of([south, dormer], houses.row(1, 2433, 2000)), "--units inches")
+    expect run_on(houses.of([south, dormer], row(wide, 1, 2433, 2000)), "--units inches")
       == CommandResult { stdout: expected }
   })
 }
 
 test "a ridge chimney that's listed on the other side is under a panel" with scenarios {
   given =
-    houses.of([houses.south(), houses.with_chimney(houses.north())], houses.row(3, 1500.5, 4000))
+    houses.of([houses.south(), houses.with_chimney(houses.north())], row(wide, 3, 1500.5, 4000))
   expected = """
     TOTAL
     3 panels, 1200 W
@@ -373,7 +373,7 @@ test "a ridge chimney that's listed on the other side is under a panel" with sce
 
 test "a ridge chimney that's listed on the other side has a distance" with scenarios {
   given =
-    houses.of([houses.south(), houses.with_chimney(houses.north())], houses.row(3, 1500.5, 3000))
+    houses.of([houses.south(), houses.with_chimney(houses.north())], row(wide, 3, 1500.5, 3000))
   expected = """
     TOTAL
     3 panels, 1200 W
@@ -405,7 +405,7 @@ test "a ridge chimney that's listed on the other side has a distance" with scena
 
 test "a ridge chimney that's listed on both sides is told once" with scenarios {
   faces = [houses.south(), houses.north()].map(face => houses.with_chimney(face))
-  given = houses.of(faces, houses.row(3, 1500.5, 3000))
+  given = houses.of(faces, row(wide, 3, 1500.5, 3000))
   expected = """
     TOTAL
     3 panels, 1200 W
@@ -439,7 +439,7 @@ fn run_with_rules(given: design.Design, town: Str, options: Str = "") -> Command
 }
 
 test "wrong rules exit with 2, say what's wrong, and print no permit" with scenarios {
-  given = houses.of([houses.south()], houses.row(1, 1500.5, 3000))
+  given = houses.of([houses.south()], row(wide, 1, 1500.5, 3000))
   (town, message) = each(
     (`{"units": "inches", "setbacks": {"ridge": 0}}`, `"setbacks.ridge": must be 1 to 10000`),
     (`{"units": "mm", "setbacks": {"chimney": 1}}`, `"setbacks.chimney": isn't allowed here`),
@@ -514,8 +514,7 @@ test "every percentage is printed as it would be written" {
 }
 
 test "both lobes of an outline that crosses itself at a corner are roof" with scenarios {
-  var south = houses.south()
-  south.outline = houses.outline([
+  var south = sloping("south", [
     (0, 0, :eave),
     (8000, 0, :hip),
     (4000, 4000, :valley),
@@ -524,7 +523,7 @@ test "both lobes of an outline that crosses itself at a corner are roof" with sc
     (4000, 4000, :hip),
   ])
 
-  given = houses.of([south], houses.row(1, 4000.5, 1500))
+  given = houses.of([south], row(wide, 1, 4000.5, 1500))
   expected = """
     TOTAL
     1 panel, 400 W
@@ -574,7 +573,7 @@ test "a failed check prints everything and exits with 4, and its ids can't add l
 
 test "the obstruction check takes in a face's own vent, and a chimney from the other side"
     with scenarios {
-  var given = houses.of(houses.cottage(), houses.row(3, 1500.5, 2700))
+  var given = houses.of(houses.cottage(), row(wide, 3, 1500.5, 2700))
   given.faces[0].obstructions = [houses.obstruction("vent", box(500, 2500, 700, 2700))]
   given.faces[1].obstructions = [houses.obstruction("chimney", box(3500, 3300, 4100, 4600))]
   town = `{"units": "inches", "setbacks": {"ridge": 18, "obstruction": 12}}`
@@ -618,8 +617,7 @@ test "the obstruction check takes in a face's own vent, and a chimney from the o
 
 test "a pathway runs along a rake and a hip, or a hip alone, and a porch with no side is unchecked"
     with scenarios {
-  var south = houses.south(), porch = samples.flat_face("porch", 0, -4000, 4000, 0)
-  south.outline = houses.outline([
+  south = sloping("south", [
     (0, 0, :eave),
     (6000, 0, :rake),
     (6000, 1000, :hip),
@@ -627,14 +625,13 @@ test "a pathway runs along a rake and a hip, or a hip alone, and a porch with no
     (0, 4000, :rake),
   ])
 
-  for edit corner in porch.outline {
-    corner.edge = if corner.edge is :ridge { :wall } else { :parapet }
-  }
+  var porch = houses.behind_parapets("porch", 0, -4000, 4000, 0)
+  porch.outline[2].edge = :wall
 
   corners = houses.outline([(12_000, 0, :eave), (12_000, 8000, :hip), (8000, 4000, :hip)])
   east = design.Face { id: "east", pitch: 30.0, azimuth: 90.0, outline: corners }
-  lone = houses.row(1, 0, 0)[0]
-  panels = houses.row(3, 1300.5, 2700) + [
+  lone = row(wide, 1, 0, 0)[0]
+  panels = row(wide, 3, 1300.5, 2700) + [
     design.Panel { ..lone, id: "E1", x: 10_900, y: 3400.5, azimuth: 90.0, input: "B" },
     design.Panel { ..lone, id: "F1", x: 2000.5, y: -2000.5, tilt: 0.0, input: "C" },
   ]
@@ -709,7 +706,7 @@ const town_rules = """
 
 // Two rows of four, in one string.
 fn eight_panels() -> List<design.Panel> {
-  var panels = houses.row(8, 1500.5, 2700)
+  var panels = row(wide, 8, 1500.5, 2700)
   for at in 4..8 {
     panels[at] = design.Panel { ..panels[at], x: panels[at - 4].x, y: 1190 }
   }
@@ -801,8 +798,7 @@ test "the same panels crowd a smaller roof, whose dormer counts once, and fail" 
 
 test "a dormer that's cut out and listed is an obstruction only to the face around it"
     with scenarios {
-  var south = houses.south()
-  south.outline = houses.outline([
+  var south = sloping("south", [
     (0, 0, :eave),
     (4500, 0, :wall),
     (4500, 1000, :wall),
@@ -818,7 +814,7 @@ test "a dormer that's cut out and listed is an obstruction only to the face arou
   ])
 
   south.obstructions = [houses.obstruction("dormer", box(3000, 1000, 6000, 4000))]
-  on_south = houses.row(1, 1500.5, 2000)[0]
+  on_south = row(wide, 1, 1500.5, 2000)[0]
   on_dormer = design.Panel { ..on_south, id: "D1", x: 4400.5, y: 2500, tilt: 10.0, input: "B" }
   given = houses.of([south, houses.dormer()], [on_south, on_dormer])
   town = `{"units": "mm", "setbacks": {"obstruction": 300}, "pathway": 900}`
@@ -863,7 +859,7 @@ test "a dormer that's cut out and listed is an obstruction only to the face arou
 }
 
 test "the JSON gains the fire access checks" with scenarios {
-  given = houses.of(houses.cottage()[..1], houses.row(1, 1500.5, 3000))
+  given = houses.of(houses.cottage()[..1], row(wide, 1, 1500.5, 3000))
   expected = """
     \{"panels":1,"watts":400.00,"units":"mm",
     "faces":[\{"id":"south","pitch":30,"azimuth":180,"arrays":1,"panels":1,"watts":400.00}],
@@ -883,29 +879,13 @@ test "the JSON gains the fire access checks" with scenarios {
   })
 }
 
-// One string of panels that are 1000 by 1700, and lie flat on the first face.
-fn strung(faces: [design.Face], centers: [(design.Coordinate, Int)]) -> design.Design {
-  var panels = List.filled_by(centers.size, at => {
-    (x, y) = centers[at]
-    design.Panel { ..panel_at("P{at + 1}", 0, y), model: "M", x, tilt: faces[0].pitch }
-  })
-
-  for at in 1..panels.size { panels[at - 1].next = panels[at].id }
-  panels[centers.size - 1].input = "INV1"
-  model = design.Model { id: "M", watts: 400, width: 1000, length: 1700 }
-  design.Design { models: [model], faces, panels }
-}
-
 test "a pathway is blocked beside the upper piece of a rake" with scenarios {
-  outline = houses.outline([
-    (0, 0, :eave),
-    (6000, 0, :rake),
-    (6000, 1000, :rake),
-    (6000, 5000, :wall),
-    (0, 5030, :rake),
-  ])
-  face = design.Face { id: "leanto", pitch: 20.0, azimuth: 180.0, outline }
-  given = strung([face], [(800.5, 3500), (5099.5, 3500)])
+  face = sloping(
+    "leanto",
+    [(0, 0, :eave), (6000, 0, :rake), (6000, 1000, :rake), (6000, 5000, :wall), (0, 5030, :rake)],
+    pitch: 20.0,
+  )
+  given = houses.of([face], strung(narrow, [(800.5, 3500), (5099.5, 3500)], tilt: 20.0))
   expected = """
     TOTAL
     2 panels, 800 W
@@ -916,8 +896,8 @@ test "a pathway is blocked beside the upper piece of a rake" with scenarios {
 
     ARRAYS
     Array  Face    Model  Orientation  Top left  Tilt  Azimuth  Rows  Columns  Panels  Watts
-    A1     leanto  M      portrait     P1          20      180     1        1       1    400
-    A2     leanto  M      portrait     P2          20      180     1        1       1    400
+    A1     leanto  M400   portrait     P1          20      180     1        1       1    400
+    A2     leanto  M400   portrait     P2          20      180     1        1       1    400
 
     CLEARANCES (mm, rounded down)
     Array  To eave  To rake  To wall
@@ -926,7 +906,7 @@ test "a pathway is blocked beside the upper piece of a rake" with scenarios {
 
     WIRING GROUPS
     Group  Input  Arrays  Each string  Strings  Panels  Watts
-    W1     INV1   A1 A2   2 x M              1       2    800
+    W1     A      A1 A2   2 x M400           1       2    800
 
     DETAILS THAT THE FORM CAN'T EXPRESS
     None.
@@ -945,7 +925,7 @@ test "a pathway is blocked beside the upper piece of a rake" with scenarios {
 }
 
 test "a short rake between two eaves is no pathway" with scenarios {
-  outline = houses.outline([
+  face = sloping("end", [
     (0, 0, :eave),
     (4000, 0, :rake),
     (4000, -1500, :eave),
@@ -954,8 +934,7 @@ test "a short rake between two eaves is no pathway" with scenarios {
     (10_000, 0, :hip),
     (5000, 5000, :hip),
   ])
-  face = design.Face { id: "end", pitch: 30.0, azimuth: 180.0, outline }
-  given = strung([face], [(4490, 2600), (5510, 2600)])
+  given = houses.of([face], row(narrow, 2, 4490, 2600))
   expected = """
     TOTAL
     2 panels, 800 W
@@ -966,7 +945,7 @@ test "a short rake between two eaves is no pathway" with scenarios {
 
     ARRAYS
     Array  Face  Model  Orientation  Top left  Tilt  Azimuth  Rows  Columns  Panels  Watts
-    A1     end   M      portrait     P1          30      180     1        2       2    800
+    A1     end   M400   portrait     P1          30      180     1        2       2    800
 
     CLEARANCES (mm, rounded down)
     Array  To eave  To hip  To rake
@@ -974,7 +953,7 @@ test "a short rake between two eaves is no pathway" with scenarios {
 
     WIRING GROUPS
     Group  Input  Arrays  Each string  Strings  Panels  Watts
-    W1     INV1   A1      2 x M              1       2    800
+    W1     A      A1      2 x M400           1       2    800
 
     DETAILS THAT THE FORM CAN'T EXPRESS
     None.
@@ -993,8 +972,7 @@ test "a short rake between two eaves is no pathway" with scenarios {
 }
 
 test "a round flue's distance is from its rim to a panel's corner" with scenarios {
-  var flat = samples.flat_face("flat", 0, 0, 8000, 6000)
-  for edit corner in flat.outline { corner.edge = :parapet }
+  var flat = houses.behind_parapets("flat", 0, 0, 8000, 6000)
   flat.obstructions = [houses.pipe("flue", 3100, 3650, 600)]
   expected = """
     TOTAL
@@ -1006,7 +984,7 @@ test "a round flue's distance is from its rim to a panel's corner" with scenario
 
     ARRAYS
     Array  Face  Model  Orientation  Top left  Tilt  Azimuth  Rows  Columns  Panels  Watts
-    A1     flat  M      portrait     P1           0      180     1        1       1    400
+    A1     flat  M400   portrait     P1           0      180     1        1       1    400
 
     CLEARANCES (in, rounded down)
     Array  To parapet
@@ -1014,20 +992,16 @@ test "a round flue's distance is from its rim to a panel's corner" with scenario
 
     WIRING GROUPS
     Group  Input  Arrays  Each string  Strings  Panels  Watts
-    W1     INV1   A1      1 x M              1       1    400
+    W1     A      A1      1 x M400           1       1    400
 
     DETAILS THAT THE FORM CAN'T EXPRESS
     - On flat, flue is 27 in from the nearest array, A1.
 
     """
   with_tool(() => {
-    expect run_on(strung([flat], [(2000, 2000)]), "--units inches")
+    expect run_on(houses.of([flat], row(narrow, 1, 2000, 2000, tilt: 0.0)), "--units inches")
       == CommandResult { stdout: expected }
   })
-}
-
-fn pitched(id: Str, west: Int, east: Int, obstructions: [design.Obstruction]) -> design.Face {
-  design.Face { ..samples.flat_face(id, west, 0, east, 4000), pitch: 30.0, obstructions }
 }
 
 const obstruction_rules = `{"units": "inches", "setbacks": {"obstruction": 12}}`
@@ -1035,7 +1009,7 @@ const obstruction_rules = `{"units": "inches", "setbacks": {"obstruction": 12}}`
 test "a round vent and a chimney are told in the design's order, and share a check" with scenarios {
   chimney = houses.obstruction("chimney", box(300, 1700, 900, 2300))
   south = pitched("south", 0, 8000, [houses.pipe("vent", 4200, 1800, 150), chimney])
-  given = strung([south], [(2000, 2000), (3020, 2000)])
+  given = houses.of([south], row(narrow, 2, 2000, 2000))
   expected = """
     TOTAL
     2 panels, 800 W
@@ -1046,7 +1020,7 @@ test "a round vent and a chimney are told in the design's order, and share a che
 
     ARRAYS
     Array  Face   Model  Orientation  Top left  Tilt  Azimuth  Rows  Columns  Panels  Watts
-    A1     south  M      portrait     P1          30      180     1        2       2    800
+    A1     south  M400   portrait     P1          30      180     1        2       2    800
 
     CLEARANCES (in, rounded down)
     Array  To eave  To ridge  To rake
@@ -1054,7 +1028,7 @@ test "a round vent and a chimney are told in the design's order, and share a che
 
     WIRING GROUPS
     Group  Input  Arrays  Each string  Strings  Panels  Watts
-    W1     INV1   A1      2 x M              1       2    800
+    W1     A      A1      2 x M400           1       2    800
 
     DETAILS THAT THE FORM CAN'T EXPRESS
     - On south, vent is 23 in from the nearest array, A1.
@@ -1074,7 +1048,7 @@ test "a round vent and a chimney are told in the design's order, and share a che
 
 test "a round vent between two panels is under both" with scenarios {
   south = pitched("south", 0, 8000, [houses.pipe("vent", 2510, 2000, 110.5)])
-  given = strung([south], [(2000, 2000), (3020, 2000), (4040, 2000)])
+  given = houses.of([south], row(narrow, 3, 2000, 2000))
   expected = """
     TOTAL
     3 panels, 1200 W
@@ -1085,7 +1059,7 @@ test "a round vent between two panels is under both" with scenarios {
 
     ARRAYS
     Array  Face   Model  Orientation  Top left  Tilt  Azimuth  Rows  Columns  Panels  Watts
-    A1     south  M      portrait     P1          30      180     1        3       3   1200
+    A1     south  M400   portrait     P1          30      180     1        3       3   1200
 
     CLEARANCES (mm, rounded down)
     Array  To eave  To ridge  To rake
@@ -1093,7 +1067,7 @@ test "a round vent between two panels is under both" with scenarios {
 
     WIRING GROUPS
     Group  Input  Arrays  Each string  Strings  Panels  Watts
-    W1     INV1   A1      3 x M              1       3   1200
+    W1     A      A1      3 x M400           1       3   1200
 
     DETAILS THAT THE FORM CAN'T EXPRESS
     - On south, vent is under panels P1 and P2.
@@ -1113,7 +1087,8 @@ test "a round vent between two panels is under both" with scenarios {
 
 test "a round flue counts on the face that its rim reaches onto" with scenarios {
   main_roof = pitched("house", 0, 5000, [houses.pipe("flue", 4900, 2000, 500)])
-  given = strung([main_roof, pitched("garage", 5000, 9000, [])], [(3500, 2000), (5890, 2000)])
+  panels = strung(narrow, [(3500, 2000), (5890, 2000)])
+  given = houses.of([main_roof, pitched("garage", 5000, 9000)], panels)
   expected = """
     TOTAL
     2 panels, 800 W
@@ -1125,8 +1100,8 @@ test "a round flue counts on the face that its rim reaches onto" with scenarios 
 
     ARRAYS
     Array  Face    Model  Orientation  Top left  Tilt  Azimuth  Rows  Columns  Panels  Watts
-    A1     house   M      portrait     P1          30      180     1        1       1    400
-    A2     garage  M      portrait     P2          30      180     1        1       1    400
+    A1     house   M400   portrait     P1          30      180     1        1       1    400
+    A2     garage  M400   portrait     P2          30      180     1        1       1    400
 
     CLEARANCES (in, rounded down)
     Array  To eave  To ridge  To rake
@@ -1135,7 +1110,7 @@ test "a round flue counts on the face that its rim reaches onto" with scenarios 
 
     WIRING GROUPS
     Group  Input  Arrays  Each string  Strings  Panels  Watts
-    W1     INV1   A1 A2   2 x M              1       2    800
+    W1     A      A1 A2   2 x M400           1       2    800
 
     DETAILS THAT THE FORM CAN'T EXPRESS
     - On house, flue is 25 in from the nearest array, A1.
@@ -1158,7 +1133,7 @@ test "a round flue counts on the face that its rim reaches onto" with scenarios 
 
 test "a wrong diameter is refused, and so is an obstruction with both forms" with scenarios {
   south = pitched("south", 0, 8000, [houses.pipe("vent", 4200, 1800, 150)])
-  export = json.encode(strung([south], [(2000, 2000)]))
+  export = json.encode(houses.of([south], row(narrow, 1, 2000, 2000)))
   (diameter, message) = each(
     ("9.999", `"faces[0].obstructions[0].diameter": must be 10 to 10000`),
     (
@@ -1173,11 +1148,6 @@ test "a wrong diameter is refused, and so is an obstruction with both forms" wit
   })
 }
 
-// Panels in a row at `y`, 20 mm apart.
-fn row_on(face: design.Face, count: Size, x: Int, y: Int) -> design.Design {
-  strung([face], List.filled_by(count, at => (samples.millimeters(x + at * 1020), y)))
-}
-
 // Runs with a pathway of 900 mm. It keeps just what the rules add, after the line about coverage.
 fn run_with_pathway(given: design.Design) -> CommandResult {
   checked = run_with_rules(given, `{"units": "mm", "pathway": 900}`)
@@ -1190,7 +1160,7 @@ fn west_chimney() -> design.Obstruction { houses.obstruction("chimney", box(0, 1
 
 test "a pathway with a chimney across its one clear side is unchecked, and exits with 5"
     with scenarios {
-  given = row_on(pitched("S", 0, 8340, [west_chimney()]), 7, 1600, 2000)
+  given = houses.of([pitched("S", 0, 8340, [west_chimney()])], row(narrow, 7, 1600, 2000))
   expected = """
     Face  Check    Result     Needs  Has
     S     pathway  unchecked    900    -
@@ -1203,7 +1173,7 @@ test "a pathway with a chimney across its one clear side is unchecked, and exits
 
 test "a pathway passes by a narrower side that nothing may block" with scenarios {
   vent = houses.pipe("vent", 4110, 500, 101)
-  given = row_on(pitched("S", 0, 5070, [west_chimney(), vent]), 3, 1600, 2000)
+  given = houses.of([pitched("S", 0, 5070, [west_chimney(), vent])], row(narrow, 3, 1600, 2000))
   expected = """
     Face  Check    Result  Needs  Has
     S     pathway  pass      900  930
@@ -1215,7 +1185,7 @@ test "a pathway passes by a narrower side that nothing may block" with scenarios
 
 test "the JSON names just the obstructions that may block a clear side" with scenarios {
   pipes = [houses.pipe("vent", 4130, 500, 101), houses.pipe("flue", 2500, 500, 101)]
-  given = row_on(pitched("S", 0, 5070, pipes + [west_chimney()]), 3, 1600, 2000)
+  given = houses.of([pitched("S", 0, 5070, pipes + [west_chimney()])], row(narrow, 3, 1600, 2000))
   with_tool(() => {
     checked = run_with_rules(given, `{"units": "mm", "pathway": 900}`, "--format json")
     expect checked.exit_code == 5
@@ -1229,7 +1199,7 @@ test "the JSON names just the obstructions that may block a clear side" with sce
 }
 
 test "a pathway with no side exits with 5 too" with scenarios {
-  outline = houses.outline([
+  face = sloping("S", [
     (0, 0, :eave),
     (8340, 0, :rake),
     (8340, 3700, :wall),
@@ -1237,7 +1207,7 @@ test "a pathway with no side exits with 5 too" with scenarios {
     (0, 4000, :wall),
     (0, 3700, :rake),
   ])
-  given = row_on(design.Face { id: "S", pitch: 30.0, azimuth: 180.0, outline }, 8, 600, 2000)
+  given = houses.of([face], row(narrow, 8, 600, 2000))
   expected = """
     Face  Check    Result     Needs  Has
     S     pathway  unchecked    900    -
@@ -1253,7 +1223,8 @@ test "a blocked pathway's line is among the failures, in the checks' order, and 
   duct = houses.obstruction("duct", box(100, 300, 4900, 400))
   garage = pitched("garage", 5000, 9000, [houses.pipe("flue", 5000, 3500, 200)])
   south = pitched("S", 0, 5000, [houses.pipe("vent", 4500, 1000, 100), duct])
-  given = strung([pitched("shed", -4000, 0, []), garage, south], [(-2000, 1000), (2500, 2000)])
+  panels = strung(narrow, [(-2000, 1000), (2500, 2000)])
+  given = houses.of([pitched("shed", -4000, 0), garage, south], panels)
   expected = """
     - The eave check of shed fails at panel P1.
     - The eave check of S fails at panel P2.
@@ -1268,7 +1239,7 @@ test "a blocked pathway's line is among the failures, in the checks' order, and 
 
 // The wing's ridge is 3 m short of the main one.
 fn winged() -> design.Face {
-  outline = houses.outline([
+  sloping("S", [
     (0, 0, :eave),
     (11_000, 0, :rake),
     (11_000, 1000, :ridge),
@@ -1276,7 +1247,6 @@ fn winged() -> design.Face {
     (8340, 4000, :ridge),
     (0, 4000, :rake),
   ])
-  design.Face { id: "S", pitch: 30.0, azimuth: 180.0, outline }
 }
 
 test "a blocked pathway doesn't pass by the rake of a small wing" with scenarios {
@@ -1286,7 +1256,7 @@ test "a blocked pathway doesn't pass by the rake of a small wing" with scenarios
     - The pathway check of S fails at panels P1 and P8.
     """
   with_tool(() => {
-    expect run_with_pathway(row_on(winged(), 8, 600, 2500))
+    expect run_with_pathway(houses.of([winged()], row(narrow, 8, 600, 2500)))
       == CommandResult { exit_code: 4, stdout: expected }
   })
 }
@@ -1297,36 +1267,22 @@ test "a side goes on past a wing's ridge to the main one" with scenarios {
     S     pathway  pass      900  1120
     """
   with_tool(() => {
-    expect run_with_pathway(row_on(winged(), 7, 600, 2500)) == CommandResult { stdout: expected }
+    expect run_with_pathway(houses.of([winged()], row(narrow, 7, 600, 2500)))
+      == CommandResult { stdout: expected }
   })
 }
 
-// A level block of panels that are 20 mm apart, turned about its south-west one.
-fn turned_block(
-  name: Str,
-  rows: Int,
-  columns: Int,
-  x: Int,
-  y: Int,
-  azimuth: F64,
-) -> List<design.Panel> {
-  List.filled_by(rows * columns, at => {
-    (row, column) = (at / columns, at % columns)
-    (east, north) = samples.from_above(column * 1020, row * 1720, 0.0, azimuth)
-    first = panel_at("{name}{row}_{column}", x, y)
-    design.Panel { ..first, model: "M", x: first.x + east, y: first.y + north, azimuth, input: "I" }
-  })
-}
-
-fn behind_parapets(panels: [design.Panel]) -> design.Design {
-  var roof = samples.flat_face("r", -3000, -3000, 30_000, 12_000)
-  for edit corner in roof.outline { corner.edge = :parapet }
-  model = design.Model { id: "M", watts: 400, width: 1000, length: 1700 }
-  design.Design { models: [model], faces: [roof], panels }
+fn on_level_roof(panels: [design.Panel]) -> design.Design {
+  houses.of(
+    [houses.behind_parapets("r", -3000, -3000, 30_000, 12_000)],
+    houses.each_to_input(panels),
+  )
 }
 
 test "two full blocks that nearly touch, 2 degrees apart, are two arrays" with scenarios {
-  panels = turned_block("a", 6, 12, 0, 0, 180.0) + turned_block("b", 6, 12, 12_320, 0, 182.0)
+  west = block("a", 6, 12, level(180.0), 0, 8600, model: narrow)
+  east = block("b", 6, 12, level(182.0), 0, 8600, model: narrow)
+  panels = west + houses.moved(east, 12_320, 0)
   expected = """
     TOTAL
     144 panels, 57600 W
@@ -1337,8 +1293,8 @@ test "two full blocks that nearly touch, 2 degrees apart, are two arrays" with s
 
     ARRAYS
     Array  Face  Model  Orientation  Top left  Tilt  Azimuth  Rows  Columns  Panels  Watts
-    A1     r     M      portrait     a5_0         0      180     6       12      72  28800
-    A2     r     M      portrait     b5_0         0      182     6       12      72  28800
+    A1     r     M400   portrait     a0           0      180     6       12      72  28800
+    A2     r     M400   portrait     b0           0      182     6       12      72  28800
 
     CLEARANCES (mm, rounded down)
     Array  To parapet
@@ -1347,20 +1303,22 @@ test "two full blocks that nearly touch, 2 degrees apart, are two arrays" with s
 
     WIRING GROUPS
     Group  Input  Arrays  Each string  Strings  Panels  Watts
-    W1     I      A1 A2   1 x M            144     144  57600
+    W1     I      A1 A2   1 x M400         144     144  57600
 
     DETAILS THAT THE FORM CAN'T EXPRESS
     None.
 
     """
   with_tool(() => {
-    expect run_on(behind_parapets(panels)) == CommandResult { stdout: expected }
+    expect run_on(on_level_roof(panels)) == CommandResult { stdout: expected }
   })
 }
 
 test "so are two stacked rows, 1.5 degrees apart" with scenarios {
-  panels = turned_block("a", 1, 4, 0, 0, 180.0) + turned_block("b", 1, 4, 0, 1850, 178.5)
+  lower = block("a", 1, 4, level(180.0), 0, 0, model: narrow)
+  upper = block("b", 1, 4, level(178.5), 0, 0, model: narrow)
+  panels = lower + houses.moved(upper, 0, 1850)
   with_tool(() => {
-    expect array_count(json.encode(behind_parapets(panels)), "") == 2
+    expect array_count(json.encode(on_level_roof(panels)), "") == 2
   })
 }

@@ -1,5 +1,5 @@
 import ./design { EdgeKind }
-import ./houses
+import ./houses { sloping }
 import ./samples { on_flat_roof }
 
 // The sides of a face with these edges, each as its edges' positions. An edge in brackets has no
@@ -17,11 +17,7 @@ fn sides_of(edges: Str) -> List<List<Int>> {
     if not word.starts_with("(") { x += 1 }
   }
 
-  sides_on(south_face(corners))
-}
-
-fn south_face(corners: [(Int, Int, EdgeKind)]) -> design.Face {
-  design.Face { ..houses.south(), outline: houses.outline(corners) }
+  sides_on(sloping("south", corners))
 }
 
 // `highest` is the highest panel's center, in micrometers up the slope.
@@ -45,7 +41,7 @@ test "what runs between two eaves or two ridges isn't a side, and nor is their c
 }
 
 test "with no ridge, a side is the rakes, hips and valleys from an eave to the top" {
-  pieces = south_face([
+  pieces = sloping("south", [
     (0, 0, :eave),
     (6000, 0, :rake),
     (6000, 1000, :valley),
@@ -58,7 +54,7 @@ test "with no ridge, a side is the rakes, hips and valleys from an eave to the t
 
 test "a run that meets a wall, a parapet or an eave below the top isn't a side" {
   stop: EdgeKind = each(:wall, :parapet, :eave)
-  face = south_face([
+  face = sloping("south", [
     (0, 0, :eave),
     (6000, 0, :rake),
     (6000, 1000, stop),
@@ -71,7 +67,7 @@ test "a run that meets a wall, a parapet or an eave below the top isn't a side" 
 
 test "a side ends at the first top corner, and none starts at the top" {
   top: EdgeKind = each(:rake, :eave)
-  face = south_face([
+  face = sloping("south", [
     (0, 0, :eave),
     (6000, 0, :rake),
     (6000, 4960, :hip),
@@ -114,7 +110,7 @@ test "an edge of no length doesn't make a side, end one or keep it from an eave"
 
 // A level face with a wing. The wing's ridge climbs from 1000 to 1200.
 fn winged(top: EdgeKind) -> design.Face {
-  face = south_face([
+  face = sloping("south", [
     (0, 0, :eave),
     (9000, 0, :rake),
     (9000, 1000, :ridge),
