@@ -2,13 +2,14 @@
 import json
 import random
 import server/scenarios { CommandResult, run_command, write_file }
+import ./command/runs { Brief, brief, run_on, run_with_rules }
 import ./coverage
 import ./houses { block, level, narrow, pitched, row, sloping, strung, wide }
 import ./printed
 import ./roofs
 import ./samples { box, on_flat_roof, panel_at }
 
-fn with_tool(scene: fn()) {
+pub fn with_tool(scene: fn()) {
   export = json.encode(on_flat_roof([panel_at("P1", 2000, 3000)]))
   scenarios.run(main, autostart: false, files: [("one.json", export.bytes)], scene)
 }
@@ -193,10 +194,6 @@ test "the example house" with scenarios {
   })
 }
 
-fn run_on(given: design.Design, options: Str = "") -> CommandResult {
-  run_command("- {options}", input: json.encode(given))
-}
-
 test "a face with two corners swapped is refused" with scenarios {
   var face = houses.south()
   face.outline.swap(2, 3)
@@ -222,32 +219,14 @@ test "an obstruction with two corners swapped is refused" with scenarios {
 
 test "panels that run under a dormer are named" with scenarios {
   given = houses.of([houses.south(), houses.dormer()], row(wide, 3, 1500.5, 2000))
-  expected = """
-    TOTAL
-    3 panels, 1200 W
+  expect brief(given) == Brief {
+    arrays: ["1x3 from P1 on south: eave 1448, ridge 2603, rake 933"],
+    details: [
+      "Seen from above, the face dormer overlaps panels P2 and P3 of south. Check which is on top.",
+    ],
+  }
 
-    ROOF FACES
-    Face   Pitch  Azimuth  Arrays  Panels  Watts
-    south     30      180       1       3   1200
-
-    ARRAYS
-    Array  Face   Model  Orientation  Top left  Tilt  Azimuth  Rows  Columns  Panels  Watts
-    A1     south  M      portrait     P1          30      180     1        3       3   1200
-
-    CLEARANCES (mm, rounded down)
-    Array  To eave  To ridge  To rake
-    A1        1448      2603      933
-
-    WIRING GROUPS
-    Group  Input  Arrays  Each string  Strings  Panels  Watts
-    W1     A      A1      3 x M              1       3   1200
-
-    DETAILS THAT THE FORM CAN'T EXPRESS
-    - Seen from above, the face dormer overlaps panels P2 and P3 of south. Check which is on top.
-
-    """
   with_tool(() => {
-    expect run_on(given) == CommandResult { stdout: expected }
     expect run_on(given, "--format json").stdout.contains(`"kind": "other_face"`)
   })
 }
@@ -262,38 +241,16 @@ test "an uncut dormer's own panels overlap the face around it, and aren't over t
     design.Panel { ..on_dormer, id: "D2", x: 5054.5, input: "B" },
   ]
 
-  expected = """
-    TOTAL
-    3 panels, 1200 W
-
-    ROOF FACES
-    Face    Pitch  Azimuth  Arrays  Panels  Watts
-    south      30      180       1       1    400
-    dormer     10      180       1       2    800
-
-    ARRAYS
-    Array  Face    Model  Orientation  Top left  Tilt  Azimuth  Rows  Columns  Panels  Watts
-    A1     south   M      portrait     P1          30      180     1        1       1    400
-    A2     dormer  M      portrait     D1          10      180     1        2       2    800
-
-    CLEARANCES (mm, rounded down)
-    Array  To eave  To ridge  To rake  To wall
-    A1        1448      2603      933        -
-    A2         560         -      333      763
-
-    WIRING GROUPS
-    Group  Input  Arrays  Each string  Strings  Panels  Watts
-    W1     A      A1      1 x M              1       1    400
-    W2     B      A2      2 x M              1       2    800
-
-    DETAILS THAT THE FORM CAN'T EXPRESS
-    - Seen from above, the face south overlaps panels D1 and D2 of dormer. Check which is on top.
-    - On south, dormer is 932 mm from the nearest array, A1.
-
-    """
-  with_tool(() => {
-    expect run_on(houses.of([south, houses.dormer()], panels)) == CommandResult { stdout: expected }
-  })
+  expect brief(houses.of([south, houses.dormer()], panels)) == Brief {
+    arrays: [
+      "1x1 from P1 on south: eave 1448, ridge 2603, rake 933",
+      "1x2 from D1 on dormer: eave 560, rake 333, wall 763",
+    ],
+    details: [
+      "Seen from above, the face south overlaps panels D1 and D2 of dormer. Check which is on top.",
+      "On south, dormer is 932 mm from the nearest array, A1.",
+    ],
+  }
 }
 
 test "a panel that only touches a cut-out dormer has no detail" with scenarios {
@@ -311,131 +268,36 @@ test "a panel that only touches a cut-out dormer has no detail" with scenarios {
 
   var dormer = houses.dormer()
   for edit corner in dormer.outline { corner.y -= 1000 }
-  expected = """
-    TOTAL
-    1 panel, 400 W
-
-    ROOF FACES
-    Face   Pitch  Azimuth  Arrays  Panels  Watts
-    south     30      180       1       1    400
-
-    ARRAYS
-    Array  Face   Model  Orientation  Top left  Tilt  Azimuth  Rows  Columns  Panels  Watts
-    A1     south  M      portrait     P1          30      180     1        1       1    400
-
-    CLEARANCES (in, rounded down)
-    Array  To eave  To ridge  To rake  To wall
-    A1          57       102       73        0
-
-    WIRING GROUPS
-    Group  Input  Arrays  Each string  Strings  Panels  Watts
-    W1     A      A1      1 x M              1       1    400
-
-    DETAILS THAT THE FORM CAN'T EXPRESS
-    None.
-
-    """
-  with_tool(() => {
-    expect run_on(houses.of([south, dormer], row(wide, 1, 2433, 2000)), "--units inches")
-      == CommandResult { stdout: expected }
-  })
+  given = houses.of([south, dormer], row(wide, 1, 2433, 2000))
+  expect brief(given, options: "--units inches")
+    == Brief { arrays: ["1x1 from P1 on south: eave 57, ridge 102, rake 73, wall 0"] }
 }
 
 test "a ridge chimney that's listed on the other side is under a panel" with scenarios {
   given =
     houses.of([houses.south(), houses.with_chimney(houses.north())], row(wide, 3, 1500.5, 4000))
-  expected = """
-    TOTAL
-    3 panels, 1200 W
-
-    ROOF FACES
-    Face   Pitch  Azimuth  Arrays  Panels  Watts
-    south     30      180       1       3   1200
-
-    ARRAYS
-    Array  Face   Model  Orientation  Top left  Tilt  Azimuth  Rows  Columns  Panels  Watts
-    A1     south  M      portrait     P1          30      180     1        3       3   1200
-
-    CLEARANCES (mm, rounded down)
-    Array  To eave  To ridge  To rake
-    A1        3757       293      933
-
-    WIRING GROUPS
-    Group  Input  Arrays  Each string  Strings  Panels  Watts
-    W1     A      A1      3 x M              1       3   1200
-
-    DETAILS THAT THE FORM CAN'T EXPRESS
-    - On south, chimney is under panel P2.
-
-    """
-  with_tool(() => { expect run_on(given) == CommandResult { stdout: expected } })
+  expect brief(given) == Brief {
+    arrays: ["1x3 from P1 on south: eave 3757, ridge 293, rake 933"],
+    details: ["On south, chimney is under panel P2."],
+  }
 }
 
 test "a ridge chimney that's listed on the other side has a distance" with scenarios {
   given =
     houses.of([houses.south(), houses.with_chimney(houses.north())], row(wide, 3, 1500.5, 3000))
-  expected = """
-    TOTAL
-    3 panels, 1200 W
-
-    ROOF FACES
-    Face   Pitch  Azimuth  Arrays  Panels  Watts
-    south     30      180       1       3   1200
-
-    ARRAYS
-    Array  Face   Model  Orientation  Top left  Tilt  Azimuth  Rows  Columns  Panels  Watts
-    A1     south  M      portrait     P1          30      180     1        3       3   1200
-
-    CLEARANCES (in, rounded down)
-    Array  To eave  To ridge  To rake
-    A1         102        57       36
-
-    WIRING GROUPS
-    Group  Input  Arrays  Each string  Strings  Panels  Watts
-    W1     A      A1      3 x M              1       3   1200
-
-    DETAILS THAT THE FORM CAN'T EXPRESS
-    - On south, chimney is 29 in from the nearest array, A1.
-
-    """
-  with_tool(() => {
-    expect run_on(given, "--units inches") == CommandResult { stdout: expected }
-  })
+  expect brief(given, options: "--units inches") == Brief {
+    arrays: ["1x3 from P1 on south: eave 102, ridge 57, rake 36"],
+    details: ["On south, chimney is 29 in from the nearest array, A1."],
+  }
 }
 
 test "a ridge chimney that's listed on both sides is told once" with scenarios {
   faces = [houses.south(), houses.north()].map(face => houses.with_chimney(face))
   given = houses.of(faces, row(wide, 3, 1500.5, 3000))
-  expected = """
-    TOTAL
-    3 panels, 1200 W
-
-    ROOF FACES
-    Face   Pitch  Azimuth  Arrays  Panels  Watts
-    south     30      180       1       3   1200
-
-    ARRAYS
-    Array  Face   Model  Orientation  Top left  Tilt  Azimuth  Rows  Columns  Panels  Watts
-    A1     south  M      portrait     P1          30      180     1        3       3   1200
-
-    CLEARANCES (mm, rounded down)
-    Array  To eave  To ridge  To rake
-    A1        2603      1448      933
-
-    WIRING GROUPS
-    Group  Input  Arrays  Each string  Strings  Panels  Watts
-    W1     A      A1      3 x M              1       3   1200
-
-    DETAILS THAT THE FORM CAN'T EXPRESS
-    - On south, chimney is 755 mm from the nearest array, A1.
-
-    """
-  with_tool(() => { expect run_on(given) == CommandResult { stdout: expected } })
-}
-
-fn run_with_rules(given: design.Design, town: Str, options: Str = "") -> CommandResult {
-  write_file("rules.json", town)
-  run_on(given, "--rules rules.json {options}")
+  expect brief(given) == Brief {
+    arrays: ["1x3 from P1 on south: eave 2603, ridge 1448, rake 933"],
+    details: ["On south, chimney is 755 mm from the nearest array, A1."],
+  }
 }
 
 test "wrong rules exit with 2, say what's wrong, and print no permit" with scenarios {
@@ -514,7 +376,7 @@ test "every percentage is printed as it would be written" {
 }
 
 test "both lobes of an outline that crosses itself at a corner are roof" with scenarios {
-  var south = sloping("south", [
+  south = sloping("south", [
     (0, 0, :eave),
     (8000, 0, :hip),
     (4000, 4000, :valley),
@@ -524,38 +386,14 @@ test "both lobes of an outline that crosses itself at a corner are roof" with sc
   ])
 
   given = houses.of([south], row(wide, 1, 4000.5, 1500))
-  expected = """
-    TOTAL
-    1 panel, 400 W
-
-    ROOF FACES
-    Face   Pitch  Azimuth  Arrays  Panels  Watts
-    south     30      180       1       1    400
-
-    ARRAYS
-    Array  Face   Model  Orientation  Top left  Tilt  Azimuth  Rows  Columns  Panels  Watts
-    A1     south  M      portrait     P1          30      180     1        1       1    400
-
-    CLEARANCES (mm, rounded down)
-    Array  To eave  To hip  To valley  To wall
-    A1         871     897       2025     4335
-
-    WIRING GROUPS
-    Group  Input  Arrays  Each string  Strings  Panels  Watts
-    W1     A      A1      1 x M              1       1    400
-
-    DETAILS THAT THE FORM CAN'T EXPRESS
-    None.
-
-    FIRE ACCESS (mm, rounded down)
-    Panels cover 8.5% of the roof.
-    None.
-
-    """
-  with_tool(() => {
-    expect run_with_rules(given, `{"units": "mm", "setbacks": {"ridge": 450}}`)
-      == CommandResult { stdout: expected }
-  })
+  expect brief(given, `{"units": "mm", "setbacks": {"ridge": 450}}`) == Brief {
+    arrays: ["1x1 from P1 on south: eave 871, hip 897, valley 2025, wall 4335"],
+    fire_access: """
+      FIRE ACCESS (mm, rounded down)
+      Panels cover 8.5% of the roof.
+      None.
+      """,
+  }
 }
 
 test "a failed check prints everything and exits with 4, and its ids can't add lines"
@@ -577,42 +415,22 @@ test "the obstruction check takes in a face's own vent, and a chimney from the o
   given.faces[0].obstructions = [houses.obstruction("vent", box(500, 2500, 700, 2700))]
   given.faces[1].obstructions = [houses.obstruction("chimney", box(3500, 3300, 4100, 4600))]
   town = `{"units": "inches", "setbacks": {"ridge": 18, "obstruction": 12}}`
-  expected = """
-    TOTAL
-    3 panels, 1200 W
-
-    ROOF FACES
-    Face   Pitch  Azimuth  Arrays  Panels  Watts
-    south     30      180       1       3   1200
-
-    ARRAYS
-    Array  Face   Model  Orientation  Top left  Tilt  Azimuth  Rows  Columns  Panels  Watts
-    A1     south  M      portrait     P1          30      180     1        3       3   1200
-
-    CLEARANCES (in, rounded down)
-    Array  To eave  To ridge  To rake
-    A1          88        25       36
-
-    WIRING GROUPS
-    Group  Input  Arrays  Each string  Strings  Panels  Watts
-    W1     A      A1      3 x M              1       3   1200
-
-    DETAILS THAT THE FORM CAN'T EXPRESS
-    - On south, chimney is under panel P3.
-    - On south, vent is 9 in from the nearest array, A1.
-
-    FIRE ACCESS (in, rounded down)
-    Panels cover 10.6% of the roof.
-    Face   Check        Result  Needs  Has
-    south  ridge        pass       18   25
-    south  obstruction  fail       12    0
-    - The obstruction check of south fails at panels P1, P2 and P3.
-
-    """
-  with_tool(() => {
-    expect run_with_rules(given, town, "--units inches")
-      == CommandResult { exit_code: 4, stdout: expected }
-  })
+  expect brief(given, town, "--units inches") == Brief {
+    exit_code: 4,
+    arrays: ["1x3 from P1 on south: eave 88, ridge 25, rake 36"],
+    details: [
+      "On south, chimney is under panel P3.",
+      "On south, vent is 9 in from the nearest array, A1.",
+    ],
+    fire_access: """
+      FIRE ACCESS (in, rounded down)
+      Panels cover 10.6% of the roof.
+      Face   Check        Result  Needs  Has
+      south  ridge        pass       18   25
+      south  obstruction  fail       12    0
+      - The obstruction check of south fails at panels P1, P2 and P3.
+      """,
+  }
 }
 
 test "a pathway runs along a rake and a hip, or a hip alone, and a porch with no side is unchecked"
@@ -638,53 +456,29 @@ test "a pathway runs along a rake and a hip, or a hip alone, and a porch with no
 
   given = houses.of([south, east, porch], panels)
   town = `{"units": "mm", "setbacks": {"eave": 300, "parapet": 1200}, "pathway": 900}`
-  expected = """
-    TOTAL
-    5 panels, 2000 W
+  expect brief(given, town) == Brief {
+    exit_code: 4,
+    arrays: [
+      "1x3 from P1 on south: eave 2256, ridge 640, hip 552, rake 733",
+      "1x1 from E1 on east: eave 409, hip 746",
+      "1x1 from F1 on porch: wall 1139, parapet 1138",
+    ],
+    fire_access: """
+      FIRE ACCESS (mm, rounded down)
+      Panels cover 16.3% of the roof.
+      Face   Check    Result     Needs   Has
+      south  eave     pass         300  2256
+      south  pathway  fail         900   733
+      east   eave     pass         300   409
+      east   pathway  pass         900  1653
+      porch  parapet  fail        1200  1138
+      porch  pathway  unchecked    900     -
+      - The pathway check of south fails at panels P1 and P3.
+      - The parapet check of porch fails at panel F1.
+      """,
+  }
 
-    ROOF FACES
-    Face   Pitch  Azimuth  Arrays  Panels  Watts
-    south     30      180       1       3   1200
-    east      30       90       1       1    400
-    porch      0      180       1       1    400
-
-    ARRAYS
-    Array  Face   Model  Orientation  Top left  Tilt  Azimuth  Rows  Columns  Panels  Watts
-    A1     south  M      portrait     P1          30      180     1        3       3   1200
-    A2     east   M      portrait     E1          30       90     1        1       1    400
-    A3     porch  M      portrait     F1           0      180     1        1       1    400
-
-    CLEARANCES (mm, rounded down)
-    Array  To eave  To ridge  To hip  To rake  To wall  To parapet
-    A1        2256       640     552      733        -           -
-    A2         409         -     746        -        -           -
-    A3           -         -       -        -     1139        1138
-
-    WIRING GROUPS
-    Group  Input  Arrays  Each string  Strings  Panels  Watts
-    W1     A      A1      3 x M              1       3   1200
-    W2     B      A2      1 x M              1       1    400
-    W3     C      A3      1 x M              1       1    400
-
-    DETAILS THAT THE FORM CAN'T EXPRESS
-    None.
-
-    FIRE ACCESS (mm, rounded down)
-    Panels cover 16.3% of the roof.
-    Face   Check    Result     Needs   Has
-    south  eave     pass         300  2256
-    south  pathway  fail         900   733
-    east   eave     pass         300   409
-    east   pathway  pass         900  1653
-    porch  parapet  fail        1200  1138
-    porch  pathway  unchecked    900     -
-    - The pathway check of south fails at panels P1 and P3.
-    - The parapet check of porch fails at panel F1.
-
-    """
   with_tool(() => {
-    expect run_with_rules(given, town) == CommandResult { exit_code: 4, stdout: expected }
-
     // An unchecked pathway has no distance, and is neither a failure nor a pass.
     alone = run_with_rules(
       houses.of([porch], panels[4..]),
@@ -716,39 +510,16 @@ fn eight_panels() -> List<design.Panel> {
 
 test "a roof that isn't crowded passes by the usual setback" with scenarios {
   given = houses.of(houses.cottage(), eight_panels())
-  expected = """
-    TOTAL
-    8 panels, 3200 W
-
-    ROOF FACES
-    Face   Pitch  Azimuth  Arrays  Panels  Watts
-    south     30      180       1       8   3200
-
-    ARRAYS
-    Array  Face   Model  Orientation  Top left  Tilt  Azimuth  Rows  Columns  Panels  Watts
-    A1     south  M      portrait     P1          30      180     2        4       8   3200
-
-    CLEARANCES (in, rounded down)
-    Array  To eave  To ridge  To rake
-    A1          20        25       18
-
-    WIRING GROUPS
-    Group  Input  Arrays  Each string  Strings  Panels  Watts
-    W1     A      A1      8 x M              1       8   3200
-
-    DETAILS THAT THE FORM CAN'T EXPRESS
-    None.
-
-    FIRE ACCESS (in, rounded down)
-    Panels cover 28.2% of the roof.
-    Face   Check    Result  Needs  Has
-    south  ridge    pass       18   25
-    south  pathway  pass       36   36
-
-    """
-  with_tool(() => {
-    expect run_with_rules(given, town_rules, "--units inches") == CommandResult { stdout: expected }
-  })
+  expect brief(given, town_rules, "--units inches") == Brief {
+    arrays: ["2x4 from P1 on south: eave 20, ridge 25, rake 18"],
+    fire_access: """
+      FIRE ACCESS (in, rounded down)
+      Panels cover 28.2% of the roof.
+      Face   Check    Result  Needs  Has
+      south  ridge    pass       18   25
+      south  pathway  pass       36   36
+      """,
+  }
 }
 
 test "the same panels crowd a smaller roof, whose dormer counts once, and fail" with scenarios {
@@ -760,40 +531,18 @@ test "the same panels crowd a smaller roof, whose dormer counts once, and fail" 
   ])
   dormer = design.Face { id: "dormer", pitch: 10.0, azimuth: 0.0, outline: corners }
   given = houses.of(houses.cottage(north_eave: 6500) + [dormer], eight_panels())
-  expected = """
-    TOTAL
-    8 panels, 3200 W
-
-    ROOF FACES
-    Face   Pitch  Azimuth  Arrays  Panels  Watts
-    south     30      180       1       8   3200
-
-    ARRAYS
-    Array  Face   Model  Orientation  Top left  Tilt  Azimuth  Rows  Columns  Panels  Watts
-    A1     south  M      portrait     P1          30      180     2        4       8   3200
-
-    CLEARANCES (mm, rounded down)
-    Array  To eave  To ridge  To rake
-    A1         513       640      470
-
-    WIRING GROUPS
-    Group  Input  Arrays  Each string  Strings  Panels  Watts
-    W1     A      A1      8 x M              1       8   3200
-
-    DETAILS THAT THE FORM CAN'T EXPRESS
-    None.
-
-    FIRE ACCESS (in, rounded down)
-    Panels cover 34.4% of the roof, which is above 33%.
-    Face   Check    Result  Needs  Has
-    south  ridge    fail       36   25
-    south  pathway  pass       36   36
-    - The ridge check of south fails at panels P1, P2, P3 and P4.
-
-    """
-  with_tool(() => {
-    expect run_with_rules(given, town_rules) == CommandResult { exit_code: 4, stdout: expected }
-  })
+  expect brief(given, town_rules) == Brief {
+    exit_code: 4,
+    arrays: ["2x4 from P1 on south: eave 513, ridge 640, rake 470"],
+    fire_access: """
+      FIRE ACCESS (in, rounded down)
+      Panels cover 34.4% of the roof, which is above 33%.
+      Face   Check    Result  Needs  Has
+      south  ridge    fail       36   25
+      south  pathway  pass       36   36
+      - The ridge check of south fails at panels P1, P2, P3 and P4.
+      """,
+  }
 }
 
 test "a dormer that's cut out and listed is an obstruction only to the face around it"
@@ -818,44 +567,21 @@ test "a dormer that's cut out and listed is an obstruction only to the face arou
   on_dormer = design.Panel { ..on_south, id: "D1", x: 4400.5, y: 2500, tilt: 10.0, input: "B" }
   given = houses.of([south, houses.dormer()], [on_south, on_dormer])
   town = `{"units": "mm", "setbacks": {"obstruction": 300}, "pathway": 900}`
-  expected = """
-    TOTAL
-    2 panels, 800 W
-
-    ROOF FACES
-    Face    Pitch  Azimuth  Arrays  Panels  Watts
-    south      30      180       1       1    400
-    dormer     10      180       1       1    400
-
-    ARRAYS
-    Array  Face    Model  Orientation  Top left  Tilt  Azimuth  Rows  Columns  Panels  Watts
-    A1     south   M      portrait     P1          30      180     1        1       1    400
-    A2     dormer  M      portrait     D1          10      180     1        1       1    400
-
-    CLEARANCES (mm, rounded down)
-    Array  To eave  To ridge  To rake  To wall
-    A1        1448      2603      933      932
-    A2         662         -      833      662
-
-    WIRING GROUPS
-    Group  Input  Arrays  Each string  Strings  Panels  Watts
-    W1     A      A1      1 x M              1       1    400
-    W2     B      A2      1 x M              1       1    400
-
-    DETAILS THAT THE FORM CAN'T EXPRESS
-    - On south, dormer is 932 mm from the nearest array, A1.
-
-    FIRE ACCESS (mm, rounded down)
-    Panels cover 7.3% of the roof.
-    Face    Check        Result  Needs   Has
-    south   obstruction  pass      300   932
-    south   pathway      pass      900  7932
-    dormer  pathway      pass      900  1032
-
-    """
-  with_tool(() => {
-    expect run_with_rules(given, town) == CommandResult { stdout: expected }
-  })
+  expect brief(given, town) == Brief {
+    arrays: [
+      "1x1 from P1 on south: eave 1448, ridge 2603, rake 933, wall 932",
+      "1x1 from D1 on dormer: eave 662, rake 833, wall 662",
+    ],
+    details: ["On south, dormer is 932 mm from the nearest array, A1."],
+    fire_access: """
+      FIRE ACCESS (mm, rounded down)
+      Panels cover 7.3% of the roof.
+      Face    Check        Result  Needs   Has
+      south   obstruction  pass      300   932
+      south   pathway      pass      900  7932
+      dormer  pathway      pass      900  1032
+      """,
+  }
 }
 
 test "the JSON gains the fire access checks" with scenarios {
@@ -886,42 +612,20 @@ test "a pathway is blocked beside the upper piece of a rake" with scenarios {
     pitch: 20.0,
   )
   given = houses.of([face], strung(narrow, [(800.5, 3500), (5099.5, 3500)], tilt: 20.0))
-  expected = """
-    TOTAL
-    2 panels, 800 W
-
-    ROOF FACES
-    Face    Pitch  Azimuth  Arrays  Panels  Watts
-    leanto     20      180       2       2    800
-
-    ARRAYS
-    Array  Face    Model  Orientation  Top left  Tilt  Azimuth  Rows  Columns  Panels  Watts
-    A1     leanto  M400   portrait     P1          20      180     1        1       1    400
-    A2     leanto  M400   portrait     P2          20      180     1        1       1    400
-
-    CLEARANCES (mm, rounded down)
-    Array  To eave  To rake  To wall
-    A1        2874      300      771
-    A2        2874      400      748
-
-    WIRING GROUPS
-    Group  Input  Arrays  Each string  Strings  Panels  Watts
-    W1     A      A1 A2   2 x M400           1       2    800
-
-    DETAILS THAT THE FORM CAN'T EXPRESS
-    None.
-
-    FIRE ACCESS (mm, rounded down)
-    Panels cover 10.7% of the roof.
-    Face    Check    Result  Needs  Has
-    leanto  pathway  fail      900  400
-    - The pathway check of leanto fails at panels P1 and P2.
-
-    """
-  with_tool(() => {
-    expect run_with_rules(given, `{"units": "mm", "pathway": 900}`)
-      == CommandResult { exit_code: 4, stdout: expected }
-  })
+  expect brief(given, `{"units": "mm", "pathway": 900}`) == Brief {
+    exit_code: 4,
+    arrays: [
+      "1x1 from P1 on leanto: eave 2874, rake 300, wall 771",
+      "1x1 from P2 on leanto: eave 2874, rake 400, wall 748",
+    ],
+    fire_access: """
+      FIRE ACCESS (mm, rounded down)
+      Panels cover 10.7% of the roof.
+      Face    Check    Result  Needs  Has
+      leanto  pathway  fail      900  400
+      - The pathway check of leanto fails at panels P1 and P2.
+      """,
+  }
 }
 
 test "a short rake between two eaves is no pathway" with scenarios {
@@ -935,73 +639,27 @@ test "a short rake between two eaves is no pathway" with scenarios {
     (5000, 5000, :hip),
   ])
   given = houses.of([face], row(narrow, 2, 4490, 2600))
-  expected = """
-    TOTAL
-    2 panels, 800 W
-
-    ROOF FACES
-    Face  Pitch  Azimuth  Arrays  Panels  Watts
-    end      30      180       1       2    800
-
-    ARRAYS
-    Array  Face  Model  Orientation  Top left  Tilt  Azimuth  Rows  Columns  Panels  Watts
-    A1     end   M400   portrait     P1          30      180     1        2       2    800
-
-    CLEARANCES (mm, rounded down)
-    Array  To eave  To hip  To rake
-    A1        2152     494     2152
-
-    WIRING GROUPS
-    Group  Input  Arrays  Each string  Strings  Panels  Watts
-    W1     A      A1      2 x M400           1       2    800
-
-    DETAILS THAT THE FORM CAN'T EXPRESS
-    None.
-
-    FIRE ACCESS (mm, rounded down)
-    Panels cover 10% of the roof.
-    Face  Check    Result  Needs  Has
-    end   pathway  fail      900  494
-    - The pathway check of end fails at panels P1 and P2.
-
-    """
-  with_tool(() => {
-    expect run_with_rules(given, `{"units": "mm", "pathway": 900}`)
-      == CommandResult { exit_code: 4, stdout: expected }
-  })
+  expect brief(given, `{"units": "mm", "pathway": 900}`) == Brief {
+    exit_code: 4,
+    arrays: ["1x2 from P1 on end: eave 2152, hip 494, rake 2152"],
+    fire_access: """
+      FIRE ACCESS (mm, rounded down)
+      Panels cover 10% of the roof.
+      Face  Check    Result  Needs  Has
+      end   pathway  fail      900  494
+      - The pathway check of end fails at panels P1 and P2.
+      """,
+  }
 }
 
 test "a round flue's distance is from its rim to a panel's corner" with scenarios {
   var flat = houses.behind_parapets("flat", 0, 0, 8000, 6000)
   flat.obstructions = [houses.pipe("flue", 3100, 3650, 600)]
-  expected = """
-    TOTAL
-    1 panel, 400 W
-
-    ROOF FACES
-    Face  Pitch  Azimuth  Arrays  Panels  Watts
-    flat      0      180       1       1    400
-
-    ARRAYS
-    Array  Face  Model  Orientation  Top left  Tilt  Azimuth  Rows  Columns  Panels  Watts
-    A1     flat  M400   portrait     P1           0      180     1        1       1    400
-
-    CLEARANCES (in, rounded down)
-    Array  To parapet
-    A1             45
-
-    WIRING GROUPS
-    Group  Input  Arrays  Each string  Strings  Panels  Watts
-    W1     A      A1      1 x M400           1       1    400
-
-    DETAILS THAT THE FORM CAN'T EXPRESS
-    - On flat, flue is 27 in from the nearest array, A1.
-
-    """
-  with_tool(() => {
-    expect run_on(houses.of([flat], row(narrow, 1, 2000, 2000, tilt: 0.0)), "--units inches")
-      == CommandResult { stdout: expected }
-  })
+  given = houses.of([flat], row(narrow, 1, 2000, 2000, tilt: 0.0))
+  expect brief(given, options: "--units inches") == Brief {
+    arrays: ["1x1 from P1 on flat: parapet 45"],
+    details: ["On flat, flue is 27 in from the nearest array, A1."],
+  }
 }
 
 const obstruction_rules = `{"units": "inches", "setbacks": {"obstruction": 12}}`
@@ -1010,125 +668,62 @@ test "a round vent and a chimney are told in the design's order, and share a che
   chimney = houses.obstruction("chimney", box(300, 1700, 900, 2300))
   south = pitched("south", 0, 8000, [houses.pipe("vent", 4200, 1800, 150), chimney])
   given = houses.of([south], row(narrow, 2, 2000, 2000))
-  expected = """
-    TOTAL
-    2 panels, 800 W
-
-    ROOF FACES
-    Face   Pitch  Azimuth  Arrays  Panels  Watts
-    south     30      180       1       2    800
-
-    ARRAYS
-    Array  Face   Model  Orientation  Top left  Tilt  Azimuth  Rows  Columns  Panels  Watts
-    A1     south  M400   portrait     P1          30      180     1        2       2    800
-
-    CLEARANCES (in, rounded down)
-    Array  To eave  To ridge  To rake
-    A1          57        57       59
-
-    WIRING GROUPS
-    Group  Input  Arrays  Each string  Strings  Panels  Watts
-    W1     A      A1      2 x M400           1       2    800
-
-    DETAILS THAT THE FORM CAN'T EXPRESS
-    - On south, vent is 23 in from the nearest array, A1.
-    - On south, chimney is 23 in from the nearest array, A1.
-
-    FIRE ACCESS (in, rounded down)
-    Panels cover 9.3% of the roof.
-    Face   Check        Result  Needs  Has
-    south  obstruction  pass       12   23
-
-    """
-  with_tool(() => {
-    expect run_with_rules(given, obstruction_rules, "--units inches")
-      == CommandResult { stdout: expected }
-  })
+  expect brief(given, obstruction_rules, "--units inches") == Brief {
+    arrays: ["1x2 from P1 on south: eave 57, ridge 57, rake 59"],
+    details: [
+      "On south, vent is 23 in from the nearest array, A1.",
+      "On south, chimney is 23 in from the nearest array, A1.",
+    ],
+    fire_access: """
+      FIRE ACCESS (in, rounded down)
+      Panels cover 9.3% of the roof.
+      Face   Check        Result  Needs  Has
+      south  obstruction  pass       12   23
+      """,
+  }
 }
 
 test "a round vent between two panels is under both" with scenarios {
   south = pitched("south", 0, 8000, [houses.pipe("vent", 2510, 2000, 110.5)])
   given = houses.of([south], row(narrow, 3, 2000, 2000))
-  expected = """
-    TOTAL
-    3 panels, 1200 W
-
-    ROOF FACES
-    Face   Pitch  Azimuth  Arrays  Panels  Watts
-    south     30      180       1       3   1200
-
-    ARRAYS
-    Array  Face   Model  Orientation  Top left  Tilt  Azimuth  Rows  Columns  Panels  Watts
-    A1     south  M400   portrait     P1          30      180     1        3       3   1200
-
-    CLEARANCES (mm, rounded down)
-    Array  To eave  To ridge  To rake
-    A1        1459      1459     1500
-
-    WIRING GROUPS
-    Group  Input  Arrays  Each string  Strings  Panels  Watts
-    W1     A      A1      3 x M400           1       3   1200
-
-    DETAILS THAT THE FORM CAN'T EXPRESS
-    - On south, vent is under panels P1 and P2.
-
-    FIRE ACCESS (in, rounded down)
-    Panels cover 13.9% of the roof.
-    Face   Check        Result  Needs  Has
-    south  obstruction  fail       12    0
-    - The obstruction check of south fails at panels P1 and P2.
-
-    """
-  with_tool(() => {
-    expect run_with_rules(given, obstruction_rules)
-      == CommandResult { exit_code: 4, stdout: expected }
-  })
+  expect brief(given, obstruction_rules) == Brief {
+    exit_code: 4,
+    arrays: ["1x3 from P1 on south: eave 1459, ridge 1459, rake 1500"],
+    details: ["On south, vent is under panels P1 and P2."],
+    fire_access: """
+      FIRE ACCESS (in, rounded down)
+      Panels cover 13.9% of the roof.
+      Face   Check        Result  Needs  Has
+      south  obstruction  fail       12    0
+      - The obstruction check of south fails at panels P1 and P2.
+      """,
+  }
 }
 
 test "a round flue counts on the face that its rim reaches onto" with scenarios {
   main_roof = pitched("house", 0, 5000, [houses.pipe("flue", 4900, 2000, 500)])
   panels = strung(narrow, [(3500, 2000), (5890, 2000)])
   given = houses.of([main_roof, pitched("garage", 5000, 9000)], panels)
-  expected = """
-    TOTAL
-    2 panels, 800 W
-
-    ROOF FACES
-    Face    Pitch  Azimuth  Arrays  Panels  Watts
-    house      30      180       1       1    400
-    garage     30      180       1       1    400
-
-    ARRAYS
-    Array  Face    Model  Orientation  Top left  Tilt  Azimuth  Rows  Columns  Panels  Watts
-    A1     house   M400   portrait     P1          30      180     1        1       1    400
-    A2     garage  M400   portrait     P2          30      180     1        1       1    400
-
-    CLEARANCES (in, rounded down)
-    Array  To eave  To ridge  To rake
-    A1          57        57       39
-    A2          57        57       15
-
-    WIRING GROUPS
-    Group  Input  Arrays  Each string  Strings  Panels  Watts
-    W1     A      A1 A2   2 x M400           1       2    800
-
-    DETAILS THAT THE FORM CAN'T EXPRESS
-    - On house, flue is 25 in from the nearest array, A1.
-    - On garage, flue is 9 in from the nearest array, A2.
-    - W1's string from panel P1 runs across house and garage.
-
-    FIRE ACCESS (in, rounded down)
-    Panels cover 8.2% of the roof.
-    Face    Check        Result  Needs  Has
-    house   obstruction  pass       12   25
-    garage  obstruction  fail       12    9
-    - The obstruction check of garage fails at panel P2.
-
-    """
-  with_tool(() => {
-    expect run_with_rules(given, obstruction_rules, "--units inches")
-      == CommandResult { exit_code: 4, stdout: expected }
-  })
+  expect brief(given, obstruction_rules, "--units inches") == Brief {
+    exit_code: 4,
+    arrays: [
+      "1x1 from P1 on house: eave 57, ridge 57, rake 39",
+      "1x1 from P2 on garage: eave 57, ridge 57, rake 15",
+    ],
+    details: [
+      "On house, flue is 25 in from the nearest array, A1.",
+      "On garage, flue is 9 in from the nearest array, A2.",
+      "W1's string from panel P1 runs across house and garage.",
+    ],
+    fire_access: """
+      FIRE ACCESS (in, rounded down)
+      Panels cover 8.2% of the roof.
+      Face    Check        Result  Needs  Has
+      house   obstruction  pass       12   25
+      garage  obstruction  fail       12    9
+      - The obstruction check of garage fails at panel P2.
+      """,
+  }
 }
 
 test "a wrong diameter is refused, and so is an obstruction with both forms" with scenarios {
@@ -1283,35 +878,8 @@ test "two full blocks that nearly touch, 2 degrees apart, are two arrays" with s
   west = block("a", 6, 12, level(180.0), 0, 8600, model: narrow)
   east = block("b", 6, 12, level(182.0), 0, 8600, model: narrow)
   panels = west + houses.moved(east, 12_320, 0)
-  expected = """
-    TOTAL
-    144 panels, 57600 W
-
-    ROOF FACES
-    Face  Pitch  Azimuth  Arrays  Panels  Watts
-    r         0      180       2     144  57600
-
-    ARRAYS
-    Array  Face  Model  Orientation  Top left  Tilt  Azimuth  Rows  Columns  Panels  Watts
-    A1     r     M400   portrait     a0           0      180     6       12      72  28800
-    A2     r     M400   portrait     b0           0      182     6       12      72  28800
-
-    CLEARANCES (mm, rounded down)
-    Array  To parapet
-    A1           2150
-    A2           1741
-
-    WIRING GROUPS
-    Group  Input  Arrays  Each string  Strings  Panels  Watts
-    W1     I      A1 A2   1 x M400         144     144  57600
-
-    DETAILS THAT THE FORM CAN'T EXPRESS
-    None.
-
-    """
-  with_tool(() => {
-    expect run_on(on_level_roof(panels)) == CommandResult { stdout: expected }
-  })
+  expect brief(on_level_roof(panels))
+    == Brief { arrays: ["6x12 from a0 on r: parapet 2150", "6x12 from b0 on r: parapet 1741"] }
 }
 
 test "so are two stacked rows, 1.5 degrees apart" with scenarios {

@@ -208,11 +208,8 @@ test "so it is with hips, notches and turned racks, in either unit" (seed: u32, 
   }
 }
 
-test "each panel is in one string's record, or else the clerk is told that it isn't wired" (
-  seed: u32,
-) {
-  var rng = random.new(seed), given = roofs.draw_building(edit rng)
-  records = of(layout.of(given), limits, :mm)
+// Each panel is in one string or is told as unwired, and strings that are alike share a group.
+pub fn expect_true_wiring(given: Design, records: Permit) {
   told = records.notes.filter(note => note.kind is :unwired).map(note => note.text).join(" ")
   strings = records.wiring_groups.flat_map(group => group.panel_ids)
   for panel in given.panels {
@@ -223,7 +220,8 @@ test "each panel is in one string's record, or else the clerk is told that it is
     expect told.count(panel.id) == if is_wired { 0 } else { 1 }
   }
 
-  for group in records.wiring_groups {
+  for at, group in records.wiring_groups {
+    expect group.id == "W{at + 1}"
     ids = group.panel_ids.flat_map(string => string)
     reached = records.arrays.filter(array => array.panel_ids.any(row => row.any(id => ids.has(id))))
     expect group.arrays == reached.map(array => array.id)
@@ -233,7 +231,14 @@ test "each panel is in one string's record, or else the clerk is told that it is
     expect (group.input is none)
       == records.notes.any(note => note.text.starts_with("{group.id} reaches no"))
   }
+}
 
+test "each panel is in one string's record, or else the clerk is told that it isn't wired" (
+  seed: u32,
+) {
+  var rng = random.new(seed), given = roofs.draw_building(edit rng)
+  records = of(layout.of(given), limits, :mm)
+  expect_true_wiring(given, records)
   rng.shuffle(edit given.panels)
   expect of(layout.of(given), limits, :mm) == records
 }

@@ -39,6 +39,9 @@ fn rows_of(text: Str, title: Str, count: Size) -> List<Row> {
 }
 
 pub fn expect_shows(text: Str, records: Permit) {
+  expect text.split_text("\n\n").map(part => part.words().list()[0])
+    == ["TOTAL", "ROOF", "ARRAYS", "CLEARANCES", "WIRING", "DETAILS"]
+
   [total] = section(text, "TOTAL") else panic("the total is one line")
   [panels, _, watts, "W"] = total.words().list() else panic("it has the panels and the watts")
   expect panels.replace(",", "").to_int() == records.panels and Watts.read(watts) == records.watts
