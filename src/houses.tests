@@ -54,6 +54,11 @@ pub fn sloping(id: Str, corners: [(Int, Int, EdgeKind)], pitch: F64 = 30.0) -> F
   Face { id, pitch, azimuth: 180.0, outline: outline(corners) }
 }
 
+// A design with one level face, which is 9 m wide and 7 m deep.
+pub fn bungalow(panels: [Panel], obstructions: [Obstruction] = []) -> Design {
+  of([Face { ..flat_face("S", 0, 0, 9000, 7000), obstructions }], panels)
+}
+
 pub fn behind_parapets(id: Str, west: Int, south: Int, east: Int, north: Int) -> Face {
   var face = flat_face(id, west, south, east, north)
   for edit corner in face.outline { corner.edge = :parapet }

@@ -73,13 +73,15 @@ pub fn pictured(picture: Str) -> List<Panel> {
   panels
 }
 
-// Adds chains such as "a1>a2>X a3>Y", in which a capital letter is an inverter input.
+// Adds chains such as "a1>a2>X a3>Y", in which X and Y are inverter inputs, as is any one
+// capital letter.
 pub fn wired(take panels: List<Panel>, chains: Str) -> List<Panel> {
   for chain in chains.words() {
     stops = chain.split('>').list()
     for i in 1..stops.size {
       edit panel = panels.first_where(panel => panel.id == stops[i - 1]) else panic("no such panel")
-      if stops[i][0] is 'A'..='Z' { panel.input = stops[i] } else { panel.next = stops[i] }
+      is_input = stops[i].size == 1 and stops[i][0] is 'A'..='Z'
+      if is_input { panel.input = stops[i] } else { panel.next = stops[i] }
     }
   }
 

@@ -3,11 +3,43 @@ import json
 import random
 import server/scenarios { run_command }
 import ../design
-import ../houses { block, level, narrow }
+import ../houses { block, bungalow, each_to_input, level, narrow, strung }
 import ../main { with_tool }
 import ../permit
-import ../samples { on_flat_roof, panel_at }
+import ../samples { box, on_flat_roof, panel_at, pictured }
 import ./runs { Brief, brief }
+
+test "a grid around a chimney is cut along its rows" with scenarios {
+  panels = each_to_input(houses.moved(pictured("####/#.##/####"), -500, -14_500))
+  chimney = houses.obstruction("chimney", box(2400, 3580, 2800, 3980))
+  expect brief(bungalow(panels, [chimney])) == Brief {
+    arrays: [
+      "1x4 from a1 on S: eave 4650, ridge 650, rake 1000",
+      "1x1 from b1 on S: eave 2930, ridge 2370, rake 1000",
+      "1x2 from b3 on S: eave 2930, ridge 2370, rake 3040",
+      "1x4 from c1 on S: eave 1210, ridge 4090, rake 1000",
+    ],
+    details: [
+      "On S, chimney is 240 mm from the nearest array, A3.",
+      "A1, A2, A3 and A4 are built as one grid, which isn't a full rectangle.",
+    ],
+  }
+}
+
+test "a row on racks is one array, though its tilts vary and it hangs over the rake"
+    with scenarios {
+  var panels = strung(narrow, [(800, 2000), (2520, 2000), (4240, 2000)], tilt: 10.0)
+  for edit panel in panels { panel.orientation = :landscape }
+  panels[2].tilt = 11.0
+  expect brief(bungalow(each_to_input(panels))) == Brief {
+    arrays: ["1x3 from P1 on S: eave 1507, ridge 4507, rake 0"],
+    details: [
+      "A1 crosses the rake of S at panel P1. Its clearance is listed as 0.",
+      "A1 has panels at slightly different angles. The median is listed.",
+      "A1 doesn't lie flat on S. Its clearances are from the roof beneath it.",
+    ],
+  }
+}
 
 test "the options decide what counts as one grid" with scenarios {
   // These are 200 mm apart, and 60 mm out of line.
@@ -19,6 +51,19 @@ test "the options decide what counts as one grid" with scenarios {
     expect joined.contains("A1") and not joined.contains("A2")
     expect run_command("- --tolerance 0", input: input).exit_code == 2
   })
+}
+
+test "a neighbor at both options' limits joins an array, and one a millimeter farther doesn't"
+    with scenarios {
+  panels = strung(narrow, [(2000, 3000), (3200, 3060), (4401, 3060)], tilt: 0.0)
+  given = bungalow(each_to_input(panels))
+  expect brief(given, options: "--tolerance 60 --max-gap 200") == Brief {
+    arrays: [
+      "1x2 from P1 on S: eave 2150, ridge 3090, rake 1500",
+      "1x1 from P3 on S: eave 2210, ridge 3090, rake 3901",
+    ],
+    details: ["A1 has panels up to 60 mm out of line."],
+  }
 }
 
 // Panels on a roof of this slope, at these places along it, as they'd be exported.
@@ -76,10 +121,7 @@ test "on any slope, what's just at an option's limit is allowed, and a millimete
 }
 
 fn on_level_roof(panels: [design.Panel]) -> design.Design {
-  houses.of(
-    [houses.behind_parapets("r", -3000, -3000, 30_000, 12_000)],
-    houses.each_to_input(panels),
-  )
+  houses.of([houses.behind_parapets("r", -3000, -3000, 30_000, 12_000)], each_to_input(panels))
 }
 
 test "two full blocks that nearly touch, 2 degrees apart, are two arrays" with scenarios {

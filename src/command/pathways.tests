@@ -1,14 +1,16 @@
 // The pathway check: which sides a face has, and what may block them.
 import server/scenarios { CommandResult }
 import ../design
-import ../houses { narrow, pitched, row, sloping, strung, wide }
+import ../houses { bungalow, each_to_input, narrow, pitched, row, sloping, strung, wide }
 import ../main { with_tool }
 import ../samples { box }
 import ./runs { Brief, brief, run_on, run_with_rules }
 
+const pathway_rules = `{"units": "mm", "pathway": 900}`
+
 // Runs with a pathway of 900 mm. It keeps just what the rules add, after the line about coverage.
 fn run_with_pathway(given: design.Design) -> CommandResult {
-  checked = run_with_rules(given, `{"units": "mm", "pathway": 900}`)
+  checked = run_with_rules(given, pathway_rules)
   added = checked.stdout.strip_prefix(run_on(given).stdout) else panic("the rest is the same")
   CommandResult { ..checked, stdout: added.lines()[3..].join("\n") }
 }
@@ -80,7 +82,7 @@ test "a pathway is blocked beside the upper piece of a rake" with scenarios {
     pitch: 20.0,
   )
   given = houses.of([face], strung(narrow, [(800.5, 3500), (5099.5, 3500)], tilt: 20.0))
-  expect brief(given, `{"units": "mm", "pathway": 900}`) == Brief {
+  expect brief(given, pathway_rules) == Brief {
     exit_code: 4,
     arrays: [
       "1x1 from P1 on leanto: eave 2874, rake 300, wall 771",
@@ -107,7 +109,7 @@ test "a short rake between two eaves is no pathway" with scenarios {
     (5000, 5000, :hip),
   ])
   given = houses.of([face], row(narrow, 2, 4490, 2600))
-  expect brief(given, `{"units": "mm", "pathway": 900}`) == Brief {
+  expect brief(given, pathway_rules) == Brief {
     exit_code: 4,
     arrays: ["1x2 from P1 on end: eave 2152, hip 494, rake 2152"],
     fire_access: """
@@ -174,6 +176,23 @@ test "a side goes on past a wing's ridge to the main one" with scenarios {
   })
 }
 
+test "where every ridge is low, a side can't run along one" with scenarios {
+  var shed = winged()
+  shed.outline[4].edge = :wall
+  given = houses.of([shed], each_to_input(row(narrow, 7, 600.5, 2500)))
+  expect brief(given, pathway_rules) == Brief {
+    exit_code: 4,
+    arrays: ["1x7 from P1 on S: eave 2036, ridge 1425, rake 100, wall 882"],
+    fire_access: """
+      FIRE ACCESS (mm, rounded down)
+      Panels cover 28.7% of the roof.
+      Face  Check    Result  Needs  Has
+      S     pathway  fail      900  100
+      - The pathway check of S fails at panel P1.
+      """,
+  }
+}
+
 // It's across the west rake's pathway.
 fn west_chimney() -> design.Obstruction { houses.obstruction("chimney", box(0, 1500, 1050, 2500)) }
 
@@ -188,6 +207,30 @@ test "a pathway with a chimney across its one clear side is unchecked, and exits
   with_tool(() => {
     expect run_with_pathway(given) == CommandResult { exit_code: 5, stdout: expected }
   })
+}
+
+test "a tower that's all around a panel and a side fails its setback, and may block the pathway"
+    with scenarios {
+  tower = houses.obstruction("tower", box(-2000, -2000, 3500, 9000))
+  panels = each_to_input(strung(narrow, [(2000, 3000), (8000, 3000)], tilt: 0.0))
+  town = `{"units": "mm", "pathway": 900, "setbacks": {"obstruction": 300}}`
+  expect brief(bungalow(panels, [tower]), town) == Brief {
+    exit_code: 4,
+    arrays: [
+      "1x1 from P1 on S: eave 2150, ridge 3150, rake 1500",
+      "1x1 from P2 on S: eave 2150, ridge 3150, rake 500",
+    ],
+    details: ["On S, tower is under panel P1."],
+    fire_access: """
+      FIRE ACCESS (mm, rounded down)
+      Panels cover 5.4% of the roof.
+      Face  Check        Result     Needs  Has
+      S     obstruction  fail         300    0
+      S     pathway      unchecked    900    -
+      - The obstruction check of S fails at panel P1.
+      - The pathway of S may be blocked by tower. Check it by hand.
+      """,
+  }
 }
 
 test "a pathway passes by a narrower side that nothing may block" with scenarios {
@@ -206,7 +249,7 @@ test "the JSON names just the obstructions that may block a clear side" with sce
   pipes = [houses.pipe("vent", 4130, 500, 101), houses.pipe("flue", 2500, 500, 101)]
   given = houses.of([pitched("S", 0, 5070, pipes + [west_chimney()])], row(narrow, 3, 1600, 2000))
   with_tool(() => {
-    checked = run_with_rules(given, `{"units": "mm", "pathway": 900}`, "--format json")
+    checked = run_with_rules(given, pathway_rules, "--format json")
     expect checked.exit_code == 5
     expect checked.stdout.words()
       .list()

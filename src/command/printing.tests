@@ -2,6 +2,8 @@
 import json
 import random
 import server/scenarios { CommandResult, run_command }
+import ../design
+import ../houses { bungalow, narrow, row }
 import ../clearances { Unit }
 import ../layout
 import ../main { with_tool }
@@ -9,6 +11,7 @@ import ../permit
 import ../printed
 import ../roofs
 import ../samples { on_flat_roof, panel_at }
+import ./runs { run_on }
 
 test "the tables and the JSON both show the records of any building" (seed: u32, units: Unit)
     with scenarios {
@@ -21,6 +24,46 @@ test "the tables and the JSON both show the records of any building" (seed: u32,
     as_json = run_command("- --units {units.name} --format json", input: input).stdout
     expect json.decode_strict<permit.Permit>(as_json) == records
   })
+}
+
+test "unfinished, mixed and unequal strings have their groups and their details" with scenarios {
+  loose = row(narrow, 7, 1500, 3000, tilt: 0.0)
+    .map(panel => design.Panel { ..panel, next: none, input: none })
+  var given = bungalow(samples.wired(loose, "P1>P2>X P3>P4 P6>P7>X"))
+  given.models.push(design.Model { ..narrow, id: "N", watts: 365.5 })
+  given.panels[6].model = "N"
+  expected = """
+    TOTAL
+    7 panels, 2765.5 W
+
+    ROOF FACES
+    Face  Pitch  Azimuth  Arrays  Panels   Watts
+    S         0      180       2       7  2765.5
+
+    ARRAYS
+    Array  Face  Model  Orientation  Top left  Tilt  Azimuth  Rows  Columns  Panels  Watts
+    A1     S     M400   portrait     P1           0      180     1        6       6   2400
+    A2     S     N      portrait     P7           0      180     1        1       1  365.5
+
+    CLEARANCES (mm, rounded down)
+    Array  To eave  To ridge  To rake
+    A1        2150      3150     1000
+    A2        2150      3150      880
+
+    WIRING GROUPS
+    Group  Input  Arrays  Each string       Strings  Panels  Watts
+    W1     X      A1      2 x M400                1       2    800
+    W2     X      A1 A2   1 x M400 + 1 x N        1       2  765.5
+    W3     -      A1      2 x M400                1       2    800
+
+    DETAILS THAT THE FORM CAN'T EXPRESS
+    - No wiring is given for panel P5.
+    - W3 reaches no inverter input. It stops at panel P4.
+    - W2 has M400 and N in the same string.
+    - W1 and W2 share the input X, with strings of different lengths or models.
+
+    """
+  with_tool(() => { expect run_on(given) == CommandResult { stdout: expected } })
 }
 
 test "the same records are printed as JSON" with scenarios {

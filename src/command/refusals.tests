@@ -2,7 +2,7 @@
 import json
 import server/scenarios { CommandResult, run_command }
 import ../design
-import ../houses { narrow, pitched, row, wide }
+import ../houses { bungalow, each_to_input, narrow, pitched, row, strung, wide }
 import ../main { with_tool }
 import ../samples { on_flat_roof, panel_at }
 import ./runs { run_on, run_with_rules }
@@ -12,6 +12,23 @@ test "a panel that's there twice is refused, and nothing is printed" with scenar
   with_tool(() => {
     expect run_command("-", input: input)
       == CommandResult { exit_code: 1, stderr: "permit-tables: panels P1 and P2 overlap\n" }
+  })
+}
+
+test "so are panels that overlap by a millimeter more than the tolerance" with scenarios {
+  panels = each_to_input(strung(narrow, [(2000, 3000), (2949, 3000)], tilt: 0.0))
+  with_tool(() => {
+    expect run_on(bungalow(panels))
+      == CommandResult { exit_code: 1, stderr: "permit-tables: panels P1 and P2 overlap\n" }
+  })
+}
+
+test "wiring that loops is refused" with scenarios {
+  var panels = row(narrow, 2, 2000, 3000, tilt: 0.0)
+  panels[1] = design.Panel { ..panels[1], next: "P1", input: none }
+  with_tool(() => {
+    expect run_on(bungalow(panels))
+      == CommandResult { exit_code: 1, stderr: "permit-tables: panel P1 is wired in a loop\n" }
   })
 }
 
