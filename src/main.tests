@@ -89,9 +89,21 @@ test "on any command line, the rules that are given are checked, or else it's re
 const house: [u8] = embed "../examples/house.json"
 const house_tables: [u8] = embed "../examples/house.txt"
 
-// The example has every part of the format but "face", so it's also the sample that gets damaged.
 test "the example house" with scenarios {
   with_tool(() => {
     expect run_command("-", input: house) == CommandResult { stdout: house_tables.utf8_lossy() }
+  })
+}
+
+// With these two, the house has every part of the format for a thorough run to damage.
+test "the example house, with a round vent and a panel that names its face" with scenarios {
+  vent = `{"id": "vent", "x": 500, "y": 3040, "diameter": 159}`
+  input = house.utf8_lossy()
+    .replace(`"obstructions": [`, `"obstructions": [` + vent + ",")
+    .replace(`"id": "E1",`, `"id": "E1", "face": "east",`)
+  expected = house_tables.utf8_lossy()
+    .replace("- On south,", "- On south, vent is 400 mm from the nearest array, A1.\n- On south,")
+  with_tool(() => {
+    expect run_command("-", input: input) == CommandResult { stdout: expected }
   })
 }
