@@ -144,7 +144,7 @@ fn check_one(
   face = site.faces[at]
   hazard = try hazard_on(face, subject, strays)
   has = hazard.distance(site.panels, members, unit)
-  prove is_clear(site, at, subject, has * unit.micrometers)
+  prove face_is_clear(site, at, subject, has * unit.micrometers)
   passed = Check { face: face.id, subject, verdict: :passed, needs, has, panel_ids: [] }
   if has >= needs {
     proof clear_by_less(site, at, subject, has * unit.micrometers, needs * unit.micrometers)
@@ -200,8 +200,8 @@ fn check_pathway(
     // This one side is clear of both the panels and the obstructions.
     prove sides.has(best) and best.has >= needs
     prove sides_on(site, at).has(best.lines)
-    prove all_clear(site, at, best.lines, best.has * unit.micrometers)
-    prove all_clear(site, at, best.lines, needed)
+    prove face_is_clear_of_lines(site, at, best.lines, best.has * unit.micrometers)
+    prove face_is_clear_of_lines(site, at, best.lines, needed)
 
     return Check { ..unchecked, verdict: :passed, has: best.has }
   }
@@ -217,7 +217,9 @@ fn measure_sides(site: Layout, at: Size, members: [Size], unit: Unit) -> List<Si
   proved require at < site.faces.size, are_its_panels(members, site, at)
 
   claim result.map(side => side.lines) == sides_on(site, at)
-  claim every side in result { all_clear(site, at, side.lines, side.has * unit.micrometers) }
+  claim every side in result {
+    face_is_clear_of_lines(site, at, side.lines, side.has * unit.micrometers)
+  }
 
   face = site.faces[at]
   heights = members.map(member => Int(face.slope.locate(site.panels[member].center).y))
@@ -262,7 +264,7 @@ fn Hazard.surrounds(self, panel: Panel) -> Bool {
 
 fn Hazard.distance(self, panels: [Panel], members: [Size], unit: Unit) -> Int {
   claim every i in members {
-    i < panels.size and nearness.is_clear(panels[i], @figures, result * unit.micrometers)
+    i < panels.size and nearness.is_clear_of_figures(panels[i], @figures, result * unit.micrometers)
   }
 
   least = least_distance(panels, members, @figures, unit)
@@ -271,13 +273,13 @@ fn Hazard.distance(self, panels: [Panel], members: [Size], unit: Unit) -> Int {
 
 fn least_distance(panels: [Panel], members: [Size], figures: [Figure], unit: Unit) -> Int {
   claim every i in members {
-    i < panels.size and nearness.is_clear(panels[i], figures, result * unit.micrometers)
+    i < panels.size and nearness.is_clear_of_figures(panels[i], figures, result * unit.micrometers)
   }
 
   gap = nearness.least(panels, members, figures)
   distance = unit.round_down(gap)
   prove every i in members {
-    nearness.is_clear(panels[i], figures, distance * unit.micrometers)
+    nearness.is_clear_of_figures(panels[i], figures, distance * unit.micrometers)
   } by {
     nearness.clear_by_less(panels[i], figures, gap, distance * unit.micrometers)
   }
@@ -291,12 +293,14 @@ fn Hazard.too_near(self, panels: [Panel], members: [Size], micrometers: Int) -> 
 }
 
 proof fn clear_by_less(site: Layout, at: Int, subject: Subject, more: Int, less: Int) {
-  require is_clear(site, at, subject, more), less <= more
-  claim is_clear(site, at, subject, less)
+  require face_is_clear(site, at, subject, more), less <= more
+  claim face_is_clear(site, at, subject, less)
 
   if subject is :pathway {
     prove every side in sides_on(site, at) {
-      if all_clear(site, at, side, more) { all_clear(site, at, side, less) }
+      if face_is_clear_of_lines(site, at, side, more) {
+        face_is_clear_of_lines(site, at, side, less)
+      }
     }
   }
 }

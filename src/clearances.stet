@@ -23,19 +23,22 @@ pub data Clearance { edge: EdgeKind, distance: Int }
 pub spec fn is_kept(clearance: Clearance, site: Layout, array: Array, unit: Unit) -> Bool {
   array.face < site.faces.size and every edge in site.faces[array.face].edges {
     if edge.kind == clearance.edge {
-      all_clear(site, array, edge, clearance.distance * unit.micrometers)
+      array_is_clear_of_edge(site, array, edge, clearance.distance * unit.micrometers)
     }
   }
 }
 
-pub spec fn all_clear(site: Layout, array: Array, edge: Edge, micrometers: Int) -> Bool {
+pub spec fn array_is_clear_of_edge(
+  site: Layout,
+  array: Array,
+  edge: Edge,
+  micrometers: Int,
+) -> Bool {
   every at in array.members {
-    if site.panels.get(at) is some(panel) { is_clear(panel, edge, micrometers) }
+    if site.panels.get(at) is some(panel) {
+      gaps.are_apart(panel.footprint, edge.line, panel.slack, micrometers)
+    }
   }
-}
-
-pub spec fn is_clear(panel: Panel, edge: Edge, micrometers: Int) -> Bool {
-  gaps.are_apart(panel.footprint, edge.line, panel.slack, micrometers)
 }
 
 // Has a clearance for each kind of edge that the array's face has.
@@ -70,7 +73,9 @@ fn clearance_to(kind: EdgeKind, site: Layout, array: Array, unit: Unit) -> Clear
   gap = nearness.least(site.panels, array.members, lines)
   distance = unit.round_down(gap)
   prove every edge in site.faces[array.face].edges {
-    if edge.kind == kind { all_clear(site, array, edge, distance * unit.micrometers) }
+    if edge.kind == kind {
+      array_is_clear_of_edge(site, array, edge, distance * unit.micrometers)
+    }
   } by {
     prove lines.has(:straight(edge.line)) or edge.kind != kind
     if edge.kind == kind {
@@ -90,6 +95,6 @@ pub fn overhanging(kind: EdgeKind, site: Layout, array: Array) -> List<Size> {
 pub fn is_overlap(gap: Int) -> Bool { gap <= -least_overlap }
 
 proof fn clear_by_less(site: Layout, array: Array, edge: Edge, more: Int, less: Int) {
-  require all_clear(site, array, edge, more), less <= more or less <= 0
-  claim all_clear(site, array, edge, less)
+  require array_is_clear_of_edge(site, array, edge, more), less <= more or less <= 0
+  claim array_is_clear_of_edge(site, array, edge, less)
 }

@@ -176,7 +176,7 @@ fn Oval.way_from(self, point: Point) -> (Int, Int) {
 // Something that a panel is measured against.
 pub type Figure = straight(Shape) | round(Oval)
 
-pub spec fn is_clear(a: [Point], figure: Figure, slack: Slack, distance: Int) -> Bool {
+pub spec fn is_apart_from_figure(a: [Point], figure: Figure, slack: Slack, distance: Int) -> Bool {
   match figure {
     :straight(shape) => are_apart(a, shape, slack, distance)
     :round(oval) => is_apart_from_oval(a, oval, slack, distance)
@@ -185,7 +185,7 @@ pub spec fn is_clear(a: [Point], figure: Figure, slack: Slack, distance: Int) ->
 
 // As `between`, so the figure has to be convex.
 pub fn to_figure(a: Shape, figure: Figure, slack: Slack) -> Int {
-  claim is_clear(a, figure, slack, result)
+  claim is_apart_from_figure(a, figure, slack, result)
 
   match figure {
     :straight(shape) => between(a, shape, slack)
@@ -195,7 +195,7 @@ pub fn to_figure(a: Shape, figure: Figure, slack: Slack) -> Int {
 
 // As `between_boxes`.
 pub fn to_figure_box(a: Shape, figure: Figure, slack: Slack) -> Int {
-  claim is_clear(a, figure, slack, result)
+  claim is_apart_from_figure(a, figure, slack, result)
 
   match figure {
     :straight(shape) => between_boxes(a, shape, slack)
@@ -216,7 +216,7 @@ pub fn Figure.convex_parts(self) -> List<Figure> {
 }
 
 fn figure_gap_along(direction: Direction, a: Shape, figure: Figure, slack: Slack) -> Int {
-  claim is_clear(a, figure, slack, result)
+  claim is_apart_from_figure(a, figure, slack, result)
 
   match figure {
     :straight(shape) => gap_along(direction, a, shape, slack)
@@ -264,7 +264,7 @@ pub fn Target.new(figure: Figure) -> Target {
 }
 
 pub fn Boxed.rough_gap_to(self, other: Target, slack: Slack) -> Int {
-  claim is_clear(@shape, other.figure, slack, result)
+  claim is_apart_from_figure(@shape, other.figure, slack, result)
 
   proof boxes_keep_apart(@shape, @box, other.figure, other.box, slack, allowance)
   box_gap(@box, other.box, slack) - allowance
@@ -279,7 +279,7 @@ fn box_gap(a: Bounds, b: Bounds, slack: Slack) -> Int {
 // The gap as `to_figure` gives it, unless a quicker look shows that it's `enough` or more. It
 // doesn't say how deep an overlap with an oval is.
 pub fn Boxed.gap_to(self, other: Target, slack: Slack, enough: Int) -> Int {
-  claim is_clear(@shape, other.figure, slack, result)
+  claim is_apart_from_figure(@shape, other.figure, slack, result)
 
   var widest = @rough_gap_to(other, slack)
   if widest >= enough { return widest }

@@ -63,7 +63,7 @@ fn as_drawn(outline: [Point]) -> Drawing {
 pub type Approach = under(panels: List<Size>) | clear(nearest: Size, gap: Int)
 
 // The shape is no nearer than that to any side of the obstruction, or to a round one at all.
-pub spec fn is_apart(
+pub spec fn is_apart_from_obstruction(
   shape: [Point],
   obstruction: Obstruction,
   slack: Slack,
@@ -77,8 +77,12 @@ pub spec fn is_apart(
   }
 }
 
-pub spec fn is_clear(panel: Panel, obstruction: Obstruction, micrometers: Int) -> Bool {
-  is_apart(panel.footprint, obstruction, panel.slack, micrometers)
+pub spec fn is_clear_of_obstruction(
+  panel: Panel,
+  obstruction: Obstruction,
+  micrometers: Int,
+) -> Bool {
+  is_apart_from_obstruction(panel.footprint, obstruction, panel.slack, micrometers)
 }
 
 // The line is that far from the obstruction, and is outside it.
@@ -88,7 +92,7 @@ pub spec fn stays_off(
   slack: Slack,
   micrometers: Int,
 ) -> Bool {
-  is_apart(line, obstruction, slack, micrometers)
+  is_apart_from_obstruction(line, obstruction, slack, micrometers)
     and not (obstruction.outline is :straight(corners) and geometry.encloses(corners, line[0]))
 }
 
@@ -110,7 +114,7 @@ pub fn approach(obstruction: Obstruction, panels: [Panel], members: [Size]) -> A
 
   // That includes the panels that were never measured.
   claim if result is :clear(_, gap) {
-    every at in members { is_clear(panels[at], obstruction, gap) }
+    every at in members { is_clear_of_obstruction(panels[at], obstruction, gap) }
   }
 
   // The boxes around the shapes rule out most panels cheaply.
@@ -131,7 +135,9 @@ pub fn approach(obstruction: Obstruction, panels: [Panel], members: [Size]) -> A
 
   if not covering.is_empty() { return :under(covering.map(((at, _)) => at)) }
   (nearest, gap) = smallest(measured)
-  prove every i in 0..members.size { is_clear(panels[members[i]], obstruction, gap) } by {
+  prove every i in 0..members.size {
+    is_clear_of_obstruction(panels[members[i]], obstruction, gap)
+  } by {
     spec panel = panels[members[i]]
     if rough[i].1 <= limit {
       clear_by_less(panel, obstruction, gap_to(obstruction, panel), gap)
@@ -151,18 +157,18 @@ fn smallest(measured: [(Size, Int)]) -> (Size, Int) {
 }
 
 fn gap_to(obstruction: Obstruction, panel: Panel) -> Int {
-  claim is_clear(panel, obstruction, result)
+  claim is_clear_of_obstruction(panel, obstruction, result)
 
   targets = obstruction.outline.convex_parts().map(figure => Target(figure))
   nearness.gap_up_to(panel, targets, Int.max_value())
 }
 
 proof fn clear_of_each_side(panel: Panel, obstruction: Obstruction, gap: Int) {
-  require gaps.is_clear(panel.footprint, obstruction.outline, panel.slack, gap)
-  claim is_clear(panel, obstruction, gap)
+  require gaps.is_apart_from_figure(panel.footprint, obstruction.outline, panel.slack, gap)
+  claim is_clear_of_obstruction(panel, obstruction, gap)
 }
 
 proof fn clear_by_less(panel: Panel, obstruction: Obstruction, more: Int, less: Int) {
-  require is_clear(panel, obstruction, more), less <= more
-  claim is_clear(panel, obstruction, less)
+  require is_clear_of_obstruction(panel, obstruction, more), less <= more
+  claim is_clear_of_obstruction(panel, obstruction, less)
 }

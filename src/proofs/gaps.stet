@@ -153,7 +153,7 @@ proof fn boxes_keep_apart(
 
   require is_around(box, figure), every corner in a { around.holds(corner) }
 
-  claim is_clear(a, figure, slack, gap)
+  claim is_apart_from_figure(a, figure, slack, gap)
 
   if figure is :round(oval) {
     prove oval.stays_within(east, oval.across) and oval.stays_within(west, oval.across)

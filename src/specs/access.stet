@@ -2,16 +2,20 @@
 part of access
 
 // Every panel of the face is at least this far from what the subject names.
-spec fn is_clear(site: Layout, at: Int, subject: Subject, micrometers: Int) -> Bool {
+spec fn face_is_clear(site: Layout, at: Int, subject: Subject, micrometers: Int) -> Bool {
   0 <= at < site.faces.size and match subject {
-    :pathway => any side in sides_on(site, at) { all_clear(site, at, side, micrometers) }
+    :pathway => any side in sides_on(site, at) {
+      face_is_clear_of_lines(site, at, side, micrometers)
+    }
     :obstruction => every each in obstructions_on(site, at) {
       every panel in site.panels {
-        if panel.face == at { obstructions.is_clear(panel, each, micrometers) }
+        if panel.face == at {
+          obstructions.is_clear_of_obstruction(panel, each, micrometers)
+        }
       }
     }
     else => every edge in site.faces[at].edges {
-      if edge.kind == subject.edge { all_clear(site, at, [edge.line], micrometers) }
+      if edge.kind == subject.edge { face_is_clear_of_lines(site, at, [edge.line], micrometers) }
     }
   }
 }
@@ -20,15 +24,16 @@ spec fn is_clear(site: Layout, at: Int, subject: Subject, micrometers: Int) -> B
 spec fn has_open_side(site: Layout, at: Int, micrometers: Int) -> Bool {
   0 <= at < site.faces.size and any side in sides_on(site, at) {
     roof = site.faces[at].slope
-    all_clear(site, at, side, micrometers) and every each in obstructions_on(site, at) {
-      every line in side {
-        obstructions.stays_off(line, each, roof.slack(roof), micrometers)
+    face_is_clear_of_lines(site, at, side, micrometers)
+      and every each in obstructions_on(site, at) {
+        every line in side {
+          obstructions.stays_off(line, each, roof.slack(roof), micrometers)
+        }
       }
-    }
   }
 }
 
-spec fn all_clear(site: Layout, at: Int, lines: [Shape], micrometers: Int) -> Bool {
+spec fn face_is_clear_of_lines(site: Layout, at: Int, lines: [Shape], micrometers: Int) -> Bool {
   every panel in site.panels {
     if panel.face == at {
       every line in lines {
@@ -74,18 +79,18 @@ spec fn is_true(made: Check, site: Layout, at: Int, unit: Unit) -> Bool {
   0 <= at < site.faces.size
     and made.face == site.faces[at].id
     and (made.verdict is not :passed
-      or is_clear(site, at, made.subject, made.needs * unit.micrometers))
+      or face_is_clear(site, at, made.subject, made.needs * unit.micrometers))
     and ((made.subject, made.verdict) is not (:pathway, :passed)
       or has_open_side(site, at, made.needs * unit.micrometers))
     and if made.has is some(has) {
-      is_clear(site, at, made.subject, has * unit.micrometers)
+      face_is_clear(site, at, made.subject, has * unit.micrometers)
         and made.obstruction_ids is none
         and made.verdict == if has >= made.needs { Verdict.passed } else { Verdict.failed }
     } else {
       made.verdict is :unchecked
         and made.subject is :pathway
         and if made.obstruction_ids is some(ids) {
-          ids.size >= 1 and is_clear(site, at, :pathway, made.needs * unit.micrometers)
+          ids.size >= 1 and face_is_clear(site, at, :pathway, made.needs * unit.micrometers)
         } else {
           sides_on(site, at).size == 0
         }
