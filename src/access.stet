@@ -226,7 +226,7 @@ fn measure_sides(site: Layout, at: Size, members: [Size], unit: Unit) -> List<Si
   highest = heights.max() else panic("the face has a panel")
   prove highest == highest_center(site, at)
   pathways.sides(face, highest).map(lines => {
-    Side { lines, has: least_distance(site.panels, members, as_figures(lines), unit) }
+    Side { lines, has: clearances.least_distance(site.panels, members, as_figures(lines), unit) }
   })
 }
 
@@ -267,24 +267,8 @@ fn Hazard.distance(self, panels: [Panel], members: [Size], unit: Unit) -> Int {
     i < panels.size and nearness.is_clear_of_figures(panels[i], @figures, result * unit.micrometers)
   }
 
-  least = least_distance(panels, members, @figures, unit)
+  least = clearances.least_distance(panels, members, @figures, unit)
   if members.any(at => @surrounds(panels[at])) { 0 } else { least }
-}
-
-fn least_distance(panels: [Panel], members: [Size], figures: [Figure], unit: Unit) -> Int {
-  claim every i in members {
-    i < panels.size and nearness.is_clear_of_figures(panels[i], figures, result * unit.micrometers)
-  }
-
-  gap = nearness.least(panels, members, figures)
-  distance = unit.round_down(gap)
-  prove every i in members {
-    nearness.is_clear_of_figures(panels[i], figures, distance * unit.micrometers)
-  } by {
-    nearness.clear_by_less(panels[i], figures, gap, distance * unit.micrometers)
-  }
-
-  distance
 }
 
 fn Hazard.too_near(self, panels: [Panel], members: [Size], micrometers: Int) -> List<Text> {

@@ -2,12 +2,9 @@
 import json { Json }
 import ./arrays { Array }
 import ./design { EdgeKind }
-import ./gaps
+import ./gaps { Figure }
 import ./layout { Edge, Layout, Panel }
 import ./nearness
-
-// In micrometers. Anything less is taken for rounding in the export.
-const least_overlap = 1000
 
 pub table Unit | micrometers: Int | symbol: Str {
   mm           | 1000             | "mm"
@@ -62,6 +59,23 @@ pub fn Unit.round_down(self, gap: Int) -> Int {
   if gap < 0 { 0 } else { gap / @micrometers }
 }
 
+// How near the panels come to the figures, in whole units.
+pub fn least_distance(panels: [Panel], members: [Size], figures: [Figure], unit: Unit) -> Int {
+  claim every i in members {
+    i < panels.size and nearness.is_clear_of_figures(panels[i], figures, result * unit.micrometers)
+  }
+
+  gap = nearness.least(panels, members, figures)
+  distance = unit.round_down(gap)
+  prove every i in members {
+    nearness.is_clear_of_figures(panels[i], figures, distance * unit.micrometers)
+  } by {
+    nearness.clear_by_less(panels[i], figures, gap, distance * unit.micrometers)
+  }
+
+  distance
+}
+
 fn clearance_to(kind: EdgeKind, site: Layout, array: Array, unit: Unit) -> Clearance? {
   claim (result is not none) == site.faces[array.face].edges.any(edge => edge.kind == kind)
   claim if result is some(clearance) {
@@ -70,17 +84,9 @@ fn clearance_to(kind: EdgeKind, site: Layout, array: Array, unit: Unit) -> Clear
 
   lines = site.faces[array.face].lines_of(kind)
   if lines.is_empty() { return none }
-  gap = nearness.least(site.panels, array.members, lines)
-  distance = unit.round_down(gap)
+  distance = least_distance(site.panels, array.members, lines, unit)
   prove every edge in site.faces[array.face].edges {
-    if edge.kind == kind {
-      array_is_clear_of_edge(site, array, edge, distance * unit.micrometers)
-    }
-  } by {
-    prove lines.has(:straight(edge.line)) or edge.kind != kind
-    if edge.kind == kind {
-      clear_by_less(site, array, edge, gap, distance * unit.micrometers)
-    }
+    if edge.kind == kind { lines.has(:straight(edge.line)) }
   }
 
   Clearance { edge: kind, distance }
@@ -89,12 +95,5 @@ fn clearance_to(kind: EdgeKind, site: Layout, array: Array, unit: Unit) -> Clear
 // The array's panels that hang over an edge of this kind.
 pub fn overhanging(kind: EdgeKind, site: Layout, array: Array) -> List<Size> {
   lines = site.faces[array.face].lines_of(kind)
-  nearness.too_near(site.panels, array.members, lines, 1 - least_overlap)
-}
-
-pub fn is_overlap(gap: Int) -> Bool { gap <= -least_overlap }
-
-proof fn clear_by_less(site: Layout, array: Array, edge: Edge, more: Int, less: Int) {
-  require array_is_clear_of_edge(site, array, edge, more), less <= more or less <= 0
-  claim array_is_clear_of_edge(site, array, edge, less)
+  nearness.overlapping(site.panels, array.members, lines)
 }

@@ -6,6 +6,12 @@
 import ./gaps { Boxed, Figure, Shape, Slack, Target }
 import ./layout { Panel }
 
+// The lowest gap that only counts as touching. An overlap of under 1 mm is taken for rounding in
+// the export.
+const deepest_touch = -999
+
+pub fn is_overlap(gap: Int) -> Bool { gap < deepest_touch }
+
 pub spec fn is_clear_of_figures(panel: Panel, figures: [Figure], micrometers: Int) -> Bool {
   every figure in figures {
     gaps.is_apart_from_figure(panel.footprint, figure, panel.slack, micrometers)
@@ -43,6 +49,11 @@ pub fn too_near(panels: [Panel], members: [Size], figures: [Figure], needed: Int
 
   targets = figures.map(figure => Target(figure))
   members.filter(at => is_nearer(panels[at].footprint, panels[at].slack, targets, needed))
+}
+
+// The panels whose gap to a figure is an overlap, in the order that they were given.
+pub fn overlapping(panels: [Panel], members: [Size], figures: [Figure]) -> List<Size> {
+  too_near(panels, members, figures, deepest_touch)
 }
 
 pub fn is_nearer(shape: Shape, slack: Slack, targets: [Target], needed: Int) -> Bool {

@@ -1,5 +1,4 @@
 // How near the panels come to a chimney, a vent or a skylight.
-import ./clearances
 import ./gaps { Figure, Shape, Slack, Target }
 import ./geometry { Line, Point }
 import ./layout { Face, Obstruction, Panel }
@@ -129,7 +128,7 @@ pub fn approach(obstruction: Obstruction, panels: [Panel], members: [Size]) -> A
 
   // A panel that's wholly inside an outline crosses none of its sides.
   covering = measured.filter(((at, gap)) => {
-    clearances.is_overlap(gap)
+    nearness.is_overlap(gap)
       or (obstruction.plan is :outlined(region) and region.encloses(panels[at].center))
   })
 

@@ -2,6 +2,7 @@
 import random
 import ./access
 import ./arrays
+import ./clearances { Unit }
 import ./design { Design }
 import ./houses { pipe }
 import ./permit { Permit }
@@ -229,7 +230,7 @@ fn expect_true_detail(
 
 test "on any roof, each obstruction has its true distance or the panels that cover it" (
   seed: u32,
-  unit: clearances.Unit,
+  unit: Unit,
 ) {
   var rng = random.new(seed)
   given = roofs.draw(edit rng)
@@ -254,7 +255,7 @@ fn depth(shape: [Place], outline: [Place], is_inward: Bool) -> F64? {
 
 test "in any building, an obstruction that leaves its face is truly told on the others that it overlaps" (
   seed: u32,
-  unit: clearances.Unit,
+  unit: Unit,
 ) {
   var rng = random.new(seed), given = roofs.draw_building(edit rng)
   for edit face in given.faces {

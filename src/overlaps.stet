@@ -1,9 +1,9 @@
 // Finds the panels that overlap each other, or a face that isn't their own.
-import ./clearances
 import ./design { Refusal }
 import ./gaps
 import ./layout { Layout, Panel }
 import ./nearby { Nearby }
+import ./nearness
 import ./regions { Bounds }
 
 // Refuses a design with two panels in one place, as when a row was pasted twice. Its permit would
@@ -64,6 +64,6 @@ fn overlaps_face(site: Layout, panel: Panel, other: layout.Face) -> Bool {
   other.plan.encloses(panel.center) or other.plan.border.any(line => {
     if not box.is_near(line) { return false }
     edge: gaps.Shape = [roof.locate(line.from), roof.locate(line.to)]
-    clearances.is_overlap(gaps.between(panel.footprint, edge, panel.slack))
+    nearness.is_overlap(gaps.between(panel.footprint, edge, panel.slack))
   })
 }
