@@ -3,12 +3,11 @@ import json { Json }
 import ./arrays { Array }
 import ./clearances { Unit }
 import ./coverage { Percent }
-import ./gaps { Figure, Shape }
+import ./gaps { Figure, Shape, Target }
 import ./layout { Face, Layout, Obstruction, Panel }
 import ./nearness
 import ./obstructions
 import ./pathways
-import ./regions { Region }
 import ./rules { Distance, Rules, Subject }
 
 part specs/access
@@ -232,7 +231,7 @@ fn measure_sides(site: Layout, at: Size, members: [Size], unit: Unit) -> List<Si
 
 // What a rule keeps panels away from on one face. They have to be clear of all the figures, and
 // outside all the outlines.
-data Hazard { figures: List<Figure>, outlines: List<Region> = [] }
+data Hazard { figures: List<Figure>, outlines: List<Target> = [] }
 
 // For a setback. It's none if the face has nothing of the kind.
 fn hazard_on(face: Face, subject: Subject, strays: [Obstruction]) -> Hazard? {
@@ -243,11 +242,9 @@ fn hazard_on(face: Face, subject: Subject, strays: [Obstruction]) -> Hazard? {
     if counted.is_empty() { return none }
     return Hazard {
       figures: counted.flat_map(each => each.outline.convex_parts()),
-      outlines: counted.filter_map(each => if each.plan is :outlined(region) {
-        region
-      } else {
-        none
-      }),
+      outlines: counted
+        .filter(each => each.outline is :straight(_))
+        .map(each => Target(each.outline)),
     }
   }
 
@@ -257,9 +254,9 @@ fn hazard_on(face: Face, subject: Subject, strays: [Obstruction]) -> Hazard? {
 
 fn as_figures(lines: [Shape]) -> List<Figure> { lines.map(line => Figure.straight(line)) }
 
-// A panel that's wholly inside an outline is near none of its sides. An oval is solid.
 fn Hazard.surrounds(self, panel: Panel) -> Bool {
-  @outlines.any(plan => plan.bounds.holds(panel.center) and plan.encloses(panel.center))
+  middle = panel.middle()
+  @outlines.any(outline => outline.encloses(middle))
 }
 
 fn Hazard.distance(self, panels: [Panel], members: [Size], unit: Unit) -> Int {

@@ -43,6 +43,12 @@ pub data Panel {
   input: Id?,
 }
 
+// Its center on the slope of its face, to about a micrometer.
+pub fn Panel.middle(self) -> Point {
+  (corner, opposite) = (@footprint[0], @footprint[2])
+  Point { x: (corner.x + opposite.x) / 2, y: (corner.y + opposite.y) / 2 }
+}
+
 pub data Layout { models: List<Model>, faces: List<Face>, panels: List<Panel> }
 
 // The panel has the design's place, angles and wires.

@@ -102,8 +102,7 @@ pub fn may_block(obstruction: Obstruction, side: [Shape], roof: Slope, needed: I
   targets = obstruction.outline.convex_parts().map(figure => Target(figure))
   slack = roof.slack(roof)
   side.any(line => {
-    nearness.is_nearer(line, slack, targets, needed)
-      or (obstruction.outline is :straight(corners) and geometry.encloses(corners, line[0]))
+    nearness.is_nearer(line, slack, targets, needed) or obstruction.outline.encloses(line[0])
   })
 }
 
@@ -126,10 +125,8 @@ pub fn approach(obstruction: Obstruction, panels: [Panel], members: [Size]) -> A
   measured =
     rough.filter(((_, gap)) => gap <= limit).map(((at, _)) => (at, gap_to(obstruction, panels[at])))
 
-  // A panel that's wholly inside an outline crosses none of its sides.
   covering = measured.filter(((at, gap)) => {
-    nearness.is_overlap(gap)
-      or (obstruction.plan is :outlined(region) and region.encloses(panels[at].center))
+    nearness.is_overlap(gap) or obstruction.outline.encloses(panels[at].middle())
   })
 
   if not covering.is_empty() { return :under(covering.map(((at, _)) => at)) }
