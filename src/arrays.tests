@@ -210,7 +210,7 @@ test "full blocks side by side never take more arrays than there are blocks" (se
 
 // How far east and west, or north and south, the panels reach.
 fn span_of(panels: [design.Panel], is_north: Bool) -> (Int, Int) {
-  corners = layout.of(warehouse(panels)).panels.flat_map(panel => panel.footprint)
+  corners = layout.of(warehouse(panels)).panels.flat_map(panel => panel.footprint.shape)
   box = regions.Bounds.around(corners)
   if is_north { (box.south, box.north) } else { (box.west, box.east) }
 }

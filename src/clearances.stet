@@ -33,7 +33,7 @@ pub spec fn array_is_clear_of_edge(
 ) -> Bool {
   every at in array.members {
     if site.panels.get(at) is some(panel) {
-      gaps.are_apart(panel.footprint, edge.line, panel.slack, micrometers)
+      gaps.are_apart(panel.footprint.shape, edge.line, panel.slack, micrometers)
     }
   }
 }

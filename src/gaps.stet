@@ -74,12 +74,12 @@ pub fn between(a: Shape, b: Shape, slack: Slack) -> Int {
 
 // The wider of the gaps along x and along y. It's quick, and never more than the true gap, even if
 // a shape isn't convex.
-pub fn between_boxes(a: Shape, b: Shape, slack: Slack = no_slack) -> Int {
-  claim are_apart(a, b, slack, result)
+pub fn between_boxes(a: Shape, b: Shape) -> Int {
+  claim are_apart(a, b, no_slack, result)
 
   var widest = Int.min_value()
   for (x, y) in [(1, 0), (-1, 0), (0, 1), (0, -1)] {
-    widest = max(widest, gap_along(Direction { x, y, length: 1 }, a, b, slack))
+    widest = max(widest, gap_along(Direction { x, y, length: 1 }, a, b, no_slack))
   }
 
   widest
@@ -193,20 +193,6 @@ pub fn to_figure(a: Shape, figure: Figure, slack: Slack) -> Int {
   }
 }
 
-// As `between_boxes`.
-pub fn to_figure_box(a: Shape, figure: Figure, slack: Slack) -> Int {
-  claim is_apart_from_figure(a, figure, slack, result)
-
-  match figure {
-    :straight(shape) => between_boxes(a, shape, slack)
-    :round(oval) => {
-      around = Bounds.around(a)
-      proof boxes_keep_apart(a, around, figure, oval.bounds(), slack, 0)
-      box_gap(around, oval.bounds(), slack)
-    }
-  }
-}
-
 // An outline needn't be convex, so it's measured side by side. An oval is measured whole.
 pub fn Figure.convex_parts(self) -> List<Figure> {
   match self {
@@ -248,7 +234,7 @@ spec fn is_around(box: Bounds, figure: Figure) -> Bool {
 
 // More than `between` loses by rounding its directions, even at the ends of the largest design. A
 // quick gap is made less by this, so that it never takes the place of one that's measured in full.
-const allowance = 100_000
+pub const allowance = 100_000
 
 // A shape and the box around it, for measuring it against many others.
 pub type Boxed { pub readonly shape: Shape, box: Bounds }
@@ -272,16 +258,13 @@ pub fn Target.new(figure: Figure) -> Target {
 // As `Figure.encloses`, but quick for a point that's far away.
 pub fn Target.encloses(self, point: Point) -> Bool { @box.holds(point) and @figure.encloses(point) }
 
-pub fn Boxed.rough_gap_to(self, other: Target, slack: Slack) -> Int {
+// As `between_boxes`, so the figure needn't be convex.
+pub fn Boxed.box_gap_to(self, other: Target, slack: Slack) -> Int {
   claim is_apart_from_figure(@shape, other.figure, slack, result)
 
-  proof boxes_keep_apart(@shape, @box, other.figure, other.box, slack, allowance)
-  box_gap(@box, other.box, slack) - allowance
-}
-
-fn box_gap(a: Bounds, b: Bounds, slack: Slack) -> Int {
-  across = max(b.west - a.east, a.west - b.east)
-  up = max(b.south - a.north, a.south - b.north)
+  proof boxes_keep_apart(@shape, @box, other.figure, other.box, slack)
+  across = max(other.box.west - @box.east, @box.west - other.box.east)
+  up = max(other.box.south - @box.north, @box.south - other.box.north)
   max(across - slack.x, up - slack.y)
 }
 
@@ -290,7 +273,7 @@ fn box_gap(a: Bounds, b: Bounds, slack: Slack) -> Int {
 pub fn Boxed.gap_to(self, other: Target, slack: Slack, enough: Int) -> Int {
   claim is_apart_from_figure(@shape, other.figure, slack, result)
 
-  var widest = @rough_gap_to(other, slack)
+  var widest = @box_gap_to(other, slack) - allowance
   if widest >= enough { return widest }
 
   // This is the shortest way from one box to the other.

@@ -1,6 +1,6 @@
 // Works out which roof face each of a design's panels is on.
 import ./design { Coordinate, Design, EdgeKind, Id, Model, Orientation, Refusal }
-import ./gaps { Figure, Shape, Slack }
+import ./gaps { Boxed, Figure, Shape, Slack }
 import ./geometry { Point }
 import ./grids { Extent }
 import ./regions { Circle, Plan, Region }
@@ -37,7 +37,7 @@ pub data Panel {
   orientation: Orientation,
   slope: Slope,
   center: Point,  // seen from above
-  footprint: Shape,
+  footprint: Boxed,
   slack: Slack,
   next: Id?,
   input: Id?,
@@ -45,7 +45,7 @@ pub data Panel {
 
 // Its center on the slope of its face, to about a micrometer.
 pub fn Panel.middle(self) -> Point {
-  (corner, opposite) = (@footprint[0], @footprint[2])
+  (corner, opposite) = (@footprint.shape[0], @footprint.shape[2])
   Point { x: (corner.x + opposite.x) / 2, y: (corner.y + opposite.y) / 2 }
 }
 
@@ -209,7 +209,7 @@ fn place(given: design.Panel, models: [Model], faces: [Face]) -> Panel {
     orientation: given.orientation,
     slope,
     center,
-    footprint: roof.footprint(center, slope, extent(models[model], given.orientation)),
+    footprint: Boxed(roof.footprint(center, slope, extent(models[model], given.orientation))),
     slack: roof.slack(slope),
     next: given.next,
     input: given.input,

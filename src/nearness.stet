@@ -1,10 +1,12 @@
-// How near some panels come to some convex figures on their roof, without measuring every pair in
-// full.
+// How near some panels come to some figures on their roof, without measuring every pair in full.
+// The figures are convex, unless it says otherwise.
 //
 // `members` are the positions of the panels. Gaps are in micrometers, and never more than the true
 // ones.
-import ./gaps { Boxed, Figure, Shape, Slack, Target }
+import ./gaps { Boxed, Figure, Slack, Target }
 import ./layout { Panel }
+
+part proofs/nearness
 
 // The lowest gap that only counts as touching. An overlap of under 1 mm is taken for rounding in
 // the export.
@@ -14,7 +16,7 @@ pub fn is_overlap(gap: Int) -> Bool { gap < deepest_touch }
 
 pub spec fn is_clear_of_figures(panel: Panel, figures: [Figure], micrometers: Int) -> Bool {
   every figure in figures {
-    gaps.is_apart_from_figure(panel.footprint, figure, panel.slack, micrometers)
+    gaps.is_apart_from_figure(panel.footprint.shape, figure, panel.slack, micrometers)
   }
 }
 
@@ -23,22 +25,73 @@ pub fn least(panels: [Panel], members: [Size], figures: [Figure]) -> Int {
   require members.size >= 1, figures.size >= 1
   claim every at in members { is_clear_of_figures(panels[at], figures, result) }
 
-  // Starting with the panel that looks nearest rules out most of the others cheaply.
   targets = figures.map(figure => Target(figure))
-  rough = members.map(at => rough_gap(panels[at], targets))
+  search(panels, members, targets, boxes: targets, spare: gaps.allowance).least
+}
+
+pub data Survey {
+  least: Int,
+
+  // The panels that may be nearest, may overlap or may be inside, in the order that they were
+  // given. Each has its gap, though one that's neither an overlap nor the least may be understated.
+  near: List<(Size, Int)>,
+}
+
+// How near the panels come to one outline or oval, which needn't be convex.
+pub fn survey(panels: [Panel], members: [Size], outline: Figure) -> Survey {
+  require members.size >= 1
+  claim every at in members {
+    at < panels.size
+      and (is_clear_of_figures(panels[at], outline.convex_parts(), result.least)
+        or is_clear_of_figures(panels[at], [outline], result.least))
+  }
+
+  // Panels around a vent may be equally near it but for a micrometer of rounding. Then `spare`
+  // decides which of them is the nearest, so changing it would change the array that's named.
+  parts = outline.convex_parts().map(figure => Target(figure))
+  search(panels, members, parts, boxes: [Target(outline)], spare: 0)
+}
+
+// The boxes are around the targets. The panel that's nearest to a box is measured first, which
+// rules out most of the others cheaply: those whose gap to the boxes is wider than its own, and
+// `spare` more.
+fn search(
+  panels: [Panel],
+  members: [Size],
+  targets: [Target],
+  boxes: [Target],
+  spare: Size,
+) -> Survey {
+  require members.size >= 1
+  claim every at in members {
+    at < panels.size and is_clear_of_either(panels[at], targets, boxes, result.least)
+  }
+
+  rough = members.map(at => box_gap(panels[at], boxes))
   likeliest = rough.find_min_by(gap => gap) else panic("there's a panel")
-  var found = gap_up_to(panels[members[likeliest]], targets, Int.max_value())
+  first = gap_up_to(panels[members[likeliest]], targets, Int.max_value())
+  reach = max(max(first, rough[likeliest]), 0) + spare
+
+  var found = first, near = List<(Size, Int)>()
   for i, at in members {
-    invariant is_clear_of_figures(panels[members[likeliest]], figures, found)
+    invariant found <= first
+    invariant every done in members[..i] { is_clear_of_either(panels[done], targets, boxes, found) }
 
-    if i != likeliest and rough[i] < found { found = gap_up_to(panels[at], targets, found) }
-
-    prove is_clear_of_figures(panels[at], figures, found) by {
-      if rough[i] >= found { clear_by_less(panels[at], figures, rough[i], found) }
+    // Each nearer panel rules out more of the rest.
+    farthest = max(found, 0)
+    if rough[i] <= min(reach, farthest + gaps.allowance) {
+      gap = if i == likeliest { first } else { gap_up_to(panels[at], targets, farthest + 1) }
+      near.push((at, gap))
+      found = min(found, gap)
+      prove is_clear_of_targets(panels[at], targets, gap)
+      prove is_clear_of_targets(panels[at], targets, found)
+    } else {
+      prove is_clear_of_targets(panels[at], boxes, rough[i])
+      prove is_clear_of_targets(panels[at], boxes, found)
     }
   }
 
-  found
+  Survey { least: found, near }
 }
 
 // The panels that are less than `needed` from a figure, in the order that they were given.
@@ -56,12 +109,11 @@ pub fn overlapping(panels: [Panel], members: [Size], figures: [Figure]) -> List<
   too_near(panels, members, figures, deepest_touch)
 }
 
-pub fn is_nearer(shape: Shape, slack: Slack, targets: [Target], needed: Int) -> Bool {
+pub fn is_nearer(boxed: Boxed, slack: Slack, targets: [Target], needed: Int) -> Bool {
   claim result or every target in targets {
-    gaps.is_apart_from_figure(shape, target.figure, slack, needed)
+    gaps.is_apart_from_figure(boxed.shape, target.figure, slack, needed)
   }
 
-  boxed = Boxed(shape)
   for target in targets {
     if boxed.gap_to(target, slack, needed) < needed { return true }
   }
@@ -69,48 +121,38 @@ pub fn is_nearer(shape: Shape, slack: Slack, targets: [Target], needed: Int) -> 
   false
 }
 
-fn rough_gap(panel: Panel, targets: [Target]) -> Int {
-  claim is_clear_of_figures(panel, targets.map(target => target.figure), result)
+fn box_gap(panel: Panel, targets: [Target]) -> Int {
+  claim is_clear_of_targets(panel, targets, result)
 
-  footprint = Boxed(panel.footprint)
   var found = Int.max_value()
-  for target in targets {
-    found = min(found, footprint.rough_gap_to(target, panel.slack))
+  for at, target in targets {
+    invariant is_clear_of_targets(panel, targets[..at], found)
+
+    gap = panel.footprint.box_gap_to(target, panel.slack)
+    proof clear_of_one_more(panel, targets, at, found, gap)
+    found = min(found, gap)
   }
 
   found
 }
 
 // The panel's least gap to a target, or `limit` if that's less.
-pub fn gap_up_to(panel: Panel, targets: [Target], limit: Int) -> Int {
-  claim result <= limit and is_clear_of_figures(panel, targets.map(target => target.figure), result)
+fn gap_up_to(panel: Panel, targets: [Target], limit: Int) -> Int {
+  claim result <= limit and is_clear_of_targets(panel, targets, result)
 
   // Taken in order, each side of a long wall would be nearer than the last, and be measured in
   // full.
-  footprint = Boxed(panel.footprint)
   likeliest =
-    targets.find_min_by(target => footprint.rough_gap_to(target, panel.slack)) else return limit
-  var found = min(limit, footprint.gap_to(targets[likeliest], panel.slack, limit))
+    targets.find_min_by(target => panel.footprint.box_gap_to(target, panel.slack)) else return limit
+  first = panel.footprint.gap_to(targets[likeliest], panel.slack, limit)
+  var found = min(limit, first)
   for at, target in targets {
-    invariant gaps.is_apart_from_figure(
-      panel.footprint,
-      targets[likeliest].figure,
-      panel.slack,
-      found,
-    )
-    invariant every done in targets[..at] {
-      gaps.is_apart_from_figure(panel.footprint, done.figure, panel.slack, found)
-    }
+    invariant is_clear_of_targets(panel, targets[..at], found)
 
-    if at != likeliest {
-      found = min(found, footprint.gap_to(target, panel.slack, found))
-    }
+    gap = if at == likeliest { first } else { panel.footprint.gap_to(target, panel.slack, found) }
+    proof clear_of_one_more(panel, targets, at, found, gap)
+    found = min(found, gap)
   }
 
   found
-}
-
-pub proof fn clear_by_less(panel: Panel, figures: [Figure], more: Int, less: Int) {
-  require is_clear_of_figures(panel, figures, more), less <= more or less <= 0
-  claim is_clear_of_figures(panel, figures, less)
 }

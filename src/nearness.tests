@@ -16,7 +16,9 @@ test "on any roof, skipping pairs gives what measuring them all would" (seed: u3
 
   for figures in straight + [ovals, ovals + straight[0]] {
     measured = site.panels.map(panel => {
-      figures.map(figure => max(gaps.to_figure(panel.footprint, figure, panel.slack), 0)).min()
+      figures
+          .map(figure => max(gaps.to_figure(panel.footprint.shape, figure, panel.slack), 0))
+          .min()
         else panic("there's a figure")
     })
 
@@ -35,7 +37,7 @@ test "on any roof, it finds just the panels that overlap an edge by some depth" 
   if site.panels.is_empty() { return }
   (edges, members) = (site.faces[0].edges, arrays.positions(site.panels.size))
   measured = site.panels.map(panel => {
-    edges.map(edge => gaps.between(panel.footprint, edge.line, panel.slack)).min()
+    edges.map(edge => gaps.between(panel.footprint.shape, edge.line, panel.slack)).min()
       else panic("there's an edge")
   })
 

@@ -1,5 +1,5 @@
 // How near the panels come to a chimney, a vent or a skylight.
-import ./gaps { Figure, Shape, Slack, Target }
+import ./gaps { Boxed, Figure, Shape, Slack, Target }
 import ./geometry { Line, Point }
 import ./layout { Face, Obstruction, Panel }
 import ./nearness
@@ -81,7 +81,7 @@ pub spec fn is_clear_of_obstruction(
   obstruction: Obstruction,
   micrometers: Int,
 ) -> Bool {
-  is_apart_from_obstruction(panel.footprint, obstruction, panel.slack, micrometers)
+  is_apart_from_obstruction(panel.footprint.shape, obstruction, panel.slack, micrometers)
 }
 
 // The line is that far from the obstruction, and is outside it.
@@ -102,7 +102,7 @@ pub fn may_block(obstruction: Obstruction, side: [Shape], roof: Slope, needed: I
   targets = obstruction.outline.convex_parts().map(figure => Target(figure))
   slack = roof.slack(roof)
   side.any(line => {
-    nearness.is_nearer(line, slack, targets, needed) or obstruction.outline.encloses(line[0])
+    nearness.is_nearer(Boxed(line), slack, targets, needed) or obstruction.outline.encloses(line[0])
   })
 }
 
@@ -115,56 +115,12 @@ pub fn approach(obstruction: Obstruction, panels: [Panel], members: [Size]) -> A
     every at in members { is_clear_of_obstruction(panels[at], obstruction, gap) }
   }
 
-  // The boxes around the shapes rule out most panels cheaply.
-  rough = members.map(at => {
-    (at, gaps.to_figure_box(panels[at].footprint, obstruction.outline, panels[at].slack))
-  })
-
-  (likeliest, its_rough_gap) = smallest(rough)
-  limit = max(max(gap_to(obstruction, panels[likeliest]), its_rough_gap), 0)
-  measured =
-    rough.filter(((_, gap)) => gap <= limit).map(((at, _)) => (at, gap_to(obstruction, panels[at])))
-
-  covering = measured.filter(((at, gap)) => {
+  found = nearness.survey(panels, members, obstruction.outline)
+  covering = found.near.filter(((at, gap)) => {
     nearness.is_overlap(gap) or obstruction.outline.encloses(panels[at].middle())
   })
 
   if not covering.is_empty() { return :under(covering.map(((at, _)) => at)) }
-  (nearest, gap) = smallest(measured)
-  prove every i in 0..members.size {
-    is_clear_of_obstruction(panels[members[i]], obstruction, gap)
-  } by {
-    spec panel = panels[members[i]]
-    if rough[i].1 <= limit {
-      clear_by_less(panel, obstruction, gap_to(obstruction, panel), gap)
-    } else {
-      // Its box alone is farther away than the likeliest panel, which was measured.
-      clear_of_each_side(panel, obstruction, rough[i].1)
-    }
-  }
-
-  :clear(nearest, gap)
-}
-
-fn smallest(measured: [(Size, Int)]) -> (Size, Int) {
-  claim measured.has(result) and every other in measured { result.1 <= other.1 }
-
-  measured.min_by(((_, gap)) => gap) else panic("there's a panel to measure")
-}
-
-fn gap_to(obstruction: Obstruction, panel: Panel) -> Int {
-  claim is_clear_of_obstruction(panel, obstruction, result)
-
-  targets = obstruction.outline.convex_parts().map(figure => Target(figure))
-  nearness.gap_up_to(panel, targets, Int.max_value())
-}
-
-proof fn clear_of_each_side(panel: Panel, obstruction: Obstruction, gap: Int) {
-  require gaps.is_apart_from_figure(panel.footprint, obstruction.outline, panel.slack, gap)
-  claim is_clear_of_obstruction(panel, obstruction, gap)
-}
-
-proof fn clear_by_less(panel: Panel, obstruction: Obstruction, more: Int, less: Int) {
-  require is_clear_of_obstruction(panel, obstruction, more), less <= more
-  claim is_clear_of_obstruction(panel, obstruction, less)
+  (nearest, _) = found.near.min_by(((_, gap)) => gap) else panic("a panel was measured")
+  :clear(nearest, found.least)
 }

@@ -51,6 +51,24 @@ test "the nearest array needn't be the one that's deepest in an obstruction's bo
     == ["On roof, chimney is 40 mm from the nearest array, A2."]
 }
 
+test "of two arrays that are equally near but for rounding, the one whose box is nearer is named" {
+  var given = on_flat_roof([
+    design.Panel { ..panel_at("P1", 0, 0), x: 20_634.868, y: 22_050.901, azimuth: 253.1 },
+    design.Panel { ..panel_at("P2", 0, 0), x: 51_792.152, y: 55_346.301, azimuth: 253.1 },
+  ])
+
+  outline: List<design.Position> = [
+    design.Position { x: 35_789.479, y: 38_684.534 },
+    design.Position { x: 36_227.577, y: 38_274.570 },
+    design.Position { x: 36_637.541, y: 38_712.667 },
+    design.Position { x: 36_199.443, y: 39_122.631 },
+  ]
+
+  given.faces = [design.Face { ..flat_face("roof", 0, 0, 80_000, 80_000), azimuth: 223.1 }]
+  given.faces[0].obstructions = [design.Obstruction { id: "vent", outline }]
+  expect told(permit_for(given)) == ["On roof, vent is 21513 mm from the nearest array, A2."]
+}
+
 test "an obstruction that's partly under panels, wholly under one, or all around them" {
   expect texts(with_chimney(tidy(), box(2400, 20_000, 2700, 20_300)))
     == ["On roof, chimney is under panels a1 and a2."]

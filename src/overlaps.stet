@@ -30,13 +30,15 @@ fn span(site: Layout, panel: Panel) -> Int {
 }
 
 fn collide(a: Panel, b: Panel, tolerance: Int) -> Bool {
-  if gaps.between_boxes(a.footprint, b.footprint) >= 0 { return false }
+  if gaps.between_boxes(a.footprint.shape, b.footprint.shape) >= 0 { return false }
 
   // However wide the tolerance, it doesn't excuse covering half of a panel.
   depth(a, b) > min(tolerance, min(depth(a, a), depth(b, b)) / 2)
 }
 
-fn depth(a: Panel, b: Panel) -> Int { -gaps.between(a.footprint, b.footprint, gaps.no_slack) }
+fn depth(a: Panel, b: Panel) -> Int {
+  -gaps.between(a.footprint.shape, b.footprint.shape, gaps.no_slack)
+}
 
 // For each other face that some of one face's panels overlap, its position and those panels.
 pub fn with_other_faces(site: Layout, face: Size, members: [Size]) -> List<(Size, List<Size>)> {
@@ -64,6 +66,6 @@ fn overlaps_face(site: Layout, panel: Panel, other: layout.Face) -> Bool {
   other.plan.encloses(panel.center) or other.plan.border.any(line => {
     if not box.is_near(line) { return false }
     edge: gaps.Shape = [roof.locate(line.from), roof.locate(line.to)]
-    nearness.is_overlap(gaps.between(panel.footprint, edge, panel.slack))
+    nearness.is_overlap(gaps.between(panel.footprint.shape, edge, panel.slack))
   })
 }

@@ -135,17 +135,10 @@ proof fn dot_is_bounded(u: Int, v: Int, first: Int, x: Int, y: Int, second: Int)
 }
 
 // A gap between two boxes is a strip that runs along x or along y.
-proof fn boxes_keep_apart(
-  a: [Point],
-  around: Bounds,
-  figure: Figure,
-  box: Bounds,
-  slack: Slack,
-  less: Size,
-) {
+proof fn boxes_keep_apart(a: [Point], around: Bounds, figure: Figure, box: Bounds, slack: Slack) {
   spec across = max(box.west - around.east, around.west - box.east)
   spec up = max(box.south - around.north, around.south - box.north)
-  spec gap = max(across - slack.x, up - slack.y) - less
+  spec gap = max(across - slack.x, up - slack.y)
   spec east = Direction { x: 1, y: 0, length: 1 }
   spec west = Direction { x: -1, y: 0, length: 1 }
   spec north = Direction { x: 0, y: 1, length: 1 }

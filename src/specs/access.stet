@@ -37,7 +37,7 @@ spec fn face_is_clear_of_lines(site: Layout, at: Int, lines: [Shape], micrometer
   every panel in site.panels {
     if panel.face == at {
       every line in lines {
-        gaps.are_apart(panel.footprint, line, panel.slack, micrometers)
+        gaps.are_apart(panel.footprint.shape, line, panel.slack, micrometers)
       }
     }
   }
