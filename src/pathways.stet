@@ -7,29 +7,29 @@ import ./layout { Edge, Face }
 // a float's error can't decide about exactly 50 mm.
 const top_depth = 50_000.001
 
-// Each side is the lines of its edges. `highest` is how far up the slope the highest panel's center
-// is.
-pub fn sides(face: Face, highest: Int) -> List<List<Shape>> {
+// Each side is the lines of its edges. `highest_center` is how far up the slope the highest panel's
+// center is.
+pub fn sides(face: Face, highest_center: Int) -> List<List<Shape>> {
   corners = face.plan.corners
   kept =
     arrays.positions(corners.size).filter(at => corners[at] != corners[(at + 1) % corners.size])
   edges = kept.map(at => face.edges[at])
-  if edges.any(edge => is_high_ridge(edge, highest)) {
-    from_eave_to_ridge(edges, highest)
+  if edges.any(edge => is_high_ridge(edge, highest_center)) {
+    from_eave_to_ridge(edges, highest_center)
   } else {
     from_eave_to_top(edges, kept.map(at => face.slope.uphill(corners[at])))
   }
 }
 
 // A low ridge, such as a small wing's, doesn't get anyone past the panels.
-fn is_high_ridge(edge: Edge, highest: Int) -> Bool {
-  edge.kind is :ridge and edge.line.any(end => end.y >= highest)
+fn is_high_ridge(edge: Edge, highest_center: Int) -> Bool {
+  edge.kind is :ridge and edge.line.any(end => end.y >= highest_center)
 }
 
 // The outline may meet either of them first.
-fn from_eave_to_ridge(edges: [Edge], highest: Int) -> List<List<Shape>> {
+fn from_eave_to_ridge(edges: [Edge], highest_center: Int) -> List<List<Shape>> {
   stops = arrays.positions(edges.size)
-    .filter(at => edges[at].kind is :eave or is_high_ridge(edges[at], highest))
+    .filter(at => edges[at].kind is :eave or is_high_ridge(edges[at], highest_center))
   var runs = List<List<Shape>>()
   for i, from in stops {
     to = stops[(i + 1) % stops.size]
@@ -43,8 +43,8 @@ fn from_eave_to_ridge(edges: [Edge], highest: Int) -> List<List<Shape>> {
 
 // `heights` says how far uphill each edge starts.
 fn from_eave_to_top(edges: [Edge], heights: [F64]) -> List<List<Shape>> {
-  highest = heights.max() else return []
-  is_top = heights.map(height => highest - height <= top_depth)
+  highest_corner = heights.max() else return []
+  is_top = heights.map(height => highest_corner - height <= top_depth)
   var runs = List<List<Shape>>()
   for at, edge in edges {
     if edge.kind is not :eave { continue }

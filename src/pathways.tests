@@ -20,10 +20,10 @@ fn sides_of(edges: Str) -> List<List<Int>> {
   sides_on(sloping("south", corners))
 }
 
-// `highest` is the highest panel's center, in micrometers up the slope.
-fn sides_on(given: design.Face, highest: Int = 0) -> List<List<Int>> {
+// `highest_center` is the highest panel's, in micrometers up the slope.
+fn sides_on(given: design.Face, highest_center: Int = 0) -> List<List<Int>> {
   face = layout.of(design.Design { ..on_flat_roof([]), faces: [given] }).faces[0]
-  sides(face, highest).map(side => side.map(line => {
+  sides(face, highest_center).map(side => side.map(line => {
     face.edges.find_where(edge => edge.line == line) else panic("it's one of the edges")
   }))
 }
