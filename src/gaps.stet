@@ -201,12 +201,6 @@ pub fn Figure.convex_parts(self) -> List<Figure> {
   }
 }
 
-// What's wholly inside an outline is near none of its sides, so no gap shows it. An oval needs no
-// such test, since it's measured as a solid.
-pub fn Figure.encloses(self, point: Point) -> Bool {
-  self is :straight(corners) and geometry.encloses(corners, point)
-}
-
 fn figure_gap_along(direction: Direction, a: Shape, figure: Figure, slack: Slack) -> Int {
   claim is_apart_from_figure(a, figure, slack, result)
 
@@ -255,8 +249,13 @@ pub fn Target.new(figure: Figure) -> Target {
   Target { figure, box }
 }
 
-// As `Figure.encloses`, but quick for a point that's far away.
-pub fn Target.encloses(self, point: Point) -> Bool { @box.holds(point) and @figure.encloses(point) }
+// What's wholly inside an outline is near none of its sides, so no gap shows it. An oval needs no
+// such test, since it's measured as a solid.
+pub fn Target.encloses(self, point: Point) -> Bool {
+  claim result == (@figure is :straight(corners) and geometry.encloses(corners, point))
+
+  @box.holds(point) and @figure is :straight(corners) and geometry.encloses(corners, point)
+}
 
 // As `between_boxes`, so the figure needn't be convex.
 pub fn Boxed.box_gap_to(self, other: Target, slack: Slack) -> Int {

@@ -29,8 +29,23 @@ pub fn Line.side_of(self, point: Point) -> Int {
 
 // A point on the line between two neighboring outlines is in just one of them.
 pub fn encloses(outline: [Point], point: Point) -> Bool {
+  // Nothing outside the box around the corners is inside the outline.
+  claim if result {
+    outline.any(corner => corner.x <= point.x) and outline.any(corner => corner.x >= point.x)
+  }
+
+  claim if result {
+    outline.any(corner => corner.y <= point.y) and outline.any(corner => corner.y >= point.y)
+  }
+
   var is_inside = false
   for i, from in outline {
+    // From west of the box, each side that passes the point's level counts, and they come in pairs.
+    invariant if outline.size > 0 and outline.all(corner => corner.x > point.x) {
+      reached = outline[if i == outline.size { 0 } else { i }]
+      is_inside == ((outline[0].y <= point.y) != (reached.y <= point.y))
+    }
+
     to = outline[(i + 1) % outline.size]
     (low, high) = if from.y < to.y { (from, to) } else { (to, from) }
     if low.y <= point.y < high.y and is_left_of(point, low, high) { is_inside = not is_inside }

@@ -95,15 +95,36 @@ pub spec fn stays_off(
     and not (obstruction.outline is :straight(corners) and geometry.encloses(corners, line[0]))
 }
 
-// Whether the obstruction is less than `needed` micrometers from a side of this roof, or covers it.
-pub fn may_block(obstruction: Obstruction, side: [Shape], roof: Slope, needed: Int) -> Bool {
-  claim result or every line in side { stays_off(line, obstruction, roof.slack(roof), needed) }
+// For each of these sides of a roof, whether the obstruction is less than `needed` micrometers from
+// it, or covers it.
+pub fn may_block(
+  obstruction: Obstruction,
+  sides: [List<Boxed>],
+  roof: Slope,
+  needed: Int,
+) -> List<Bool> {
+  claim result.size == sides.size and every at, side in sides {
+    result[at]
+      or every line in side { stays_off(line.shape, obstruction, roof.slack(roof), needed) }
+  }
 
   targets = obstruction.outline.convex_parts().map(figure => Target(figure))
-  slack = roof.slack(roof)
-  side.any(line => {
-    nearness.is_nearer(Boxed(line), slack, targets, needed) or obstruction.outline.encloses(line[0])
-  })
+  (whole, slack) = (Target(obstruction.outline), roof.slack(roof))
+  sides.map(side => side.any(line => {
+    is_near(line, whole, targets, slack, needed) or whole.encloses(line.shape[0])
+  }))
+}
+
+// The box around the whole outline rules out most lines cheaply.
+fn is_near(line: Boxed, whole: Target, parts: [Target], slack: Slack, needed: Int) -> Bool {
+  claim result
+    or gaps.is_apart_from_figure(line.shape, whole.figure, slack, needed)
+    or every part in parts {
+      gaps.is_apart_from_figure(line.shape, part.figure, slack, needed)
+    }
+
+  line.box_gap_to(whole, slack) - gaps.allowance < needed
+    and nearness.is_nearer(line, slack, parts, needed)
 }
 
 // `members` are the positions of the panels on the face whose slope the obstruction is on.
@@ -116,8 +137,9 @@ pub fn approach(obstruction: Obstruction, panels: [Panel], members: [Size]) -> A
   }
 
   found = nearness.survey(panels, members, obstruction.outline)
+  whole = Target(obstruction.outline)
   covering = found.near.filter(((at, gap)) => {
-    nearness.is_overlap(gap) or obstruction.outline.encloses(panels[at].middle())
+    nearness.is_overlap(gap) or whole.encloses(panels[at].middle())
   })
 
   if not covering.is_empty() { return :under(covering.map(((at, _)) => at)) }

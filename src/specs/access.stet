@@ -97,6 +97,19 @@ spec fn is_true(made: Check, site: Layout, at: Int, unit: Unit) -> Bool {
     }
 }
 
+// The check is true, and is about this rule.
+spec fn answers(made: Check, scene: Scene, rule: Rule) -> Bool {
+  made.subject == rule.subject
+    and made.needs == rule.needs
+    and is_true(made, scene.site, scene.at, rule.unit)
+}
+
+// It's one of the face's sides, and no panel is nearer to it than it says.
+spec fn is_measured(side: Side, scene: Scene, unit: Unit) -> Bool {
+  sides_on(scene.site, scene.at).has(side.lines)
+    and face_is_clear_of_lines(scene.site, scene.at, side.lines, side.has * unit.micrometers)
+}
+
 spec fn is_owed(made: Check, site: Layout, at: Int, town: Rules, covered: Percent) -> Bool {
   is_true(made, site, at, town.units) and town.needs(made.subject, covered) == some(made.needs)
 }
