@@ -6,6 +6,7 @@ import ./permit { Permit }
 import ./roof_model { Place }
 import ./roofs
 import ./samples { box, limits, on_flat_roof, only, panel_at, pictured }
+import ./lists
 
 // The checks on a design, for rules that have these members besides their units.
 fn summary(given: Design, members: Str, units: Unit = :mm) -> List<Text> {
@@ -145,7 +146,7 @@ fn shapes_of(
     return counted_on(given, face, told).map(each => roof_model.perimeter_of(face, each))
   }
 
-  arrays.positions(face.outline.size)
+  lists.positions(face.outline.size)
     .filter(at => face.outline[at].edge.name == subject.name)
     .map(at => roof_model.side_of(roof_model.outline_of(face), at))
 }
@@ -270,9 +271,9 @@ fn expect_true_pathway(made: Check, given: Design, counted: [design.Obstruction]
   deciding = apart.flat_map(each => each) + clear.map(side => least(distances(given, side)))
   if deciding.any(distance => needed <= distance < needed + 20.0) { return }
 
-  open = arrays.positions(clear.size).filter(side => apart.all(each => each[side] >= needed))
+  open = lists.positions(clear.size).filter(side => apart.all(each => each[side] >= needed))
   if open.is_empty() {
-    blocking = arrays.positions(counted.size).filter(at => least(apart[at]) < needed)
+    blocking = lists.positions(counted.size).filter(at => least(apart[at]) < needed)
     expect made.verdict is :unchecked and made.has is none and made.panel_ids.is_empty()
     expect made.obstruction_ids == blocking.map(at => Text(counted[at].id))
   } else {

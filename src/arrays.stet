@@ -7,6 +7,7 @@ import ./layout { Layout, Panel }
 import ./lineup
 import ./nearby
 import ./slopes { Slope }
+import ./lists
 
 pub data Array {
   face: Size,
@@ -108,7 +109,7 @@ fn obey_rules(arrays: [Array], panels: [Panel]) -> Bool {
     every array in arrays { is_full_and_uniform(array, panels) }
   }
 
-  arrays.flat_map(array => array.members).sorted() == positions(panels.size)
+  arrays.flat_map(array => array.members).sorted() == lists.positions(panels.size)
     and arrays.all(array => {
       array.rows >= 1
         and array.columns >= 1
@@ -127,14 +128,8 @@ fn is_lined_up(array: Array, site: Layout, limits: Limits) -> Bool {
     and lineup.check(centers_by_row(array, site.panels), array.columns, size, limits)
 }
 
-pub fn positions(count: Size) -> List<Size> {
-  claim result == range_list(0, count)
-
-  List.filled_by(count, at => at)
-}
-
 fn search(site: Layout, limits: Limits) -> List<Array> {
-  kinds = positions(site.panels.size).group_by(at => {
+  kinds = lists.positions(site.panels.size).group_by(at => {
     panel = site.panels[at]
     (panel.face, panel.model, panel.orientation)
   })

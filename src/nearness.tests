@@ -1,12 +1,12 @@
 import random
-import ./arrays
 import ./roofs
+import ./lists
 
 test "on any roof, skipping pairs gives what measuring them all would" (seed: u32) {
   var rng = random.new(seed)
   site = layout.of(roofs.draw(edit rng))
   if site.panels.is_empty() { return }
-  (face, members) = (site.faces[0], arrays.positions(site.panels.size))
+  (face, members) = (site.faces[0], lists.positions(site.panels.size))
   outlines = face.obstructions.map(obstruction => obstruction.outline.convex_parts())
   straight = outlines + face.edges.map(edge => [Figure.straight(edge.line)])
   ovals = face.edges.map(edge => {
@@ -35,7 +35,7 @@ test "on any roof, it finds just the panels that overlap an edge by some depth" 
   var rng = random.new(seed)
   site = layout.of(roofs.draw(edit rng))
   if site.panels.is_empty() { return }
-  (edges, members) = (site.faces[0].edges, arrays.positions(site.panels.size))
+  (edges, members) = (site.faces[0].edges, lists.positions(site.panels.size))
   measured = site.panels.map(panel => {
     edges.map(edge => gaps.between(panel.footprint.shape, edge.line, panel.slack)).min()
       else panic("there's an edge")

@@ -1,7 +1,6 @@
 // Obstructions of both forms, from the design to the details and the fire access check.
 import random
 import ./access
-import ./arrays
 import ./clearances { Unit }
 import ./design { Design }
 import ./houses { pipe }
@@ -10,6 +9,7 @@ import ./roof_model { Place }
 import ./roofs
 import ./rules { Rules }
 import ./samples { box, flat_face, limits, on_flat_roof, only, panel_at, pictured, tidy, wired }
+import ./lists
 
 fn permit_for(given: Design, needs: rules.Distance = 1) -> Permit {
   town = Rules { units: :mm, setbacks: Map.of_pairs([(rules.Subject.obstruction, needs)]) }
@@ -236,7 +236,7 @@ fn expect_true_detail(
   }
 
   // The distance is right for the array that's named, and for the whole roof.
-  named = arrays.positions(truths.size)
+  named = lists.positions(truths.size)
     .filter(at => array.panel_ids.any(row => row.has(given.panels[at].id)))
   for found in [truths, named.map(at => truths[at])] {
     truth = found.min() else panic("there's a panel")

@@ -2,6 +2,7 @@
 import ./arrays
 import ./gaps { Shape }
 import ./layout { Edge, Face }
+import ./lists
 
 // Corners this near the highest are a face's top. It's in micrometers, with a hair to spare so that
 // a float's error can't decide about exactly 50 mm.
@@ -11,8 +12,7 @@ const top_depth = 50_000.001
 // center is.
 pub fn sides(face: Face, highest_center: Int) -> List<List<Shape>> {
   corners = face.plan.corners
-  kept =
-    arrays.positions(corners.size).filter(at => corners[at] != corners[(at + 1) % corners.size])
+  kept = lists.positions(corners.size).filter(at => corners[at] != corners[(at + 1) % corners.size])
   edges = kept.map(at => face.edges[at])
   if edges.any(edge => is_high_ridge(edge, highest_center)) {
     from_eave_to_ridge(edges, highest_center)
@@ -28,7 +28,7 @@ fn is_high_ridge(edge: Edge, highest_center: Int) -> Bool {
 
 // The outline may meet either of them first.
 fn from_eave_to_ridge(edges: [Edge], highest_center: Int) -> List<List<Shape>> {
-  stops = arrays.positions(edges.size)
+  stops = lists.positions(edges.size)
     .filter(at => edges[at].kind is :eave or is_high_ridge(edges[at], highest_center))
   var runs = List<List<Shape>>()
   for i, from in stops {

@@ -11,6 +11,7 @@ import ./notes { Note }
 import ./overlaps
 import ./rules { Rules }
 import ./wiring
+import ./lists
 
 part specs/permit, proofs/permit
 
@@ -172,7 +173,7 @@ fn face_records(site: Layout, found: [Array]) -> List<FaceRecord> {
     found.any(array => array.face == face) == site.panels.any(panel => panel.face == face)
   }
 
-  used = arrays.positions(site.faces.size).filter(face => found.any(array => array.face == face))
+  used = lists.positions(site.faces.size).filter(face => found.any(array => array.face == face))
   prove used == faces_in_use(site)
   used.map(face => face_record(site, found, face))
 }

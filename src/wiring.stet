@@ -2,6 +2,7 @@
 import ./arrays
 import ./design { Id, Refusal }
 import ./layout { Panel }
+import ./lists
 
 // Positions in the layout's panels, in the order that they're wired.
 pub type String = List<Size>
@@ -66,7 +67,7 @@ fn obeys_rules(wired: Wiring, panels: [Panel]) -> Bool {
   claim if result { is_traced(wired, panels) }
 
   listed = wired.groups.flat_map(group => group.strings.flat_map(string => string)) + wired.unwired
-  listed.sorted() == arrays.positions(panels.size)
+  listed.sorted() == lists.positions(panels.size)
     and wired.groups.all(group => check_group(group, panels))
     and wired.unwired.all(at => panels[at].next is none and panels[at].input is none)
 }

@@ -1,5 +1,6 @@
 import random
 import ./samples { on_flat_roof, pictured, wired }
+import ./lists
 
 // The groups of a row of panels that's wired like this, or why it's refused.
 fn outcome(picture: Str, wires: Str) -> Text {
@@ -103,6 +104,6 @@ test "any wiring is traced, unless it has a loop or a fork" (wires: [u8; 5]) {
     return
   }
 
-  loose = arrays.positions(5).filter(at => targets[at] > 6 and not targets.has(at))
+  loose = lists.positions(5).filter(at => targets[at] > 6 and not targets.has(at))
   expect trace_all(placed).unwired == loose
 }

@@ -1,6 +1,8 @@
 // A pathway needs one whole side of a face that's clear of its panels, and that nothing may block.
 part of access
 
+import ../lists
+
 // One of a face's sides, and its panels' least distance to it.
 data Side { lines: List<Shape>, has: Int }
 
@@ -62,7 +64,7 @@ fn check_clear_sides(scene: Scene, rule: Rule, clear: [Side]) -> Check {
   blocks =
     counted.map(each => obstructions.may_block(each, boxed, scene.face().slope, rule.micrometers()))
 
-  open = arrays.positions(clear.size).filter(side => not blocks.any(blocked => blocked[side]))
+  open = lists.positions(clear.size).filter(side => not blocks.any(blocked => blocked[side]))
   if open.max_by(side => clear[side].has) is some(best) {
     spec roof = scene.face().slope
     prove every at in 0..counted.size { not blocks[at][best] }
@@ -77,6 +79,6 @@ fn check_clear_sides(scene: Scene, rule: Rule, clear: [Side]) -> Check {
     return passed(scene, rule, clear[best].has)
   }
 
-  blocking = arrays.positions(counted.size).filter(at => blocks[at].has(true))
+  blocking = lists.positions(counted.size).filter(at => blocks[at].has(true))
   unchecked(scene, rule, blocking.map(at => Text(counted[at].id)))
 }
