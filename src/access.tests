@@ -7,12 +7,13 @@ import ./roof_model { Place }
 import ./roofs
 import ./samples { box, limits, on_flat_roof, only, panel_at, pictured }
 import ./lists
+import ./array_search
 
 // The checks on a design, for rules that have these members besides their units.
 fn summary(given: Design, members: Str, units: Unit = :mm) -> List<Text> {
   town = rules.read("\{\"units\": \"{units.name}\", {members}}")
   site = layout.of(given)
-  report(site, arrays.find(site, limits), town).checks.map(each => {
+  report(site, array_search.find(site, limits), town).checks.map(each => {
     words: List<Text> = [each.subject.name, each.verdict.word, "{each.has else -1}"]
     (words + each.panel_ids + (each.obstruction_ids else [])).join(" ")
   })

@@ -1,4 +1,5 @@
 import random
+import ./array_search
 import ./design { Design, Face }
 import ./roof_model
 import ./roofs
@@ -6,7 +7,7 @@ import ./samples { flat_face, limits, on_flat_roof, panel_at }
 
 fn summary(given: Design, unit: Unit = :mm) -> Text {
   site = layout.of(given)
-  of(site, arrays.find(site, limits)[0], unit)
+  of(site, array_search.find(site, limits)[0], unit)
     .map(clearance => "{clearance.edge.name} {clearance.distance}")
     .join(", ")
 }

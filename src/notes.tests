@@ -1,4 +1,5 @@
 import random
+import ./array_search
 import ./design { Design }
 import ./houses
 import ./roof_model { Place }
@@ -7,7 +8,8 @@ import ./samples { box, flat_face, limits, on_flat_roof, only, pictured, tidy, w
 
 fn texts(given: Design) -> List<Text> {
   site = layout.of(given)
-  list(site, arrays.find(site, limits), wiring.trace_all(site.panels), :mm).map(note => note.text)
+  list(site, array_search.find(site, limits), wiring.trace_all(site.panels), :mm)
+    .map(note => note.text)
 }
 
 expect texts(tidy()).is_empty()
@@ -110,7 +112,7 @@ test "on any roof, the panels that hang over each kind of edge are named" (seed:
 test "in any building, the panels that overlap another face are named, in order" (seed: u32) {
   var rng = random.new(seed), expected = List<Text>()
   given = roofs.draw_building(edit rng)
-  listed = arrays.find(layout.of(given), limits).flat_map(array => array.members)
+  listed = array_search.find(layout.of(given), limits).flat_map(array => array.members)
   notes = texts(given).filter(note => note.starts_with("Seen from above"))
   for face in given.faces {
     for other in given.faces.filter(other => other.id != face.id) {

@@ -1,6 +1,7 @@
 // The records that the clerk types into the portal.
 import json { Json }
 import ./access
+import ./array_search
 import ./arrays { Array }
 import ./clearances { Clearance, Unit }
 import ./coverage
@@ -82,10 +83,14 @@ pub fn of(site: Layout, limits: Limits, units: Unit, town: Rules? = none) -> Per
   }
 
   claim if succeeds {
-    result.units == units and describe_all(result.arrays, site, arrays.find(site, limits), units)
+    result.units == units
+      and describe_all(result.arrays, site, array_search.find(site, limits), units)
   }
 
-  claim if succeeds { sum_up_all(result.faces, site, arrays.find(site, limits)) }
+  claim if succeeds {
+    sum_up_all(result.faces, site, array_search.find(site, limits))
+  }
+
   claim if succeeds { accounts_for(result, site, wiring.trace_all(site.panels)) }
   claim if succeeds {
     if town is some(given) {
@@ -100,7 +105,7 @@ pub fn of(site: Layout, limits: Limits, units: Unit, town: Rules? = none) -> Per
 
   overlaps.refuse_any(site, limits.tolerance)
   wired = wiring.trace_all(site.panels)
-  found = arrays.find(site, limits)
+  found = array_search.find(site, limits)
   records = array_records(site, found, units)
   proof totals_add_up(site, found)
   proof ids_are_listed_once(records, site, found, units)
