@@ -5,6 +5,7 @@ import ./clearances { Unit }
 import ./coverage { Percent }
 import ./gaps { Boxed, Figure, Shape, Target }
 import ./layout { Face, Layout, Obstruction, Panel }
+import ./lists
 import ./nearness
 import ./obstructions
 import ./pathways

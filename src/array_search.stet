@@ -1,4 +1,20 @@
-// Remodels a layout's panels as rectangular arrays.
+// Remodels a layout's panels as few rectangular arrays.
+//
+// Rows can only be found along one slope at a time, called a frame, and an export's angles are too
+// rough to say which. So this tries several ways, from the outside in:
+//
+// 1. `search` parts the panels by face, model and orientation, and then into clusters that are too
+//    far apart to share a grid.
+// 2. `together_or_by_azimuth` parts a cluster so that each part's angles are within the tolerance,
+//    as an array's have to be. That may cut through a block whose tilts vary, so it then tries the
+//    panels of each azimuth as if they were alone.
+// 3. `together_or_by_closer_angles` tries such a part whole. It may still be blocks at slightly
+//    different angles, which no one frame suits, so it then tries groups that vary half as much.
+// 4. `along_best_frame` tries the face's azimuth, the panels' median, and then the ways that the
+//    rows and the columns are seen to run, since any of the azimuths may have been rounded.
+// 5. `along_frame` has blocks.stet find the grids, and cut each into the fewest rectangles.
+//
+// At each step, a later way is only taken if it has fewer arrays.
 import ./array_checks
 import ./arrays { Array }
 import ./blocks
@@ -7,6 +23,9 @@ import ./layout { Layout }
 import ./lists
 import ./nearby
 import ./slopes { Slope }
+
+// The arrays that each grid is cut into.
+type Division = List<List<Array>>
 
 // The arrays come face by face, with the grids on a face from left to right.
 pub fn find(site: Layout, limits: Limits) -> List<Array> {
@@ -25,10 +44,10 @@ fn search(site: Layout, limits: Limits) -> List<Array> {
     (panel.face, panel.model, panel.orientation)
   })
 
-  var divided = List<List<Array>>()
+  var divided: Division = []
   for _, kind in kinds {
     for cluster in clusters(site, kind, limits) {
-      divided.append(divide_cluster(site, cluster, limits))
+      divided.append(together_or_by_azimuth(site, cluster, limits))
     }
   }
 
@@ -42,50 +61,39 @@ fn clusters(site: Layout, members: [Size], limits: Limits) -> List<List<Size>> {
 }
 
 // Parts a cluster by its panels' angles, after which a part may be several clusters.
-fn clusters_alike(site: Layout, cluster: [Size], limits: Limits) -> List<List<Size>> {
-  groups = slopes.group_alike(cluster, at => site.panels[at].slope)
+fn clusters_within_tolerance(site: Layout, cluster: [Size], limits: Limits) -> List<List<Size>> {
+  groups = slopes.group_within_tolerance(cluster, at => site.panels[at].slope)
   if groups.size == 1 { groups } else { groups.flat_map(group => clusters(site, group, limits)) }
 }
 
-// The size of each of these panels, which are of one kind.
-fn extent_of(site: Layout, members: [Size]) -> Extent {
-  sample = site.panels[members[0]]
-  layout.extent(site.models[sample.model], sample.orientation)
+fn together_or_by_azimuth(site: Layout, cluster: [Size], limits: Limits) -> Division {
+  together = clusters_within_tolerance(site, cluster, limits)
+    .flat_map(alike => together_or_by_closer_angles(site, alike, limits))
+  groups = slopes.group_by_exact_azimuth(cluster, at => site.panels[at].slope)
+  apart_if_fewer(site, together, groups, limits, part => together_or_by_azimuth(site, part, limits))
 }
 
-fn listing_order(site: Layout, array: Array) -> (Int, Int, Int) {
-  first = site.faces[array.face].slope.locate(site.panels[array.members[0]].center)
-  (array.face, first.x, -first.y)
-}
-
-fn array_count(divided: [List<Array>]) -> Int { divided.sum(grid => grid.size) }
-
-// Returns the arrays of each grid. Parting panels by how alike their angles are may cut through a
-// block, so this also tries each azimuth's panels as if they were alone.
-fn divide_cluster(site: Layout, cluster: [Size], limits: Limits) -> List<List<Array>> {
-  together =
-    clusters_alike(site, cluster, limits).flat_map(alike => divide_alike(site, alike, limits))
-  groups = slopes.group_by_azimuth(cluster, at => site.panels[at].slope)
-  apart_if_fewer(site, together, groups, limits, part => divide_cluster(site, part, limits))
-}
-
-// The same, for a cluster whose angles count as the same. It may still be blocks at slightly
-// different angles, which no one direction suits, so it tries them apart too.
-fn divide_alike(site: Layout, members: [Size], limits: Limits) -> List<List<Array>> {
-  together = divide_whole(site, members, limits)
+fn together_or_by_closer_angles(site: Layout, members: [Size], limits: Limits) -> Division {
+  together = along_best_frame(site, members, limits)
   if array_count(together) == 1 { return together }
-  groups = slopes.group_closer(members, at => site.panels[at].slope)
-  apart_if_fewer(site, together, groups, limits, part => divide_alike(site, part, limits))
+  groups = slopes.group_by_half_spread(members, at => site.panels[at].slope)
+  apart_if_fewer(
+    site,
+    together,
+    groups,
+    limits,
+    part => together_or_by_closer_angles(site, part, limits),
+  )
 }
 
 // Divides each cluster of each group by itself, and takes that if it has fewer arrays.
 fn apart_if_fewer(
   site: Layout,
-  take together: List<List<Array>>,
+  take together: Division,
   groups: [List<Size>],
   limits: Limits,
-  divide: fn([Size]) -> List<List<Array>>,
-) -> List<List<Array>> {
+  divide: fn([Size]) -> Division,
+) -> Division {
   if groups.size == 1 { return together }
 
   // Each part takes an array, so this rules out angles that only vary at random.
@@ -95,12 +103,12 @@ fn apart_if_fewer(
   if array_count(apart) < array_count(together) { apart } else { together }
 }
 
-fn divide_whole(site: Layout, members: [Size], limits: Limits) -> List<List<Array>> {
+fn along_best_frame(site: Layout, members: [Size], limits: Limits) -> Division {
   frames = stated_frames(site, members) + fitted_frames(site, members, limits)
-  var best = divide_along(frames[0], site, members, limits)
+  var best = along_frame(site, members, frames[0], limits)
   for frame in frames[1..] {
     if array_count(best) == 1 { break }
-    divided = divide_along(frame, site, members, limits)
+    divided = along_frame(site, members, frame, limits)
     if array_count(divided) < array_count(best) { best = divided }
   }
 
@@ -128,15 +136,15 @@ fn typical_slope(site: Layout, members: [Size]) -> Slope {
   slopes.typical(members.map(at => site.panels[at].slope))
 }
 
-fn divide_along(slope: Slope, site: Layout, members: [Size], limits: Limits) -> List<List<Array>> {
+fn along_frame(site: Layout, members: [Size], frame: Slope, limits: Limits) -> Division {
   // Sorting makes the grids the same whatever order the export lists the panels in.
   located = members
-    .map(at => (slope.locate(site.panels[at].center), at))
+    .map(at => (frame.locate(site.panels[at].center), at))
     .sorted_by(((center, _)) => (-center.y, center.x))
   blocks.find(located.map(entry => entry.0), extent_of(site, members), limits).map(grid => {
     first = located[grid[0].members[0]].1
     grid.map(
-      block => array_of(site, slope, block.members.map(at => located[at].1), block.columns, first)
+      block => array_of(site, frame, block.members.map(at => located[at].1), block.columns, first)
     )
   })
 }
@@ -168,3 +176,16 @@ fn offset_of(site: Layout, members: [Size], columns: Int, found_in: Slope) -> In
 
   offsets.min() else panic("there's a frame")
 }
+
+// The size of each of these panels, which are of one kind.
+fn extent_of(site: Layout, members: [Size]) -> Extent {
+  sample = site.panels[members[0]]
+  layout.extent(site.models[sample.model], sample.orientation)
+}
+
+fn listing_order(site: Layout, array: Array) -> (Int, Int, Int) {
+  first = site.faces[array.face].slope.locate(site.panels[array.members[0]].center)
+  (array.face, first.x, -first.y)
+}
+
+fn array_count(divided: Division) -> Int { divided.sum(grid => grid.size) }

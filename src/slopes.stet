@@ -117,8 +117,9 @@ pub fn typical(slopes: [Slope]) -> Slope {
   }
 }
 
-// Groups the items so that the angles in each group are within the tolerance of each other.
-pub fn group_alike(
+// Groups the items so that the angles in each group are within the tolerance of each other. The top
+// of array_search.stet says how this and the next two are used.
+pub fn group_within_tolerance(
   items: [Size],
   slope_of: fn(Size) -> Slope,
   tolerance: F64 = angle_tolerance,
@@ -129,17 +130,21 @@ pub fn group_alike(
 
 // Parts items whose angles are alike into groups whose angles vary half as much. That can be
 // repeated about a dozen times at most, and then they stay in one group.
-pub fn group_closer(items: [Size], slope_of: fn(Size) -> Slope) -> List<List<Size>> {
+pub fn group_by_half_spread(items: [Size], slope_of: fn(Size) -> Slope) -> List<List<Size>> {
   require items.size >= 1
 
   first = slope_of(items[0])
   turns = items.map(item => clockwise(first.azimuth, slope_of(item).azimuth))
   widest = max(spread(turns), spread(items.map(item => F64(slope_of(item).tilt))))
-  if widest < least_turn { [copy items] } else { group_alike(items, slope_of, widest / 2.0) }
+  if widest < least_turn {
+    [copy items]
+  } else {
+    group_within_tolerance(items, slope_of, widest / 2.0)
+  }
 }
 
 // Groups the items whose azimuths are the very same. North may be written as 0 or as 360.
-pub fn group_by_azimuth(items: [Size], slope_of: fn(Size) -> Slope) -> List<List<Size>> {
+pub fn group_by_exact_azimuth(items: [Size], slope_of: fn(Size) -> Slope) -> List<List<Size>> {
   items.group_by(item => ((slope_of(item).azimuth + 360.0) % 360.0).bits()).values()
 }
 

@@ -10,7 +10,7 @@ test "a slope of 60 degrees doubles distances up it, and leaves those across it"
 }
 
 fn groups_of(slopes: [Slope]) -> List<List<Size>> {
-  group_alike(List.filled_by(slopes.size, at => at), at => slopes[at])
+  group_within_tolerance(List.filled_by(slopes.size, at => at), at => slopes[at])
     .map(group => group.sorted())
     .sorted()
 }
@@ -26,7 +26,7 @@ expect typical([facing(359.0), facing(0.5), facing(359.5)]).azimuth == 359.5
 
 test "only the very same azimuths are grouped by azimuth, however north is written" {
   azimuths: List<Azimuth> = [0.0, 180.0, 360.0, 180.0001, -0.0]
-  expect "{group_by_azimuth([0, 1, 2, 3, 4], at => facing(azimuths[at]))}"
+  expect "{group_by_exact_azimuth([0, 1, 2, 3, 4], at => facing(azimuths[at]))}"
     == "[[0, 2, 4], [1], [3]]"
 }
 

@@ -1,8 +1,6 @@
 // A pathway needs one whole side of a face that's clear of its panels, and that nothing may block.
 part of access
 
-import ../lists
-
 // One of a face's sides, and its panels' least distance to it.
 data Side { lines: List<Shape>, has: Int }
 
