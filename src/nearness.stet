@@ -109,7 +109,25 @@ pub fn overlapping(panels: [Panel], members: [Size], figures: [Figure]) -> List<
   too_near(panels, members, figures, deepest_touch)
 }
 
-pub fn is_nearer(boxed: Boxed, slack: Slack, targets: [Target], needed: Int) -> Bool {
+// Whether the line is less than `needed` from the convex parts of an outline or an oval. The box
+// around the whole rules out most lines cheaply.
+pub fn is_nearer_outline(
+  line: Boxed,
+  whole: Target,
+  parts: [Target],
+  slack: Slack,
+  needed: Int,
+) -> Bool {
+  claim result
+    or gaps.is_apart_from_figure(line.shape, whole.figure, slack, needed)
+    or every part in parts {
+      gaps.is_apart_from_figure(line.shape, part.figure, slack, needed)
+    }
+
+  line.box_gap_to(whole, slack) - gaps.allowance < needed and is_nearer(line, slack, parts, needed)
+}
+
+fn is_nearer(boxed: Boxed, slack: Slack, targets: [Target], needed: Int) -> Bool {
   claim result or every target in targets {
     gaps.is_apart_from_figure(boxed.shape, target.figure, slack, needed)
   }

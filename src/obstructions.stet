@@ -111,20 +111,8 @@ pub fn may_block(
   targets = obstruction.outline.convex_parts().map(figure => Target(figure))
   (whole, slack) = (Target(obstruction.outline), roof.slack(roof))
   sides.map(side => side.any(line => {
-    is_near(line, whole, targets, slack, needed) or whole.encloses(line.shape[0])
+    nearness.is_nearer_outline(line, whole, targets, slack, needed) or whole.encloses(line.shape[0])
   }))
-}
-
-// The box around the whole outline rules out most lines cheaply.
-fn is_near(line: Boxed, whole: Target, parts: [Target], slack: Slack, needed: Int) -> Bool {
-  claim result
-    or gaps.is_apart_from_figure(line.shape, whole.figure, slack, needed)
-    or every part in parts {
-      gaps.is_apart_from_figure(line.shape, part.figure, slack, needed)
-    }
-
-  line.box_gap_to(whole, slack) - gaps.allowance < needed
-    and nearness.is_nearer(line, slack, parts, needed)
 }
 
 // `members` are the positions of the panels on the face whose slope the obstruction is on.
