@@ -78,6 +78,7 @@ fn check_faces(site: Layout, found: [Array], town: Rules, covered: Percent) -> L
   strays = obstructions.straying(site.faces)
   var checks = List<Check>()
   for at in 0..site.faces.size {
+    // The checks so far are true, and none is missing for the faces that are done.
     invariant every made in checks {
       any done in 0..site.faces.size { is_owed(made, site, done, town, covered) }
     }

@@ -85,10 +85,6 @@ fn clearance_to(kind: EdgeKind, site: Layout, array: Array, unit: Unit) -> Clear
   lines = site.faces[array.face].lines_of(kind)
   if lines.is_empty() { return none }
   distance = least_distance(site.panels, array.members, lines, unit)
-  prove every edge in site.faces[array.face].edges {
-    if edge.kind == kind { lines.has(:straight(edge.line)) }
-  }
-
   Clearance { edge: kind, distance }
 }
 

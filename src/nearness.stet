@@ -86,7 +86,6 @@ fn search(
       prove is_clear_of_targets(panels[at], targets, gap)
       prove is_clear_of_targets(panels[at], targets, found)
     } else {
-      prove is_clear_of_targets(panels[at], boxes, rough[i])
       prove is_clear_of_targets(panels[at], boxes, found)
     }
   }
@@ -144,8 +143,6 @@ fn box_gap(panel: Panel, targets: [Target]) -> Int {
 
   var found = Int.max_value()
   for at, target in targets {
-    invariant is_clear_of_targets(panel, targets[..at], found)
-
     gap = panel.footprint.box_gap_to(target, panel.slack)
     proof clear_of_one_more(panel, targets, at, found, gap)
     found = min(found, gap)
@@ -165,8 +162,6 @@ fn gap_up_to(panel: Panel, targets: [Target], limit: Int) -> Int {
   first = panel.footprint.gap_to(targets[likeliest], panel.slack, limit)
   var found = min(limit, first)
   for at, target in targets {
-    invariant is_clear_of_targets(panel, targets[..at], found)
-
     gap = if at == likeliest { first } else { panel.footprint.gap_to(target, panel.slack, found) }
     proof clear_of_one_more(panel, targets, at, found, gap)
     found = min(found, gap)

@@ -43,20 +43,7 @@ fn check_clear_sides(scene: Scene, rule: Rule, clear: [Side]) -> Check {
 
   claim answers(result, scene, rule)
 
-  prove every side in clear {
-    face_is_clear_of_lines(scene.site, scene.at, side.lines, rule.micrometers())
-  } by {
-    pathway_is_met(
-      scene.site,
-      scene.at,
-      side.lines,
-      side.has * rule.unit.micrometers,
-      rule.micrometers(),
-    )
-  }
-
-  prove face_is_clear(scene.site, scene.at, :pathway, rule.micrometers())
-
+  proof sides_meet_rule(scene, rule, clear)
   counted = obstructions.counting_on(scene.face(), scene.strays)
   boxed = clear.map(side => side.lines.map(line => Boxed(line)))
   blocks =
@@ -64,16 +51,8 @@ fn check_clear_sides(scene: Scene, rule: Rule, clear: [Side]) -> Check {
 
   open = lists.positions(clear.size).filter(side => not blocks.any(blocked => blocked[side]))
   if open.max_by(side => clear[side].has) is some(best) {
-    spec roof = scene.face().slope
     prove every at in 0..counted.size { not blocks[at][best] }
-    prove every at in 0..counted.size {
-      every line in boxed[best] {
-        obstructions.stays_off(line.shape, counted[at], roof.slack(roof), rule.micrometers())
-      }
-    }
-
-    prove boxed[best].map(line => line.shape) == clear[best].lines
-    prove has_open_side(scene.site, scene.at, rule.micrometers())
+    proof side_is_open(scene, rule, clear[best], boxed[best], counted)
     return passed(scene, rule, clear[best].has)
   }
 
