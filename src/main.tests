@@ -95,6 +95,28 @@ test "the example house" with scenarios {
   })
 }
 
+const house_rules: [u8] = embed "../examples/rules.json"
+
+test "the example house fails one of the example rules, as README.md shows" with scenarios {
+  added = """
+
+    FIRE ACCESS (in, rounded down)
+    Panels cover 32.5% of the roof.
+    Face   Check        Result  Needs  Has
+    south  ridge        pass       18   30
+    south  obstruction  pass       12   26
+    south  pathway      pass       36   38
+    east   pathway      fail       36   25
+    - The pathway check of east fails at panels E1 and E3.
+
+    """
+  with_tool(() => {
+    write_file("rules.json", house_rules)
+    expect run_command("- --rules rules.json", input: house)
+      == CommandResult { exit_code: 4, stdout: house_tables.utf8_lossy() + added }
+  })
+}
+
 // With these two, the house has every part of the format for a thorough run to damage.
 test "the example house, with a round vent and a panel that names its face" with scenarios {
   vent = `{"id": "vent", "x": 500, "y": 3040, "diameter": 159}`
